@@ -1,0 +1,36 @@
+import ./facts { Tone }
+
+const first_life = Life.at_parting()
+
+expect landing(:assume(:bakery), first_life, []) == :recognised
+expect landing(:assume(:orchard), first_life, []) == :outdated
+expect landing(:assume(:bakery), first_life, [Letter.of([:assume(:bakery)])]) == :repeated
+expect landing(:assume(:bakery), first_life, [Letter.of([:ask(:house)])]) == :recognised
+
+test "news lands by how that part of her own life is going" {
+  // At the parting she's happy over the bakery, and bitter about Father.
+  expect news_landing(News { topic: :house, tone: Tone.glad }, first_life) == :chimed
+  expect news_landing(News { topic: :house, tone: Tone.sore }, first_life) == :heard
+  expect news_landing(News { topic: :father, tone: Tone.glad }, first_life) == :stung
+  expect news_landing(News { topic: :father, tone: Tone.sore }, first_life) == :chimed
+}
+
+test "one stale line outweighs a true one" {
+  letter = Letter.of([:assume(:honey), :assume(:married), :ask(:bowls)])
+  expect letter_fit(letter, first_life, []) == -1
+}
+
+test "each degree of openness begins where it should" {
+  expect openness([0, 0, -2]) == :closed
+  expect openness([0, -1, 0]) == :guarded
+  expect openness([3, 0, 0]) == :guarded
+  expect openness([2, 0, 2]) == :warm
+  expect openness([3, 3, 3]) == :warm
+  expect openness([4, 2, 4]) == :confiding
+}
+
+test "the parting keeps her warm until three letters have replaced it" {
+  expect openness([]) == :warm
+  expect openness([0]) == :warm
+  expect openness([0, 0]) == :guarded
+}
