@@ -1,0 +1,45 @@
+// What a letter of hers says. It's all that you ever have to go on.
+import ./calendar { Year }
+import ./facts { Fact, Openness, Topic }
+import ./letter { News }
+import ./lid { Seat }
+import ./life { Width }
+import ./warmth { Landing }
+
+// Why she's telling you something new.
+pub type Prompt = asked | corrected | in_kind | unasked
+
+pub type Remark =
+  | tells(fact: Fact, prompt: Prompt)
+  | confirms(fact: Fact)
+  | denies(fact: Fact)
+  | evades(topic: Topic)
+  | reacts(news: News, landing: Landing)
+  | ignores
+
+// The fact that the remark gives as true, if there is one.
+pub fn Remark.stated(self) -> Fact? {
+  match self {
+    :tells(fact, _) | :confirms(fact) => fact
+    else => none
+  }
+}
+
+pub fn Remark.informs_on(self, topic: Topic) -> Bool {
+  @stated() is some(fact) and fact.topic == topic
+}
+
+// `seat` is how your lid sat and `rim` is the size of this year's bowl, where she says.
+pub data Reply { year: Year, openness: Openness, remarks: List<Remark>, seat: Seat?, rim: Width? }
+
+pub fn Reply.states(self, fact: Fact) -> Bool { @remarks.any(remark => remark.stated() == fact) }
+
+pub fn Reply.stated_on(self, topic: Topic) -> Fact? {
+  claim if result is some(fact) { fact.topic == topic and @states(fact) }
+  claim if result is none {
+    every remark in @remarks { not remark.informs_on(topic) }
+  }
+
+  remark = try @remarks.first_where(each => each.informs_on(topic))
+  remark.stated()
+}
