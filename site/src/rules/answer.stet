@@ -1,0 +1,118 @@
+// How Hester decides what to write back.
+import ./calendar { Year }
+import ./facts { Fact, Openness, Topic }
+import ./letter { Letter, Line }
+import ./lid { Lid }
+import ./life { Life }
+import ./picture { Picture }
+import ./reply { Remark, Reply }
+import ./warmth { news_landing }
+
+// Hester as she sits down to write. She remembers what she has told you, which is your picture.
+pub data Writer { year: Year, life: Life, openness: Openness, told: Picture }
+
+pub fn Writer.answer(self, letter: Letter, lid: Lid) -> Reply {
+  claim result.year == @year and result.openness == @openness
+  claim is_truthful(result, @life, lid)
+  claim is_discreet(result, letter)
+  claim is_forthcoming(result, letter, @life)
+
+  var remarks = letter.lines.map(line => @remark_on(line))
+  if @afterthought(letter, remarks) is some(extra) { remarks.push(extra) }
+  gives_rim = letter.lines.has(:ask(:bowls)) or remarks.any(is_news_of_bowls)
+  Reply {
+    year: @year,
+    openness: @openness,
+    remarks,
+    seat: if @openness == :closed { none } else { lid.seat_on(@life.rim) },
+    rim: if gives_rim { @life.rim } else { none },
+  }
+}
+
+// She may hold things back, but she never lies.
+pub spec fn is_truthful(reply: Reply, life: Life, lid: Lid) -> Bool {
+  (every remark in reply.remarks { is_true_remark(remark, life) })
+    and (reply.rim is none or reply.rim == life.rim)
+    and (reply.seat is none or reply.seat == lid.seat_on(life.rim))
+}
+
+spec fn is_true_remark(remark: Remark, life: Life) -> Bool {
+  match remark {
+    :tells(fact, _) | :confirms(fact) => life.has(fact)
+    :denies(fact) => not life.has(fact)
+    else => true
+  }
+}
+
+// She states nothing that she isn't open enough for, unless you said it first.
+pub spec fn is_discreet(reply: Reply, letter: Letter) -> Bool {
+  every remark in reply.remarks {
+    if remark.stated() is some(fact) {
+      reply.openness.reaches(fact.needs) or letter.lines.has(:assume(fact))
+    }
+  }
+}
+
+// She answers every question that she's open enough for.
+pub spec fn is_forthcoming(reply: Reply, letter: Letter, life: Life) -> Bool {
+  every line in letter.lines {
+    if line is :ask(topic) and reply.openness.reaches(life.about(topic).needs) {
+      reply.states(life.about(topic))
+    }
+  }
+}
+
+fn is_news_of_bowls(remark: Remark) -> Bool { remark is :tells(fact, _) and fact.topic == :bowls }
+
+fn Writer.would_tell(self, topic: Topic) -> Bool { @openness.reaches(@life.about(topic).needs) }
+
+fn Writer.remark_on(self, line: Line) -> Remark {
+  match line {
+    :ask(topic) => @reply_to_question(topic)
+    :assume(fact) => @reply_to_assumption(fact)
+    :share(_) if @openness == :closed => :ignores
+    :share(news) => :reacts(news, news_landing(news, @life))
+  }
+}
+
+fn Writer.reply_to_question(self, topic: Topic) -> Remark {
+  if not @would_tell(topic) { return :evades(topic) }
+  fact = @life.about(topic)
+  if @told.believes(fact) { :confirms(fact) } else { :tells(fact, :asked) }
+}
+
+// The cooler she is, the less trouble she takes to put you right.
+fn Writer.reply_to_assumption(self, fact: Fact) -> Remark {
+  if @life.has(fact) { return :confirms(fact) }
+  if @openness == :closed { return :ignores }
+  if @openness == :guarded or not @would_tell(fact.topic) { return :denies(fact) }
+  :tells(@life.about(fact.topic), :corrected)
+}
+
+// She adds one thing that you didn't ask, if your news struck a chord or she's confiding anyway.
+fn Writer.afterthought(self, letter: Letter, so_far: [Remark]) -> Remark? {
+  claim if result is some(remark) {
+    remark is :tells(fact, _) and @life.has(fact) and @openness.reaches(fact.needs)
+  }
+
+  untold = Topic.all.filter(topic => @has_news_of(topic, so_far))
+  if untold.first_where(topic => @is_stirred(letter, topic)) is some(topic) {
+    return :tells(@life.about(topic), :in_kind)
+  }
+
+  if @openness != :confiding { return none }
+  stalest = try untold.min_by(topic => @told.note(topic).heard)
+  :tells(@life.about(stalest), :unasked)
+}
+
+fn Writer.has_news_of(self, topic: Topic, so_far: [Remark]) -> Bool {
+  @would_tell(topic)
+    and not @told.believes(@life.about(topic))
+    and not so_far.any(remark => remark.informs_on(topic))
+}
+
+fn Writer.is_stirred(self, letter: Letter, topic: Topic) -> Bool {
+  tone = @life.about(topic).tone
+  @openness != :closed
+    and letter.lines.any(line => line is :share(news) and news.topic == topic and news.tone == tone)
+}
