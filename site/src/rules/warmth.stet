@@ -11,13 +11,13 @@ const parting_fit = 2
 
 // What one line does to her.
 pub table Landing | fit: Int {
-  recognised      | 2
+  recognised      | 3
   chimed          | 2
   repeated        | 1
   asked           | 0
   heard           | 0
   stung           | -2
-  outdated        | -3
+  outdated        | -4
 }
 
 // `earlier` holds the other letters that she remembers.
@@ -59,8 +59,8 @@ fn fit_before(fits: [Int], back: Int) -> Int {
 
 fn openness_at(total: Int) -> Openness {
   if total >= 10 { return :confiding }
-  if total >= 4 { return :warm }
-  if total >= -1 { :guarded } else { :closed }
+  if total >= 3 { return :warm }
+  if total >= -2 { :guarded } else { :closed }
 }
 
 // Only the last three letters count, and fitting better never makes her less open. So she holds no

@@ -21,10 +21,10 @@ test "one stale line outweighs a true one" {
 }
 
 test "each degree of openness begins where it should" {
-  expect openness([0, 0, -2]) == :closed
-  expect openness([0, -1, 0]) == :guarded
-  expect openness([3, 0, 0]) == :guarded
-  expect openness([2, 0, 2]) == :warm
+  expect openness([0, 0, -3]) == :closed
+  expect openness([0, -2, 0]) == :guarded
+  expect openness([2, 0, 0]) == :guarded
+  expect openness([2, 0, 1]) == :warm
   expect openness([3, 3, 3]) == :warm
   expect openness([4, 2, 4]) == :confiding
 }

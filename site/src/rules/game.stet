@@ -1,0 +1,108 @@
+// A whole correspondence. Her life is private to this file until the visit, so nothing that draws
+// the page can give it away.
+import ./answer { Writer, is_discreet, is_forthcoming, is_truthful }
+import ./calendar { Year, letter_count, parting_year }
+import ./drift { life_story }
+import ./facts { Openness, Topic, first_fact }
+import ./letter { Letter }
+import ./lid { Lid }
+import ./life { Life }
+import ./picture { Note, Picture }
+import ./reply { Reply }
+import ./warmth { letter_fit, memory, openness }
+
+pub data Parcel { letter: Letter, lid: Lid }
+
+// One year's post: what you sent, how well the letter fitted her, and what came back.
+pub data Exchange { parcel: Parcel, fit: Int, reply: Reply }
+
+pub type Game {
+  story: List<Life>,
+  pub readonly exchanges: List<Exchange>,
+  pub readonly picture: Picture,
+}
+  claim @story.size == letter_count + 1 and @exchanges.size <= letter_count
+  claim every at, exchange in @exchanges { exchange.reply.year == parting_year + 1 + at }
+  claim every topic: Topic { came_by_post(@picture.note(topic), @exchanges) }
+  // A fact may be out of date, but it was true in the year that it shows.
+  claim every topic: Topic { was_true(@picture.note(topic), @story) }
+
+spec fn came_by_post(note: Note, exchanges: [Exchange]) -> Bool {
+  at = note.learned - parting_year - 1
+  if at < 0 { return note.fact == first_fact(note.fact.topic) }
+  at < exchanges.size and exchanges[at].reply.states(note.fact)
+}
+
+spec fn was_true(note: Note, story: [Life]) -> Bool {
+  story[note.learned - parting_year].has(note.fact)
+}
+
+pub fn Game.new(seed: Int) -> Game {
+  claim result.exchanges.is_empty() and result.picture == Picture.at_parting()
+
+  Game { story: life_story(seed), exchanges: [], picture: Picture.at_parting() }
+}
+
+// The game is saved as its seed and the parcels that you've sent.
+pub fn Game.replay(seed: Int, parcels: [Parcel]) -> Game {
+  claim result.exchanges.size == min(parcels.size, letter_count)
+  claim every at, exchange in result.exchanges { exchange.parcel == parcels[at] }
+
+  var game = Game(seed)
+  for parcel in parcels { game.send(parcel) }
+  game
+}
+
+pub fn Game.is_over(self) -> Bool { @exchanges.size == letter_count }
+
+// The year of her latest letter.
+pub fn Game.latest_year(self) -> Year { parting_year + @exchanges.size }
+
+// Your letters that she'll still have in mind when she reads the next.
+pub fn Game.remembered(self) -> List<Letter> {
+  @exchanges[max(0, @exchanges.size - (memory - 1))..].map(exchange => exchange.parcel.letter)
+}
+
+// Posts a parcel and takes in her answer. After the fortieth it does nothing.
+pub fn Game.send(edit self, parcel: Parcel) {
+  spec sent = old @exchanges.size
+  claim @story == old @story
+  claim if old @is_over() { identical(self, old self) }
+  claim if not old @is_over() {
+    @exchanges.size == sent + 1
+      and @exchanges[..sent] == old @exchanges
+      and @exchanges[sent].parcel == parcel
+  }
+
+  claim if not old @is_over() { @picture == (old @picture).after(@exchanges[sent].reply) }
+  claim if not old @is_over() {
+    @exchanges[sent].fit == letter_fit(parcel.letter, @story[sent + 1], old @remembered())
+      and @exchanges[sent].reply.openness == openness(@exchanges.map(exchange => exchange.fit))
+  }
+
+  claim if not old @is_over() { is_in_character(@exchanges[sent], @story[sent + 1]) }
+
+  if @is_over() { return }
+  life = @story[@exchanges.size + 1]
+  fit = letter_fit(parcel.letter, life, @remembered())
+  var fits = @exchanges.map(exchange => exchange.fit)
+  fits.push(fit)
+  writer = Writer { year: @latest_year() + 1, life, openness: openness(fits), told: @picture }
+  reply = writer.answer(parcel.letter, parcel.lid)
+  @picture = @picture.after(reply)
+  @exchanges.push(Exchange { parcel, fit, reply })
+}
+
+spec fn is_in_character(exchange: Exchange, life: Life) -> Bool {
+  (reply, parcel) = (exchange.reply, exchange.parcel)
+  is_truthful(reply, life, parcel.lid)
+    and is_discreet(reply, parcel.letter)
+    and is_forthcoming(reply, parcel.letter, life)
+}
+
+// Her life in every year from the parting on, which you only see once the last letter is sent.
+pub fn Game.revealed(self) -> List<Life>? {
+  claim if @is_over() { result == @story } else { result is none }
+
+  if @is_over() { @story } else { none }
+}

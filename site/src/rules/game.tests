@@ -1,0 +1,86 @@
+import ./letter { Line }
+
+// Some ways to keep up a correspondence.
+type Habit = attentive | questioning | nostalgic
+
+fn letter_by(habit: Habit, game: Game) -> Letter {
+  questions = fresh_questions(game)
+  match habit {
+    :attentive => Letter.of(safe_assumptions(game) + questions)
+    :questioning => Letter.of(questions)
+    :nostalgic => Letter.of([:assume(:bakery), :assume(:single), questions[0]])
+  }
+}
+
+fn is_fresh(line: Line, game: Game) -> Bool {
+  not game.remembered().any(letter => letter.lines.has(line))
+}
+
+// Questions on what you haven't heard of for longest, leaving out any that she has just dodged.
+fn fresh_questions(game: Game) -> List<Line> {
+  Topic.all
+    .sorted_by(topic => game.picture.note(topic).heard)
+    .map(topic => Line.ask(topic))
+    .filter(line => is_fresh(line, game))
+}
+
+// Up to two things that she told you in her last three letters.
+fn safe_assumptions(game: Game) -> List<Line> {
+  var lines = Topic.all
+    .map(topic => game.picture.note(topic))
+    .filter(note => note.denied is none and game.latest_year() - note.learned < 3)
+    .map(note => Line.assume(note.fact))
+    .filter(line => is_fresh(line, game))
+  lines.truncate(2)
+  lines
+}
+
+fn played(seed: Int, habit: Habit) -> Game {
+  var game = Game(seed)
+  while not game.is_over() {
+    game.send(Parcel { letter: letter_by(habit, game), lid: Lid {} })
+  }
+
+  game
+}
+
+// How many facts of a hundred are right at the end, over ten lives.
+fn percent_known(habit: Habit) -> Int {
+  List
+    .filled_by(10, seed => played(seed, habit))
+    .sum(
+      game => Topic.all.count(topic => game.picture.believes(game.story[letter_count].about(topic)))
+    )
+}
+
+fn percent_of_replies(habit: Habit, wanted: Openness) -> Int {
+  List
+      .filled_by(10, seed => played(seed, habit))
+      .sum(game => game.exchanges.count(exchange => exchange.reply.openness == wanted))
+    / 4
+}
+
+test "listening to her beats questioning her, which beats living in the past" {
+  expect percent_known(:attentive) >= percent_known(:questioning) + 15
+  expect percent_known(:questioning) > percent_known(:nostalgic)
+}
+
+test "she confides in a listener, and closes to someone who writes to the girl she was" {
+  expect percent_of_replies(:attentive, :confiding) >= 25
+  expect percent_of_replies(:nostalgic, :closed) >= 75
+}
+
+test "nothing is revealed until the fortieth letter, and there is no forty-first" (parcel: Parcel) {
+  expect Game.replay(3, List.filled(39, parcel)).revealed() is none
+  game = Game.replay(3, List.filled(41, parcel))
+  expect game.revealed() == life_story(3)
+  expect game.exchanges.size == 40 and game.latest_year() == 1999
+}
+
+test "she remembers your last two letters when she reads the next" {
+  same = Parcel { letter: Letter.of([:assume(:unforgiven)]), lid: Lid {} }
+  blank = Parcel { letter: Letter.blank(), lid: Lid {} }
+  game = Game.replay(3, [same, blank, same])
+  expect game.exchanges.map(exchange => exchange.fit) == [3, 0, 1]
+  expect Game.replay(3, [same, blank, blank, same]).exchanges[3].fit == 3
+}
