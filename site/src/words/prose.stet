@@ -1,0 +1,173 @@
+// Turns the lines of your letter and the remarks of hers into sentences.
+import ../rules/calendar { Year }
+import ../rules/facts { Openness }
+import ../rules/game { Exchange }
+import ../rules/letter { Letter, Line }
+import ../rules/lid { Seat }
+import ../rules/reply { Prompt, Remark, Reply }
+import ./phrases { phrases }
+import ./tidings { WritingYear, tiding }
+import ./wording { wording }
+
+// Whether a passage tells you something, holds something back, or does neither.
+pub type Ink = plain | news | cold
+
+// A paragraph of hers, with the line of yours that it answers. `text` is none if she let that pass.
+pub data Passage { answering: Text? = none, text: Text?, ink: Ink = :plain }
+
+pub data Sheet { year: Year, openness: Openness, passages: List<Passage> }
+
+// How she begins and ends is the surest sign of how she feels.
+pub table greeting(openness: Openness) -> Str {
+  :closed    => "Frances,"
+  :guarded   => "Dear Frances,"
+  :warm      => "Dear Frankie,"
+  :confiding => "My dearest Frankie,"
+}
+
+pub table signature(openness: Openness) -> Str {
+  :closed    => "H."
+  :guarded   => "Yours, Hester"
+  :warm      => "Love, Hess"
+  :confiding => "All my love, always, Hess"
+}
+
+pub fn centimetres(millimetres: Int) -> Text {
+  if millimetres % 10 == 0 {
+    "{millimetres / 10} cm"
+  } else {
+    "{millimetres / 10}.{millimetres % 10} cm"
+  }
+}
+
+pub fn line_text(line: Line, year: WritingYear) -> Text {
+  match line {
+    :ask(topic) => phrases(topic).question
+    :assume(fact) => wording(fact).assumed
+    :share(news) => tiding(year, news.tone).text
+  }
+}
+
+// Her first letter tells you everything in the picture that you start with.
+pub fn first_sheet() -> Sheet {
+  paragraphs = [
+    "Landed! I have a room over a bakery, all to myself: no man, no babies, and my plait intact.",
+    "I've found a red clay like ours, and am making porridge bowls in the old honey glaze, 15 cm across. A pot is for using, so mind that your lids fit.",
+    "I shall never forgive Father for leaving you the pottery and me the barrow. But I'll be home in a year or two, and I shan't change a bit.",
+  ]
+  Sheet {
+    year: 1959,
+    openness: :warm,
+    passages: paragraphs.map(text => Passage { text: Text(text) }),
+  }
+}
+
+pub fn sheet_of(exchange: Exchange) -> Sheet {
+  (reply, letter) = (exchange.reply, exchange.parcel.letter)
+  var passages: List<Passage> = [Passage { text: lid_report(reply) }]
+
+  // Her remarks follow your lines in order, and any after those is her own.
+  for at, remark in reply.remarks {
+    passages.push(Passage {
+      answering: letter.lines.get(at).map(line => line_text(line, reply.year)),
+      text: remark_text(remark, reply, letter),
+      ink: ink_of(remark),
+    })
+  }
+
+  Sheet { year: reply.year, openness: reply.openness, passages }
+}
+
+fn ink_of(remark: Remark) -> Ink {
+  match remark {
+    :tells(_, _) => :news
+    :denies(_) | :evades(_) | :reacts(_, :stung) | :ignores => :cold
+    :confirms(_) | :reacts(_, _) => :plain
+  }
+}
+
+fn remark_text(remark: Remark, reply: Reply, letter: Letter) -> Text? {
+  year = reply.year
+  match remark {
+    :tells(fact, prompt) => "{lead_in(prompt, year)}{wording(fact).news}"
+    :confirms(fact) if letter.lines.has(:assume(fact)) => Text(wording(fact).still)
+    :confirms(fact) => Text(phrases(fact.topic).unchanged)
+    :denies(fact) => Text(phrases(fact.topic).denial)
+    :evades(topic) => Text(phrases(topic).evasion)
+    :reacts(_, :stung) => in_turn(stings, year)
+    :reacts(news, _) => Text(tiding(year, news.tone).retort)
+    :ignores => none
+  }
+}
+
+fn lid_report(reply: Reply) -> Text {
+  report = in_turn(if reply.seat is some(seat) { seat_reports(seat) } else { receipts }, reply.year)
+  rim = reply.rim else return report
+  "{report} This year's bowl is {centimetres(rim)} across."
+}
+
+// Picks by the year, so that she doesn't use the same words two letters running.
+fn in_turn(choices: [Text], year: Year) -> Text { choices[year % choices.size] }
+
+fn lead_in(prompt: Prompt, year: Year) -> Text {
+  match prompt {
+    :asked => ""
+    :corrected => "{in_turn(corrections, year)} "
+    :in_kind => "{in_turn(returns, year)} "
+    :unasked => "{in_turn(confidences, year)} "
+  }
+}
+
+const corrections: List<Text> = [
+  "You're behind the times.",
+  "That was somebody I used to be.",
+  "No, not any more.",
+]
+
+const returns: List<Text> = ["Your news makes me want to tell you mine.", "One for one, then."]
+
+const confidences: List<Text> = [
+  "You didn't ask, but I want you to know.",
+  "I've been saving this for you.",
+  "One more thing, since it's you.",
+]
+
+const stings: List<Text> = [
+  "How nice for you. You couldn't know how that reads here.",
+  "I'm glad that one of us has had luck in that line.",
+  "I had to put your good news down for a day or two.",
+]
+
+const receipts: List<Text> = [
+  "The parcel came. We have had a good deal of rain.",
+  "Your lid arrived unbroken. The weather is seasonable.",
+  "Thank you for the lid. There is not much to report.",
+]
+
+table seat_reports(seat: Seat) -> List<Text> {
+  :falls_in  => [
+    "Your lid was far too small, and went to the bottom like a plug.",
+    "The lid is much too small. I fished it out with tongs.",
+    "Far too small! It lies in the bowl like an egg in a nest.",
+  ]
+  :rattles   => [
+    "Your lid is a little small, and rattles when a lorry goes by.",
+    "The lid's a touch small. It lets the steam out, and one fly in.",
+    "A little small, this lid. It sits down inside the rim and sulks.",
+  ]
+  :fits      => [
+    "Your lid fits. It went on with that small click.",
+    "The lid fits as if we'd been in the same room.",
+    "It fits! I keep taking it off, to put it on again.",
+  ]
+  :overhangs => [
+    "Your lid is a little big, and has eaves.",
+    "The lid's a touch big. It slides off if I shut the door.",
+    "A little big, this lid, like a boy in his father's cap.",
+  ]
+  :swamps    => [
+    "Your lid is far too big. The thing looks like a mushroom.",
+    "The lid is much too big. I lost the bowl under it.",
+    "Far too big! I could shelter a hen beneath the brim.",
+  ]
+}
