@@ -1,4 +1,5 @@
 // A letter of yours, and how little fits in it.
+import json { Json }
 import ./facts { Fact, Tone, Topic }
 
 pub const max_lines = 3
@@ -23,6 +24,8 @@ pub fn Line.subject(self) -> Topic? {
 pub type Letter { pub readonly lines: List<Line> = [] }
   claim @lines.size <= max_lines
   claim @lines.count(line => line.is_question()) <= max_questions
+
+pub Letter is Json
 
 pub fn Letter.blank() -> Letter { Letter {} }
 

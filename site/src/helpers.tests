@@ -1,0 +1,30 @@
+// Most page tests meet the same sister, from seed 1. These are the years in which she first
+// changes.
+//   1960 to 1963  her rim is 15.5, 16, 16 and 16.5 cm
+//   1963          courting, cropped hair, homesick
+//   1964          tenmoku, the villa, pots are for money, and a rim of 17 cm
+//   1965          soup bowls of 20 cm, married, a baby
+import json
+import test_tabs { BrowserTab, open_blank_tab }
+import ./rules/game { Parcel }
+import ./rules/letter { Letter, Line }
+import ./rules/lid { Lid }
+import ./rules/progress { Progress }
+
+pub fn parcel(lines: [Line], lid: Lid = Lid {}) -> Parcel {
+  Parcel { letter: Letter.of(lines), lid }
+}
+
+// Opens the page on a correspondence in which these parcels have been sent already.
+pub fn open_after(sent: List<Parcel>) -> BrowserTab {
+  tab = open_blank_tab()
+  tab.store(:local, "correspondence", json.encode(Progress { seed: 1, sent }))
+  tab.visit("/")
+  tab
+}
+
+// Ticks these controls, and posts the parcel.
+pub fn send(tab: BrowserTab, choices: [Str]) {
+  for choice in choices { tab.click(choice) }
+  tab.click("Post the parcel")
+}

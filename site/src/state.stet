@@ -1,0 +1,20 @@
+// The page's state. Only your own choices are stored, and the rest is worked out from them.
+import storage
+import ./rules/game { Game }
+import ./rules/letter { Line }
+import ./rules/progress { Progress }
+
+live saved = storage.slot("correspondence", Progress {})
+live seed = @saved.value.seed
+live sent = @saved.value.sent
+
+pub live has_begun = @seed is not none
+pub live game = Game.replay(@seed else 0, @sent)
+pub live letter = @saved.value.letter
+pub live lid = @saved.value.lid
+
+pub fn begin() { @saved.set(Progress { seed: Random.below(1_000_000_000) }) }
+
+pub fn toggle(line: Line) { @saved.change(it => it.letter.toggle(line)) }
+
+pub fn post() { @saved.change(it => it.post()) }

@@ -1,0 +1,36 @@
+// Where you spend the forty years: her last letter, your picture of her, and your next letter.
+import icons { Icon }
+import ../rules/calendar { last_year }
+import ../state
+import ../words/prose { first_sheet, sheet_of }
+import ./draft { Draft }
+import ./her_letter { HerLetter }
+import ./notes { Notes }
+
+pub view Desk() {
+  live sheet = state.game.exchanges.last().map(sheet_of) else first_sheet()
+  live year = min(state.game.latest_year() + 1, last_year)
+
+  fn post() {
+    state.post()
+    Window.focus("latest")
+  }
+
+  <main class="desk">
+    <section id="latest" tabindex="-1" aria-label="Her latest letter">
+      <h2 class="caption">"Her letter"</h2>
+      <HerLetter key={@sheet.year} sheet={@sheet}/>
+    </section>
+    <section>
+      <h2 class="caption">"Your picture of her"</h2>
+      <div class="picture"><Notes picture={state.game.picture}/></div>
+    </section>
+    <section class="parcel">
+      <h2 class="caption">"Your parcel"</h2>
+      <Draft year={@year}/>
+      <button class="primary post" disabled={state.letter.lines.is_empty()} on.click={post()}>
+        <Icon name={icons.ship}/>"Post the parcel"
+      </button>
+    </section>
+  </main>
+}

@@ -1,0 +1,95 @@
+import test_tabs { css, open_tab }
+import ../helpers { open_after, parcel, send }
+import ../rules/game { Parcel }
+
+with test_tabs
+
+// Three letters that fit her well, written before anything has changed.
+fn good_start() -> List<Parcel> {
+  [
+    parcel([:assume(:honey), :assume(:bakery)]),
+    parcel([:assume(:red_clay), :assume(:single)]),
+    parcel([:assume(:plait), :assume(:for_use)]),
+  ]
+}
+
+test "every fact begins dated 1959" {
+  tab = open_after([])
+  expect tab.texts(css(".note .year")) == List.filled(10, Text("1959"))
+  expect tab.texts(css(".note-house .summary")) == ["A room over a bakery"]
+  expect tab.texts(css(".sore")).size == 1 and tab.is_visible(css(".note-father .sore"))
+}
+
+test "a letter has room for three lines, and only two questions" {
+  tab = open_after([])
+  tab.click("Ask: Bowls")
+  tab.click("Ask: Heart")
+  expect tab.is_disabled("Ask: Clay") and not tab.is_disabled("Assume: Clay")
+  tab.click("Assume: Home")
+  expect tab.is_disabled("Assume: Clay") and tab.is_disabled(css(".offer-glad"))
+  expect tab.texts(css(".written span")) == [
+    "What bowls are you making, and how wide?",
+    "And your heart, Hess? Who has it?",
+    "I hope it's snug over the bakery.",
+  ]
+
+  tab.click("Strike out: And your heart, Hess? Who has it?")
+  tab.click(css(".offer-sore"))
+  expect tab.texts(css(".written span"))[2]
+    == "I still lay Father's place at table, and then feel a fool."
+}
+
+test "her answer dates the facts that it gives, and leaves the rest as they were" {
+  tab = open_after(good_start())
+  send(tab, ["Ask: Heart", "Ask: Bowls", "Assume: Glaze"])
+  expect tab.texts(css(".greeting")) == ["My dearest Frankie,"]
+  expect tab.texts(css(".postmark b")) == ["1963"] and tab.is_visible("Devon, 1964")
+  expect tab.texts(css(".note .year"))
+    == ["1959", "1959", "1959", "1959", "1963", "1959", "1959", "1959", "1959", "1963"]
+  expect tab.texts(css(".fresh .summary")) == ["Walking out with Tom", "Sick for home"]
+  expect tab.texts(css(".note-bowls .aside")) == ["16.5 cm in 1963", "still so in 1963"]
+
+  // She has cut her hair too, but she hasn't said so.
+  expect tab.texts(css(".note-looks .summary")) == ["A long dark plait"]
+}
+
+test "writing to who she used to be makes her guarded, and then closed" {
+  tab = open_after(List.filled(3, parcel([:ask(:clay)])) + [parcel([:assume(:red_clay)])])
+  send(tab, ["Assume: Home", "Ask: Heart"])
+  expect tab.texts(css(".mood b")) == ["guarded"]
+  expect tab.texts(css(".ink-cold")) == [
+    "I don't live there. Your parcel was sent on.",
+    "I don't think that's a thing for a letter.",
+  ]
+  expect tab.texts(css(".note-house s")) == ["A room over a bakery"]
+  expect tab.texts(css(".note-house .since")) == ["no longer so in 1964"]
+
+  send(tab, ["Assume: Looks"])
+  expect tab.texts(css(".greeting")) == ["Frances,"] and tab.texts(css(".signature")) == ["H."]
+  expect tab.is_visible("She says nothing about this.")
+  expect tab.count(css(".note-looks s")) == 0
+}
+
+test "a blank letter can't be posted, so a double click costs no year" {
+  tab = open_after([])
+  expect tab.is_disabled("Post the parcel")
+  tab.click("Ask: Clay")
+  tab.double_click("Post the parcel")
+  expect tab.is_visible("Devon, 1961")
+}
+
+test "posting moves the focus to her answer" {
+  tab = open_after([])
+  send(tab, ["Ask: Clay"])
+  expect tab.is_focused(css("#latest"))
+}
+
+test "a half-written letter survives a reload, and is the same in a second tab" {
+  tab = open_after(good_start())
+  tab.click("Ask: Clay")
+  tab.reload()
+  expect tab.texts(css(".written span")) == ["What clay have you got under your nails?"]
+  other = open_tab("/")
+  other.click("Post the parcel")
+  expect tab.is_visible("Devon, 1964") and tab.is_disabled("Post the parcel")
+}

@@ -1,0 +1,45 @@
+.draft { padding: 0.8rem 1rem; background: var(--paper); box-shadow: var(--lift); border-radius: 3px }
+
+header { display: flex; justify-content: space-between; align-items: baseline; font: italic 1.2rem var(--font-serif) }
+.dateline { font-size: 0.95rem; color: var(--pencil) }
+
+ol { margin: 0.2rem 0 0.7rem; padding: 0; list-style: none }
+
+li {
+  display: flex;
+  justify-content: space-between;
+  align-items: center;
+  min-height: 2.5rem;
+  margin: 0;
+  border-bottom: 1px solid #cdd8e0;
+}
+
+.written span { font: italic 1.03rem/1.15 var(--font-serif); animation: write 0.5s ease-out }
+.written button { flex: none }
+.blank { font-size: 0.8rem; color: var(--pencil) }
+
+.news { display: grid; gap: 0.3rem }
+h3 { font: 0.76rem var(--font-sans); color: var(--pencil) }
+
+.offer {
+  display: grid;
+  grid-template-columns: auto 1fr;
+  align-items: center;
+  gap: 0.6rem;
+  padding: 0.3rem 0.6rem;
+  border: 1px solid #c9b999;
+  border-radius: var(--radius);
+  text-align: left;
+  white-space: normal;
+}
+
+.offer:enabled:hover { background: #f1e7d0 }
+.offer:disabled { opacity: 0.5 }
+.offer[aria-pressed="true"]:enabled { background: var(--ink); border-color: var(--ink); color: var(--paper) }
+.offer small { display: block; color: inherit; opacity: 0.78; font-size: 0.68rem; line-height: 1.3 }
+.tiding { display: block; font: 0.95rem/1.15 var(--font-serif) }
+
+@keyframes write {
+  from { clip-path: inset(0 100% 0 0) }
+  to { clip-path: inset(0) }
+}

@@ -1,0 +1,74 @@
+// Your picture of her as a list of dated facts, each of which you can ask about or assume.
+import icons { Icon }
+import ../rules/facts { Topic }
+import ../rules/letter { Line }
+import ../rules/picture { Note, Picture }
+import ../state
+import ../words/phrases { phrases }
+import ../words/prose { centimetres }
+import ../words/wording { wording }
+
+pub view Notes(picture: Picture) {
+  live latest = state.game.latest_year()
+
+  <ul class="notes">
+    for topic in Topic.all {
+      note = picture.note(topic)
+      label = phrases(topic).label
+      <li
+        class="note note-{topic.name}"
+        class.fresh={note.learned == @latest and not state.game.exchanges.is_empty()}
+      >
+        <div class="what">
+          <small>
+            <span class="topic">{label}</span>
+            if topic == :bowls {
+              <span class="aside">
+                "{centimetres(picture.measure.rim)} in {picture.measure.learned}"
+              </span>
+            }
+            if postscript(note) is some(text) { <span class="aside since">{text}</span> }
+          </small>
+          <Summary note={note}/>
+        </div>
+        <span class="year" title="The year that you learned it">"{note.learned}"</span>
+        <Choice line={:ask(topic)} name="Ask: {label}">"Ask"</Choice>
+        <Choice line={:assume(note.fact)} name="Assume: {label}">"Assume"</Choice>
+      </li>
+    }
+  </ul>
+}
+
+fn postscript(note: Note) -> Text? {
+  if note.denied is some(year) { return "no longer so in {year}" }
+  if note.heard > note.learned { "still so in {note.heard}" } else { none }
+}
+
+view Summary(note: Note) {
+  <p class="summary">
+    if note.denied is none {
+      {wording(note.fact).summary}
+    } else {
+      <s>{wording(note.fact).summary}</s>
+    }
+    if note.fact.tone == :sore {
+      <span class="sore" role="img" aria-label="A sore subject" title="A sore subject">
+        <Icon name={icons.cloud_rain}/>
+      </span>
+    }
+  </p>
+}
+
+view Choice(line: Line, name: Str, children: view()) {
+  live is_written = state.letter.lines.has(line)
+
+  <button
+    class="small"
+    aria-label={name}
+    aria-pressed={@is_written}
+    disabled={not @is_written and not state.letter.has_room_for(line)}
+    on.click={state.toggle(line)}
+  >
+    children()
+  </button>
+}
