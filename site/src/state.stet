@@ -2,6 +2,7 @@
 import storage
 import ./rules/game { Game }
 import ./rules/letter { Line }
+import ./rules/lid { Lid }
 import ./rules/progress { Progress }
 
 live saved = storage.slot("correspondence", Progress {})
@@ -16,5 +17,7 @@ pub live lid = @saved.value.lid
 pub fn begin() { @saved.set(Progress { seed: Random.below(1_000_000_000) }) }
 
 pub fn toggle(line: Line) { @saved.change(it => it.letter.toggle(line)) }
+
+pub fn shape(lid: Lid) { @saved.change(it => it.lid = lid) }
 
 pub fn post() { @saved.change(it => it.post()) }

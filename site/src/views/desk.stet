@@ -6,6 +6,7 @@ import ../words/prose { first_sheet, sheet_of }
 import ./draft { Draft }
 import ./her_letter { HerLetter }
 import ./notes { Notes }
+import ./wheel { Wheel }
 
 pub view Desk() {
   live sheet = state.game.exchanges.last().map(sheet_of) else first_sheet()
@@ -28,6 +29,7 @@ pub view Desk() {
     <section class="parcel">
       <h2 class="caption">"Your parcel"</h2>
       <Draft year={@year}/>
+      <Wheel picture={state.game.picture}/>
       <button class="primary post" disabled={state.letter.lines.is_empty()} on.click={post()}>
         <Icon name={icons.ship}/>"Post the parcel"
       </button>

@@ -3,7 +3,7 @@ import ../rules/calendar { Year }
 import ../rules/facts { Openness }
 import ../rules/game { Exchange }
 import ../rules/letter { Letter, Line }
-import ../rules/lid { Seat }
+import ../rules/lid { Glaze, Seat }
 import ../rules/reply { Prompt, Remark, Reply }
 import ./phrases { phrases }
 import ./tidings { WritingYear, tiding }
@@ -39,6 +39,8 @@ pub fn centimetres(millimetres: Int) -> Text {
     "{millimetres / 10}.{millimetres % 10} cm"
   }
 }
+
+pub fn glaze_name(glaze: Glaze) -> Text { glaze.name.replace("_", " ") }
 
 pub fn line_text(line: Line, year: WritingYear) -> Text {
   match line {

@@ -1,0 +1,28 @@
+.wheel {
+  position: relative;
+  padding: 0.3rem 0.7rem 0.6rem;
+  background: var(--paper);
+  box-shadow: var(--lift);
+  border-radius: 3px;
+}
+
+.wheel > svg { display: block; width: 100%; max-height: 11rem; mask: linear-gradient(#000 78%, transparent) }
+
+.known { margin-top: -0.3rem; font-size: 0.76rem; color: var(--pencil); text-align: center }
+
+.size { display: flex; align-items: center; gap: 0.2rem }
+.size input { flex: 1; min-width: 0 }
+output { width: 4rem; font: 600 1.05rem var(--font-serif); text-align: right }
+
+.finish, .finish > div { display: flex; flex-wrap: wrap; align-items: center; gap: 0.3rem }
+.finish { justify-content: space-between; margin-top: 0.2rem }
+
+.finish button { width: 1.55rem; height: 1.55rem; min-height: 0; padding: 0; border-radius: 50% }
+.swatch { border: 1px solid #3a2a1c66 }
+.knob-choice { color: var(--pencil) }
+.knob-choice svg { display: block; width: 100%; height: 100% }
+.finish [aria-pressed="true"] { box-shadow: 0 0 0 2px var(--paper), 0 0 0 3.5px var(--ink); color: var(--ink) }
+
+@media (pointer: coarse) {
+  .finish button { width: 2.2rem; height: 2.2rem }
+}

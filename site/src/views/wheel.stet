@@ -1,0 +1,82 @@
+// Where you throw this year's lid, over the bowl that you believe she's making.
+import icons { Icon }
+import ../art/colours { glaze_colour }
+import ../art/pottery { BowlGhost, KnobShape, LidShape, pictured_bowl }
+import ../rules/facts { Fact }
+import ../rules/lid { Glaze, Knob, Lid }
+import ../rules/life { Width, narrowest, widest }
+import ../rules/picture { Picture }
+import ../state
+import ../words/prose { centimetres, glaze_name }
+
+const step = 5
+
+fn resize(millimetres: Int) {
+  width = Width.of(millimetres) else return
+  state.shape(Lid { ..state.lid, width })
+}
+
+pub view Wheel(picture: Picture) {
+  live width = state.lid.width
+  live measure = picture.measure
+
+  <div class="wheel">
+    <svg viewBox="-190 -90 380 150" role="img" aria-label="Your lid, {centimetres(@width)} across">
+      <BowlGhost bowl={pictured_bowl(picture)}/>
+      <LidShape lid={state.lid}/>
+    </svg>
+    <p class="known">"Her bowl was {centimetres(@measure.rim)} in {@measure.learned}"</p>
+    <div class="size">
+      <button class="ghost icon small" aria-label="Narrower" on.click={resize(@width - step)}>
+        <Icon name={icons.minus}/>
+      </button>
+      <input
+        type="range"
+        aria-label="Width of the lid"
+        aria-valuetext={centimetres(@width)}
+        min={narrowest}
+        max={widest}
+        step={step}
+        value={Int(@width)}
+        on.input={resize(value)}
+      />
+      <button class="ghost icon small" aria-label="Wider" on.click={resize(@width + step)}>
+        <Icon name={icons.plus}/>
+      </button>
+      <output>{centimetres(@width)}</output>
+    </div>
+    <div class="finish"><Glazes/><Knobs/></div>
+  </div>
+}
+
+view Glazes() {
+  <div role="group" aria-label="Glaze">
+    for glaze in Fact.all.filter_map(fact => Glaze.of(fact)) {
+      <button
+        class="plain swatch"
+        style.background-color={glaze_colour(glaze)}
+        aria-label={glaze_name(glaze)}
+        title={glaze_name(glaze)}
+        aria-pressed={state.lid.glaze == glaze}
+        on.click={state.shape(Lid { ..state.lid, glaze })}
+      ></button>
+    }
+  </div>
+}
+
+view Knobs() {
+  <div role="group" aria-label="Knob">
+    for knob in Knob.all {
+      <button
+        class="plain knob-choice"
+        aria-label="{knob.name} knob"
+        aria-pressed={state.lid.knob == knob}
+        on.click={state.shape(Lid { ..state.lid, knob })}
+      >
+        <svg viewBox="-24 -36 48 48" aria-hidden="true" fill="currentColor">
+          <KnobShape knob={knob}/>
+        </svg>
+      </button>
+    }
+  </div>
+}
