@@ -1,5 +1,6 @@
 // Where you spend the forty years: her last letter, your picture of her, and your next letter.
 import icons { Icon }
+import ../art/portrait { Likeness, Portrait }
 import ../rules/calendar { last_year }
 import ../state
 import ../words/prose { first_sheet, sheet_of }
@@ -11,6 +12,7 @@ import ./wheel { Wheel }
 pub view Desk() {
   live sheet = state.game.exchanges.last().map(sheet_of) else first_sheet()
   live year = min(state.game.latest_year() + 1, last_year)
+  live likeness = Likeness.from_picture(state.game.picture, @sheet.year, @sheet.openness)
 
   fn post() {
     state.post()
@@ -24,7 +26,10 @@ pub view Desk() {
     </section>
     <section>
       <h2 class="caption">"Your picture of her"</h2>
-      <div class="picture"><Notes picture={state.game.picture}/></div>
+      <div class="picture">
+        <Portrait likeness={@likeness} label="Hester as you picture her. Old news is faded."/>
+        <Notes picture={state.game.picture}/>
+      </div>
     </section>
     <section class="parcel">
       <h2 class="caption">"Your parcel"</h2>

@@ -1,0 +1,27 @@
+import test_tabs { css }
+import ../helpers { open_after, parcel, send }
+
+with test_tabs
+
+test "the drawing shows what she has told you, and not what is so" {
+  // By 1965 she has moved, married and had a baby, and you've asked only about her clay.
+  tab = open_after(List.filled(5, parcel([:ask(:clay)])))
+  send(tab, ["Ask: Children"])
+  expect tab.attribute(css(".part-young"), "data-fact") == "baby"
+  expect tab.attribute(css(".part-house"), "data-fact") == "bakery"
+  expect tab.count(css(".part-looks .hair-plait")) == 1
+  expect tab.count(css(".part-heart .figure")) == 0
+
+  send(tab, ["Ask: Heart", "Ask: Looks"])
+  expect tab.count(css(".part-looks .hair-pixie")) == 1
+  expect tab.count(css(".part-heart .figure")) == 1
+}
+
+test "a fact fades while she doesn't mention it, but never out of sight" {
+  tab = open_after(List.filled(5, parcel([:ask(:clay)])))
+  expect tab.attribute(css(".part-clay"), "opacity") == "1.00"
+  expect tab.attribute(css(".part-house"), "opacity") == "0.70"
+
+  later = open_after(List.filled(30, parcel([:ask(:clay)])))
+  expect later.attribute(css(".part-house"), "opacity") == "0.36"
+}
