@@ -1,6 +1,9 @@
 .desk {
   display: grid;
-  grid-template-columns: minmax(0, 1fr) minmax(0, 1.28fr) minmax(0, 1.02fr);
+  grid-template:
+    "latest pictured parcel" auto
+    "sent pictured parcel" 1fr
+    / minmax(0, 1.04fr) minmax(0, 1.24fr) minmax(0, 1.04fr);
   gap: 1.25rem 1.5rem;
   align-items: start;
   max-width: 88rem;
@@ -9,16 +12,19 @@
 }
 
 section { display: grid; gap: 0.5rem; scroll-margin-top: 5rem }
+#latest { grid-area: latest }
+.pictured { grid-area: pictured }
+.parcel { grid-area: parcel }
+.sent { grid-area: sent }
 
 .picture { background: var(--paper); box-shadow: var(--lift); border-radius: 3px; overflow: hidden }
 
 .post { min-height: 2.6rem; font-size: 1rem }
 
 @media (max-width: 68rem) {
-  .desk { grid-template-columns: minmax(0, 1.15fr) minmax(0, 1fr) }
-  #latest { grid-column: 1 / -1 }
+  .desk { grid-template: "latest latest" "pictured parcel" "sent sent" / minmax(0, 1.15fr) minmax(0, 1fr) }
 }
 
 @media (max-width: 46rem) {
-  .desk { grid-template-columns: minmax(0, 1fr); padding-inline: 0.75rem }
+  .desk { grid-template: "latest" "pictured" "parcel" "sent" / minmax(0, 1fr); padding-inline: 0.75rem }
 }

@@ -6,6 +6,7 @@ import ../state
 import ../words/prose { first_sheet, sheet_of }
 import ./draft { Draft }
 import ./her_letter { HerLetter }
+import ./lid_shelf { LidShelf }
 import ./notes { Notes }
 import ./wheel { Wheel }
 
@@ -24,7 +25,7 @@ pub view Desk() {
       <h2 class="caption">"Her letter"</h2>
       <HerLetter key={@sheet.year} sheet={@sheet}/>
     </section>
-    <section>
+    <section class="pictured">
       <h2 class="caption">"Your picture of her"</h2>
       <div class="picture">
         <Portrait likeness={@likeness} label="Hester as you picture her. Old news is faded."/>
@@ -38,6 +39,10 @@ pub view Desk() {
       <button class="primary post" disabled={state.letter.lines.is_empty()} on.click={post()}>
         <Icon name={icons.ship}/>"Post the parcel"
       </button>
+    </section>
+    <section class="sent">
+      <h2 class="caption">"Lids you've sent"</h2>
+      <LidShelf exchanges={state.game.exchanges}/>
     </section>
   </main>
 }
