@@ -1,0 +1,47 @@
+import ./game { Parcel }
+import ./letter { Letter, News }
+import ./lid { Lid }
+
+// The answers here were worked out by hand from a printout of the life that seed 1 gives.
+fn visit_after(parcels: [Parcel]) -> Visit {
+  Visit.after(Game.replay(1, parcels)) else panic("it isn't over")
+}
+
+const about_the_house = Parcel { letter: Letter.of([:ask(:house)]), lid: Lid { width: 200 } }
+const about_the_clay = Parcel { letter: Letter.of([:ask(:clay)]), lid: Lid { width: 200 } }
+
+test "the reckoning counts what's right, even by luck" {
+  visit = visit_after(List.filled(40, about_the_house))
+
+  // She has come back round to honey glaze and useful pots without saying so.
+  expect Topic.all.filter(topic => visit.is_right_about(topic)) == [:glaze, :house, :pots]
+  expect visit.facts_right() == 3 and visit.lids_that_fit() == 4 and visit.news_shared() == 0
+  expect visit.changes().size == 7 + 7 + 6 + 4 + 6 + 5 + 6 + 7 + 5 + 5
+  expect visit.changes().count(chapter => chapter.heard is not none) == 4
+}
+
+test "a chapter is heard from the year that she tells you, or never" {
+  visit = visit_after(
+    List.filled(15, about_the_clay) + [about_the_house] + List.filled(24, about_the_clay)
+  )
+  expect visit.chapters(:house) == [
+    Chapter { fact: :bakery, from: 1959, to: 1963, heard: 1959 },
+    Chapter { fact: :villa, from: 1964, to: 1971, heard: none },
+    Chapter { fact: :valley, from: 1972, to: 1980, heard: 1975 },
+    Chapter { fact: :beach, from: 1981, to: 1992, heard: none },
+    Chapter { fact: :villa, from: 1993, to: 1999, heard: none },
+  ]
+  expect visit.chapters(:house).map(chapter => chapter.years_unheard()) == [0, 8, 3, 12, 7]
+}
+
+test "a secret that she has told isn't among the unposted ones" {
+  expect visit_after(List.filled(40, about_the_house)).unposted().size == 18
+
+  // Good news of your own, and a true line, leave her warm enough to speak of Tom in 1963.
+  warming = Letter.of([:assume(:honey), :share(News { topic: :heart, tone: :glad })])
+  parcels =
+    List.filled(4, Parcel { letter: warming, lid: Lid {} }) + List.filled(36, about_the_house)
+  visit = visit_after(parcels)
+  expect visit.news_shared() == 4
+  expect visit.unposted().size == 17 and visit.unposted()[0].fact == :homesick
+}
