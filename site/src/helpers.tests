@@ -28,3 +28,12 @@ pub fn send(tab: BrowserTab, choices: [Str]) {
   for choice in choices { tab.click(choice) }
   tab.click("Post the parcel")
 }
+
+// Opens the visit, after forty letters that asked only where she lived. Every lid was 20 cm across,
+// except for one of 6 cm in 1960 and one of 32 cm in 1961.
+pub fn open_visit() -> BrowserTab {
+  widths = [60, 320] + List.filled(38, 200)
+  tab = open_after(widths.map(width => parcel([:ask(:house)], lid: Lid { width })))
+  tab.click("Go and see her")
+  tab
+}

@@ -4,6 +4,7 @@ import ./rules/game { Game }
 import ./rules/letter { Line }
 import ./rules/lid { Lid }
 import ./rules/progress { Progress }
+import ./rules/visit { Visit }
 
 live saved = storage.slot("correspondence", Progress {})
 live seed = @saved.value.seed
@@ -13,6 +14,7 @@ pub live has_begun = @seed is not none
 pub live game = Game.replay(@seed else 0, @sent)
 pub live letter = @saved.value.letter
 pub live lid = @saved.value.lid
+pub live visit = if @saved.value.has_arrived { Visit.after(@game) } else { none }
 
 pub fn begin() { @saved.set(Progress { seed: Random.below(1_000_000_000) }) }
 
@@ -21,3 +23,5 @@ pub fn toggle(line: Line) { @saved.change(it => it.letter.toggle(line)) }
 pub fn shape(lid: Lid) { @saved.change(it => it.lid = lid) }
 
 pub fn post() { @saved.change(it => it.post()) }
+
+pub fn arrive() { @saved.change(it => it.has_arrived = true) }

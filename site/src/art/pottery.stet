@@ -34,6 +34,12 @@ fn Bowl.depth(self) -> F64 { F64(@rim) * depth_to_width(@kind) }
 
 pub fn Bowl.height(self) -> F64 { @depth() + foot_height - 2.0 }
 
+// How far down the bowl has narrowed to this width.
+pub fn Bowl.depth_where(self, width: Width) -> F64 {
+  share = min(1.0, F64(width) / F64(@rim))
+  @depth() * (1.0 - share * share).sqrt()
+}
+
 table depth_to_width(kind: Fact) -> F64 {
   :tea_bowls                   => 0.7
   :salt_bowls or :mixing_bowls => 0.54

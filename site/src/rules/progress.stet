@@ -11,6 +11,7 @@ pub data Progress {
   sent: List<Parcel> = [],
   letter: Letter = Letter.blank(),
   lid: Lid = Lid {},
+  has_arrived: Bool = false,
 }
 
 pub Progress is Json

@@ -1,9 +1,9 @@
 // Where you spend the forty years: her last letter, your picture of her, and your next letter.
 import icons { Icon }
 import ../art/portrait { Likeness, Portrait }
-import ../rules/calendar { last_year }
 import ../state
 import ../words/prose { first_sheet, sheet_of }
+import ../words/tidings { WritingYear }
 import ./draft { Draft }
 import ./her_letter { HerLetter }
 import ./lid_shelf { LidShelf }
@@ -12,13 +12,7 @@ import ./wheel { Wheel }
 
 pub view Desk() {
   live sheet = state.game.exchanges.last().map(sheet_of) else first_sheet()
-  live year = min(state.game.latest_year() + 1, last_year)
   live likeness = Likeness.from_picture(state.game.picture, @sheet.year, @sheet.openness)
-
-  fn post() {
-    state.post()
-    Window.focus("latest")
-  }
 
   <main class="desk">
     <section id="latest" tabindex="-1" aria-label="Her latest letter">
@@ -33,16 +27,36 @@ pub view Desk() {
       </div>
     </section>
     <section class="parcel">
-      <h2 class="caption">"Your parcel"</h2>
-      <Draft year={@year}/>
-      <Wheel picture={state.game.picture}/>
-      <button class="primary post" disabled={state.letter.lines.is_empty()} on.click={post()}>
-        <Icon name={icons.ship}/>"Post the parcel"
-      </button>
+      if state.game.is_over() { <Departure/> } else { <Packing year={@sheet.year + 1}/> }
     </section>
     <section class="sent">
       <h2 class="caption">"Lids you've sent"</h2>
       <LidShelf exchanges={state.game.exchanges}/>
     </section>
   </main>
+}
+
+view Packing(year: WritingYear) {
+  fn post() {
+    state.post()
+    Window.focus("latest")
+  }
+
+  <h2 class="caption">"Your parcel"</h2>
+  <Draft year={year}/>
+  <Wheel picture={state.game.picture}/>
+  <button class="primary post" disabled={state.letter.lines.is_empty()} on.click={post()}>
+    <Icon name={icons.ship}/>"Post the parcel"
+  </button>
+}
+
+view Departure() {
+  <h2 class="caption">"Your ticket"</h2>
+  <div class="ticket">
+    <p>"Forty lids, and forty letters. The kiln is cold and your case is in the hall."</p>
+    <p>"Take a last look at your picture of her. You're about to meet the original."</p>
+    <button class="primary post" on.click={state.arrive()}>
+      <Icon name={icons.plane}/>"Go and see her"
+    </button>
+  </div>
 }

@@ -32,8 +32,10 @@ pub view Notes(picture: Picture) {
           <Summary note={note}/>
         </div>
         <span class="year" title="The year that you learned it">"{note.learned}"</span>
-        <Choice line={:ask(topic)} name="Ask: {label}">"Ask"</Choice>
-        <Choice line={:assume(note.fact)} name="Assume: {label}">"Assume"</Choice>
+        if not state.game.is_over() {
+          <Choice line={:ask(topic)} name="Ask: {label}">"Ask"</Choice>
+          <Choice line={:assume(note.fact)} name="Assume: {label}">"Assume"</Choice>
+        }
       </li>
     }
   </ul>

@@ -1,0 +1,51 @@
+// The visit: your picture of her beside the woman, above the shelf.
+import ../art/portrait { Likeness, Portrait }
+import ../rules/calendar { last_year, letter_count }
+import ../rules/facts { Topic }
+import ../rules/visit { Visit }
+import ../words/ending { recognition, title, welcome }
+import ./pot_shelf { PotShelf }
+
+pub view Meeting(visit: Visit) {
+  live right = visit.facts_right()
+  live changes = visit.changes()
+
+  <main class="meeting">
+    <header tabindex="-1" autofocus>
+      <p class="caption">"Nelson, January {last_year + 1}"</p>
+      <h2>{title(@right)}</h2>
+      <p class="story">"{welcome(visit.welcome())} {recognition(@right)}"</p>
+    </header>
+    <div class="likenesses">
+      <figure class="pictured">
+        <Portrait
+          likeness={Likeness.from_picture(visit.picture, last_year, visit.welcome())}
+          label="Hester as you picture her"
+        />
+        <figcaption>"Your picture of her"</figcaption>
+      </figure>
+      <figure class="woman">
+        <Portrait
+          likeness={Likeness.from_life(visit.woman(), visit.welcome())}
+          label="Hester as she is"
+        />
+        <figcaption>"Hester"</figcaption>
+      </figure>
+    </div>
+    <PotShelf visit={visit}/>
+    <dl>
+      <Tally count={@right} total={Topic.all.size} label="things you had right"/>
+      <Tally
+        count={@changes.count(chapter => chapter.heard is not none)}
+        total={@changes.size}
+        label="changes you heard of"
+      />
+      <Tally count={visit.lids_that_fit()} total={letter_count} label="lids that fit"/>
+      <Tally count={visit.news_shared()} total={letter_count} label="letters with news of you"/>
+    </dl>
+  </main>
+}
+
+view Tally(count: Int, total: Int, label: Str) {
+  <div><dt>{label}</dt><dd><b>"{count}"</b>" of {total}"</dd></div>
+}
