@@ -1,15 +1,19 @@
+import widgets/dialog
 import ./state
+import ./views/cover { Cover }
 import ./views/desk { Desk }
+import ./views/masthead { Masthead }
 import ./views/meeting { Meeting }
 
+// The page is all paper and clay, so it stays light whatever the device prefers.
 view Page() {
   <div class="light page">
-    if state.visit is some(visit) {
-      <Meeting visit={visit}/>
-    } else if state.has_begun {
-      <Desk/>
+    if state.has_begun {
+      <Masthead/>
+      if state.visit is some(visit) { <Meeting visit={visit}/> } else { <Desk/> }
     } else {
-      <button on.click={state.begin()}>"Begin"</button>
+      <Cover/>
     }
+    <dialog.ConfirmDialog/>
   </div>
 }

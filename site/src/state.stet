@@ -25,3 +25,5 @@ pub fn shape(lid: Lid) { @saved.change(it => it.lid = lid) }
 pub fn post() { @saved.change(it => it.post()) }
 
 pub fn arrive() { @saved.change(it => it.has_arrived = true) }
+
+pub fn forget() { @saved.set(Progress {}) }

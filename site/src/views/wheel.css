@@ -6,9 +6,9 @@
   border-radius: 3px;
 }
 
-.wheel > svg { display: block; width: 100%; max-height: 11rem; mask: linear-gradient(#000 78%, transparent) }
+.wheel > svg { display: block; width: 100%; max-height: 12rem; mask: linear-gradient(#000 84%, transparent) }
 
-.known { margin-top: -0.3rem; font-size: 0.76rem; color: var(--pencil); text-align: center }
+.known { font-size: 0.76rem; color: var(--pencil); text-align: center }
 
 .size { display: flex; align-items: center; gap: 0.2rem }
 .size input { flex: 1; min-width: 0 }

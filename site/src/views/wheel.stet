@@ -21,7 +21,7 @@ pub view Wheel(picture: Picture) {
   live measure = picture.measure
 
   <div class="wheel">
-    <svg viewBox="-190 -90 380 150" role="img" aria-label="Your lid, {centimetres(@width)} across">
+    <svg viewBox="-190 -92 380 190" role="img" aria-label="Your lid, {centimetres(@width)} across">
       <BowlGhost bowl={pictured_bowl(picture)}/>
       <LidShape lid={state.lid}/>
     </svg>

@@ -1,0 +1,49 @@
+// How to play, in short for the first screen and in full for the dialog.
+import widgets/dialog
+
+pub view WaysToWrite() {
+  <dl class="ways">
+    <div>
+      <dt>"Ask"</dt>
+      <dd>"She may tell you what has changed. But questions alone won’t keep her close."</dd>
+    </div>
+    <div>
+      <dt>"Assume"</dt>
+      <dd>"If it’s still true, she feels known. If it’s who she used to be, she grows guarded."</dd>
+    </div>
+    <div>
+      <dt>"Share"</dt>
+      <dd>"Joy answers joy, and trouble answers trouble. Good news hurts where her own is bad."</dd>
+    </div>
+  </dl>
+}
+
+pub view Guide(on.close) {
+  <dialog.Dialog class="guide" aria-label="How it works" on.close={on.close()}>
+    <h2>"How it works"</h2>
+    <p>
+      "A letter has room for three lines. Two at most can be questions, and one can be your own news."
+    </p>
+    <WaysToWrite/>
+    <p>
+      <b>"She goes by your last three letters. "</b>
+      "The better they fit her life, the more she’ll say: she may be closed, guarded, warm or confiding. "
+      "A true assumption counts for less if it was in either of your last two letters."
+    </p>
+    <p>
+      <b>"If she has gone cold, "</b>
+      "ask about her bowls or her glaze, which she’ll always answer, and assume them in your next letter."
+    </p>
+    <p>
+      <b>"Your picture changes only when she writes. "</b>
+      "Each fact shows the year that you learned it, and fades from the drawing while she doesn’t mention it. "
+      "A rain cloud marks a sore subject."
+    </p>
+    <p>
+      <b>"A lid fits within half a centimetre. "</b>
+      "Her bowls creep in size, and jump when she takes up a new kind. Ask about them, and she’ll measure one. "
+      "She never holds a bad lid against you, but she keeps them all."
+    </p>
+    <button class="primary" on.click={on.close()}>"Back to the letters"</button>
+  </dialog.Dialog>
+}
