@@ -1,4 +1,5 @@
 import widgets/dialog
+import widgets/tooltips
 import ./state
 import ./views/cover { Cover }
 import ./views/desk { Desk }
@@ -15,5 +16,6 @@ view Page() {
       <Cover/>
     }
     <dialog.ConfirmDialog/>
+    <tooltips.Tooltips/>
   </div>
 }

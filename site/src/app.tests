@@ -14,7 +14,7 @@ test "the marks along the top record how open each answer was" {
   tab = open_after(List.filled(3, parcel([:ask(:clay)])))
   expect tab.is_visible("3 of 40 sent")
   expect tab.count(css(".marks .was-warm")) == 1 and tab.count(css(".marks .was-guarded")) == 2
-  expect tab.attribute(css(".was-warm"), "title") == "1960: she was warm"
+  expect tab.attribute(css(".was-warm"), "data-tip") == "1960: she was warm"
 }
 
 test "the guide opens and closes without touching the letter" {

@@ -11,7 +11,7 @@ pub view LidShelf(exchanges: List<Exchange>) {
     if exchanges.is_empty() { <p>"None yet. Each will stand here, to scale."</p> }
     for at, exchange in exchanges key at {
       name = "{exchange.reply.year}: a lid of {centimetres(exchange.parcel.lid.width)}"
-      <button class="plain" aria-label={name} title={name} on.click={@opened = at}>
+      <button class="plain" aria-label={name} data-tip={name} on.click={@opened = at}>
         <LoneLid lid={exchange.parcel.lid}/>
         <span>"’{exchange.reply.year % 100}"</span>
       </button>

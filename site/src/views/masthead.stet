@@ -46,7 +46,7 @@ view Years() {
           reply = exchange.reply
           <i
             class="was-{reply.openness.name}"
-            title="{reply.year}: she was {reply.openness.name}"
+            data-tip="{reply.year}: she was {reply.openness.name}"
           ></i>
         } else {
           <i></i>

@@ -17,6 +17,9 @@ dt { font-size: 0.9rem; font-weight: 400; color: var(--pencil) }
 dd { margin: 0; font: 1.2rem var(--font-serif) }
 dd b { font-size: 2.4rem; font-weight: 500; color: var(--terracotta) }
 
+section { display: grid; grid-template-columns: minmax(0, 1fr); gap: 0.75rem; margin-top: 1.75rem }
+h3 { font: italic 500 1.7rem/1.15 var(--font-serif); text-align: center }
+
 @keyframes develop {
   from { opacity: 0; filter: sepia(1) blur(4px) }
 }

@@ -4,7 +4,10 @@ import ../rules/calendar { last_year, letter_count }
 import ../rules/facts { Topic }
 import ../rules/visit { Visit }
 import ../words/ending { recognition, title, welcome }
+import ./chapters { Chapters }
+import ./comparison { Comparison }
 import ./pot_shelf { PotShelf }
+import ./slips { Slips }
 
 pub view Meeting(visit: Visit) {
   live right = visit.facts_right()
@@ -43,6 +46,9 @@ pub view Meeting(visit: Visit) {
       <Tally count={visit.lids_that_fit()} total={letter_count} label="lids that fit"/>
       <Tally count={visit.news_shared()} total={letter_count} label="letters with news of you"/>
     </dl>
+    <section><h3>"What you thought, and what is so"</h3><Comparison visit={visit}/></section>
+    <section><h3>"Her forty years"</h3><Chapters visit={visit}/></section>
+    <section><h3>"What she never posted"</h3><Slips chapters={visit.unposted()}/></section>
   </main>
 }
 

@@ -1,4 +1,4 @@
-import test_tabs { css }
+import test_tabs { css, role }
 import ../helpers { open_after, open_visit, parcel, send }
 
 with test_tabs
@@ -43,4 +43,43 @@ test "lids and bowls on the shelf are all to one scale" {
     expect (tab.bounding_box(css("{pot} .brim")).width - lid * 0.4).abs() < 1.0
     expect (tab.bounding_box(css("{pot} .body")).width - rim * 0.4).abs() < 1.0
   }
+}
+
+test "each fact is set beside the truth, with the year that you learned it" {
+  tab = open_visit()
+  expect tab.texts(css(".learned"))
+    == ["1959", "1959", "1959", "1993"] + List.filled(6, Text("1959"))
+  expect tab.texts(css(".pictured-fact"))[4] == "Nobody, and glad of it"
+  expect tab.texts(css(".actual"))[4] == "Living with Ruth"
+  expect tab.texts(css(".actual:not(.wrong)"))
+    == ["Honey glaze", "A damp villa in town", "Pots are for using"]
+}
+
+test "her forty years show when you heard of each chapter, and what you missed" {
+  tab = open_visit()
+  expect tab.count(css(".strand-heart .chapter")) == 7
+  expect tab.is_visible(role(:img, "A commune up the valley, 1972 to 1980. You heard in 1972."))
+  ruth = ".strand-heart .chapter:last-child"
+  expect tab.name_of(css(ruth)) == "Living with Ruth, 1990 to 1999. You weren't told."
+
+  // She has had ten of the forty-one years with Ruth, and you missed all of them.
+  width = tab.bounding_box(css(ruth)).width
+  expect (width / tab.bounding_box(css(".strand-heart")).width - 10.0 / 41.0).abs() < 0.005
+  expect tab.bounding_box(css("{ruth} .unheard")).width > width - 4.0
+}
+
+test "the slips are the secrets that she kept, from the earliest" {
+  tab = open_visit()
+  slips = tab.texts(css(".slip"))
+  expect slips.size == 18
+  expect slips[0] == "A man called Tom brings my firewood, far more than I could ever burn."
+}
+
+test "the desk and the visit fit a phone" {
+  tab = open_after(List.filled(39, parcel([:ask(:bowls)])))
+  tab.resize(360, 740)
+  expect not tab.overflows_horizontally(css("html"))
+  send(tab, ["Ask: Bowls"])
+  tab.click("Go and see her")
+  expect not tab.overflows_horizontally(css("html"))
 }

@@ -31,7 +31,7 @@ pub view Notes(picture: Picture) {
           </small>
           <Summary note={note}/>
         </div>
-        <span class="year" title="The year that you learned it">"{note.learned}"</span>
+        <span class="year" data-tip="The year that you learned it">"{note.learned}"</span>
         if not state.game.is_over() {
           <Choice line={:ask(topic)} name="Ask: {label}">"Ask"</Choice>
           <Choice line={:assume(note.fact)} name="Assume: {label}">"Assume"</Choice>
@@ -54,7 +54,7 @@ view Summary(note: Note) {
       <s>{wording(note.fact).summary}</s>
     }
     if note.fact.tone == :sore {
-      <span class="sore" role="img" aria-label="A sore subject" title="A sore subject">
+      <span class="sore" role="img" aria-label="A sore subject" data-tip="A sore subject">
         <Icon name={icons.cloud_rain}/>
       </span>
     }

@@ -21,7 +21,7 @@ pub view PotShelf(visit: Visit) {
         (year, lid) = (exchange.reply.year, exchange.parcel.lid)
         bowl = bowl_of(visit.life_in(year))
         name = "{year}: {describe(exchange, visit)}"
-        <button class="plain" aria-label={name} title={name} on.click={@opened = at}>
+        <button class="plain" aria-label={name} data-tip={name} on.click={@opened = at}>
           <Pot bowl={bowl} lid={lid}/>
           <span class.fits={lid.seat_on(bowl.rim) == :fits}>"{year}"</span>
         </button>

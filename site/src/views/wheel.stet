@@ -56,7 +56,7 @@ view Glazes() {
         class="plain swatch"
         style.background-color={glaze_colour(glaze)}
         aria-label={glaze_name(glaze)}
-        title={glaze_name(glaze)}
+        data-tip={glaze_name(glaze)}
         aria-pressed={state.lid.glaze == glaze}
         on.click={state.shape(Lid { ..state.lid, glaze })}
       ></button>

@@ -1,0 +1,50 @@
+// Her forty years, a line for each part of her life, shaded where you hadn't been told.
+import ../rules/calendar { last_year, parting_year }
+import ../rules/facts { Topic }
+import ../rules/visit { Chapter, Visit }
+import ../words/phrases { phrases }
+import ../words/wording { wording }
+
+const year_count = last_year - parting_year + 1
+
+fn percent(part: Int, whole: Int) -> F64 { 100.0 * F64(part) / F64(whole) }
+
+fn describe(chapter: Chapter) -> Text {
+  years = if chapter.length() == 1 { "{chapter.from}" } else { "{chapter.from} to {chapter.to}" }
+  heard = chapter.heard.map(year => "You heard in {year}.") else "You weren't told."
+  "{wording(chapter.fact).summary}, {years}. {heard}"
+}
+
+pub view Chapters(visit: Visit) {
+  <p class="key">
+    <span><i></i>"She had told you"</span><span><i class="unheard"></i>"She hadn’t"</span>
+  </p>
+  <div class="scroller" tabindex="0" role="group" aria-label="Her forty years">
+    <div class="chapters">
+      <div class="decades" aria-hidden="true">
+        for year in 1960..=last_year by 5 {
+          <span style.left="{percent(year - parting_year, year_count)}%">"{year}"</span>
+        }
+      </div>
+      for topic in Topic.all {
+        <p class="caption">{phrases(topic).label}</p>
+        <div class="strand strand-{topic.name}">
+          for chapter in visit.chapters(topic) key chapter.from { <Span chapter={chapter}/> }
+        </div>
+      }
+    </div>
+  </div>
+}
+
+view Span(chapter: Chapter) {
+  <div
+    class="chapter"
+    role="img"
+    aria-label={describe(chapter)}
+    data-tip={describe(chapter)}
+    style.width="{percent(chapter.length(), year_count)}%"
+  >
+    <i class="unheard" style.width="{percent(chapter.years_unheard(), chapter.length())}%"></i>
+    if chapter.length() > 1 { <span>{wording(chapter.fact).summary}</span> }
+  </div>
+}
