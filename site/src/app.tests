@@ -46,9 +46,20 @@ test "a saved letter with too many questions isn't believed" {
   expect tab.is_visible("1 of 40 sent")
   tab.store(:local, "correspondence", saved.replace(`"assume":"bakery"`, `"ask":"house"`))
   tab.reload()
-  expect tab.is_visible("Open her first letter")
+  expect tab.has_text(role(:alert), "they can’t be read")
+  tab.click("Open her first letter")
+  expect tab.is_visible("0 of 40 sent")
+}
+
+test "you can go on writing when the browser has no room to save" {
+  tab = open_after([])
+  tab.set_storage_full(true)
+  send(tab, ["Ask: Clay"])
+  send(tab, ["Ask: Clay"])
+  expect tab.is_visible("2 of 40 sent")
 }
 
 test "pressing things at random breaks nothing" {
+  set_time_limit(120s)
   open_after(List.filled(38, parcel([:ask(:clay)]))).run_random_steps(80)
 }

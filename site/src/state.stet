@@ -11,6 +11,7 @@ live seed = @saved.value.seed
 live sent = @saved.value.sent
 
 pub live has_begun = @seed is not none
+pub live is_save_unreadable = @saved.is_unreadable
 pub live game = Game.replay(@seed else 0, @sent)
 pub live letter = @saved.value.letter
 pub live lid = @saved.value.lid

@@ -10,7 +10,7 @@
   padding: 1rem 1.25rem 2rem;
 }
 
-.samples { display: flex; align-items: end; padding: 0 2vw; border-bottom: 12px solid var(--wood); box-shadow: 0 14px 12px -12px #4a331a99 }
+.samples { display: flex; align-items: end; padding: 0 2vw; border-bottom: 12px solid var(--wood) }
 .samples :global(svg) { width: auto; max-width: none; height: min(170px, 18.5vw) }
 
 h1 { font: italic 500 clamp(2rem, 6vw, 3.6rem)/1.05 var(--font-serif); text-align: center }

@@ -41,6 +41,11 @@ pub view Cover() {
       "she’ll make the bowls, and you’ll make the lids. One lid a year, and one short letter. "
       "It will be forty years before you see her again."
     </p>
+    if state.is_save_unreadable {
+      <p class="alert warning" role="alert">
+        "Some letters were saved here, but they can’t be read. You’ll have to begin again."
+      </p>
+    }
     <button class="primary" on.click={begin()}>"Open her first letter"</button>
     <WaysToWrite/>
     <p class="length">"It takes about twenty minutes, and keeps your place if you leave."</p>

@@ -93,3 +93,21 @@ test "a half-written letter survives a reload, and is the same in a second tab" 
   other.click("Post the parcel")
   expect tab.is_visible("Devon, 1964") and tab.is_disabled("Post the parcel")
 }
+
+test "news that chimes is marked, and news that hurts is answered coldly" {
+  tab = open_after(good_start())
+  send(tab, [css(".offer-glad")])
+  expect tab.is_visible("Your news struck a chord.")
+  expect tab.texts(css(".fresh .summary")) == ["Walking out with Tom"]
+
+  // In 1964 your good news is of a sale, and she has come to think that pots are only a living.
+  send(tab, [css(".offer-glad")])
+  expect tab.texts(css(".ink-cold")) == ["I had to put your good news down for a day or two."]
+  expect not tab.is_visible("Your news struck a chord.")
+}
+
+test "an assumption is marked as a repeat for the next two letters only" {
+  tab = open_after(good_start())
+  expect tab.count(css(".repeat")) == 4 and tab.count(css(".note-clay .repeat")) == 1
+  expect tab.count(css(".note-glaze .repeat")) == 0
+}

@@ -11,6 +11,7 @@ li {
   align-items: center;
   min-height: 2.5rem;
   margin: 0;
+  padding: 0.15rem 0;
   border-bottom: 1px solid #cdd8e0;
 }
 

@@ -22,7 +22,7 @@ pub view Draft(year: WritingYear) {
       }
     </ol>
     <div class="news" role="group" aria-labelledby="news-heading">
-      <h3 id="news-heading">"Your news this year. Share one, or keep both."</h3>
+      <h3 id="news-heading">"Your news this year. You may share one piece."</h3>
       for tone in Tone.all { <Offer year={year} tone={tone}/> }
     </div>
   </div>

@@ -40,8 +40,9 @@ footer { margin-top: 1rem; align-items: baseline }
 .passage, .answering { margin-top: 0.75rem }
 .answering + .passage { margin-top: 0.1rem }
 
-.answering, .silence, .mood { font: 0.76rem/1.35 var(--font-sans); color: #59606b }
+.answering, .silence, .chord, .mood { font: 0.76rem/1.35 var(--font-sans); color: #59606b }
 .silence { margin-top: 0.2rem; font-style: italic }
+.chord { color: #8a4a12; font-style: italic }
 .mood { flex: none }
 
 .ink-news span { background: linear-gradient(transparent 12%, #f8e7a8 0 94%, transparent 0) }

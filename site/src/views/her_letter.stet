@@ -11,6 +11,7 @@ pub view HerLetter(sheet: Sheet) {
       if passage.answering is some(line) { <p class="answering">"You wrote: “{line}”"</p> }
       if passage.text is some(text) {
         <p class="passage ink-{passage.ink.name}"><span>{text}</span></p>
+        if passage.ink == :touched { <p class="chord">"Your news struck a chord."</p> }
       } else {
         <p class="silence">"She says nothing about this."</p>
       }

@@ -19,6 +19,7 @@
 
 small { display: block; font-size: 0.68rem; line-height: 1.25; color: var(--pencil) }
 .topic { font-weight: 600; letter-spacing: 0.08em; text-transform: uppercase }
+.aside { display: inline-block; white-space: pre }
 .aside::before { content: " · " }
 
 .summary { font: 1.03rem/1.2 var(--font-serif) }
@@ -28,5 +29,6 @@ small { display: block; font-size: 0.68rem; line-height: 1.25; color: var(--penc
 .year { margin-right: 0.25rem; color: var(--terracotta); font: 600 0.95rem var(--font-serif) }
 
 button { background: transparent; border: 1px solid #c9b999; box-shadow: none }
+.repeat { border-style: dashed; color: var(--pencil) }
 button:enabled:hover { background: #f1e7d0 }
 button[aria-pressed="true"]:enabled { background: var(--ink); border-color: var(--ink); color: var(--paper) }

@@ -63,9 +63,12 @@ view Summary(note: Note) {
 
 view Choice(line: Line, name: Str, children: view()) {
   live is_written = state.letter.lines.has(line)
+  live is_repeat = not line.is_question() and state.game.remembered().any(it => it.lines.has(line))
 
   <button
     class="small"
+    class.repeat={@is_repeat}
+    data-tip={if @is_repeat { "You said this lately, so it will count for less." } else { none }}
     aria-label={name}
     aria-pressed={@is_written}
     disabled={not @is_written and not state.letter.has_room_for(line)}

@@ -9,8 +9,9 @@ import ./phrases { phrases }
 import ./tidings { WritingYear, tiding }
 import ./wording { wording }
 
-// Whether a passage tells you something, holds something back, or does neither.
-pub type Ink = plain | news | cold
+// Whether a passage tells you something, is touched by your news, holds something back, or is
+// plain.
+pub type Ink = news | touched | cold | plain
 
 // A paragraph of hers, with the line of yours that it answers. `text` is none if she let that pass.
 pub data Passage { answering: Text? = none, text: Text?, ink: Ink = :plain }
@@ -84,6 +85,7 @@ fn ink_of(remark: Remark) -> Ink {
   match remark {
     :tells(_, _) => :news
     :denies(_) | :evades(_) | :reacts(_, :stung) | :ignores => :cold
+    :reacts(_, :chimed) => :touched
     :confirms(_) | :reacts(_, _) => :plain
   }
 }
