@@ -11,7 +11,7 @@ fn percent(part: Int, whole: Int) -> F64 { 100.0 * F64(part) / F64(whole) }
 
 fn describe(chapter: Chapter) -> Text {
   years = if chapter.length() == 1 { "{chapter.from}" } else { "{chapter.from} to {chapter.to}" }
-  heard = chapter.heard.map(year => "You heard in {year}.") else "You weren't told."
+  heard = chapter.heard.map(year => "You heard in {year}.") else "You weren’t told."
   "{wording(chapter.fact).summary}, {years}. {heard}"
 }
 

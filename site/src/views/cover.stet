@@ -32,7 +32,7 @@ pub view Cover() {
   }
 
   <main class="cover">
-    <div class="samples" role="img" aria-label="Five bowls, whose lids mostly don't fit">
+    <div class="samples" role="img" aria-label="Five bowls, whose lids mostly don’t fit">
       for at, (bowl, lid) in samples key at { <Pot bowl={bowl} lid={lid}/> }
     </div>
     <h1>"Lids for My Sister’s Bowls"</h1>

@@ -30,7 +30,7 @@ pub view Desk() {
       if state.game.is_over() { <Departure/> } else { <Packing year={@sheet.year + 1}/> }
     </section>
     <section class="sent">
-      <h2 class="caption">"Lids you've sent"</h2>
+      <h2 class="caption">"Lids you’ve sent"</h2>
       <LidShelf exchanges={state.game.exchanges}/>
     </section>
   </main>
@@ -54,7 +54,7 @@ view Departure() {
   <h2 class="caption">"Your ticket"</h2>
   <div class="ticket">
     <p>"Forty lids, and forty letters. The kiln is cold and your case is in the hall."</p>
-    <p>"Take a last look at your picture of her. You're about to meet the original."</p>
+    <p>"Take a last look at your picture of her. You’re about to meet the original."</p>
     <button class="primary post" on.click={state.arrive()}>
       <Icon name={icons.plane}/>"Go and see her"
     </button>

@@ -30,13 +30,13 @@ test "a letter has room for three lines, and only two questions" {
   expect tab.texts(css(".written span")) == [
     "What bowls are you making, and how wide?",
     "And your heart, Hess? Who has it?",
-    "I hope it's snug over the bakery.",
+    "I hope it’s snug over the bakery.",
   ]
 
   tab.click("Strike out: And your heart, Hess? Who has it?")
   tab.click(css(".offer-sore"))
   expect tab.texts(css(".written span"))[2]
-    == "I still lay Father's place at table, and then feel a fool."
+    == "I still lay Father’s place at table, and then feel a fool."
 }
 
 test "her answer dates the facts that it gives, and leaves the rest as they were" {
@@ -58,8 +58,8 @@ test "writing to who she used to be makes her guarded, and then closed" {
   send(tab, ["Assume: Home", "Ask: Heart"])
   expect tab.texts(css(".mood b")) == ["guarded"]
   expect tab.texts(css(".ink-cold")) == [
-    "I don't live there. Your parcel was sent on.",
-    "I don't think that's a thing for a letter.",
+    "I don’t live there. Your parcel was sent on.",
+    "I don’t think that’s a thing for a letter.",
   ]
   expect tab.texts(css(".note-house s")) == ["A room over a bakery"]
   expect tab.texts(css(".note-house .since")) == ["no longer so in 1964"]

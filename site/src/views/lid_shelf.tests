@@ -22,7 +22,7 @@ test "a lid opens the letters of its year" {
   first = parcel([:assume(:bakery)], lid: Lid { width: 95, glaze: :tin_white })
   tab = open_after([first, parcel([:ask(:clay)])])
   tab.click("1960: a lid of 9.5 cm")
-  expect tab.texts(css("dialog .line")) == ["I hope it's snug over the bakery."]
+  expect tab.texts(css("dialog .line")) == ["I hope it’s snug over the bakery."]
   expect tab.is_visible("I enclose a lid, 9.5 cm across, in tin white.")
   expect tab.is_visible("Still over the bakery, and getting stout on the smell.")
   tab.press("escape")

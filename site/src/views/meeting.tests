@@ -60,7 +60,7 @@ test "her forty years show when you heard of each chapter, and what you missed" 
   expect tab.count(css(".strand-heart .chapter")) == 7
   expect tab.is_visible(role(:img, "A commune up the valley, 1972 to 1980. You heard in 1972."))
   ruth = ".strand-heart .chapter:last-child"
-  expect tab.name_of(css(ruth)) == "Living with Ruth, 1990 to 1999. You weren't told."
+  expect tab.name_of(css(ruth)) == "Living with Ruth, 1990 to 1999. You weren’t told."
 
   // She has had ten of the forty-one years with Ruth, and you missed all of them.
   width = tab.bounding_box(css(ruth)).width

@@ -28,7 +28,7 @@ pub view PotShelf(visit: Visit) {
       }
     </div>
     <p class="note">
-      "She has kept them all. A gilded year is a lid that fits. Lift any lid to read that year's letters."
+      "She has kept them all. A gilded year is a lid that fits. Lift any lid to read that year’s letters."
     </p>
   </section>
   if @opened is some(at) {

@@ -10,69 +10,69 @@ pub table phrases(topic: Topic) -> Phrases {
     label: "Bowls",
     question: "What bowls are you making, and how wide?",
     unchanged: "The same bowls as before.",
-    denial: "I've left off making those.",
+    denial: "I’ve left off making those.",
     evasion: "Bowls are bowls.",
   }
   :clay       => Phrases {
     label: "Clay",
     question: "What clay have you got under your nails?",
     unchanged: "The clay is just as I told you.",
-    denial: "I don't use that clay now.",
+    denial: "I don’t use that clay now.",
     evasion: "As to clay, I manage.",
   }
   :glaze      => Phrases {
     label: "Glaze",
-    question: "What's in your glaze bucket these days?",
-    unchanged: "It's the same bucket, topped up.",
+    question: "What’s in your glaze bucket these days?",
+    unchanged: "It’s the same bucket, topped up.",
     denial: "I threw that glaze out.",
-    evasion: "You wouldn't know the glaze.",
+    evasion: "You wouldn’t know the glaze.",
   }
   :house      => Phrases {
     label: "Home",
-    question: "Tell me where you're living. I want to picture it.",
-    unchanged: "I haven't moved, and nor has the furniture.",
-    denial: "I don't live there. Your parcel was sent on.",
+    question: "Tell me where you’re living. I want to picture it.",
+    unchanged: "I haven’t moved, and nor has the furniture.",
+    denial: "I don’t live there. Your parcel was sent on.",
     evasion: "The post office will always find me.",
   }
   :heart      => Phrases {
     label: "Heart",
     question: "And your heart, Hess? Who has it?",
     unchanged: "My heart is just where you last saw it.",
-    denial: "That is not how things are, and I wish you hadn't said it.",
-    evasion: "I don't think that's a thing for a letter.",
+    denial: "That is not how things are, and I wish you hadn’t said it.",
+    evasion: "I don’t think that’s a thing for a letter.",
   }
   :young      => Phrases {
     label: "Children",
     question: "Are there young ones about the place?",
     unchanged: "On the subject of the young, nothing is new.",
-    denial: "You're some way behind, as to children.",
+    denial: "You’re some way behind, as to children.",
     evasion: "You ask about children. How is your own weather?",
   }
   :looks      => Phrases {
     label: "Looks",
     question: "Send a photograph. How do you look now?",
     unchanged: "No snap. I look just as I did.",
-    denial: "You wouldn't know me in the street.",
-    evasion: "I have no photograph that I'd care to send.",
+    denial: "You wouldn’t know me in the street.",
+    evasion: "I have no photograph that I’d care to send.",
   }
   :pots       => Phrases {
     label: "On pots",
     question: "What do you think pots are for, these days?",
-    unchanged: "On pots, I haven't changed my mind.",
-    denial: "Did I say that about pots? I don't think it now.",
-    evasion: "I haven't time for theories.",
+    unchanged: "On pots, I haven’t changed my mind.",
+    denial: "Did I say that about pots? I don’t think it now.",
+    evasion: "I haven’t time for theories.",
   }
   :father     => Phrases {
     label: "On Father",
     question: "Do you ever think about Father?",
     unchanged: "About Father, I feel as I did.",
-    denial: "Please don't tell me what I feel about Father.",
-    evasion: "Let's leave Father where he is.",
+    denial: "Please don’t tell me what I feel about Father.",
+    evasion: "Let’s leave Father where he is.",
   }
   :homecoming => Phrases {
     label: "On coming home",
     question: "Will you ever come home?",
-    unchanged: "As to coming home, my answer's the same.",
+    unchanged: "As to coming home, my answer’s the same.",
     denial: "You have me wrong about coming home.",
     evasion: "You ask about coming home. The fares are shocking.",
   }

@@ -55,8 +55,8 @@ pub fn line_text(line: Line, year: WritingYear) -> Text {
 pub fn first_sheet() -> Sheet {
   paragraphs = [
     "Landed! I have a room over a bakery, all to myself: no man, no babies, and my plait intact.",
-    "I've found a red clay like ours, and am making porridge bowls in the old honey glaze, 15 cm across. A pot is for using, so mind that your lids fit.",
-    "I shall never forgive Father for leaving you the pottery and me the barrow. But I'll be home in a year or two, and I shan't change a bit.",
+    "I’ve found a red clay like ours, and am making porridge bowls in the old honey glaze, 15 cm across. A pot is for using, so mind that your lids fit.",
+    "I shall never forgive Father for leaving you the pottery and me the barrow. But I’ll be home in a year or two, and I shan’t change a bit.",
   ]
   Sheet {
     year: 1959,
@@ -107,7 +107,7 @@ fn remark_text(remark: Remark, reply: Reply, letter: Letter) -> Text? {
 fn lid_report(reply: Reply) -> Text {
   report = in_turn(if reply.seat is some(seat) { seat_reports(seat) } else { receipts }, reply.year)
   rim = reply.rim else return report
-  "{report} This year's bowl is {centimetres(rim)} across."
+  "{report} This year’s bowl is {centimetres(rim)} across."
 }
 
 // Picks by the year, so that she doesn't use the same words two letters running.
@@ -123,7 +123,7 @@ fn lead_in(prompt: Prompt, year: Year) -> Text {
 }
 
 const corrections: List<Text> = [
-  "You're behind the times.",
+  "You’re behind the times.",
   "That was somebody I used to be.",
   "No, not any more.",
 ]
@@ -131,14 +131,14 @@ const corrections: List<Text> = [
 const returns: List<Text> = ["Your news makes me want to tell you mine.", "One for one, then."]
 
 const confidences: List<Text> = [
-  "You didn't ask, but I want you to know.",
-  "I've been saving this for you.",
-  "One more thing, since it's you.",
+  "You didn’t ask, but I want you to know.",
+  "I’ve been saving this for you.",
+  "One more thing, since it’s you.",
 ]
 
 const stings: List<Text> = [
-  "How nice for you. You couldn't know how that reads here.",
-  "I'm glad that one of us has had luck in that line.",
+  "How nice for you. You couldn’t know how that reads here.",
+  "I’m glad that one of us has had luck in that line.",
   "I had to put your good news down for a day or two.",
 ]
 
@@ -156,18 +156,18 @@ table seat_reports(seat: Seat) -> List<Text> {
   ]
   :rattles   => [
     "Your lid is a little small, and rattles when a lorry goes by.",
-    "The lid's a touch small. It lets the steam out, and one fly in.",
+    "The lid’s a touch small. It lets the steam out, and one fly in.",
     "A little small, this lid. It sits down inside the rim and sulks.",
   ]
   :fits      => [
     "Your lid fits. It went on with that small click.",
-    "The lid fits as if we'd been in the same room.",
+    "The lid fits as if we’d been in the same room.",
     "It fits! I keep taking it off, to put it on again.",
   ]
   :overhangs => [
     "Your lid is a little big, and has eaves.",
-    "The lid's a touch big. It slides off if I shut the door.",
-    "A little big, this lid, like a boy in his father's cap.",
+    "The lid’s a touch big. It slides off if I shut the door.",
+    "A little big, this lid, like a boy in his father’s cap.",
   ]
   :swamps    => [
     "Your lid is far too big. The thing looks like a mushroom.",

@@ -13,15 +13,15 @@ fn passages(lines: [Line], remarks: List<Remark>) -> List<Passage> {
 
 test "she begins with the lid and the size of her bowl" {
   expect passages([], [])[0].text
-    == "Your lid is a little small, and rattles when a lorry goes by. This year's bowl is 16.5 cm across."
+    == "Your lid is a little small, and rattles when a lorry goes by. This year’s bowl is 16.5 cm across."
 }
 
 test "the same fact is confirmed differently for a question and for an assumption" {
   asked = passages([:ask(:father)], [:confirms(:unforgiven)])[1]
   expect asked.text == "About Father, I feel as I did."
   assumed = passages([:assume(:unforgiven)], [:confirms(:unforgiven)])[1]
-  expect assumed.answering == "I shan't ask you to forgive Father."
-    and assumed.text == "Good. Don't."
+  expect assumed.answering == "I shan’t ask you to forgive Father."
+    and assumed.text == "Good. Don’t."
 }
 
 test "what she adds of her own answers no line of yours" {

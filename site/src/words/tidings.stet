@@ -17,22 +17,22 @@ pub table tiding(year: WritingYear, tone: Tone) -> Tiding {
   1960 | :glad => Tiding {
     topic: :glaze,
     text: "My first firing without you, and not a blister in it.",
-    retort: "Not one? You needn't sound so surprised.",
+    retort: "Not one? You needn’t sound so surprised.",
   }
   1960 | :sore => Tiding {
     topic: :father,
-    text: "I still lay Father's place at table, and then feel a fool.",
-    retort: "Put the cat in his chair. He'd have hated that.",
+    text: "I still lay Father’s place at table, and then feel a fool.",
+    retort: "Put the cat in his chair. He’d have hated that.",
   }
   1961 | :glad => Tiding {
     topic: :house,
-    text: "I've whitewashed the kitchen and moved into your room.",
-    retort: "Mind the third floorboard. My diary's under it.",
+    text: "I’ve whitewashed the kitchen and moved into your room.",
+    retort: "Mind the third floorboard. My diary’s under it.",
   }
   1961 | :sore => Tiding {
     topic: :bowls,
     text: "People pick up my lids and ask where the rest is.",
-    retort: "Tell them it's in New Zealand.",
+    retort: "Tell them it’s in New Zealand.",
   }
   1962 | :glad => Tiding {
     topic: :heart,
@@ -41,7 +41,7 @@ pub table tiding(year: WritingYear, tone: Tone) -> Tiding {
   }
   1962 | :sore => Tiding {
     topic: :homecoming,
-    text: "I met the boat train by mistake. I don't know what I was thinking.",
+    text: "I met the boat train by mistake. I don’t know what I was thinking.",
     retort: "Oh, you goose. Did you at least get a bun?",
   }
   1963 | :glad => Tiding {
@@ -67,16 +67,16 @@ pub table tiding(year: WritingYear, tone: Tone) -> Tiding {
   1965 | :glad => Tiding {
     topic: :young,
     text: "We have a boy, Peter. He has your scowl.",
-    retort: "I want it back when he's done with it.",
+    retort: "I want it back when he’s done with it.",
   }
   1965 | :sore => Tiding {
     topic: :looks,
-    text: "I haven't slept since March, and look like something dredged.",
+    text: "I haven’t slept since March, and look like something dredged.",
     retort: "You always looked well in mud.",
   }
   1966 | :glad => Tiding {
     topic: :clay,
-    text: "We've struck a new seam in the top field, smooth as butter.",
+    text: "We’ve struck a new seam in the top field, smooth as butter.",
     retort: "Send me a pinch. I want to taste it.",
   }
   1966 | :sore => Tiding {
@@ -86,27 +86,27 @@ pub table tiding(year: WritingYear, tone: Tone) -> Tiding {
   }
   1967 | :glad => Tiding {
     topic: :looks,
-    text: "I've bought a skirt above the knee, and been preached about.",
-    retort: "By name? I'm so proud.",
+    text: "I’ve bought a skirt above the knee, and been preached about.",
+    retort: "By name? I’m so proud.",
   }
   1967 | :sore => Tiding {
     topic: :pots,
     text: "Everyone wants plastic. I sold eleven pots in August.",
-    retort: "They'll be back when it melts.",
+    retort: "They’ll be back when it melts.",
   }
   1968 | :glad => Tiding {
     topic: :father,
-    text: "I found Father's sketchbook. He'd drawn us both, asleep.",
+    text: "I found Father’s sketchbook. He’d drawn us both, asleep.",
     retort: "Asleep was how he liked us best.",
   }
   1968 | :sore => Tiding {
     topic: :young,
-    text: "I lost a baby in the spring. A girl. I'd have called her Hester.",
+    text: "I lost a baby in the spring. A girl. I’d have called her Hester.",
     retort: "I read that standing up, and then I had to sit on the floor.",
   }
   1969 | :glad => Tiding {
     topic: :homecoming,
-    text: "We watched the moon men, and I thought you didn't seem so far.",
+    text: "We watched the moon men, and I thought you didn’t seem so far.",
     retort: "We had it on the wireless. I waved, in case.",
   }
   1969 | :sore => Tiding {
@@ -131,18 +131,18 @@ pub table tiding(year: WritingYear, tone: Tone) -> Tiding {
   }
   1971 | :sore => Tiding {
     topic: :bowls,
-    text: "I priced everything wrong in the new money, and lost a month's work.",
+    text: "I priced everything wrong in the new money, and lost a month’s work.",
     retort: "You never could count past a dozen.",
   }
   1972 | :glad => Tiding {
     topic: :young,
-    text: "Peter has made a pot. It's either a cup or a badger.",
-    retort: "Keep it. It's the best he'll ever like one.",
+    text: "Peter has made a pot. It’s either a cup or a badger.",
+    retort: "Keep it. It’s the best he’ll ever like one.",
   }
   1972 | :sore => Tiding {
     topic: :father,
-    text: "The bank has found a debt of Father's. It'll take me nine years.",
-    retort: "So that's what I missed by being cut out.",
+    text: "The bank has found a debt of Father’s. It’ll take me nine years.",
+    retort: "So that’s what I missed by being cut out.",
   }
   1973 | :glad => Tiding {
     topic: :pots,
@@ -152,12 +152,12 @@ pub table tiding(year: WritingYear, tone: Tone) -> Tiding {
   1973 | :sore => Tiding {
     topic: :clay,
     text: "They want to put the bypass through our clay field.",
-    retort: "Lie down in it. You're dressed for it.",
+    retort: "Lie down in it. You’re dressed for it.",
   }
   1974 | :glad => Tiding {
     topic: :glaze,
     text: "We fired by candlelight in the power cuts, and it was our best.",
-    retort: "We always did better when we couldn't see.",
+    retort: "We always did better when we couldn’t see.",
   }
   1974 | :sore => Tiding {
     topic: :homecoming,
@@ -167,7 +167,7 @@ pub table tiding(year: WritingYear, tone: Tone) -> Tiding {
   1975 | :glad => Tiding {
     topic: :heart,
     text: "Arthur has planted me a walnut. He says that we can wait.",
-    retort: "That's the longest speech he ever made.",
+    retort: "That’s the longest speech he ever made.",
   }
   1975 | :sore => Tiding {
     topic: :looks,
@@ -176,7 +176,7 @@ pub table tiding(year: WritingYear, tone: Tone) -> Tiding {
   }
   1976 | :glad => Tiding {
     topic: :clay,
-    text: "The drought has bared the old pit, and I'm digging like a child.",
+    text: "The drought has bared the old pit, and I’m digging like a child.",
     retort: "Look out for my left boot. I lost it in 1946.",
   }
   1976 | :sore => Tiding {
@@ -196,27 +196,27 @@ pub table tiding(year: WritingYear, tone: Tone) -> Tiding {
   }
   1978 | :glad => Tiding {
     topic: :homecoming,
-    text: "They've hung your school prize bowl in the village hall.",
+    text: "They’ve hung your school prize bowl in the village hall.",
     retort: "It leaks, you know. It always did.",
   }
   1978 | :sore => Tiding {
     topic: :young,
-    text: "Peter says he'd sooner die than be a potter.",
+    text: "Peter says he’d sooner die than be a potter.",
     retort: "So did we, most mornings.",
   }
   1979 | :glad => Tiding {
     topic: :looks,
-    text: "I've learned to swim, at forty-five, and have shoulders.",
+    text: "I’ve learned to swim, at forty-five, and have shoulders.",
     retort: "Keep going, and turn left at Panama.",
   }
   1979 | :sore => Tiding {
     topic: :glaze,
-    text: "A whole kiln has crawled, and I can't find out why.",
-    retort: "Dust. It's always dust.",
+    text: "A whole kiln has crawled, and I can’t find out why.",
+    retort: "Dust. It’s always dust.",
   }
   1980 | :glad => Tiding {
     topic: :father,
-    text: "The museum wants Father's harvest jug. I felt quite proud.",
+    text: "The museum wants Father’s harvest jug. I felt quite proud.",
     retort: "I held the slip for that. They might mention it.",
   }
   1980 | :sore => Tiding {
@@ -236,12 +236,12 @@ pub table tiding(year: WritingYear, tone: Tone) -> Tiding {
   }
   1982 | :glad => Tiding {
     topic: :glaze,
-    text: "I've matched the old yellow without lead. It took thirteen years.",
+    text: "I’ve matched the old yellow without lead. It took thirteen years.",
     retort: "Write it down, and not on the wall.",
   }
   1982 | :sore => Tiding {
     topic: :father,
-    text: "I shouted at Peter in Father's very words.",
+    text: "I shouted at Peter in Father’s very words.",
     retort: "Did you say sorry? That would be a new one.",
   }
   1983 | :glad => Tiding {
@@ -251,18 +251,18 @@ pub table tiding(year: WritingYear, tone: Tone) -> Tiding {
   }
   1983 | :sore => Tiding {
     topic: :homecoming,
-    text: "They've shut the station. You'd have to come by bus now.",
+    text: "They’ve shut the station. You’d have to come by bus now.",
     retort: "I can still smell that waiting room.",
   }
   1984 | :glad => Tiding {
     topic: :pots,
-    text: "I saw one of my lids on a stranger's stove, worn quite smooth.",
-    retort: "That's the only review worth having.",
+    text: "I saw one of my lids on a stranger’s stove, worn quite smooth.",
+    retort: "That’s the only review worth having.",
   }
   1984 | :sore => Tiding {
     topic: :house,
     text: "With Peter gone, the house ticks like a cooling kiln.",
-    retort: "Get a goose. You'll long for the quiet.",
+    retort: "Get a goose. You’ll long for the quiet.",
   }
   1985 | :glad => Tiding {
     topic: :heart,
@@ -276,13 +276,13 @@ pub table tiding(year: WritingYear, tone: Tone) -> Tiding {
   }
   1986 | :glad => Tiding {
     topic: :looks,
-    text: "I've stopped dyeing my hair, and feel let out of school.",
-    retort: "I never knew you'd started.",
+    text: "I’ve stopped dyeing my hair, and feel let out of school.",
+    retort: "I never knew you’d started.",
   }
   1986 | :sore => Tiding {
     topic: :pots,
-    text: "I counted, and I've made ninety thousand lids. What for?",
-    retort: "Think of all the flies you've disappointed.",
+    text: "I counted, and I’ve made ninety thousand lids. What for?",
+    retort: "Think of all the flies you’ve disappointed.",
   }
   1987 | :glad => Tiding {
     topic: :clay,
@@ -301,43 +301,43 @@ pub table tiding(year: WritingYear, tone: Tone) -> Tiding {
   }
   1988 | :sore => Tiding {
     topic: :looks,
-    text: "I've had all my top teeth out, and whistle when I say stoneware.",
+    text: "I’ve had all my top teeth out, and whistle when I say stoneware.",
     retort: "Say earthenware.",
   }
   1989 | :glad => Tiding {
     topic: :homecoming,
-    text: "I've had your old wheel mended, just to hear it go round.",
+    text: "I’ve had your old wheel mended, just to hear it go round.",
     retort: "Does it still say Wednesday, Wednesday?",
   }
   1989 | :sore => Tiding {
     topic: :heart,
-    text: "Arthur got lost driving home, on the road he's done for thirty years.",
+    text: "Arthur got lost driving home, on the road he’s done for thirty years.",
     retort: "Oh, my dear. Write and tell me the worst, always.",
   }
   1990 | :glad => Tiding {
     topic: :young,
     text: "Peter has a daughter, and she took hold of my thumb.",
-    retort: "That's how it starts. Get her an apron.",
+    retort: "That’s how it starts. Get her an apron.",
   }
   1990 | :sore => Tiding {
     topic: :glaze,
-    text: "I mixed a glaze twice over and spoiled the lot. I'm so tired.",
+    text: "I mixed a glaze twice over and spoiled the lot. I’m so tired.",
     retort: "Leave the buckets. Sleep when he sleeps.",
   }
   1991 | :glad => Tiding {
     topic: :father,
-    text: "I scrubbed Father's stone, and found I was telling him the news.",
-    retort: "It's the first time he's let you finish.",
+    text: "I scrubbed Father’s stone, and found I was telling him the news.",
+    retort: "It’s the first time he’s let you finish.",
   }
   1991 | :sore => Tiding {
     topic: :heart,
     text: "Arthur asks me, very politely, when his wife is coming.",
-    retort: "Tell him she's on her way, and thinks the world of him.",
+    retort: "Tell him she’s on her way, and thinks the world of him.",
   }
   1992 | :glad => Tiding {
     topic: :glaze,
     text: "I opened the kiln on a bad day, and everything in it shone.",
-    retort: "They do that. It's almost rude.",
+    retort: "They do that. It’s almost rude.",
   }
   1992 | :sore => Tiding {
     topic: :homecoming,
@@ -346,7 +346,7 @@ pub table tiding(year: WritingYear, tone: Tone) -> Tiding {
   }
   1993 | :glad => Tiding {
     topic: :house,
-    text: "I've let the barn to two girls who weave, and there's singing.",
+    text: "I’ve let the barn to two girls who weave, and there’s singing.",
     retort: "Do they feed you? Make them.",
   }
   1993 | :sore => Tiding {
@@ -357,21 +357,21 @@ pub table tiding(year: WritingYear, tone: Tone) -> Tiding {
   1994 | :glad => Tiding {
     topic: :pots,
     text: "I make one lid a day now, as slowly as I like.",
-    retort: "That's still three hundred and sixty-four too many for me.",
+    retort: "That’s still three hundred and sixty-four too many for me.",
   }
   1994 | :sore => Tiding {
     topic: :father,
-    text: "I'm older now than Father ever was. He was only a frightened man.",
-    retort: "I've done that sum too.",
+    text: "I’m older now than Father ever was. He was only a frightened man.",
+    retort: "I’ve done that sum too.",
   }
   1995 | :glad => Tiding {
     topic: :bowls,
     text: "The child made a bowl and I made its lid, and they fit.",
-    retort: "Beginner's luck. Don't tell her about us.",
+    retort: "Beginner’s luck. Don’t tell her about us.",
   }
   1995 | :sore => Tiding {
     topic: :clay,
-    text: "I can't lift a bag of clay. I have to ask the postman.",
+    text: "I can’t lift a bag of clay. I have to ask the postman.",
     retort: "Cut it in half. Pride too.",
   }
   1996 | :glad => Tiding {
@@ -381,12 +381,12 @@ pub table tiding(year: WritingYear, tone: Tone) -> Tiding {
   }
   1996 | :sore => Tiding {
     topic: :looks,
-    text: "I fell in the yard, and go about with Father's stick.",
-    retort: "Don't point at things with it, as he did.",
+    text: "I fell in the yard, and go about with Father’s stick.",
+    retort: "Don’t point at things with it, as he did.",
   }
   1997 | :glad => Tiding {
     topic: :father,
-    text: "The walnut has fruited, over by Father's bench. I sat there all day.",
+    text: "The walnut has fruited, over by Father’s bench. I sat there all day.",
     retort: "So Arthur was right. You could wait.",
   }
   1997 | :sore => Tiding {
@@ -396,22 +396,22 @@ pub table tiding(year: WritingYear, tone: Tone) -> Tiding {
   }
   1998 | :glad => Tiding {
     topic: :looks,
-    text: "I've had my eyes done. Nobody told me that the world was so blue!",
-    retort: "Don't look in the glass until you've had a brandy.",
+    text: "I’ve had my eyes done. Nobody told me that the world was so blue!",
+    retort: "Don’t look in the glass until you’ve had a brandy.",
   }
   1998 | :sore => Tiding {
     topic: :bowls,
-    text: "I dropped the last bowl you made here. I've kept the bits.",
-    retort: "It had a thick foot. I'm glad it's gone.",
+    text: "I dropped the last bowl you made here. I’ve kept the bits.",
+    retort: "It had a thick foot. I’m glad it’s gone.",
   }
   1999 | :glad => Tiding {
     topic: :homecoming,
-    text: "I've bought a ticket, Hess. I land on the second of January.",
+    text: "I’ve bought a ticket, Hess. I land on the second of January.",
     retort: "I shall be the one holding a bowl.",
   }
   1999 | :sore => Tiding {
     topic: :pots,
-    text: "I've let the kiln go out. This is the last lid.",
-    retort: "Then I'll put something good under it.",
+    text: "I’ve let the kiln go out. This is the last lid.",
+    retort: "Then I’ll put something good under it.",
   }
 }
