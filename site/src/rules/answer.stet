@@ -16,6 +16,7 @@ pub fn Writer.answer(self, letter: Letter, lid: Lid) -> Reply {
   claim is_truthful(result, @life, lid)
   claim is_discreet(result, letter)
   claim is_forthcoming(result, letter, @life)
+  claim if letter.lines.has(:ask(:bowls)) { result.rim == @life.rim }
 
   var remarks = letter.lines.map(line => @remark_on(line))
   if @afterthought(letter, remarks) is some(extra) { remarks.push(extra) }

@@ -7,6 +7,13 @@ pub type Openness = closed | guarded | warm | confiding
 
 pub fn Openness.reaches(self, needed: Openness) -> Bool { Int(self) >= Int(needed) }
 
+// The claims on what she confides lean on `reaches`, so its two ends are pinned down here.
+claim every level: Openness {
+  level.reaches(level)
+    and level.reaches(:closed)
+    and level.reaches(:confiding) == (level == :confiding)
+}
+
 // Whether something is a pleasure or a grief to the one who lives it.
 pub type Tone = glad | sore
 
@@ -111,7 +118,8 @@ pub table first_fact(topic: Topic) -> Fact {
 
 claim every topic: Topic { first_fact(topic).topic == topic }
 
-// However badly things have gone, there's always something that she'll answer.
+// However badly things have gone, she'll answer about her bowls and her glaze, so there's a way
+// back.
 claim every fact: Fact {
-  if fact.topic == :bowls { Openness.closed.reaches(fact.needs) }
+  if fact.topic is :bowls | :glaze { fact.needs == :closed }
 }

@@ -26,6 +26,7 @@ pub type Game {
   claim every topic: Topic { came_by_post(@picture.note(topic), @exchanges) }
   // A fact may be out of date, but it was true in the year that it shows.
   claim every topic: Topic { was_true(@picture.note(topic), @story) }
+  claim @picture.measure.rim == @story[@picture.measure.learned - parting_year].rim
 
 spec fn came_by_post(note: Note, exchanges: [Exchange]) -> Bool {
   at = note.learned - parting_year - 1

@@ -24,6 +24,10 @@ pub fn Line.subject(self) -> Topic? {
 pub type Letter { pub readonly lines: List<Line> = [] }
   claim @lines.size <= max_lines
   claim @lines.count(line => line.is_question()) <= max_questions
+  // allow(slow-guard): A letter has three lines at most.
+  claim every later in 0..@lines.size {
+    every earlier in 0..later { @lines[earlier].subject() != @lines[later].subject() }
+  }
 
 pub Letter is Json
 

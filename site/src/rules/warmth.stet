@@ -45,6 +45,13 @@ pub fn news_landing(news: News, life: Life) -> Landing {
 }
 
 pub fn letter_fit(letter: Letter, life: Life, earlier: [Letter]) -> Int {
+  // Questions alone earn nothing, and a letter that's only for her old self always costs you.
+  claim if letter.lines.all(line => line.is_question()) { result == 0 }
+  claim if letter.lines.size > 0
+      and letter.lines.all(line => line is :assume(fact) and not life.has(fact)) {
+    result < 0
+  }
+
   letter.lines.sum(line => landing(line, life, earlier).fit)
 }
 
@@ -76,4 +83,11 @@ pub proof fn grows_guarded(fits: [Int]) {
   require fits.size >= memory
   require every back in 1..=memory { fits[fits.size - back] < 0 }
   claim openness(fits) == :closed
+}
+
+// Three letters running that each fit at all win her back, however cold she was.
+pub proof fn can_be_won_back(fits: [Int]) {
+  require fits.size >= memory
+  require every back in 1..=memory { fits[fits.size - back] > 0 }
+  claim openness(fits).reaches(:warm)
 }
