@@ -36,7 +36,8 @@ These are proved of the code in `site/src/rules`, for every life and every lette
 - **Your picture changes only through her letters.** After a parcel, a fact is different only if her
   answer stated, confirmed or denied it. Whatever she does state goes in.
 - **Each fact carries the year that you learned it.** Her letter of that year stated it, or it's one
-  that you started with in 1959. It was true in that year, and so was the size of her bowl.
+  that you started with in 1959. It was true in that year. So was the bowl's size in the year that
+  it shows.
 - **She goes by how well your last three letters fit.** A better fit never makes her less open.
   Three letters running that fit badly close her, and three that fit at all make her warm again. A
   true assumption always counts for you, a stale one against you, and a question for nothing.

@@ -29,6 +29,10 @@ test "the shelf has each year's bowl under the lid that you sent" {
   tab = open_visit()
   expect tab.count(css(".pot-shelf button")) == 40
   expect tab.texts(css(".pot-shelf .fits")) == ["1965", "1966", "1967", "1968"]
+
+  // In 1969 she put copper red over stoneware.
+  expect tab.attribute(css(".pot-shelf button:nth-child(10) .glaze"), "fill") == "#8c3340"
+  expect tab.attribute(css(".pot-shelf button:nth-child(10) .body"), "fill") == "#9a9a94"
   tab.click("1960: Her bowl is 15.5 cm. Your lid is 6 cm, and falls in.")
   expect tab.attribute(css("dialog .brim"), "width") == "60"
   expect tab.texts(css("dialog .postmark b")) == ["1960"]
@@ -41,6 +45,7 @@ test "lids and bowls on the shelf are all to one scale" {
   for (place, lid, rim) in [(2, 320.0, 160.0), (6, 200.0, 200.0), (24, 200.0, 100.0)] {
     pot = ".pot-shelf button:nth-child({place})"
     expect (tab.bounding_box(css("{pot} .brim")).width - lid * 0.4).abs() < 1.0
+    expect (tab.bounding_box(css("{pot} .dome")).width - (lid - 12.0) * 0.4).abs() < 1.0
     expect (tab.bounding_box(css("{pot} .body")).width - rim * 0.4).abs() < 1.0
   }
 }
@@ -66,12 +71,15 @@ test "her forty years show when you heard of each chapter, and what you missed" 
   width = tab.bounding_box(css(ruth)).width
   expect (width / tab.bounding_box(css(".strand-heart")).width - 10.0 / 41.0).abs() < 0.005
   expect tab.bounding_box(css("{ruth} .unheard")).width > width - 4.0
+  expect (
+    tab.bounding_box(css(".decades span", text: "1990")).x - tab.bounding_box(css(ruth)).x
+  ).abs() < 1.0
 }
 
 test "the slips are the secrets that she kept, from the earliest" {
   tab = open_visit()
   slips = tab.texts(css(".slip"))
-  expect slips.size == 18
+  expect slips.size == 18 and tab.texts(css(".slip + small"))[0] == "1963"
   expect slips[0] == "A man called Tom brings my firewood, far more than I could ever burn."
 }
 
@@ -81,5 +89,6 @@ test "the desk and the visit fit a phone" {
   expect not tab.overflows_horizontally(css("html"))
   send(tab, ["Ask: Bowls"])
   tab.click("Go and see her")
+  expect 0.0 <= tab.bounding_box(css(".meeting h2")).y < 740.0
   expect not tab.overflows_horizontally(css("html"))
 }
