@@ -45,7 +45,7 @@ pub view Portrait(likeness: Likeness, label: Str) {
     for topic in behind_bench { <Part topic={topic} likeness={likeness}/> }
     <rect y="192" width="480" height="48" fill="#c49a68"/>
     <path d="M0 193H480M0 236H480" stroke="#8a6140" stroke-width="3"/>
-    <rect y="234" width="480" height="6" fill="#8a6140"/>
+    <rect y="234" width="480" height="12" fill="#8a6140"/>
     for topic in on_bench { <Part topic={topic} likeness={likeness}/> }
   </svg>
 }

@@ -1,6 +1,18 @@
-.old-letters { width: 50rem; max-width: calc(100vw - 1.5rem); background: var(--linen); color: var(--ink) }
+.old-letters {
+  width: 50rem;
+  max-width: calc(100vw - 1.5rem);
+  background: var(--linen);
+  color: var(--ink);
+}
 
-header { display: flex; justify-content: space-between; align-items: center; gap: 1rem; margin-bottom: 1rem }
+header {
+  display: flex;
+  justify-content: space-between;
+  align-items: center;
+  gap: 1rem;
+  margin-bottom: 1rem;
+}
+
 h2 { font: 500 1.5rem var(--font-serif) }
 
 .pair { display: grid; grid-template-columns: 2fr 3fr; gap: 1.25rem; align-items: start }

@@ -1,4 +1,10 @@
-.comparison { --row-background: var(--paper); margin: 0; padding: 0.25rem 1rem; background: var(--paper); box-shadow: var(--lift) }
+.comparison {
+  --row-background: var(--paper);
+  margin: 0;
+  padding: 0.25rem 1rem;
+  background: var(--paper);
+  box-shadow: var(--lift);
+}
 
 .pictured-fact, .learned, .actual { font: 1.08rem/1.25 var(--font-serif); white-space: normal }
 .denied { text-decoration: line-through }

@@ -19,15 +19,27 @@ section { display: grid; gap: 0.5rem; scroll-margin-top: 5rem }
 
 .picture { background: var(--paper); box-shadow: var(--lift); border-radius: 3px; overflow: hidden }
 
-.ticket { display: grid; gap: 1rem; padding: 1.25rem; background: var(--paper); box-shadow: var(--lift) }
+.ticket {
+  display: grid;
+  gap: 1rem;
+  padding: 1.25rem;
+  background: var(--paper);
+  box-shadow: var(--lift);
+}
+
 .ticket p { font: 1.15rem/1.4 var(--font-serif) }
 
 .post { min-height: 2.6rem; font-size: 1rem }
 
 @media (max-width: 68rem) {
-  .desk { grid-template: "latest latest" "pictured parcel" "sent sent" / minmax(0, 1.15fr) minmax(0, 1fr) }
+  .desk {
+    grid-template: "latest latest" "pictured parcel" "sent sent" / minmax(0, 1.15fr) minmax(0, 1fr);
+  }
 }
 
 @media (max-width: 46rem) {
-  .desk { grid-template: "latest" "pictured" "parcel" "sent" / minmax(0, 1fr); padding-inline: 0.75rem }
+  .desk {
+    grid-template: "latest" "pictured" "parcel" "sent" / minmax(0, 1fr);
+    padding-inline: 0.75rem;
+  }
 }

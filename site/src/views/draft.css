@@ -1,6 +1,17 @@
-.draft { padding: 0.8rem 1rem; background: var(--paper); box-shadow: var(--lift); border-radius: 3px }
+.draft {
+  padding: 0.8rem 1rem;
+  background: var(--paper);
+  box-shadow: var(--lift);
+  border-radius: 3px;
+}
 
-header { display: flex; justify-content: space-between; align-items: baseline; font: italic 1.2rem var(--font-serif) }
+header {
+  display: flex;
+  justify-content: space-between;
+  align-items: baseline;
+  font: italic 1.2rem var(--font-serif);
+}
+
 .dateline { font-size: 0.95rem; color: var(--pencil) }
 
 ol { margin: 0.2rem 0 0.7rem; padding: 0; list-style: none }
@@ -36,7 +47,13 @@ h3 { font: 0.76rem var(--font-sans); color: var(--pencil) }
 
 .offer:enabled:hover { background: #f1e7d0 }
 .offer:disabled { opacity: 0.5 }
-.offer[aria-pressed="true"]:enabled { background: var(--ink); border-color: var(--ink); color: var(--paper) }
+
+.offer[aria-pressed="true"]:enabled {
+  background: var(--ink);
+  border-color: var(--ink);
+  color: var(--paper);
+}
+
 .offer small { display: block; color: inherit; opacity: 0.78; font-size: 0.68rem; line-height: 1.3 }
 .tiding { display: block; font: 0.95rem/1.15 var(--font-serif) }
 

@@ -7,7 +7,19 @@
   background: repeating-linear-gradient(transparent 0 26px, var(--wood) 0 40px, #4a331a30 0 42px, transparent 0 44px);
 }
 
-button { display: grid; justify-items: center; align-content: start; gap: 0; flex: none; height: 44px; min-width: 24px; min-height: 0; padding: 0; border-radius: 0 }
+button {
+  display: grid;
+  justify-items: center;
+  align-content: start;
+  gap: 0;
+  flex: none;
+  height: 44px;
+  min-width: 24px;
+  min-height: 0;
+  padding: 0;
+  border-radius: 0;
+}
+
 button:hover { background: none }
 button :global(svg) { width: auto; height: 26px; max-width: none; transition: translate 0.15s }
 button:hover :global(svg) { translate: 0 -3px }

@@ -31,4 +31,9 @@ small { display: block; font-size: 0.68rem; line-height: 1.25; color: var(--penc
 button { background: transparent; border: 1px solid #c9b999; box-shadow: none }
 .repeat { border-style: dashed; color: var(--pencil) }
 button:enabled:hover { background: #f1e7d0 }
-button[aria-pressed="true"]:enabled { background: var(--ink); border-color: var(--ink); color: var(--paper) }
+
+button[aria-pressed="true"]:enabled {
+  background: var(--ink);
+  border-color: var(--ink);
+  color: var(--paper);
+}

@@ -15,18 +15,43 @@
   box-shadow: var(--lift);
 }
 
-button { display: grid; justify-items: center; gap: 0; flex: none; height: var(--row); padding: 0; border-radius: 0 }
+button {
+  display: grid;
+  justify-items: center;
+  gap: 0;
+  flex: none;
+  height: var(--row);
+  padding: 0;
+  border-radius: 0;
+}
+
 button:hover { background: none }
 button :global(svg) { width: auto; max-width: none; height: var(--pot); overflow: visible }
 button :global(.lid) { transition: translate 0.2s }
 button:is(:hover, :focus-visible) :global(.lid) { translate: 0 -22px }
 
-span { padding: 0 0.25rem; border-radius: 2px; font-size: 11px; line-height: 14px; margin: 3px 0; color: #fff6e4 }
+span {
+  padding: 0 0.25rem;
+  border-radius: 2px;
+  font-size: 11px;
+  line-height: 14px;
+  margin: 3px 0;
+  color: #fff6e4;
+}
+
 .fits { background: #f2cd6b; color: #3a2a1c; font-weight: 600 }
 
 .note { margin-top: 0.6rem; font-size: 0.85rem; color: var(--pencil); text-align: center }
 
-.lifted { display: grid; justify-items: center; gap: 0.5rem; margin: -1rem 0 1.25rem; font: 1.1rem var(--font-serif); text-align: center }
+.lifted {
+  display: grid;
+  justify-items: center;
+  gap: 0.5rem;
+  margin: -1rem 0 1.25rem;
+  font: 1.1rem var(--font-serif);
+  text-align: center;
+}
+
 .lifted :global(svg) { width: auto; height: 150px }
 
 @media (max-width: 46rem) {

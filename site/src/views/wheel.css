@@ -6,7 +6,12 @@
   border-radius: 3px;
 }
 
-.wheel > svg { display: block; width: 100%; max-height: 12rem; mask: linear-gradient(#000 84%, transparent) }
+.wheel > svg {
+  display: block;
+  width: 100%;
+  max-height: 12rem;
+  mask: linear-gradient(#000 84%, transparent);
+}
 
 .known { font-size: 0.76rem; color: var(--pencil); text-align: center }
 
@@ -21,7 +26,11 @@ output { width: 4rem; font: 600 1.05rem var(--font-serif); text-align: right }
 .swatch { border: 1px solid #3a2a1c66 }
 .knob-choice { color: var(--pencil) }
 .knob-choice svg { display: block; width: 100%; height: 100% }
-.finish [aria-pressed="true"] { box-shadow: 0 0 0 2px var(--paper), 0 0 0 3.5px var(--ink); color: var(--ink) }
+
+.finish [aria-pressed="true"] {
+  box-shadow: 0 0 0 2px var(--paper), 0 0 0 3.5px var(--ink);
+  color: var(--ink);
+}
 
 @media (pointer: coarse) {
   .finish button { width: 2.2rem; height: 2.2rem }
