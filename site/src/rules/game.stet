@@ -3,7 +3,7 @@
 import ./answer { Writer, is_discreet, is_forthcoming, is_truthful }
 import ./calendar { Year, letter_count, parting_year }
 import ./drift { life_story }
-import ./facts { Openness, Topic, first_fact }
+import ./facts { Fact, Openness, Topic, first_fact }
 import ./letter { Letter }
 import ./lid { Lid }
 import ./life { Life }
@@ -24,7 +24,7 @@ pub type Game {
   claim @story.size == letter_count + 1 and @exchanges.size <= letter_count
   claim every at, exchange in @exchanges { exchange.reply.year == parting_year + 1 + at }
   claim every topic: Topic { came_by_post(@picture.note(topic), @exchanges) }
-  // A fact may be out of date, but it was true in the year that it shows.
+  // A fact may be out of date, but it was true in the years that it shows, and in all between.
   claim every topic: Topic { was_true(@picture.note(topic), @story) }
   claim @picture.measure.rim == @story[@picture.measure.learned - parting_year].rim
 
@@ -35,7 +35,8 @@ spec fn came_by_post(note: Note, exchanges: [Exchange]) -> Bool {
 }
 
 spec fn was_true(note: Note, story: [Life]) -> Bool {
-  story[note.learned - parting_year].has(note.fact)
+  note.learned <= note.heard
+    and every year in note.learned..=note.heard { story[year - parting_year].has(note.fact) }
 }
 
 pub fn Game.new(seed: Int) -> Game {
@@ -83,6 +84,13 @@ pub fn Game.send(edit self, parcel: Parcel) {
 
   claim if not old @is_over() { is_in_character(@exchanges[sent], @story[sent + 1]) }
 
+  // She says that something has stayed the same only if it has.
+  claim if not old @is_over() {
+    every remark in @exchanges[sent].reply.remarks {
+      if remark is :confirms(fact) { has_held_since_told(fact, old @exchanges, @story) }
+    }
+  }
+
   if @is_over() { return }
   life = @story[@exchanges.size + 1]
   fit = letter_fit(parcel.letter, life, @remembered())
@@ -99,6 +107,14 @@ spec fn is_in_character(exchange: Exchange, life: Life) -> Bool {
   is_truthful(reply, life, parcel.lid)
     and is_discreet(reply, parcel.letter)
     and is_forthcoming(reply, parcel.letter, life)
+}
+
+// Whether the fact has been true ever since she last stated it, as she comes to write the letter
+// after `earlier`. That is, she has stated it since any year in which it was untrue.
+spec fn has_held_since_told(fact: Fact, earlier: [Exchange], story: [Life]) -> Bool {
+  every at in 0..=earlier.size + 1 {
+    story[at].has(fact) or any later in at..earlier.size { earlier[later].reply.states(fact) }
+  }
 }
 
 // Her life in every year from the parting on, which you only see once the last letter is sent.
