@@ -36,8 +36,14 @@ These are proved of the code in `site/src/rules`, for every life and every lette
 - **Your picture changes only through her letters.** After a parcel, a fact is different only if her
   answer stated, confirmed or denied it. Whatever she does state goes in.
 - **Each fact carries the year that you learned it.** Her letter of that year stated it, or it's one
-  that you started with in 1959. It was true in that year. So was the bowl's size in the year that
-  it shows.
+  that you started with in 1959. It was true in that year, in any year that it's shown as still
+  so, and in every year between. The bowl's size was true in the year that it shows.
+- **She says that a fact is unchanged only if it is.** It was true in every year since she last
+  stated or confirmed it.
+- **A fact that has come back is news.** That's one in your picture that's true now, but was untrue
+  in some year since she last stated or confirmed it. If you assume it, or ask while she's open
+  enough, she says that it's so again, and it takes that letter's year, with no "still so". She says
+  that of no other fact.
 - **She goes by how well your last three letters fit.** A better fit never makes her less open.
   Three letters running that fit badly close her, and three that fit at all make her warm again. A
   true assumption always counts for you, a stale one against you, and a question for nothing.
@@ -55,10 +61,12 @@ These are proved of the code in `site/src/rules`, for every life and every lette
   figures at the visit are right.
 - How she drifts, what each line is worth, where each degree of openness begins, and what she
   corrects or adds unasked.
+- That each fact that can come back has words of its own for it, and that the page marks it as news.
 - That listening to her does better than only asking questions, over ten simulated lives.
 - Saving, reloading, a second tab, a damaged save, and a phone's width.
 
-Whether each sentence of hers means what its fact does has only been read over.
+Whether each sentence of hers means what its fact does has only been read over. So has whether her
+words for a fact that has come back keep quiet about what came between.
 
 ### Choices that the brief left open
 
@@ -70,6 +78,8 @@ Whether each sentence of hers means what its fact does has only been read over.
 - A bad lid doesn't cool her. But asking for the size takes a line that could have been about her.
 - Her first letter, in 1959, gives the picture that you start with. She doesn't change between her
   last letter and the visit.
+- A fact that she has denied is still in your picture, struck out, so it can come back like any
+  other. If she brings it up unasked, she tells it as she would any news.
 - A blank letter can't be posted.
 
 ## The code

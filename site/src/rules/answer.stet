@@ -1,15 +1,16 @@
 // How Hester decides what to write back.
-import ./calendar { Year }
+import ./calendar { Year, parting_year }
 import ./facts { Fact, Openness, Topic }
 import ./letter { Letter, Line }
 import ./lid { Lid }
 import ./life { Life }
 import ./picture { Picture }
-import ./reply { Remark, Reply }
+import ./reply { Prompt, Remark, Reply }
 import ./warmth { news_landing }
 
 // Hester as she sits down to write. She remembers what she has told you, which is your picture.
-pub data Writer { year: Year, life: Life, openness: Openness, told: Picture }
+// `past` is her life in each year before this one, from the parting on.
+pub data Writer { year: Year, life: Life, past: [Life], openness: Openness, told: Picture }
 
 pub fn Writer.answer(self, letter: Letter, lid: Lid) -> Reply {
   claim result.year == @year and result.openness == @openness
@@ -17,6 +18,13 @@ pub fn Writer.answer(self, letter: Letter, lid: Lid) -> Reply {
   claim is_discreet(result, letter)
   claim is_forthcoming(result, letter, @life)
   claim if letter.lines.has(:ask(:bowls)) { result.rim == @life.rim }
+  claim every remark in result.remarks { @is_true_to_her_past(remark) }
+  claim every topic: Topic {
+    fact = @told.note(topic).fact
+    if @life.has(fact) and draws_out(letter, fact, @openness) and not @has_held(fact) {
+      result.remarks.has(:revives(fact))
+    }
+  }
 
   var remarks = letter.lines.map(line => @remark_on(line))
   if @afterthought(letter, remarks) is some(extra) { remarks.push(extra) }
@@ -39,10 +47,24 @@ pub spec fn is_truthful(reply: Reply, life: Life, lid: Lid) -> Bool {
 
 spec fn is_true_remark(remark: Remark, life: Life) -> Bool {
   match remark {
-    :tells(fact, _) | :confirms(fact) => life.has(fact)
+    :tells(fact, _) | :confirms(fact) | :revives(fact) => life.has(fact)
     :denies(fact) => not life.has(fact)
     else => true
   }
+}
+
+pub spec fn Writer.is_true_to_her_past(self, remark: Remark) -> Bool {
+  match remark {
+    :confirms(fact) => @told.note(fact.topic).fact == fact and @has_held(fact)
+    :revives(fact) => @told.note(fact.topic).fact == fact and not @has_held(fact)
+    else => true
+  }
+}
+
+// Whether your letter assumes the fact, or asks about it while she's open enough to say.
+pub spec fn draws_out(letter: Letter, fact: Fact, openness: Openness) -> Bool {
+  letter.lines.has(:assume(fact))
+    or (letter.lines.has(:ask(fact.topic)) and openness.reaches(fact.needs))
 }
 
 // She states nothing that she isn't open enough for, unless you said it first.
@@ -63,7 +85,10 @@ pub spec fn is_forthcoming(reply: Reply, letter: Letter, life: Life) -> Bool {
   }
 }
 
-fn is_news_of_bowls(remark: Remark) -> Bool { remark is :tells(fact, _) and fact.topic == :bowls }
+// A kind of bowl that you named yourself doesn't send her for the ruler.
+fn is_news_of_bowls(remark: Remark) -> Bool {
+  remark is :tells(fact, prompt) and fact.topic == :bowls and prompt != :guessed
+}
 
 fn Writer.would_tell(self, topic: Topic) -> Bool { @openness.reaches(@life.about(topic).needs) }
 
@@ -78,16 +103,26 @@ fn Writer.remark_on(self, line: Line) -> Remark {
 
 fn Writer.reply_to_question(self, topic: Topic) -> Remark {
   if not @would_tell(topic) { return :evades(topic) }
-  fact = @life.about(topic)
-  if @told.believes(fact) { :confirms(fact) } else { :tells(fact, :asked) }
+  @affirm(@life.about(topic), :asked)
 }
 
 // The cooler she is, the less trouble she takes to put you right.
 fn Writer.reply_to_assumption(self, fact: Fact) -> Remark {
-  if @life.has(fact) { return :confirms(fact) }
+  if @life.has(fact) { return @affirm(fact, :guessed) }
   if @openness == :closed { return :ignores }
   if @openness == :guarded or not @would_tell(fact.topic) { return :denies(fact) }
   :tells(@life.about(fact.topic), :corrected)
+}
+
+// How she puts a fact that's true this year, given what she last told you on its topic.
+fn Writer.affirm(self, fact: Fact, prompt: Prompt) -> Remark {
+  if @told.note(fact.topic).fact != fact { return :tells(fact, prompt) }
+  if @has_held(fact) { :confirms(fact) } else { :revives(fact) }
+}
+
+// Whether a fact in your picture has been true in each year since she last stated it.
+fn Writer.has_held(self, fact: Fact) -> Bool {
+  @past[@told.note(fact.topic).heard - parting_year..].all(life => life.has(fact))
 }
 
 // She adds one thing that you didn't ask, if your news struck a chord or she's confiding anyway.

@@ -1,11 +1,13 @@
 import ./letter { News }
 
+const quiet_years = List.filled(7, Life.at_parting())
+
 // She has moved house, changed her glaze and fallen for a married man, and has told you none of it.
 fn writer(openness: Openness) -> Writer {
   var life = Life.at_parting()
   for fact in [Fact.orchard, Fact.celadon, Fact.pining] { life.become(fact) }
   life.rim = 165
-  Writer { year: 1966, life, openness, told: Picture.at_parting() }
+  Writer { year: 1966, life, past: quiet_years, openness, told: Picture.at_parting() }
 }
 
 fn remarks(openness: Openness, lines: [Line]) -> List<Remark> {
@@ -49,4 +51,38 @@ test "she measures her bowl if you ask, however closed she is" {
 test "she says how the lid sat, unless she's closed" {
   expect writer(:guarded).answer(Letter.blank(), Lid { width: 150 }).seat == :rattles
   expect writer(:closed).answer(Letter.blank(), Lid { width: 150 }).seat is none
+}
+
+// She left her porridge bowls for just one year.
+fn after_a_break(year: Year, lines: [Line]) -> Reply {
+  var past = copy quiet_years
+  past[year - parting_year].become(:tea_bowls)
+  Writer {
+    year: 1966,
+    life: Life.at_parting(),
+    past,
+    openness: :confiding,
+    told: Picture.at_parting(),
+  }.answer(Letter.of(lines), Lid {})
+}
+
+test "a break of one year is enough, whenever it fell" {
+  reply = after_a_break(each(1960..=1965), [each(Line.ask(:bowls), Line.assume(:porridge_bowls))])
+  expect reply.remarks == [:revives(:porridge_bowls)]
+}
+
+test "she doesn't volunteer that a fact has come back" {
+  expect after_a_break(1962, []).remarks.is_empty()
+}
+
+test "bowls that have come back are measured only if you ask" {
+  expect after_a_break(1962, [:ask(:bowls)]).rim == 150
+  expect after_a_break(1962, [:assume(:porridge_bowls)]).rim is none
+}
+
+test "a true guess at what isn't in your picture is news, with no measurement" {
+  var guessed = writer(:closed)
+  guessed.life.become(:tea_bowls)
+  reply = guessed.answer(Letter.of([:assume(:tea_bowls)]), Lid {})
+  expect reply.remarks == [:tells(:tea_bowls, :guessed)] and reply.rim is none
 }

@@ -1,7 +1,23 @@
+import ../words/wording { plainly_again, wording }
+
 test "a fact only turns into a different fact of the same topic" {
   for fact in Fact.all {
     expect successors(fact).all(next => next.topic == fact.topic and next != fact)
   }
+}
+
+fn can_come_back(fact: Fact) -> Bool {
+  var later = Set.of(successors(fact))
+  for _ in Fact.all {
+    for next in Fact.all.filter(it => later.has(it)).flat_map(successors) { later.add(next) }
+  }
+
+  later.has(fact)
+}
+
+test "just the facts that can come back have words of their own for it" {
+  expect Fact.all.filter(can_come_back)
+    == Fact.all.filter(fact => wording(fact).again != plainly_again)
 }
 
 test "every fact turns up in some life" {

@@ -1,6 +1,6 @@
 // A whole correspondence. Her life is private to this file until the visit, so nothing that draws
 // the page can give it away.
-import ./answer { Writer, is_discreet, is_forthcoming, is_truthful }
+import ./answer { Writer, draws_out, is_discreet, is_forthcoming, is_truthful }
 import ./calendar { Year, letter_count, parting_year }
 import ./drift { life_story }
 import ./facts { Fact, Openness, Topic, first_fact }
@@ -24,6 +24,7 @@ pub type Game {
   claim @story.size == letter_count + 1 and @exchanges.size <= letter_count
   claim every at, exchange in @exchanges { exchange.reply.year == parting_year + 1 + at }
   claim every topic: Topic { came_by_post(@picture.note(topic), @exchanges) }
+  claim every topic: Topic { was_last_stated_when_heard(@picture.note(topic), @exchanges) }
   // A fact may be out of date, but it was true in the years that it shows, and in all between.
   claim every topic: Topic { was_true(@picture.note(topic), @story) }
   claim @picture.measure.rim == @story[@picture.measure.learned - parting_year].rim
@@ -32,6 +33,13 @@ spec fn came_by_post(note: Note, exchanges: [Exchange]) -> Bool {
   at = note.learned - parting_year - 1
   if at < 0 { return note.fact == first_fact(note.fact.topic) }
   at < exchanges.size and exchanges[at].reply.states(note.fact)
+}
+
+spec fn was_last_stated_when_heard(note: Note, exchanges: [Exchange]) -> Bool {
+  at = note.heard - parting_year - 1
+  at < exchanges.size
+    and (at < 0 or exchanges[at].reply.states(note.fact))
+    and every later in at + 1..exchanges.size { not exchanges[later].reply.states(note.fact) }
 }
 
 spec fn was_true(note: Note, story: [Life]) -> Bool {
@@ -84,10 +92,30 @@ pub fn Game.send(edit self, parcel: Parcel) {
 
   claim if not old @is_over() { is_in_character(@exchanges[sent], @story[sent + 1]) }
 
-  // She says that something has stayed the same only if it has.
+  // She says that something has stayed the same only if it has, and has come back only if it left.
   claim if not old @is_over() {
     every remark in @exchanges[sent].reply.remarks {
-      if remark is :confirms(fact) { has_held_since_told(fact, old @exchanges, @story) }
+      match remark {
+        :confirms(fact) => has_held_since_told(fact, old @exchanges, @story)
+        :revives(fact) => (old @picture).note(fact.topic).fact == fact
+          and not has_held_since_told(fact, old @exchanges, @story)
+        else => true
+      }
+    }
+  }
+
+  // If she answers you about a fact that has come back, she says that it has, and you learn it
+  // afresh.
+  claim if not old @is_over() {
+    reply = @exchanges[sent].reply
+    every topic: Topic {
+      fact = (old @picture).note(topic).fact
+      if @story[sent + 1].has(fact)
+          and draws_out(parcel.letter, fact, reply.openness)
+          and not has_held_since_told(fact, old @exchanges, @story) {
+        reply.remarks.has(:revives(fact))
+          and @picture.note(topic) == Note { fact, learned: reply.year, heard: reply.year }
+      }
     }
   }
 
@@ -96,7 +124,14 @@ pub fn Game.send(edit self, parcel: Parcel) {
   fit = letter_fit(parcel.letter, life, @remembered())
   var fits = @exchanges.map(exchange => exchange.fit)
   fits.push(fit)
-  writer = Writer { year: @latest_year() + 1, life, openness: openness(fits), told: @picture }
+  writer = Writer {
+    year: @latest_year() + 1,
+    life,
+    past: @story[..@exchanges.size + 1],
+    openness: openness(fits),
+    told: @picture,
+  }
+
   reply = writer.answer(parcel.letter, parcel.lid)
   @picture = @picture.after(reply)
   @exchanges.push(Exchange { parcel, fit, reply })

@@ -50,10 +50,13 @@ pub fn Picture.after(self, reply: Reply) -> Picture {
   }
 }
 
-// A note changes only as her letter says, takes in whatever it does say, and is dated by it.
+// A note changes only as her letter says, takes in whatever it does say, and is dated by it. It
+// keeps the year that you learned it only if she says that it's still so.
 pub spec fn follows(before: Note, reply: Reply, after: Note) -> Bool {
   if reply.remarks.any(remark => remark.informs_on(before.fact.topic)) {
-    is_old_news = after.fact == before.fact and before.denied is none
+    is_old_news = after.fact == before.fact
+      and before.denied is none
+      and reply.remarks.has(:confirms(before.fact))
     reply.states(after.fact)
       and after.heard == reply.year
       and after.denied is none
@@ -70,7 +73,10 @@ fn Note.after(self, reply: Reply) -> Note {
   claim follows(self, reply, result)
 
   if reply.stated_on(@fact.topic) is some(fact) {
-    if @stands_for(fact) { return Note { ..self, heard: reply.year } }
+    if @stands_for(fact) and reply.remarks.has(:confirms(fact)) {
+      return Note { ..self, heard: reply.year }
+    }
+
     return fresh_note(fact, reply.year)
   }
 

@@ -21,6 +21,11 @@ test "a confirmed fact keeps the year that you learned it" {
   expect picture.note(:house) == Note { fact: :bakery, learned: 1959, heard: 1962 }
 }
 
+test "a fact that has come back is learned afresh" {
+  picture = start.after(saying(1962, [:confirms(:honey)])).after(saying(1980, [:revives(:honey)]))
+  expect picture.note(:glaze) == Note { fact: :honey, learned: 1980, heard: 1980 }
+}
+
 test "a denied fact is struck out, and is learned afresh if it comes true again" {
   denied = start.after(saying(1966, [:denies(:honey)])).after(saying(1968, [:denies(:honey)]))
   expect denied.note(:glaze) == Note { fact: :honey, learned: 1959, heard: 1959, denied: 1966 }

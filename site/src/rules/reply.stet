@@ -7,11 +7,14 @@ import ./life { Width }
 import ./warmth { Landing }
 
 // Why she's telling you something new.
-pub type Prompt = asked | corrected | in_kind | unasked
+pub type Prompt = asked | guessed | corrected | in_kind | unasked
 
+// She `confirms` a fact that has held since she last stated it, and `revives` one that is so again
+// and hasn't been all along.
 pub type Remark =
   | tells(fact: Fact, prompt: Prompt)
   | confirms(fact: Fact)
+  | revives(fact: Fact)
   | denies(fact: Fact)
   | evades(topic: Topic)
   | reacts(news: News, landing: Landing)
@@ -20,7 +23,7 @@ pub type Remark =
 // The fact that the remark gives as true, if there is one.
 pub fn Remark.stated(self) -> Fact? {
   match self {
-    :tells(fact, _) | :confirms(fact) => fact
+    :tells(fact, _) | :confirms(fact) | :revives(fact) => fact
     else => none
   }
 }

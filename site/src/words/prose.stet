@@ -83,7 +83,7 @@ pub fn sheet_of(exchange: Exchange) -> Sheet {
 
 fn ink_of(remark: Remark) -> Ink {
   match remark {
-    :tells(_, _) => :news
+    :tells(_, _) | :revives(_) => :news
     :denies(_) | :evades(_) | :reacts(_, :stung) | :ignores => :cold
     :reacts(_, :chimed) => :touched
     :confirms(_) | :reacts(_, _) => :plain
@@ -96,6 +96,7 @@ fn remark_text(remark: Remark, reply: Reply, letter: Letter) -> Text? {
     :tells(fact, prompt) => "{lead_in(prompt, year)}{wording(fact).news}"
     :confirms(fact) if letter.lines.has(:assume(fact)) => Text(wording(fact).still)
     :confirms(fact) => Text(phrases(fact.topic).unchanged)
+    :revives(fact) => Text(wording(fact).again)
     :denies(fact) => Text(phrases(fact.topic).denial)
     :evades(topic) => Text(phrases(topic).evasion)
     :reacts(_, :stung) => in_turn(stings, year)
@@ -115,7 +116,7 @@ fn in_turn(choices: [Text], year: Year) -> Text { choices[year % choices.size] }
 
 fn lead_in(prompt: Prompt, year: Year) -> Text {
   match prompt {
-    :asked => ""
+    :asked | :guessed => ""
     :corrected => "{in_turn(corrections, year)} "
     :in_kind => "{in_turn(returns, year)} "
     :unasked => "{in_turn(confidences, year)} "
