@@ -96,3 +96,16 @@ test "an opinion comes back, and what she thought in between stays unposted" {
     expect slips.find_where(slip => slip.contains(words)) is some(at) and years[at] == year
   }
 }
+
+// Each item of your picture that gives a size, whole, as a screen reader would come to it.
+fn items_with_a_size(tab: BrowserTab) -> List<Text> {
+  tab.texts(css(".picture li")).filter(text => text.contains(" cm"))
+}
+
+test "confirming the kind of bowl doesn't confirm its size" {
+  tab = open_after(asking(:clay, 1960, 1962))
+  send(tab, ["Assume: Bowls"])
+  expect tab.texts(css(".note-bowls .summary")) == ["Porridge bowls"]
+  expect dates(tab, :bowls) == ["1959", "still so in 1963"]
+  expect items_with_a_size(tab) == ["Bowl size 15 cm in 1959"]
+}
