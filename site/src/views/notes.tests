@@ -1,8 +1,10 @@
 // In the life from seed 1, she has a villa from 1964 to 1971, and again from 1993.
 import test_tabs { BrowserTab, css }
 import ../helpers { open_after, parcel, send }
+import ../rules/drift { life_story }
 import ../rules/facts { Topic }
 import ../rules/game { Game, Parcel }
+import ../words/prose { centimetres }
 
 with test_tabs
 
@@ -108,4 +110,47 @@ test "confirming the kind of bowl doesn't confirm its size" {
   expect tab.texts(css(".note-bowls .summary")) == ["Porridge bowls"]
   expect dates(tab, :bowls) == ["1959", "still so in 1963"]
   expect items_with_a_size(tab) == ["Bowl size 15 cm in 1959"]
+}
+
+// What a letter does about her bowls. Its line about her glaze is there to keep her talking.
+type Approach = ask | assume | leave
+
+fn game_after(approaches: [Approach]) -> Game {
+  var game = Game(1)
+  for approach in approaches {
+    glaze = game.picture.note(:glaze).fact
+    game.send(match approach {
+      :ask => parcel([:ask(:bowls), :assume(glaze)])
+      :assume => parcel([:assume(game.picture.note(:bowls).fact), :assume(glaze)])
+      :leave => parcel([:ask(:glaze)])
+    })
+  }
+
+  game
+}
+
+test "a size is shown with a year in which it was true, and with nothing else" (
+  approaches: List<Approach>,
+) {
+  set_time_limit(120s)
+  game = game_after(approaches)
+  tab = open_after(game.exchanges.map(exchange => exchange.parcel))
+  year = game.exchanges.last_where(exchange => exchange.reply.rim is not none)?.reply.year else 1959
+  rim = life_story(1)[year - 1959].rim
+  expect items_with_a_size(tab) == ["Bowl size {centimetres(rim)} in {year}"]
+}
+
+test "at any width, the size has a row to itself, whether the kind is confirmed or denied" {
+  (until, since) = each((1962, "still so in 1963"), (1964, "no longer so in 1965"))
+  tab = open_after(asking(:clay, 1960, until))
+  send(tab, ["Assume: Bowls", "Assume: On Father"])
+  expect dates(tab, :bowls) == ["1959", since]
+  for width in [1400, 800, 360] {
+    tab.resize(width, 800)
+    size = tab.bounding_box(css(".notes span", text: "15 cm in 1959"))
+    for topic in Topic.all {
+      row = tab.bounding_box(css(".note-{topic.name}"))
+      expect size.y + size.height <= row.y or row.y + row.height <= size.y
+    }
+  }
 }
