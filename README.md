@@ -59,6 +59,8 @@ These are proved of the code in `site/src/rules`, for every life and every lette
   drawn in millimetres, with one scale to a shelf, and tests measure some of them in Chromium.
 - That the page shows the facts, years, letters and portraits that the rules work out, and that its
   figures at the visit are right.
+- That the bowl's size and its year have a row of their own, so that "still so" and "no longer so"
+  are said only of the kind of bowl.
 - How she drifts, what each line is worth, where each degree of openness begins, and what she
   corrects or adds unasked.
 - That each fact that can come back has words of its own for it, and that the page marks it as news.

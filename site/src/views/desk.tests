@@ -47,7 +47,8 @@ test "her answer dates the facts that it gives, and leaves the rest as they were
   expect tab.texts(css(".note .year"))
     == ["1959", "1959", "1959", "1959", "1963", "1959", "1959", "1959", "1959", "1963"]
   expect tab.texts(css(".fresh .summary")) == ["Walking out with Tom", "Sick for home"]
-  expect tab.texts(css(".note-bowls .aside")) == ["16.5 cm in 1963", "still so in 1963"]
+  expect tab.texts(css(".note-bowls .since")) == ["still so in 1963"]
+  expect tab.texts(css(".measure")) == ["Bowl size 16.5 cm in 1963"]
 
   // She has cut her hair too, but she hasn't said so.
   expect tab.texts(css(".note-looks .summary")) == ["A long dark plait"]

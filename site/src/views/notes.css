@@ -1,6 +1,6 @@
 .notes { margin: 0; padding: 0; list-style: none }
 
-.note {
+.note, .measure {
   display: flex;
   align-items: center;
   gap: 0.35rem;
@@ -19,10 +19,10 @@
 
 small { display: block; font-size: 0.68rem; line-height: 1.25; color: var(--pencil) }
 .topic { font-weight: 600; letter-spacing: 0.08em; text-transform: uppercase }
-.aside { display: inline-block; white-space: pre }
-.aside::before { content: " · " }
+.since { display: inline-block; white-space: pre }
+.since::before { content: " · " }
 
-.summary { font: 1.03rem/1.2 var(--font-serif) }
+.summary, .measure span { font: 1.03rem/1.2 var(--font-serif) }
 .summary s { color: var(--pencil); text-decoration-color: var(--terracotta) }
 .sore { margin-left: 0.4rem; color: #566a8a; font-size: 0.85rem }
 

@@ -2,7 +2,7 @@
 import icons { Icon }
 import ../rules/facts { Topic }
 import ../rules/letter { Line }
-import ../rules/picture { Note, Picture }
+import ../rules/picture { Measure, Note, Picture }
 import ../state
 import ../words/phrases { phrases }
 import ../words/prose { centimetres }
@@ -22,12 +22,7 @@ pub view Notes(picture: Picture) {
         <div class="what">
           <small>
             <span class="topic">{label}</span>
-            if topic == :bowls {
-              <span class="aside">
-                "{centimetres(picture.measure.rim)} in {picture.measure.learned}"
-              </span>
-            }
-            if postscript(note) is some(text) { <span class="aside since">{text}</span> }
+            if postscript(note) is some(text) { <span class="since">{text}</span> }
           </small>
           <Summary note={note}/>
         </div>
@@ -37,8 +32,17 @@ pub view Notes(picture: Picture) {
           <Choice line={:assume(note.fact)} name="Assume: {label}">"Assume"</Choice>
         }
       </li>
+      if topic == :bowls { <BowlSize measure={picture.measure}/> }
     }
   </ul>
+}
+
+// This is an item of its own, since her rims creep even while the kind of bowl is "still so".
+view BowlSize(measure: Measure) {
+  <li class="measure">
+    <small class="topic">"Bowl size "</small>
+    <span>"{centimetres(measure.rim)} in {measure.learned}"</span>
+  </li>
 }
 
 fn postscript(note: Note) -> Text? {
