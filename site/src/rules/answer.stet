@@ -28,7 +28,7 @@ pub fn Writer.answer(self, letter: Letter, lid: Lid) -> Reply {
 
   var remarks = letter.lines.map(line => @remark_on(line))
   if @afterthought(letter, remarks) is some(extra) { remarks.push(extra) }
-  gives_rim = letter.lines.has(:ask(:bowls)) or remarks.any(is_news_of_bowls)
+  gives_rim = letter.lines.has(:ask(:bowls)) or remarks.any(it => is_news_of_bowls(it, letter))
   Reply {
     year: @year,
     openness: @openness,
@@ -53,8 +53,10 @@ spec fn is_true_remark(remark: Remark, life: Life) -> Bool {
   }
 }
 
+// She puts a fact as new, as still so or as so again, just as it stands with what she told you.
 pub spec fn Writer.is_true_to_her_past(self, remark: Remark) -> Bool {
   match remark {
+    :tells(fact, _) => not @told.believes(fact)
     :confirms(fact) => @told.note(fact.topic).fact == fact and @has_held(fact)
     :revives(fact) => @told.note(fact.topic).fact == fact and not @has_held(fact)
     else => true
@@ -86,8 +88,8 @@ pub spec fn is_forthcoming(reply: Reply, letter: Letter, life: Life) -> Bool {
 }
 
 // A kind of bowl that you named yourself doesn't send her for the ruler.
-fn is_news_of_bowls(remark: Remark) -> Bool {
-  remark is :tells(fact, prompt) and fact.topic == :bowls and prompt != :guessed
+fn is_news_of_bowls(remark: Remark, letter: Letter) -> Bool {
+  remark.stated() is some(fact) and fact.topic == :bowls and not letter.lines.has(:assume(fact))
 }
 
 fn Writer.would_tell(self, topic: Topic) -> Bool { @openness.reaches(@life.about(topic).needs) }
@@ -111,7 +113,7 @@ fn Writer.reply_to_assumption(self, fact: Fact) -> Remark {
   if @life.has(fact) { return @affirm(fact, :guessed) }
   if @openness == :closed { return :ignores }
   if @openness == :guarded or not @would_tell(fact.topic) { return :denies(fact) }
-  :tells(@life.about(fact.topic), :corrected)
+  @affirm(@life.about(fact.topic), :corrected)
 }
 
 // How she puts a fact that's true this year, given what she last told you on its topic.
@@ -128,7 +130,10 @@ fn Writer.has_held(self, fact: Fact) -> Bool {
 // She adds one thing that you didn't ask, if your news struck a chord or she's confiding anyway.
 fn Writer.afterthought(self, letter: Letter, so_far: [Remark]) -> Remark? {
   claim if result is some(remark) {
-    remark is :tells(fact, _) and @life.has(fact) and @openness.reaches(fact.needs)
+    remark is :tells(fact, _)
+      and @life.has(fact)
+      and @openness.reaches(fact.needs)
+      and not @told.believes(fact)
   }
 
   untold = Topic.all.filter(topic => @has_news_of(topic, so_far))

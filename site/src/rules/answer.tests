@@ -86,3 +86,8 @@ test "a true guess at what isn't in your picture is news, with no measurement" {
   reply = guessed.answer(Letter.of([:assume(:tea_bowls)]), Lid {})
   expect reply.remarks == [:tells(:tea_bowls, :guessed)] and reply.rim is none
 }
+
+test "a wrong guess doesn't make news of what you already knew" {
+  reply = writer(:warm).answer(Letter.of([:assume(:tea_bowls)]), Lid {})
+  expect reply.remarks == [:confirms(:porridge_bowls)] and reply.rim == 165
+}
