@@ -1,6 +1,11 @@
+import ../rules/facts { Fact, Tone, Topic }
 import ../rules/game { Parcel }
 import ../rules/lid { Lid }
+import ../rules/picture { Picture }
+import ../rules/warmth { Landing }
+import ./reader { Meaning, meanings }
 import ./tidings { news_of }
+import ./wording { plainly_again }
 
 expect centimetres(150) == "15 cm"
 expect centimetres(95) == "9.5 cm"
@@ -33,4 +38,88 @@ test "what she adds of her own answers no line of yours" {
 
 test "a line that she lets pass is kept, with no answer" {
   expect passages([:assume(:single)], [:ignores])[1].text is none
+}
+
+// She picks among two or three ways of putting a thing, so six years running have them all.
+const six_years: List<Year> = [1960, 1961, 1962, 1963, 1964, 1965]
+
+fn sheet_in(year: Year, lines: [Line], remarks: List<Remark>, seat: Seat? = none) -> Sheet {
+  parcel = Parcel { letter: Letter.of(lines), lid: Lid {} }
+  reply = Reply { year, openness: :warm, remarks, seat, rim: none }
+  sheet_of(Exchange { parcel, fit: 0, reply })
+}
+
+// What a reader makes of her answer to one line.
+fn read_back(line: Line, remark: Remark, year: Year = 1960) -> List<Meaning> {
+  meanings(sheet_in(year, [line], [remark]).passages[1].text else "")
+}
+
+test "her words for a fact give that fact, as new, still so or so again, and nothing else" {
+  fact = each(Fact.all)
+  (ask, assume) = (Line.ask(fact.topic), Line.assume(fact))
+  expect read_back(ask, :tells(fact, :asked)) == [:news(fact)]
+  expect read_back(assume, :tells(fact, :guessed)) == [:news(fact)]
+  expect read_back(assume, :confirms(fact)) == [:still(fact)]
+  expect read_back(ask, :confirms(fact)) == [:unchanged(fact.topic)]
+  expect read_back(assume, :denies(fact)) == [:denial(fact.topic)]
+  expect read_back(ask, :evades(fact.topic)) == [:evasion(fact.topic)]
+  if wording(fact).again != plainly_again {
+    expect read_back(ask, :revives(fact)) == [:again(fact)]
+    expect read_back(assume, :revives(fact)) == [:again(fact)]
+  }
+}
+
+test "she gives her real reason for telling you something that you didn't ask" {
+  (prompt, year) = (each(Prompt.corrected, Prompt.in_kind, Prompt.unasked), each(six_years))
+  expect read_back(:assume(:bakery), :tells(:villa, prompt), year: year)
+    == [:news(:villa), :lead_in(prompt)]
+}
+
+test "her words for a lid say how it sat, and her thanks for one say nothing" {
+  (seat, year) = (each(Seat.all), each(six_years))
+  expect meanings(sheet_in(year, [], [], seat: seat).passages[0].text else "") == [:lid(seat)]
+  expect meanings(sheet_in(year, [], []).passages[0].text else "").is_empty()
+}
+
+test "her answer to your news gives nothing away, except that it hurt" {
+  for year in 1960..=1999 {
+    for tone in Tone.all {
+      news = news_of(year, tone)
+      expect read_back(:share(news), :reacts(news, :stung), year: year) == [:hurt]
+      for landing in [Landing.chimed, :heard] {
+        expect read_back(:share(news), :reacts(news, landing), year: year).is_empty()
+        passage = sheet_in(year, [:share(news)], [:reacts(news, landing)]).passages[1]
+        expect passage.answering == tiding(year, tone).text
+        expect passage.text == tiding(year, tone).retort
+        expect (passage.ink == :touched) == (landing == :chimed)
+      }
+    }
+  }
+}
+
+test "a size in centimetres reads back as the same millimetres" {
+  for millimetres in 60..=320 {
+    number = centimetres(millimetres).strip_suffix(" cm")?.to_float() else panic("it's no size")
+    expect (number * 10.0).round() == F64(millimetres)
+  }
+}
+
+test "her first letter tells you all that you start with" {
+  text = first_sheet().passages.filter_map(passage => passage.text).join(" ")
+  told: List<(Fact, Text)> = [
+    (:porridge_bowls, "making porridge bowls"),
+    (:red_clay, "found a red clay"),
+    (:honey, "in the old honey glaze"),
+    (:bakery, "a room over a bakery"),
+    (:single, "no man"),
+    (:childless, "no babies"),
+    (:plait, "my plait intact"),
+    (:for_use, "A pot is for using"),
+    (:unforgiven, "never forgive Father"),
+    (:back_soon, "home in a year or two"),
+  ]
+  start = Picture.at_parting()
+  expect told.map(((fact, _)) => fact) == Topic.all.map(topic => start.note(topic).fact)
+  for (_, words) in told { expect text.contains(words) }
+  expect text.contains(" {centimetres(start.measure.rim)} across")
 }
