@@ -123,3 +123,12 @@ test "her first letter tells you all that you start with" {
   for (_, words) in told { expect text.contains(words) }
   expect text.contains(" {centimetres(start.measure.rim)} across")
 }
+
+test "how she begins and ends follows how open she is" {
+  expect Openness.all.map(level => "{greeting(level)} {signature(level)}") == [
+    "Frances, H.",
+    "Dear Frances, Yours, Hester",
+    "Dear Frankie, Love, Hess",
+    "My dearest Frankie, All my love, always, Hess",
+  ]
+}
