@@ -7,10 +7,12 @@ pub type Openness = closed | guarded | warm | confiding
 
 pub fn Openness.reaches(self, needed: Openness) -> Bool { Int(self) >= Int(needed) }
 
-// The claims on what she confides lean on `reaches`, so its two ends are pinned down here.
+// The claims on what she confides lean on `reaches`, so it's pinned down here.
 claim every level: Openness {
   level.reaches(level)
     and level.reaches(:closed)
+    and level.reaches(:guarded) == (level != :closed)
+    and level.reaches(:warm) == (level is :warm | :confiding)
     and level.reaches(:confiding) == (level == :confiding)
 }
 

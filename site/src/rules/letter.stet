@@ -31,6 +31,27 @@ pub type Letter { pub readonly lines: List<Line> = [] }
 
 pub Letter is Json
 
+// This has README.md's own numbers, and none of the constants or helpers that the code goes by.
+pub proof fn has_little_room(letter: Letter) {
+  claim letter.lines.size <= 3
+  claim letter.lines.count(line => line is :ask(_)) <= 2
+  claim letter.lines.count(line => line is :share(_)) <= 1
+  claim every later in 0..letter.lines.size {
+    every earlier in 0..later { not are_rivals(letter.lines[earlier], letter.lines[later]) }
+  }
+}
+
+// Whether the lines are about the same part of her life, or are both news of yours.
+spec fn are_rivals(one: Line, other: Line) -> Bool {
+  match (one, other) {
+    (:ask(a), :ask(b)) => a == b
+    (:ask(topic), :assume(fact)) | (:assume(fact), :ask(topic)) => fact.topic == topic
+    (:assume(a), :assume(b)) => a.topic == b.topic
+    (:share(_), :share(_)) => true
+    else => false
+  }
+}
+
 pub fn Letter.blank() -> Letter { Letter {} }
 
 pub fn Letter.question_count(self) -> Int { @lines.count(line => line.is_question()) }
@@ -42,6 +63,11 @@ fn Letter.lines_with(self, line: Line) -> List<Line> {
 }
 
 pub fn Letter.has_room_for(self, line: Line) -> Bool {
+  // A line is refused only as a fourth line or a third question.
+  spec kept = @lines.filter(other => not are_rivals(other, line))
+  claim result
+    == (kept.size < 3 and (line is not :ask(_) or kept.count(other => other is :ask(_)) < 2))
+
   lines = @lines_with(line)
   lines.size <= max_lines and lines.count(each => each.is_question()) <= max_questions
 }
@@ -50,8 +76,10 @@ pub fn Letter.has_room_for(self, line: Line) -> Bool {
 pub fn Letter.toggle(edit self, line: Line) {
   claim @lines.has(line) == (not old @lines.has(line) and old @has_room_for(line))
   claim every other in old @lines {
-    if other.subject() != line.subject() { @lines.has(other) }
+    if not are_rivals(other, line) { @lines.has(other) }
   }
+
+  claim if not old @lines.has(line) and not old @has_room_for(line) { identical(self, old self) }
 
   claim every other in @lines { other == line or old @lines.has(other) }
 

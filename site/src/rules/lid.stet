@@ -15,9 +15,11 @@ pub data Lid { width: Width = first_rim, glaze: Glaze = :honey, knob: Knob = :bu
 pub type Seat = falls_in | rattles | fits | overhangs | swamps
 
 pub fn Lid.seat_on(self, rim: Width) -> Seat {
-  claim (result == :fits) == (rim - tolerance <= @width <= rim + tolerance)
+  // These are README.md's own numbers, so that a slip in a constant can't move them too.
+  claim (result == :fits) == (rim - 5 <= @width <= rim + 5)
   claim if result is :falls_in | :rattles { @width < rim }
   claim if result is :overhangs | :swamps { @width > rim }
+  claim (result is :rattles | :overhangs) == (5 < (@width - rim).abs() <= 20)
 
   gap = @width - rim
   if gap.abs() <= tolerance { return :fits }

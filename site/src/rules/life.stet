@@ -26,6 +26,10 @@ pub fn Life.about(self, topic: Topic) -> Fact {
   @facts[Int(topic)]
 }
 
-pub fn Life.has(self, fact: Fact) -> Bool { @about(fact.topic) == fact }
+pub fn Life.has(self, fact: Fact) -> Bool {
+  claim result == @facts.has(fact)
+
+  @about(fact.topic) == fact
+}
 
 pub fn Life.become(edit self, fact: Fact) { @facts[Int(fact.topic)] = fact }

@@ -33,7 +33,11 @@ fn fresh_note(fact: Fact, year: Year) -> Note { Note { fact, learned: year, hear
 
 pub fn Picture.note(self, topic: Topic) -> Note { @notes[Int(topic)] }
 
-pub fn Picture.believes(self, fact: Fact) -> Bool { @note(fact.topic).stands_for(fact) }
+pub fn Picture.believes(self, fact: Fact) -> Bool {
+  claim result == any note in @notes { note.fact == fact and note.denied is none }
+
+  @note(fact.topic).stands_for(fact)
+}
 
 fn Note.stands_for(self, fact: Fact) -> Bool { @fact == fact and @denied is none }
 

@@ -26,6 +26,9 @@ pub fn Progress.post(edit self) {
       and @letter.lines.is_empty()
   }
 
+  // The seed is her life, which nothing that you send alters.
+  claim identical(self, Progress { ..old self, sent: @sent, letter: @letter })
+
   if @letter.lines.is_empty() or @sent.size >= letter_count { return }
   @sent.push(Parcel { letter: @letter, lid: @lid })
   @letter = Letter.blank()

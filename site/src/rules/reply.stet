@@ -28,6 +28,17 @@ pub fn Remark.stated(self) -> Fact? {
   }
 }
 
+// Your picture and the claims about it both go by `stated`, so it's pinned down here.
+pub proof fn states_just_what_she_affirms(remark: Remark, fact: Fact) {
+  claim (remark.stated() == fact)
+    == (remark == :confirms(fact)
+      or remark == :revives(fact)
+      or any prompt: Prompt { remark == :tells(fact, prompt) })
+  claim if remark.stated() == fact {
+    every topic: Topic { remark.informs_on(topic) == (topic == fact.topic) }
+  }
+}
+
 pub fn Remark.informs_on(self, topic: Topic) -> Bool {
   @stated() is some(fact) and fact.topic == topic
 }
