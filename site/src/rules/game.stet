@@ -9,12 +9,12 @@ import ./lid { Lid }
 import ./life { Life }
 import ./picture { Note, Picture }
 import ./reply { Reply }
-import ./warmth { letter_fit, memory, openness }
+import ./warmth { Fit, letter_fit, memory, openness }
 
 pub data Parcel { letter: Letter, lid: Lid }
 
 // One year's post: what you sent, how well the letter fitted her, and what came back.
-pub data Exchange { parcel: Parcel, fit: Int, reply: Reply }
+pub data Exchange { parcel: Parcel, fit: Fit, reply: Reply }
 
 pub type Game {
   story: List<Life>,
@@ -70,6 +70,12 @@ pub fn Game.latest_year(self) -> Year { parting_year + @exchanges.size }
 
 // Your letters that she'll still have in mind when she reads the next.
 pub fn Game.remembered(self) -> List<Letter> {
+  // They're the last two, or as many as there are.
+  claim result.size == min(2, @exchanges.size)
+  claim every at, letter in result {
+    letter == @exchanges[@exchanges.size - result.size + at].parcel.letter
+  }
+
   @exchanges[max(0, @exchanges.size - (memory - 1))..].map(exchange => exchange.parcel.letter)
 }
 

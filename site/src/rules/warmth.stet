@@ -9,6 +9,9 @@ pub const memory = 3
 // Until there are that many, the goodbye on the quay counts for this much in place of each.
 const parting_fit = 2
 
+// How well a whole letter fits, from three stale assumptions to three true ones.
+pub type Fit = Int where -12 <= it <= 9
+
 // What one line does to her.
 pub table Landing | fit: Int {
   recognised      | 3
@@ -28,6 +31,7 @@ pub fn landing(line: Line, life: Life, earlier: [Letter]) -> Landing {
   }
 
   claim if line is :ask(_) { result.fit == 0 }
+  claim result.fit == worth(line, life, earlier)
 
   match line {
     :ask(_) => :asked
@@ -38,13 +42,35 @@ pub fn landing(line: Line, life: Life, earlier: [Letter]) -> Landing {
   }
 }
 
+// What README.md says that a line is worth.
+pub spec fn worth(line: Line, life: Life, earlier: [Letter]) -> Int {
+  match line {
+    :ask(_) => 0
+    :assume(fact) if life.about(fact.topic) != fact => -4
+    :assume(_) => if any letter in earlier { letter.lines.has(line) } { 1 } else { 3 }
+    :share(news) => match (news.tone, life.about(news.topic).tone) {
+      (:glad, :glad) | (:sore, :sore) => 2
+      (:glad, :sore) => -2
+      (:sore, :glad) => 0
+    }
+  }
+}
+
 // Joy meets joy and trouble meets trouble, but your good luck hurts where hers is bad.
 pub fn news_landing(news: News, life: Life) -> Landing {
+  spec hers = life.about(news.topic).tone
+  claim result is :chimed | :stung | :heard
+  claim (result == :chimed) == (news.tone == hers)
+  claim (result == :stung) == (news.tone == :glad and hers == :sore)
+
   if news.tone == life.about(news.topic).tone { return :chimed }
   if news.tone == :glad { :stung } else { :heard }
 }
 
-pub fn letter_fit(letter: Letter, life: Life, earlier: [Letter]) -> Int {
+pub fn letter_fit(letter: Letter, life: Life, earlier: [Letter]) -> Fit {
+  claim never panics
+  claim result == letter.lines.sum(line => worth(line, life, earlier))
+
   // Questions alone earn nothing, and a letter that's only for her old self always costs you.
   claim if letter.lines.all(line => line.is_question()) { result == 0 }
   claim if letter.lines.size > 0
@@ -52,15 +78,34 @@ pub fn letter_fit(letter: Letter, life: Life, earlier: [Letter]) -> Int {
     result < 0
   }
 
+  // However it's mixed, a letter never costs you unless it's stale somewhere or its news hurts, and
+  // one stale line takes two others to make up for.
+  spec stale = letter.lines.count(line => line is :assume(fact) and not life.has(fact))
+  spec hurts = letter.lines.any(line => line is :share(news) and news_landing(news, life) == :stung)
+  claim if stale == 0 and not hurts { result >= 0 }
+  claim if stale > 0 and letter.lines.size - stale < 2 { result < 0 }
+
   letter.lines.sum(line => landing(line, life, earlier).fit)
 }
 
 // `fits` has the fit of every letter so far, from the first.
-pub fn openness(fits: [Int]) -> Openness {
+pub fn openness(fits: [Fit]) -> Openness {
+  claim never panics
+
+  // These are README.md's own numbers.
+  spec total = recent_fit(fits, 1) + recent_fit(fits, 2) + recent_fit(fits, 3)
+  claim (result == :closed) == (total < -2)
+  claim (result == :guarded) == (-2 <= total < 3)
+  claim (result == :warm) == (3 <= total < 10)
+  claim (result == :confiding) == (total >= 10)
+
   openness_at(fit_before(fits, 1) + fit_before(fits, 2) + fit_before(fits, 3))
 }
 
-fn fit_before(fits: [Int], back: Int) -> Int {
+// The latest letter is 1 back. The parting counts 2 in place of one that you haven't yet written.
+spec fn recent_fit(fits: [Fit], back: Int) -> Int { fits.get(fits.size - back) else 2 }
+
+fn fit_before(fits: [Fit], back: Int) -> Int {
   if back <= fits.size { fits[fits.size - back] } else { parting_fit }
 }
 
@@ -71,23 +116,28 @@ fn openness_at(total: Int) -> Openness {
 }
 
 // Only the last three letters count, and fitting better never makes her less open. So she holds no
-// grudge, and gives no credit, for anything older.
-pub proof fn goes_by_recent_letters(better: [Int], worse: [Int]) {
-  require better.size >= memory and worse.size >= memory
-  require every back in 1..=memory { better[better.size - back] >= worse[worse.size - back] }
+// grudge, and gives no credit, for anything older. This holds from the first letter on.
+pub proof fn goes_by_recent_letters(better: [Fit], worse: [Fit]) {
+  require every back in 1..=3 { recent_fit(better, back) >= recent_fit(worse, back) }
   claim openness(better).reaches(openness(worse))
 }
 
 // Three letters running that each cost you something close her, however warm she was.
-pub proof fn grows_guarded(fits: [Int]) {
-  require fits.size >= memory
-  require every back in 1..=memory { fits[fits.size - back] < 0 }
+pub proof fn grows_guarded(fits: [Fit]) {
+  require fits.size >= 3
+  require every back in 1..=3 { fits[fits.size - back] < 0 }
   claim openness(fits) == :closed
 }
 
-// Three letters running that each fit at all win her back, however cold she was.
-pub proof fn can_be_won_back(fits: [Int]) {
-  require fits.size >= memory
-  require every back in 1..=memory { fits[fits.size - back] > 0 }
+// Three letters running that each fit at all win her back, however cold she was. Before there are
+// three, she's warm if they all fit.
+pub proof fn can_be_won_back(fits: [Fit]) {
+  require every back in 1..=min(3, fits.size) { fits[fits.size - back] > 0 }
   claim openness(fits).reaches(:warm)
+}
+
+// She never closes to you while none of your last three letters has cost you anything.
+pub proof fn closes_only_for_a_reason(fits: [Fit]) {
+  require every back in 1..=min(3, fits.size) { fits[fits.size - back] >= 0 }
+  claim openness(fits) != :closed
 }
