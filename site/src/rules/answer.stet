@@ -4,6 +4,7 @@ import ./facts { Fact, Openness, Topic }
 import ./letter { Letter, Line }
 import ./lid { Lid }
 import ./life { Life }
+import ./owed { adds_what_is_due, answers_each_line, chimes, is_due, is_untold, reports_on_the_pot }
 import ./picture { Picture }
 import ./reply { Prompt, Remark, Reply }
 import ./warmth { news_landing }
@@ -13,10 +14,15 @@ import ./warmth { news_landing }
 pub data Writer { year: Year, life: Life, past: [Life], openness: Openness, told: Picture }
 
 pub fn Writer.answer(self, letter: Letter, lid: Lid) -> Reply {
+  proved require every topic: Topic { @told.note(topic).heard - parting_year < @past.size }
+  claim never panics
   claim result.year == @year and result.openness == @openness
   claim is_truthful(result, @life, lid)
   claim is_discreet(result, letter)
   claim is_forthcoming(result, letter, @life)
+  claim answers_each_line(result, letter, @life)
+  claim adds_what_is_due(result, letter, @life, @told)
+  claim reports_on_the_pot(result, letter)
   claim if letter.lines.has(:ask(:bowls)) { result.rim == @life.rim }
   claim every remark in result.remarks { @is_true_to_her_past(remark) }
   claim every topic: Topic {
@@ -124,17 +130,23 @@ fn Writer.affirm(self, fact: Fact, prompt: Prompt) -> Remark {
 
 // Whether a fact in your picture has been true in each year since she last stated it.
 fn Writer.has_held(self, fact: Fact) -> Bool {
+  require @told.note(fact.topic).heard - parting_year <= @past.size
+  claim never panics
+
   @past[@told.note(fact.topic).heard - parting_year..].all(life => life.has(fact))
 }
 
 // She adds one thing that you didn't ask, if your news struck a chord or she's confiding anyway.
 fn Writer.afterthought(self, letter: Letter, so_far: [Remark]) -> Remark? {
+  proved require every remark in so_far { is_true_remark(remark, @life) }
   claim if result is some(remark) {
     remark is :tells(fact, _)
       and @life.has(fact)
       and @openness.reaches(fact.needs)
       and not @told.believes(fact)
   }
+
+  claim is_due(result, so_far, letter, @life, @openness, @told)
 
   untold = Topic.all.filter(topic => @has_news_of(topic, so_far))
   if untold.first_where(topic => @is_stirred(letter, topic)) is some(topic) {
@@ -147,12 +159,17 @@ fn Writer.afterthought(self, letter: Letter, so_far: [Remark]) -> Remark? {
 }
 
 fn Writer.has_news_of(self, topic: Topic, so_far: [Remark]) -> Bool {
+  proved require every remark in so_far { is_true_remark(remark, @life) }
+  claim result == is_untold(@life.about(topic), @openness, @told, so_far)
+
   @would_tell(topic)
     and not @told.believes(@life.about(topic))
     and not so_far.any(remark => remark.informs_on(topic))
 }
 
 fn Writer.is_stirred(self, letter: Letter, topic: Topic) -> Bool {
+  claim result == (@openness != :closed and chimes(letter, @life, topic))
+
   tone = @life.about(topic).tone
   @openness != :closed
     and letter.lines.any(line => line is :share(news) and news.topic == topic and news.tone == tone)

@@ -7,6 +7,7 @@ import ./facts { Fact, Openness, Topic, first_fact }
 import ./letter { Letter }
 import ./lid { Lid }
 import ./life { Life }
+import ./owed { adds_what_is_due, answers_each_line, reports_on_the_pot }
 import ./picture { Note, Picture }
 import ./reply { Reply }
 import ./warmth { Fit, letter_fit, memory, openness }
@@ -97,6 +98,9 @@ pub fn Game.send(edit self, parcel: Parcel) {
   }
 
   claim if not old @is_over() { is_in_character(@exchanges[sent], @story[sent + 1]) }
+  claim if not old @is_over() {
+    adds_what_is_due(@exchanges[sent].reply, parcel.letter, @story[sent + 1], old @picture)
+  }
 
   // She says that something has stayed the same only if it has, and has come back only if it left.
   claim if not old @is_over() {
@@ -148,6 +152,8 @@ spec fn is_in_character(exchange: Exchange, life: Life) -> Bool {
   is_truthful(reply, life, parcel.lid)
     and is_discreet(reply, parcel.letter)
     and is_forthcoming(reply, parcel.letter, life)
+    and answers_each_line(reply, parcel.letter, life)
+    and reports_on_the_pot(reply, parcel.letter)
 }
 
 // Whether the fact has been true ever since she last stated it, as she comes to write the letter
