@@ -10,6 +10,7 @@ const creep_step = 5
 
 // Returns her life in the year that you part, and in each year after it.
 pub fn life_story(seed: Int) -> List<Life> {
+  claim never panics
   claim result.size == letter_count + 1
   claim result[0] == Life.at_parting()
 
@@ -42,6 +43,7 @@ fn span(fact: Fact, edit rng: Rng) -> Int {
 }
 
 type Hand { creep: Int, heading: Int }
+  claim -greatest_creep <= @creep <= greatest_creep and -creep_step <= @heading <= creep_step
 
 // Her rims tend to keep creeping the same way, so a close reader can guess next year's.
 fn Hand.wander(edit self, edit rng: Rng) {

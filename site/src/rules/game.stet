@@ -8,7 +8,7 @@ import ./letter { Letter }
 import ./lid { Lid }
 import ./life { Life }
 import ./owed { adds_what_is_due, answers_each_line, reports_on_the_pot }
-import ./picture { Note, Picture }
+import ./picture { Measure, Note, Picture }
 import ./reply { Reply }
 import ./warmth { Fit, letter_fit, memory, openness }
 
@@ -29,6 +29,12 @@ pub type Game {
   // A fact may be out of date, but it was true in the years that it shows, and in all between.
   claim every topic: Topic { was_true(@picture.note(topic), @story) }
   claim @picture.measure.rim == @story[@picture.measure.learned - parting_year].rim
+  claim was_measured(@picture.measure, @exchanges)
+  claim every topic: Topic {
+    was_rightly_struck_out(@picture.note(topic), @exchanges, @story)
+  }
+  // This holds of every letter that you can read again, however it came to be here.
+  claim every at, exchange in @exchanges { is_in_character(exchange, @story[at + 1]) }
 
 spec fn came_by_post(note: Note, exchanges: [Exchange]) -> Bool {
   at = note.learned - parting_year - 1
@@ -48,7 +54,26 @@ spec fn was_true(note: Note, story: [Life]) -> Bool {
     and every year in note.learned..=note.heard { story[year - parting_year].has(note.fact) }
 }
 
+// The size is from the last letter that gave one, or else from the parting.
+spec fn was_measured(measure: Measure, exchanges: [Exchange]) -> Bool {
+  at = measure.learned - parting_year - 1
+  at < exchanges.size
+    and (at < 0 or exchanges[at].reply.rim == measure.rim)
+    and every later in at + 1..exchanges.size { exchanges[later].reply.rim is none }
+}
+
+// "No longer so" has a year in which she denied the fact, and it was untrue.
+spec fn was_rightly_struck_out(note: Note, exchanges: [Exchange], story: [Life]) -> Bool {
+  year = note.denied else return true
+  at = year - parting_year - 1
+  note.heard < year
+    and at < exchanges.size
+    and exchanges[at].reply.remarks.has(:denies(note.fact))
+    and not story[at + 1].has(note.fact)
+}
+
 pub fn Game.new(seed: Int) -> Game {
+  claim result.story == life_story(seed)
   claim result.exchanges.is_empty() and result.picture == Picture.at_parting()
 
   Game { story: life_story(seed), exchanges: [], picture: Picture.at_parting() }
@@ -56,6 +81,8 @@ pub fn Game.new(seed: Int) -> Game {
 
 // The game is saved as its seed and the parcels that you've sent.
 pub fn Game.replay(seed: Int, parcels: [Parcel]) -> Game {
+  claim never panics
+  claim result.story == life_story(seed)
   claim result.exchanges.size == min(parcels.size, letter_count)
   claim every at, exchange in result.exchanges { exchange.parcel == parcels[at] }
 
@@ -64,7 +91,11 @@ pub fn Game.replay(seed: Int, parcels: [Parcel]) -> Game {
   game
 }
 
-pub fn Game.is_over(self) -> Bool { @exchanges.size == letter_count }
+pub fn Game.is_over(self) -> Bool {
+  claim result == (@exchanges.size >= 40)
+
+  @exchanges.size == letter_count
+}
 
 // The year of her latest letter.
 pub fn Game.latest_year(self) -> Year { parting_year + @exchanges.size }
@@ -83,6 +114,7 @@ pub fn Game.remembered(self) -> List<Letter> {
 // Posts a parcel and takes in her answer. After the fortieth it does nothing.
 pub fn Game.send(edit self, parcel: Parcel) {
   spec sent = old @exchanges.size
+  claim never panics
   claim @story == old @story
   claim if old @is_over() { identical(self, old self) }
   claim if not old @is_over() {
