@@ -12,31 +12,64 @@ pub type Visit {
   pub readonly picture: Picture,
 }
   claim @story.size == letter_count + 1 and @exchanges.size == letter_count
+  claim every at, exchange in @exchanges { exchange.reply.year == parting_year + 1 + at }
 
 pub fn Visit.after(game: Game) -> Visit? {
   claim (result is none) == not game.is_over()
   claim if result is some(visit) {
-    visit.exchanges == game.exchanges and visit.picture == game.picture
+    visit.story == game.revealed()
+      and visit.exchanges == game.exchanges
+      and visit.picture == game.picture
   }
 
   Visit { story: try game.revealed(), exchanges: game.exchanges, picture: game.picture }
 }
 
-pub fn Visit.life_in(self, year: Year) -> Life { @story[year - parting_year] }
+pub fn Visit.life_in(self, year: Year) -> Life {
+  claim result == @story[year - 1959]
 
-pub fn Visit.woman(self) -> Life { @life_in(last_year) }
+  @story[year - parting_year]
+}
 
-pub fn Visit.welcome(self) -> Openness { @exchanges[letter_count - 1].reply.openness }
+pub fn Visit.woman(self) -> Life {
+  claim result == @story.last()
 
-pub fn Visit.is_right_about(self, topic: Topic) -> Bool { @picture.believes(@woman().about(topic)) }
+  @life_in(last_year)
+}
 
-pub fn Visit.facts_right(self) -> Int { Topic.all.count(topic => @is_right_about(topic)) }
+pub fn Visit.welcome(self) -> Openness {
+  claim result == @exchanges.last()?.reply.openness
+
+  @exchanges[letter_count - 1].reply.openness
+}
+
+// A fact that's struck out isn't right, even if it has come back.
+pub fn Visit.is_right_about(self, topic: Topic) -> Bool {
+  spec note = @picture.note(topic)
+  claim result == (note.denied is none and @story[40].has(note.fact))
+
+  @picture.believes(@woman().about(topic))
+}
+
+pub fn Visit.facts_right(self) -> Int {
+  claim result == Topic.all.count(
+    topic => @picture.note(topic).denied is none and @story[40].has(@picture.note(topic).fact)
+  )
+
+  Topic.all.count(topic => @is_right_about(topic))
+}
 
 pub fn Visit.lids_that_fit(self) -> Int {
+  claim result
+    == @exchanges.count(it => -5 <= it.parcel.lid.width - @story[it.reply.year - 1959].rim <= 5)
+
   @exchanges.count(it => it.parcel.lid.seat_on(@life_in(it.reply.year).rim) == :fits)
 }
 
 pub fn Visit.news_shared(self) -> Int {
+  // It counts letters, and that's the number of pieces of news too.
+  claim result == @exchanges.sum(it => it.parcel.letter.lines.count(line => line is :share(_)))
+
   @exchanges.count(exchange => exchange.parcel.letter.lines.any(line => line is :share(_)))
 }
 
@@ -45,11 +78,43 @@ pub data Chapter { fact: Fact, from: Year, to: Year, heard: Year? }
 
 pub fn Chapter.length(self) -> Int { @to - @from + 1 }
 
-pub fn Chapter.years_unheard(self) -> Int { (@heard.map(year => year - @from)) else @length() }
+pub fn Chapter.years_unheard(self) -> Int {
+  claim @from + result == (@heard else @to + 1)
+
+  (@heard.map(year => year - @from)) else @length()
+}
+
+// Whether the fact held in each of the chapter's years, and `heard` is the first that she said so.
+spec fn Visit.bears_out(self, chapter: Chapter) -> Bool {
+  chapter.from <= chapter.to
+    and (every year in chapter.from..=chapter.to { @story[year - 1959].has(chapter.fact) })
+    and match chapter.heard {
+      some(heard) => chapter.from <= heard <= chapter.to
+        and @told_you(chapter.fact, heard)
+        and every year in chapter.from..heard { not @told_you(chapter.fact, year) }
+      none => every year in chapter.from..=chapter.to { not @told_you(chapter.fact, year) }
+    }
+}
+
+spec fn Visit.told_you(self, fact: Fact, year: Int) -> Bool {
+  year == 1959
+    or any exchange in @exchanges { exchange.reply.year == year and exchange.reply.states(fact) }
+}
 
 pub fn Visit.chapters(self, topic: Topic) -> List<Chapter> {
+  claim every chapter in result { chapter.fact.topic == topic and @bears_out(chapter) }
+
+  // They cover her years without a gap, and a new one begins only where something changed.
+  claim result.first()?.from == 1959 and result.last()?.to == 1999
+  claim every at in 1..result.size {
+    result[at].from == result[at - 1].to + 1 and result[at].fact != result[at - 1].fact
+  }
+
   var chapters = List<Chapter>()
   for year in parting_year..=last_year {
+    invariant every chapter in chapters { chapter.fact.topic == topic and @bears_out(chapter) }
+    invariant if chapters.last() is some(last) { last.to == year - 1 } else { year == 1959 }
+
     fact = @life_in(year).about(topic)
     if chapters.last()?.fact != fact {
       chapters.push(Chapter { fact, from: year, to: year, heard: none })
@@ -65,6 +130,8 @@ pub fn Visit.chapters(self, topic: Topic) -> List<Chapter> {
 
 // Her first letter told you everything.
 fn Visit.was_stated(self, fact: Fact, year: Year) -> Bool {
+  claim result == @told_you(fact, year)
+
   year == parting_year or @exchanges[year - parting_year - 1].reply.states(fact)
 }
 
