@@ -23,6 +23,7 @@ pub type Game {
   pub readonly picture: Picture,
 }
   claim @story.size == letter_count + 1 and @exchanges.size <= letter_count
+  claim @story[0] == Life.at_parting()
   claim every at, exchange in @exchanges { exchange.reply.year == parting_year + 1 + at }
   claim every topic: Topic { came_by_post(@picture.note(topic), @exchanges) }
   claim every topic: Topic { was_last_stated_when_heard(@picture.note(topic), @exchanges) }

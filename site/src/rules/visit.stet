@@ -13,6 +13,7 @@ pub type Visit {
 }
   claim @story.size == letter_count + 1 and @exchanges.size == letter_count
   claim every at, exchange in @exchanges { exchange.reply.year == parting_year + 1 + at }
+  claim @story[0] == Life.at_parting()
 
 pub fn Visit.after(game: Game) -> Visit? {
   claim (result is none) == not game.is_over()
@@ -110,10 +111,27 @@ pub fn Visit.chapters(self, topic: Topic) -> List<Chapter> {
     result[at].from == result[at - 1].to + 1 and result[at].fact != result[at - 1].fact
   }
 
+  claim every chapter in result { @is_whole(chapter) }
+  claim every year in 1959..=1999 {
+    any chapter in result { chapter.from <= year <= chapter.to }
+  }
+
+  claim every year in 1960..=1999 {
+    result.count(chapter => chapter.from == year) == if @changed_in(topic, year) { 1 } else { 0 }
+  }
+
   var chapters = List<Chapter>()
   for year in parting_year..=last_year {
     invariant every chapter in chapters { chapter.fact.topic == topic and @bears_out(chapter) }
     invariant if chapters.last() is some(last) { last.to == year - 1 } else { year == 1959 }
+    invariant every done in 1959..year {
+      any chapter in chapters { chapter.from <= done <= chapter.to }
+    }
+
+    invariant every other in 1960..=1999 {
+      chapters.count(chapter => chapter.from == other)
+        == if other < year and @changed_in(topic, other) { 1 } else { 0 }
+    }
 
     fact = @life_in(year).about(topic)
     if chapters.last()?.fact != fact {
@@ -135,12 +153,87 @@ fn Visit.was_stated(self, fact: Fact, year: Year) -> Bool {
   year == parting_year or @exchanges[year - parting_year - 1].reply.states(fact)
 }
 
+// Whether this part of her life was different the year before.
+spec fn Visit.changed_in(self, topic: Topic, year: Int) -> Bool {
+  year > 1959 and @story[year - 1959].about(topic) != @story[year - 1960].about(topic)
+}
+
+// Whether the chapter runs from a change to the next one, or to the visit.
+spec fn Visit.is_whole(self, chapter: Chapter) -> Bool {
+  (chapter.from == 1959 or @changed_in(chapter.fact.topic, chapter.from))
+    and (chapter.to == 1999 or @changed_in(chapter.fact.topic, chapter.to + 1))
+}
+
 // Every change in her life after the parting, from the earliest.
 pub fn Visit.changes(self) -> List<Chapter> {
-  Topic.all
-    .flat_map(topic => @chapters(topic))
-    .filter(chapter => chapter.from > parting_year)
-    .sorted_by(chapter => chapter.from)
+  claim every chapter in result {
+    chapter.from > 1959 and @bears_out(chapter) and @is_whole(chapter)
+  }
+
+  claim every at in 1..result.size { result[at - 1].from <= result[at].from }
+
+  // Each change is there just once.
+  claim every topic: Topic {
+    every year in 1960..=1999 {
+      result.count(chapter => chapter.fact.topic == topic and chapter.from == year)
+        == if @changed_in(topic, year) { 1 } else { 0 }
+    }
+  }
+
+  // Whatever is so in some year, and wasn't at the parting, came with a change.
+  claim every year in 1959..=1999 {
+    every fact: Fact {
+      if @story[year - 1959].has(fact) and not @story[0].has(fact) {
+        any chapter in result { chapter.fact == fact and chapter.from <= year }
+      }
+    }
+  }
+
+  var found = List<Chapter>()
+  for at, topic in Topic.all {
+    invariant every chapter in found {
+      chapter.from > 1959 and @bears_out(chapter) and @is_whole(chapter)
+    }
+
+    invariant every other: Topic {
+      every year in 1960..=1999 {
+        found.count(chapter => chapter.fact.topic == other and chapter.from == year)
+          == if Int(other) < at and @changed_in(other, year) { 1 } else { 0 }
+      }
+    }
+
+    invariant every year in 1959..=1999 {
+      every fact: Fact {
+        if Int(fact.topic) < at and @story[year - 1959].has(fact) and not @story[0].has(fact) {
+          any chapter in found { chapter.fact == fact and chapter.from <= year }
+        }
+      }
+    }
+
+    found.extend(@changes_to(topic))
+  }
+
+  found.sorted_by(chapter => chapter.from)
+}
+
+fn Visit.changes_to(self, topic: Topic) -> List<Chapter> {
+  claim every chapter in result {
+    chapter.from > 1959 and @bears_out(chapter) and @is_whole(chapter)
+  }
+
+  claim every other: Topic {
+    every year in 1960..=1999 {
+      result.count(chapter => chapter.fact.topic == other and chapter.from == year)
+        == if other == topic and @changed_in(topic, year) { 1 } else { 0 }
+    }
+  }
+
+  claim every year in 1959..=1999 {
+    fact = @story[year - 1959].about(topic)
+    @story[0].has(fact) or any chapter in result { chapter.fact == fact and chapter.from <= year }
+  }
+
+  @chapters(topic).filter(chapter => chapter.from > parting_year)
 }
 
 // The private things that she lived through and never once told you, each at its first coming.
@@ -149,13 +242,62 @@ pub fn Visit.unposted(self) -> List<Chapter> {
     every exchange in @exchanges { not exchange.reply.states(chapter.fact) }
   }
 
+  claim every chapter in result {
+    chapter.fact.needs is :warm | :confiding
+      and @story[chapter.from - 1959].has(chapter.fact)
+      and every year in 1959..chapter.from { not @story[year - 1959].has(chapter.fact) }
+  }
+
+  // None is left out, and none is there twice.
+  claim every life in @story {
+    every fact: Fact {
+      if life.has(fact) and fact.needs is :warm | :confiding {
+        result.any(chapter => chapter.fact == fact)
+          or any exchange in @exchanges { exchange.reply.states(fact) }
+      }
+    }
+  }
+
+  claim every later in 0..result.size {
+    every earlier in 0..later {
+      result[earlier].fact != result[later].fact and result[earlier].from <= result[later].from
+    }
+  }
+
   var found = List<Chapter>()
-  for chapter in @changes() {
+  changes = @changes()
+  for at, chapter in changes {
+    invariant every other in found { changes[..at].has(other) }
+    invariant every other in changes[..at] {
+      if other.fact.needs.reaches(:warm) and not @was_ever_stated(other.fact) {
+        any kept in found { kept.fact == other.fact }
+      }
+    }
+
+    invariant every kept in found {
+      every other in changes { other.fact != kept.fact or kept.from <= other.from }
+    }
+
+    invariant every later in 0..found.size {
+      every earlier in 0..later {
+        found[earlier].fact != found[later].fact and found[earlier].from <= found[later].from
+      }
+    }
+
     is_secret = chapter.fact.needs.reaches(:warm) and not @was_ever_stated(chapter.fact)
     if is_secret and not found.any(other => other.fact == chapter.fact) { found.push(chapter) }
   }
 
+  proof has_no_secrets_at_first(@story[0])
   found
+}
+
+// So each secret came with a change, and her first letter told none.
+proof fn has_no_secrets_at_first(life: Life) {
+  require life == Life.at_parting()
+  claim every fact: Fact {
+    if life.has(fact) { not fact.needs.reaches(:warm) }
+  }
 }
 
 fn Visit.was_ever_stated(self, fact: Fact) -> Bool {
