@@ -16,9 +16,9 @@ pub fn parcel(lines: [Line], lid: Lid = Lid {}) -> Parcel {
 }
 
 // Opens the page on a correspondence in which these parcels have been sent already.
-pub fn open_after(sent: List<Parcel>) -> BrowserTab {
+pub fn open_after(sent: List<Parcel>, seed: Int = 1) -> BrowserTab {
   tab = open_blank_tab()
-  tab.store(:local, "correspondence", json.encode(Progress { seed: 1, sent }))
+  tab.store(:local, "correspondence", json.encode(Progress { seed, sent }))
   tab.visit("/")
   tab
 }

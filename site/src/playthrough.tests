@@ -1,0 +1,182 @@
+// Whole games, played through the page by someone who keeps a notebook of her letters' words. What
+// she writes is checked against her life, and what the page shows against the notebook. Nothing
+// here asks the rules what to expect, apart from her life itself.
+import random { Rng }
+import test_tabs { BrowserTab, css }
+import ./helpers { open_after }
+import ./rules/drift { life_story }
+import ./rules/facts { Fact, Topic }
+import ./rules/lid { Seat }
+import ./rules/life { Life }
+import ./rules/reply { Prompt }
+import ./words/phrases { phrases }
+import ./words/prose { centimetres }
+import ./words/reader { Meaning, meanings }
+import ./words/wording { wording }
+
+with test_tabs
+
+data Entry { fact: Fact, learned: Int, heard: Int, denied: Int? = none }
+
+// `story` is her life, which is only for checking. `told` has each fact that she stated, and when.
+data Notebook {
+  story: List<Life>,
+  entries: List<Entry>,
+  rim: Int = 150,
+  measured: Int = 1959,
+  told: List<(Fact, Int)>,
+  lids: List<Int> = [],
+  news_shared: Int = 0,
+  read: List<Meaning> = [],
+}
+
+fn Notebook.new(seed: Int) -> Notebook {
+  story = life_story(seed)
+  facts = Topic.all.map(topic => story[0].about(topic))
+  Notebook {
+    entries: facts.map(fact => Entry { fact, learned: 1959, heard: 1959 }),
+    told: facts.map(fact => (fact, 1959)),
+    story,
+  }
+}
+
+fn Notebook.was_so(self, fact: Fact, year: Int) -> Bool { @story[year - 1959].has(fact) }
+
+fn Notebook.seat_in(self, year: Int) -> Seat {
+  match @lids[year - 1960] - @story[year - 1959].rim {
+    -5..=5 => :fits
+    -20..=-6 => :rattles
+    6..=20 => :overhangs
+    gap => if gap < 0 { :falls_in } else { :swamps }
+  }
+}
+
+// Mostly you assume what you've lately heard and ask about the rest, but now and then you lapse.
+fn Notebook.write(edit self, tab: BrowserTab, year: Int, edit rng: Rng) {
+  var labels = Topic.all
+    .sorted_by(topic => @entries[Int(topic)].learned)
+    .map(topic => Text(phrases(topic).label))
+  rng.shuffle(edit labels[..7])
+  rng.shuffle(edit labels[7..])
+  tab.click(if rng.below(5) == 0 { "Assume: {labels[0]}" } else { "Ask: {labels[0]}" })
+  tab.click("Assume: {labels[9]}")
+  match rng.below(4) {
+    0 => {
+      tab.click(css(if rng.below(2) == 0 { ".offer-glad" } else { ".offer-sore" }))
+      @news_shared += 1
+    }
+    1 => tab.click("Ask: {labels[1]}")
+    else => tab.click("Assume: {labels[8]}")
+  }
+
+  width = (@rim + 5 * rng.between(-4, 4)).clamp(60, 320)
+  tab.type("Width of the lid", "{width}")
+  @lids.push(width)
+  expect tab.is_visible("Devon, {year}")
+  expect tab.is_visible("Her bowl was {centimetres(@rim)} in {@measured}")
+  tab.click("Post the parcel")
+}
+
+fn Notebook.read_her_letter(edit self, tab: BrowserTab, year: Int) {
+  expect tab.texts(css(".postmark b")) == ["{year}"]
+  for passage in tab.texts(css(".passage")) {
+    for meaning in meanings(passage) {
+      @take_in(meaning, year)
+      @read.push(meaning)
+    }
+
+    if passage.cut_text("This year’s bowl is ").1 is some(size) {
+      @rim = @story[year - 1959].rim
+      @measured = year
+      expect size == "{centimetres(@rim)} across."
+    }
+  }
+}
+
+// She never lies.
+fn Notebook.take_in(edit self, meaning: Meaning, year: Int) {
+  match meaning {
+    :news(fact) => @learn(fact, year)
+    :again(fact) => {
+      expect @entries[Int(fact.topic)].fact == fact and not @has_held(fact.topic, year)
+      @learn(fact, year)
+    }
+    :still(fact) => {
+      expect @entries[Int(fact.topic)].fact == fact
+      @confirm(fact.topic, year)
+    }
+    :unchanged(topic) => @confirm(topic, year)
+    :denial(topic) => {
+      expect not @was_so(@entries[Int(topic)].fact, year)
+      edit entry = @entries[Int(topic)]
+      entry.denied = entry.denied else year
+    }
+    :lid(seat) => { expect seat == @seat_in(year) }
+    :evasion(_) | :lead_in(_) | :hurt => {}
+  }
+}
+
+fn Notebook.has_held(self, topic: Topic, until: Int) -> Bool {
+  entry = @entries[Int(topic)]
+  @story[entry.heard - 1959..=until - 1959].all(life => life.has(entry.fact))
+}
+
+fn Notebook.learn(edit self, fact: Fact, year: Int) {
+  expect @was_so(fact, year)
+  @entries[Int(fact.topic)] = Entry { fact, learned: year, heard: year }
+  @told.push((fact, year))
+}
+
+fn Notebook.confirm(edit self, topic: Topic, year: Int) {
+  expect @has_held(topic, year)
+  @entries[Int(topic)].heard = year
+  @told.push((@entries[Int(topic)].fact, year))
+}
+
+fn summaries(entries: [Entry]) -> List<Text> { entries.map(it => Text(wording(it.fact).summary)) }
+
+// Your picture changes only through her letters, and each fact shows the year that you learned it.
+fn Notebook.check_the_desk(self, tab: BrowserTab) {
+  expect tab.texts(css(".note .summary")) == summaries(@entries)
+  expect tab.texts(css(".note .year")) == @entries.map(entry => "{entry.learned}")
+  expect tab.texts(css(".note s")) == summaries(@entries.filter(entry => entry.denied is not none))
+  expect tab.texts(css(".measure")) == ["Bowl size {centimetres(@rim)} in {@measured}"]
+  for entry in @entries {
+    since: List<Text> = match entry.denied {
+      some(year) => ["no longer so in {year}"]
+      none => if entry.heard > entry.learned { ["still so in {entry.heard}"] } else { [] }
+    }
+
+    expect tab.texts(css(".note-{entry.fact.topic.name} .since")) == since
+    expect drawn(tab, ".pictured", entry.fact.topic) == entry.fact
+  }
+}
+
+fn drawn(tab: BrowserTab, portrait: Str, topic: Topic) -> Fact? {
+  Fact.from_name(try tab.attribute(css("{portrait} .part-{topic.name}"), "data-fact"))
+}
+
+// Returns all that her letters said.
+fn play(seed: Int) -> List<Meaning> {
+  var book = Notebook(seed), rng = random.new(seed)
+  tab = open_after([], seed: seed)
+  for year in 1960..=1999 {
+    book.write(tab, year, edit rng)
+    book.read_her_letter(tab, year)
+    book.check_the_desk(tab)
+  }
+
+  tab.close()
+  book.read
+}
+
+test "the page shows just what her letters said, and they're true" {
+  set_time_limit(120s)
+  read = [2, 3, 4].flat_map(play)
+
+  // These games have to reach each kind of answer, or they'd show little.
+  expect read.any(it => it is :again(_)) and read.any(it => it is :denial(_))
+  expect read.any(it => it is :still(_)) and read.any(it => it is :unchanged(_))
+  for prompt in [Prompt.corrected, :in_kind, :unasked] { expect read.has(:lead_in(prompt)) }
+  for seat in Seat.all { expect read.has(:lid(seat)) }
+}
