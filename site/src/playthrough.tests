@@ -9,6 +9,7 @@ import ./rules/facts { Fact, Topic }
 import ./rules/lid { Seat }
 import ./rules/life { Life }
 import ./rules/reply { Prompt }
+import ./words/ending { seat_words }
 import ./words/phrases { phrases }
 import ./words/prose { centimetres }
 import ./words/reader { Meaning, meanings }
@@ -156,6 +157,72 @@ fn drawn(tab: BrowserTab, portrait: Str, topic: Topic) -> Fact? {
   Fact.from_name(try tab.attribute(css("{portrait} .part-{topic.name}"), "data-fact"))
 }
 
+data Spell { fact: Fact, from: Int, to: Int, heard: Int? }
+
+// Each run of years in which one fact held.
+fn Notebook.spells(self, topic: Topic) -> List<Spell> {
+  var spells = List<Spell>(), from = 1959
+  for to in 1959..=1999 {
+    fact = @story[to - 1959].about(topic)
+    if to < 1999 and @was_so(fact, to + 1) { continue }
+    years = @told.filter(it => it.0 == fact and from <= it.1 <= to).map(it => it.1)
+    spells.push(Spell { fact, from, to, heard: years.min() })
+    from = to + 1
+  }
+
+  spells
+}
+
+fn Notebook.check_the_visit(self, tab: BrowserTab) {
+  woman = Topic.all.map(topic => @story[40].about(topic))
+  right = @entries.filter(entry => entry.denied is none and woman.has(entry.fact))
+  changes = Topic.all.flat_map(topic => @spells(topic)).filter(spell => spell.from > 1959)
+  fitting = List.filled_by(40, at => 1960 + at).filter(year => @seat_in(year) == :fits)
+  expect tab.texts(css("dd")) == [
+    "{right.size} of 10",
+    "{changes.count(spell => spell.heard is not none)} of {changes.size}",
+    "{fitting.size} of 40",
+    "{@news_shared} of 40",
+  ]
+
+  expect tab.texts(css(".pictured-fact")) == summaries(@entries)
+  expect tab.texts(css(".learned")) == @entries.map(entry => "{entry.learned}")
+  expect tab.texts(css(".denied")) == summaries(@entries.filter(entry => entry.denied is not none))
+  expect tab.texts(css(".actual")) == woman.map(fact => Text(wording(fact).summary))
+  expect tab.texts(css(".actual:not(.wrong)")) == summaries(right)
+  for at, topic in Topic.all {
+    expect drawn(tab, ".pictured", topic) == @entries[at].fact
+    expect drawn(tab, ".woman", topic) == woman[at]
+    @check_the_strand(tab, topic)
+  }
+
+  expect tab.texts(css(".pot-shelf .fits")) == fitting.map(year => "{year}")
+  for at, lid in @lids {
+    (year, rim) = (1960 + at, @story[at + 1].rim)
+    expect tab.name_of(css(".pot-shelf button:nth-child({at + 1})"))
+      == "{year}: Her bowl is {centimetres(rim)}. Your lid is {centimetres(lid)}, and {seat_words(@seat_in(year))}."
+  }
+
+  secrets = changes
+    .filter(spell => spell.fact.needs is :warm | :confiding)
+    .filter(spell => not @told.any(it => it.0 == spell.fact))
+    .filter(spell => not @story[..spell.from - 1959].any(life => life.has(spell.fact)))
+    .sorted_by(spell => spell.from)
+  expect tab.texts(css(".slip")) == secrets.map(spell => Text(wording(spell.fact).news))
+  expect tab.texts(css(".slip + small")) == secrets.map(spell => "{spell.from}")
+}
+
+fn Notebook.check_the_strand(self, tab: BrowserTab, topic: Topic) {
+  spells = @spells(topic)
+  expect tab.count(css(".strand-{topic.name} .chapter")) == spells.size
+  for at, spell in spells {
+    years = if spell.from == spell.to { "{spell.from}" } else { "{spell.from} to {spell.to}" }
+    heard = spell.heard.map(year => "You heard in {year}.") else "You weren’t told."
+    expect tab.name_of(css(".strand-{topic.name} .chapter:nth-child({at + 1})"))
+      == "{wording(spell.fact).summary}, {years}. {heard}"
+  }
+}
+
 // Returns all that her letters said.
 fn play(seed: Int) -> List<Meaning> {
   var book = Notebook(seed), rng = random.new(seed)
@@ -166,11 +233,13 @@ fn play(seed: Int) -> List<Meaning> {
     book.check_the_desk(tab)
   }
 
+  tab.click("Go and see her")
+  book.check_the_visit(tab)
   tab.close()
   book.read
 }
 
-test "the page shows just what her letters said, and they're true" {
+test "the page shows just what her letters said, they're true, and the visit adds up" {
   set_time_limit(120s)
   read = [2, 3, 4].flat_map(play)
 

@@ -92,3 +92,14 @@ test "the desk and the visit fit a phone" {
   expect 0.0 <= tab.bounding_box(css(".meeting h2")).y < 740.0
   expect not tab.overflows_horizontally(css("html"))
 }
+
+test "a chapter is shaded for just the years before you heard of it" {
+  sent = List.filled(15, parcel([:ask(:clay)])) + List.filled(25, parcel([:ask(:house)]))
+  tab = open_after(sent)
+  tab.click("Go and see her")
+
+  // She was up the valley for nine years from 1972, and you heard in 1975.
+  valley = ".strand-house .chapter:nth-child(3)"
+  share = tab.bounding_box(css("{valley} .unheard")).width / tab.bounding_box(css(valley)).width
+  expect (share - 3.0 / 9.0).abs() < 0.02
+}
