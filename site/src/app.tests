@@ -1,5 +1,10 @@
+import json
 import test_tabs { css, open_tab, role }
 import ./helpers { open_after, open_visit, parcel, send }
+import ./rules/drift { life_story }
+import ./rules/facts { Topic }
+import ./rules/lid { Lid }
+import ./rules/progress { Progress }
 
 with test_tabs
 
@@ -49,6 +54,38 @@ test "a saved letter with too many questions isn't believed" {
   expect tab.has_text(role(:alert), "they can’t be read")
   tab.click("Open her first letter")
   expect tab.is_visible("0 of 40 sent")
+}
+
+// All that the desk says and draws of her, after letters so wide of the mark that she tells
+// nothing.
+fn desk_of_a_stranger(seed: Int) -> List<Text?> {
+  tab = open_after(List.filled(20, parcel([:assume(:white), :assume(:come_here)])), seed: seed)
+  var seen: List<Text?> = [tab.screen(), tab.attribute(css(".ghost-bowl"), "d")]
+  for topic in Topic.all {
+    for name in ["data-fact", "opacity"] {
+      seen.push(tab.attribute(css(".part-{topic.name}"), name))
+    }
+  }
+
+  expect seen.all(it => it is not none) and tab.is_visible("20 of 40 sent")
+  tab.close()
+  seen
+}
+
+test "two different lives look the same from the desk, while her letters are the same" {
+  other = each(2..6)
+  expect life_story(other)[20] != life_story(1)[20]
+  expect desk_of_a_stranger(other) == desk_of_a_stranger(1)
+}
+
+test "a tab that hasn't yet heard of another's parcel doesn't lose it" {
+  tab = open_after([])
+  tab.click("Ask: Clay")
+  theirs = Progress { seed: 1, sent: [parcel([:ask(:clay)], lid: Lid { width: 95 })] }
+  tab.store(:local, "correspondence", json.encode(theirs), is_heard: false)
+  tab.click("Post the parcel")
+  tab.reload()
+  expect tab.is_visible("1 of 40 sent") and tab.is_visible("1960: a lid of 9.5 cm")
 }
 
 test "you can go on writing when the browser has no room to save" {
