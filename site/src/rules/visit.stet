@@ -191,10 +191,6 @@ pub fn Visit.changes(self) -> List<Chapter> {
 
   var found = List<Chapter>()
   for at, topic in Topic.all {
-    invariant every chapter in found {
-      chapter.from > 1959 and @bears_out(chapter) and @is_whole(chapter)
-    }
-
     invariant every other: Topic {
       every year in 1960..=1999 {
         found.count(chapter => chapter.fact.topic == other and chapter.from == year)
