@@ -56,6 +56,15 @@ test "a saved letter with too many questions isn't believed" {
   expect tab.is_visible("0 of 40 sent")
 }
 
+test "a saved lid of a width that you can't throw isn't believed" {
+  tab = open_after([parcel([:ask(:clay)], lid: Lid { width: 320 })])
+  saved = tab.stored(:local, "correspondence") else ""
+  expect tab.is_visible("1960: a lid of 32 cm")
+  tab.store(:local, "correspondence", saved.replace("320", "325"))
+  tab.reload()
+  expect tab.has_text(role(:alert), "they can’t be read")
+}
+
 // All that the desk says and draws of her, after letters so wide of the mark that she tells
 // nothing.
 fn desk_of_a_stranger(seed: Int) -> List<Text?> {

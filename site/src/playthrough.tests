@@ -28,6 +28,7 @@ data Notebook {
   told: List<(Fact, Int)>,
   lids: List<Int> = [],
   news_shared: Int = 0,
+  letters: List<List<Text>> = [],
   read: List<Meaning> = [],
 }
 
@@ -80,6 +81,7 @@ fn Notebook.write(edit self, tab: BrowserTab, year: Int, edit rng: Rng) {
 
 fn Notebook.read_her_letter(edit self, tab: BrowserTab, year: Int) {
   expect tab.texts(css(".postmark b")) == ["{year}"]
+  @letters.push(tab.texts(css(".air-letter p")))
   for passage in tab.texts(css(".passage")) {
     for meaning in meanings(passage) {
       @take_in(meaning, year)
@@ -155,6 +157,16 @@ fn Notebook.check_the_desk(self, tab: BrowserTab) {
 
 fn drawn(tab: BrowserTab, portrait: Str, topic: Topic) -> Fact? {
   Fact.from_name(try tab.attribute(css("{portrait} .part-{topic.name}"), "data-fact"))
+}
+
+// Each lid opens its own year's letters, which read as they did when they came.
+fn Notebook.reread(self, tab: BrowserTab) {
+  for at, lid in @lids {
+    tab.click("{1960 + at}: a lid of {centimetres(lid)}")
+    expect tab.texts(css("dialog .air-letter p")) == @letters[at]
+    expect tab.has_text(css(".enclosed"), "a lid, {centimetres(lid)} across")
+    tab.press("escape")
+  }
 }
 
 data Spell { fact: Fact, from: Int, to: Int, heard: Int? }
@@ -233,6 +245,7 @@ fn play(seed: Int) -> List<Meaning> {
     book.check_the_desk(tab)
   }
 
+  book.reread(tab)
   tab.click("Go and see her")
   book.check_the_visit(tab)
   tab.close()
