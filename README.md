@@ -29,46 +29,88 @@ that year's letters again. The browser keeps your place, and each new game gives
 
 ### Proved
 
-These are proved of the code in `site/src/rules`, for every life and every letter.
+These are proved of the code in `site/src/rules`, for every life and every letter. The claims hold
+the code to the numbers that are given here, and not just to its own constants.
 
 - **A letter has little room.** It has at most three lines, of which at most two are questions and
-  one is news, and no two are about the same fact.
+  one is news, and no two are about the same part of her life. A line is refused only as a fourth
+  line or a third question.
 - **Your picture changes only through her letters.** After a parcel, a fact is different only if her
   answer stated, confirmed or denied it. Whatever she does state goes in.
 - **Each fact carries the year that you learned it.** Her letter of that year stated it, or it's one
   that you started with in 1959. It was true in that year, in any year that it's shown as still
-  so, and in every year between. The bowl's size was true in the year that it shows.
+  so, and in every year between. If it's struck out, she denied it in the year shown, and it was
+  untrue then. The bowl's size is the last that she gave, and was true in the year that it shows.
 - **She says that a fact is unchanged only if it is.** It was true in every year since she last
   stated or confirmed it.
 - **A fact that has come back is news.** That's one in your picture that's true now, but was untrue
   in some year since she last stated or confirmed it. If you assume it, or ask while she's open
   enough, she says that it's so again, and it takes that letter's year, with no "still so". She says
   that of no other fact.
-- **She goes by how well your last three letters fit.** A better fit never makes her less open.
-  Three letters running that fit badly close her, and three that fit at all make her warm again. A
-  true assumption always counts for you, a stale one against you, and a question for nothing.
+- **She goes by how well your last three letters fit.** Any letter's fit is the sum of what its
+  lines are worth, and her openness follows from the fits by the numbers under Choices, from the
+  first letter on. A better fit never makes her less open. Three letters running that fit badly
+  close her, and three that fit at all make her warm again. She's never closed unless one of the
+  three cost you something.
 - **She confides by how open she is.** She states no fact that she isn't open enough for, unless you
-  wrote it first. She answers every question that she is open enough for, and she never lies.
-- **Her life is her own.** Nothing that you send alters it, and the game gives it out only after the
-  fortieth letter.
+  wrote it first. She answers every question that she is open enough for, and evades the rest.
+- **She puts you right, unless she's closed.** If you assume something stale, she tells you what's
+  so when she's at least warm and open enough for it, and otherwise denies it. Either way you no
+  longer believe it.
+- **She adds one thing unasked, just when it's due.** It's something that she's open enough for, and
+  that you don't know. Unless she's closed, she answers news that strikes a chord in kind, if she
+  has such a thing to tell of that part of her life. Failing that, if she's confiding, she tells the
+  one whose subject you've gone longest without hearing about.
+- **She never lies,** in what she states or denies, in a bowl's size or in how a lid sat. No letter
+  of hers takes from you something that you have right. This is proved of what she means to say, and
+  her words for it are only tested.
+- **Her life is her own.** It follows from the seed, nothing that you send alters it, and the game
+  gives it out only after the fortieth letter. Replaying a seed and its parcels never panics.
 - **Every lid is kept as you sent it,** and fits just when it's within 5 mm of the rim.
+- **The visit adds up.** That covers the facts that you had right, the lids that fit and the letters
+  with news of you. Each change in her life is listed once, with its years and the first in which
+  she told you. Her slips are all the secrets that she lived through and never told, and no others,
+  each once and at its first coming.
+
+One thing is proved of the page itself, by Stet's experimental model of pages: "Start again" burns
+your letters only after you've said yes.
+
+The proofs stop at the rules' values. They say nothing of words, drawings or the browser's storage,
+and they take as given how open she has to be for each fact, and which facts are sore.
+
+### Checked as it runs
+
+A saved letter's room and a saved lid's width are checked when the save is read, and a save that
+fails isn't used. A save that's been edited by hand can still hold a line that the page wouldn't
+offer, such as a guess at something that was never so. The proofs cover that, but her words for it
+may not suit.
 
 ### Only tested
 
-- **Every lid is drawn at the size that you sent.** No claim covers a drawing. Lids and bowls are
-  drawn in millimetres, with one scale to a shelf, and tests measure some of them in Chromium.
-- That the page shows the facts, years, letters and portraits that the rules work out, and that its
-  figures at the visit are right.
+- **Every lid is drawn at the size that you sent.** Lids and bowls are drawn in millimetres, with
+  one scale to a shelf. Tests measure all 53 widths in Chromium, on the wheel and on both shelves,
+  and each of the forty lifted pots. Each of those places is tried in four windows, from 1400 pixels
+  wide down to 320.
+- **Her words mean what she does.** The tests have a reader that knows each of her sentences by a
+  phrase, and it has to find in each just the meaning that she intended. Your own lines and your
+  picture's summaries are checked in the same way.
+- **The page shows what the rules work out.** Three whole games are played through the page, going
+  only by her words. Each fact, year and part of the portrait is read back after every letter, and
+  at the end so are the old letters and the visit. The count of changes that you heard of is made in
+  the view, so it's only tested.
+- That two lives look the same from the desk while her letters are the same.
 - That the bowl's size and its year have a row of their own, so that "still so" and "no longer so"
   are said only of the kind of bowl.
-- How she drifts, what each line is worth, where each degree of openness begins, and what she
-  corrects or adds unasked.
+- How she drifts, which facts are secret, and which are sore.
 - That each fact that can come back has words of its own for it, and that the page marks it as news.
 - That listening to her does better than only asking questions, over ten simulated lives.
 - Saving, reloading, a second tab, a damaged save, and a phone's width.
 
-Whether each sentence of hers means what its fact does has only been read over. So has whether her
-words for a fact that has come back keep quiet about what came between.
+### Only read over
+
+The reader's phrases were chosen by hand, so it wouldn't notice a sentence that kept its phrase and
+went on to say something else. Nor does any test know whether her words for a fact that has come
+back keep quiet about what came between, or whether a drawing of her room looks like its fact.
 
 ### Choices that the brief left open
 
@@ -82,6 +124,8 @@ words for a fact that has come back keep quiet about what came between.
   last letter and the visit.
 - A fact that she has denied is still in your picture, struck out, so it can come back like any
   other. If she brings it up unasked, she tells it as she would any news.
+- A secret is a fact that she has to be warm or confiding to tell.
+- A lid that's up to 20 mm out rattles or overhangs. Beyond that it falls in or swamps the bowl.
 - A blank letter can't be posted.
 
 ## The code
@@ -89,7 +133,7 @@ words for a fact that has come back keep quiet about what came between.
 | In `site/src` | |
 |-|-|
 | `rules/` | Her life, your letters, her answers and your picture, with their claims. Start at `game.stet`. |
-| `words/` | Everything that either sister writes. |
+| `words/` | Everything that either sister writes. If you reword her, see `reader.tests`. |
 | `art/` | The SVG: pots, people and her room. |
 | `views/` | The screens, each with its styles. |
 | `state.stet` | What's saved, which is a seed and your parcels. The rest is replayed from those. |
