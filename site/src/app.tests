@@ -1,8 +1,9 @@
 import json
-import test_tabs { css, open_tab, role }
+import test_tabs { BrowserTab, css, open_tab, role }
 import ./helpers { open_after, open_visit, parcel, send }
 import ./rules/drift { life_story }
 import ./rules/facts { Topic }
+import ./rules/letter { Letter }
 import ./rules/lid { Lid }
 import ./rules/progress { Progress }
 
@@ -91,10 +92,57 @@ test "a tab that hasn't yet heard of another's parcel doesn't lose it" {
   tab = open_after([])
   tab.click("Ask: Clay")
   theirs = Progress { seed: 1, sent: [parcel([:ask(:clay)], lid: Lid { width: 95 })] }
-  tab.store(:local, "correspondence", json.encode(theirs), is_heard: false)
+  save_unheard(tab, theirs)
   tab.click("Post the parcel")
   tab.reload()
   expect tab.is_visible("1 of 40 sent") and tab.is_visible("1960: a lid of 9.5 cm")
+}
+
+// Another tab saves this while ours is frozen, or in the back/forward cache, and so doesn't hear.
+fn save_unheard(tab: BrowserTab, theirs: Progress) {
+  tab.store(:local, "correspondence", json.encode(theirs), is_heard: false)
+}
+
+fn thirty_years_in() -> Progress {
+  Progress { seed: 2, sent: List.filled(30, parcel([:ask(:clay)])) }
+}
+
+test "a first screen that was left open doesn't replace a game that's under way" {
+  tab = open_tab("/")
+  save_unheard(tab, thirty_years_in())
+  tab.click("Open her first letter")
+  expect tab.is_visible("30 of 40 sent")
+}
+
+test "a tab that was left on an old game doesn't burn a newer one" {
+  tab = open_visit()
+  save_unheard(tab, thirty_years_in())
+  tab.click("Start again")
+  tab.click("Burn the letters")
+  expect tab.is_visible("30 of 40 sent")
+}
+
+test "a tab that was left in an earlier year doesn't put its news in this year's letter" {
+  tab = open_after([], seed: 2)
+  save_unheard(tab, thirty_years_in())
+  tab.click(css(".offer-glad"))
+  expect tab.is_visible("Devon, 1990") and tab.count(css(".written")) == 0
+}
+
+test "a tab doesn't post a lid that it wasn't showing" {
+  tab = open_after([])
+  tab.click("Ask: Clay")
+  save_unheard(tab, Progress { seed: 1, letter: Letter.of([:ask(:clay)]), lid: Lid { width: 95 } })
+  tab.click("Post the parcel")
+  expect tab.is_visible("0 of 40 sent") and tab.texts(css("output")) == ["9.5 cm"]
+}
+
+test "a ticket from an old game doesn't skip the last letter of a newer one" {
+  tab = open_after(List.filled(40, parcel([:ask(:clay)])))
+  save_unheard(tab, Progress { seed: 2, sent: List.filled(39, parcel([:ask(:clay)])) })
+  tab.click("Go and see her")
+  send(tab, ["Ask: Clay"])
+  expect tab.texts(css(".postmark b")) == ["1999"]
 }
 
 test "you can go on writing when the browser has no room to save" {
