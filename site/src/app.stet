@@ -7,7 +7,10 @@ import ./views/masthead { Masthead }
 import ./views/meeting { Meeting }
 
 // Your letters can't be got back, so no handler burns them without asking.
-claim before state.forget() { dialog.confirm returned true }
+claim before state.make(move) { move != :burn or dialog.confirm returned true }
+
+// Nor can one get at the save in any other way.
+claim never uses Storage.set except [state.make]
 
 // The page is all paper and clay, so it stays light whatever the device prefers.
 view Page() {

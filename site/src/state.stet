@@ -1,9 +1,7 @@
 // The page's state. Only your own choices are stored, and the rest is worked out from them.
 import storage
 import ./rules/game { Game }
-import ./rules/letter { Line }
-import ./rules/lid { Lid }
-import ./rules/progress { Progress }
+import ./rules/progress { Move, Progress }
 import ./rules/visit { Visit }
 
 live saved = storage.slot("correspondence", Progress {})
@@ -17,14 +15,7 @@ pub live letter = @saved.value.letter
 pub live lid = @saved.value.lid
 pub live visit = if @saved.value.has_arrived { Visit.after(@game) } else { none }
 
-pub fn begin() { @saved.set(Progress { seed: Random.below(1_000_000_000) }) }
-
-pub fn toggle(line: Line) { @saved.change(it => it.letter.toggle(line)) }
-
-pub fn shape(lid: Lid) { @saved.change(it => it.lid = lid) }
-
-pub fn post() { @saved.change(it => it.post()) }
-
-pub fn arrive() { @saved.change(it => it.has_arrived = true) }
-
-pub fn forget() { @saved.set(Progress {}) }
+pub fn make(move: Move) {
+  seen = @saved.value
+  @saved.change(it => it.make(move, seen))
+}

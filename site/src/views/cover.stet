@@ -27,7 +27,7 @@ const samples: List<(Bowl, Lid)> = [
 
 pub view Cover() {
   fn begin() {
-    state.begin()
+    state.make(:begin(Random.below(1_000_000_000)))
     Window.focus("latest")
   }
 

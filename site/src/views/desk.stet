@@ -38,7 +38,7 @@ pub view Desk() {
 
 view Packing(year: WritingYear) {
   fn post() {
-    state.post()
+    state.make(:post)
     Window.focus("latest")
   }
 
@@ -55,7 +55,7 @@ view Departure() {
   <div class="ticket">
     <p>"Forty lids, and forty letters. The kiln is cold and your case is in the hall."</p>
     <p>"Take a last look at your picture of her. You’re about to meet the original."</p>
-    <button class="primary post" on.click={state.arrive()}>
+    <button class="primary post" on.click={state.make(:arrive)}>
       <Icon name={icons.plane}/>"Go and see her"
     </button>
   </div>

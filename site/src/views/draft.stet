@@ -41,7 +41,11 @@ view Written(line: Line, year: WritingYear) {
 
   <li class="written">
     <span>{@text}</span>
-    <button class="ghost icon small" aria-label="Strike out: {@text}" on.click={state.toggle(line)}>
+    <button
+      class="ghost icon small"
+      aria-label="Strike out: {@text}"
+      on.click={state.make(:toggle(line))}
+    >
       <Icon name={icons.x}/>
     </button>
   </li>
@@ -56,7 +60,7 @@ view Offer(year: WritingYear, tone: Tone) {
     class="plain offer offer-{tone.name}"
     aria-pressed={@is_written}
     disabled={not @is_written and not state.letter.has_room_for(@line)}
-    on.click={state.toggle(@line)}
+    on.click={state.make(:toggle(@line))}
   >
     <Icon name={if tone == :glad { icons.sun } else { icons.cloud_rain }}/>
     <span>

@@ -14,7 +14,7 @@ action start_again() {
     decline: "Keep them",
     is_destructive: true,
   )
-  if is_sure { state.forget() }
+  if is_sure { state.make(:burn) }
 }
 
 pub view Masthead() {

@@ -76,7 +76,7 @@ view Choice(line: Line, name: Str, children: view()) {
     aria-label={name}
     aria-pressed={@is_written}
     disabled={not @is_written and not state.letter.has_room_for(line)}
-    on.click={state.toggle(line)}
+    on.click={state.make(:toggle(line))}
   >
     children()
   </button>

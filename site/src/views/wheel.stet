@@ -13,7 +13,7 @@ const step = 5
 
 fn resize(millimetres: Int) {
   width = Width.of(millimetres) else return
-  state.shape(Lid { ..state.lid, width })
+  state.make(:shape(Lid { ..state.lid, width }))
 }
 
 pub view Wheel(picture: Picture) {
@@ -58,7 +58,7 @@ view Glazes() {
         aria-label={glaze_name(glaze)}
         data-tip={glaze_name(glaze)}
         aria-pressed={state.lid.glaze == glaze}
-        on.click={state.shape(Lid { ..state.lid, glaze })}
+        on.click={state.make(:shape(Lid { ..state.lid, glaze }))}
       ></button>
     }
   </div>
@@ -71,7 +71,7 @@ view Knobs() {
         class="plain knob-choice"
         aria-label="{knob.name} knob"
         aria-pressed={state.lid.knob == knob}
-        on.click={state.shape(Lid { ..state.lid, knob })}
+        on.click={state.make(:shape(Lid { ..state.lid, knob }))}
       >
         <svg viewBox="-24 -36 48 48" aria-hidden="true" fill="currentColor">
           <KnobShape knob={knob}/>
