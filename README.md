@@ -71,9 +71,13 @@ the code to the numbers that are given here, and not just to its own constants.
   with news of you. Each change in her life is listed once, with its years and the first in which
   she told you. Her slips are all the secrets that she lived through and never told, and no others,
   each once and at its first coming.
+- **Only burning loses a game.** No other move changes her seed or a parcel that you've sent. The
+  parcel that's posted is the one that the tab was showing. If another tab has saved something that
+  this one missed, a move here changes nothing.
 
-One thing is proved of the page itself, by Stet's experimental model of pages: "Start again" burns
-your letters only after you've said yes.
+Two things are proved of the page itself, by Stet's experimental model of pages. One function alone
+writes the save, and it's told to burn your letters only after you've said yes. That it makes those
+moves, with what the tab was showing, is only tested.
 
 The proofs stop at the rules' values. They say nothing of words, drawings or the browser's storage,
 and they take as given how open she has to be for each fact, and which facts are sore.
@@ -104,7 +108,7 @@ may not suit.
 - How she drifts, which facts are secret, and which are sore.
 - That each fact that can come back has words of its own for it, and that the page marks it as news.
 - That listening to her does better than only asking questions, over ten simulated lives.
-- Saving, reloading, a second tab, a damaged save, and a phone's width.
+- Saving, reloading, a second tab, a tab that's out of date, a damaged save, and a phone's width.
 
 ### Only read over
 
@@ -127,6 +131,7 @@ back keep quiet about what came between, or whether a drawing of her room looks 
 - A secret is a fact that she has to be warm or confiding to tell.
 - A lid that's up to 20 mm out rattles or overhangs. Beyond that it falls in or swamps the bowl.
 - A blank letter can't be posted.
+- A press in a tab that's out of date only brings it up to date.
 
 ## The code
 

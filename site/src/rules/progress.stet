@@ -38,8 +38,9 @@ pub fn Progress.make(edit self, move: Move, seen: Progress) {
     @sent.size <= old @sent.size
   }
 
+  if self != seen { return }
   match move {
-    :begin(seed) => self = Progress { seed }
+    :begin(seed) => if @seed is none { self = Progress { seed } }
     :toggle(line) => @letter.toggle(line)
     :shape(lid) => @lid = lid
     :post => @post()
