@@ -99,6 +99,16 @@ test "an opinion comes back, and what she thought in between stays unposted" {
   }
 }
 
+test "while she's unhappily married, she doesn't deny that she's married" {
+  // You hear of Tom in 1965. By 1972 they're barely speaking, but he's still her husband.
+  tab = open_after(List.filled(12, parcel([:ask(:heart), :ask(:bowls)])))
+  send(tab, ["Assume: Heart", "Assume: Bowls"])
+  expect life_story(1)[1972 - 1959].has(:strained)
+  expect dates(tab, :heart) == ["1965", "no longer so in 1972"]
+  expect tab.texts(css(".note-heart s")) != ["Married to Tom"]
+  expect tab.texts(css(".answering"))[0] != "You wrote: “Give my love to Tom.”"
+}
+
 // Each item of your picture that gives a size, whole, as a screen reader would come to it.
 fn items_with_a_size(tab: BrowserTab) -> List<Text> {
   tab.texts(css(".picture li")).filter(text => text.contains(" cm"))
