@@ -22,6 +22,44 @@ test "a fact's summary, and the line that assumes it, name that fact and no othe
   expect Fact.all.filter(other => assumed.contains(cues(other).1)) == [fact]
 }
 
+// Once a fact is over she denies it, your picture strikes it out, and the visit marks it wrong. So
+// its words have to be over too, whatever has come next.
+test "a fact's summary, and the line that assumes it, are true while it holds and at no other time" {
+  fact = each(Fact.all)
+  expect true_during(wording(fact).summary, other => cues(other).0) == [fact]
+  expect true_during(wording(fact).assumed, other => cues(other).1) == [fact]
+}
+
+// The facts under which all that the words say is so.
+fn true_during(words: Str, cue_of: fn(Fact) -> Text) -> List<Fact> {
+  var phrases = Map.of(Fact.all, fact => (cue_of(fact), List.filled(1, fact)))
+  for (phrase, facts) in lasting { phrases[phrase] = facts }
+  text = words.lower_ascii()
+  Fact.all.filter(
+    fact => phrases.all((phrase, facts) => facts.has(fact) or not text.contains(phrase))
+  )
+}
+
+// What stays true of her from one fact to the next. Any other cue is true of its own fact alone. If
+// you add a fact, add it to each of these that it leaves standing.
+const lasting: List<(Text, List<Fact>)> = [
+  ("glad of it", [:single, :alone]),
+  ("married to tom", [:married, :strained, :mended]),
+  ("love to tom", [:courting, :married, :strained, :mended]),
+  ("barely speaking", [:strained, :parted]),
+  ("parted", [:parted, :alone, :ruth, :nursing_ruth]),
+  ("widow", [:widowed, :alone, :ruth, :nursing_ruth]),
+  ("without tom", [:parted, :widowed, :alone]),
+  ("living with ruth", [:ruth, :nursing_ruth]),
+  ("love to ruth", [:ruth, :nursing_ruth]),
+  ("no children", [:childless, :longing, :apprentice, :apprentice_gone, :saturday_class]),
+  ("nobody underfoot", [:childless, :longing, :daughter_gone, :apprentice_gone]),
+  ("school", [:schoolgirl, :teenager]),
+  ("spectacles", [:spectacles, :ill, :grey, :white]),
+  ("for good", [:rooted, :come_here]),
+  ("home is there", [:rooted, :come_here]),
+]
+
 // The phrases that carry the meaning of a fact's summary, and of the line that assumes it.
 table cues(fact: Fact) -> (Text, Text) {
   :porridge_bowls   => ("porridge", "porridge")
@@ -54,7 +92,7 @@ table cues(fact: Fact) -> (Text, Text) {
   :valley           => ("valley", "valley")
   :beach            => ("beach", "tide")
 
-  :single           => ("nobody", "no man")
+  :single           => ("glad of it", "no man")
   :pining           => ("married man", "can’t be named")
   :courting         => ("walking out", "reasons to call")
   :married          => ("married to tom", "love to tom")
@@ -66,7 +104,7 @@ table cues(fact: Fact) -> (Text, Text) {
   :ruth             => ("living with ruth", "love to ruth")
   :nursing_ruth     => ("nursing", "more good days")
 
-  :childless        => ("no children", "nobody underfoot")
+  :childless        => ("no hurry", "how free")
   :longing          => ("longing", "won’t ask about babies")
   :baby             => ("baby", "baby anna")
   :schoolgirl       => ("school", "school")
@@ -81,7 +119,7 @@ table cues(fact: Fact) -> (Text, Text) {
   :plait            => ("plait", "plait")
   :cropped          => ("cropped", "short hair")
   :sunburnt         => ("sunburnt", "brown")
-  :spectacles       => ("spectacles", "spectacles")
+  :spectacles       => ("resented", "spectacles")
   :ill              => ("treatment", "eat something")
   :grey             => ("gone grey", "grey")
   :white            => ("white-haired", "white hair")
