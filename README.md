@@ -97,7 +97,8 @@ may not suit.
   wide down to 320.
 - **Her words mean what she does.** The tests have a reader that knows each of her sentences by a
   phrase, and it has to find in each just the meaning that she intended. Your own lines and your
-  picture's summaries are checked in the same way.
+  picture's summaries are checked in the same way, and that they stop being true when their fact
+  does. So she never denies being married to Tom while she's only quarrelling with him.
 - **The page shows what the rules work out.** Three whole games are played through the page, going
   only by her words. Each fact, year and part of the portrait is read back after every letter, and
   at the end so are the old letters and the visit. The count of changes that you heard of is made in
@@ -113,8 +114,9 @@ may not suit.
 ### Only read over
 
 The reader's phrases were chosen by hand, so it wouldn't notice a sentence that kept its phrase and
-went on to say something else. Nor does any test know whether her words for a fact that has come
-back keep quiet about what came between, or whether a drawing of her room looks like its fact.
+went on to say something else. So was the list of what stays true from one fact to the next. Nor
+does any test know whether her words for a fact that has come back keep quiet about what came
+between, or whether a drawing of her room looks like its fact.
 
 ### Choices that the brief left open
 

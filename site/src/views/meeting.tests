@@ -54,8 +54,8 @@ test "each fact is set beside the truth, with the year that you learned it" {
   tab = open_visit()
   expect tab.texts(css(".learned"))
     == ["1959", "1959", "1959", "1993"] + List.filled(6, Text("1959"))
-  expect tab.texts(css(".pictured-fact"))[4] == "Nobody, and glad of it"
-  expect tab.texts(css(".actual"))[4] == "Living with Ruth"
+  expect tab.texts(css(".pictured-fact"))[4] == "Nobody yet, and glad of it"
+  expect tab.texts(css(".actual"))[4] == "An easy life with Ruth"
   expect tab.texts(css(".actual:not(.wrong)"))
     == ["Honey glaze", "A damp villa in town", "Pots are for using"]
 }
@@ -65,7 +65,7 @@ test "her forty years show when you heard of each chapter, and what you missed" 
   expect tab.count(css(".strand-heart .chapter")) == 7
   expect tab.is_visible(role(:img, "A commune up the valley, 1972 to 1980. You heard in 1972."))
   ruth = ".strand-heart .chapter:last-child"
-  expect tab.name_of(css(ruth)) == "Living with Ruth, 1990 to 1999. You weren’t told."
+  expect tab.name_of(css(ruth)) == "An easy life with Ruth, 1990 to 1999. You weren’t told."
 
   // She has had ten of the forty-one years with Ruth, and you missed all of them.
   width = tab.bounding_box(css(ruth)).width

@@ -105,8 +105,9 @@ test "while she's unhappily married, she doesn't deny that she's married" {
   send(tab, ["Assume: Heart", "Assume: Bowls"])
   expect life_story(1)[1972 - 1959].has(:strained)
   expect dates(tab, :heart) == ["1965", "no longer so in 1972"]
-  expect tab.texts(css(".note-heart s")) != ["Married to Tom"]
-  expect tab.texts(css(".answering"))[0] != "You wrote: “Give my love to Tom.”"
+  expect tab.texts(css(".note-heart s")) == ["Married to Tom, with no quarrels"]
+  expect tab.texts(css(".answering"))[0]
+    == "You wrote: “Give my love to Tom. Fancy never having quarrelled!”"
 }
 
 // Each item of your picture that gives a size, whole, as a screen reader would come to it.

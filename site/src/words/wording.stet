@@ -1,5 +1,6 @@
 // How each fact is put into words. You may miss any number of changes, so each piece of news has to
-// make sense to someone who never heard the one before it.
+// make sense to someone who never heard the one before it. And she denies a fact once it's over, so
+// its summary and the line that assumes it have to say something that ends with it.
 import ../rules/facts { Fact }
 
 // `summary` goes in your picture, and `assumed` in your letter. She writes `news` when she first
@@ -193,7 +194,7 @@ pub table wording(fact: Fact) -> Wording {
     again: "I’m in a shack on the beach again. I tried living elsewhere, and missed the noise.",
   }
   :single           => Wording {
-    summary: "Nobody, and glad of it",
+    summary: "Nobody yet, and glad of it",
     assumed: "I take it that no man has been found good enough.",
     news: "There is nobody, and I have the whole bed.",
     still: "Nobody, thank you, and no vacancy.",
@@ -211,13 +212,13 @@ pub table wording(fact: Fact) -> Wording {
     still: "Tom calls, yes. The woodpile is over the eaves.",
   }
   :married          => Wording {
-    summary: "Married to Tom",
-    assumed: "Give my love to Tom.",
-    news: "I am a married woman. He’s called Tom, he cuts wood, and he whistles.",
-    still: "Tom sends his, and is whistling as I write.",
+    summary: "Married to Tom, with no quarrels",
+    assumed: "Give my love to Tom. Fancy never having quarrelled!",
+    news: "I am a married woman. He’s called Tom, he cuts wood, he whistles, and we never quarrel.",
+    still: "Not once. Tom sends his, and is whistling as I write.",
   }
   :strained         => Wording {
-    summary: "Barely speaking to Tom",
+    summary: "With Tom, but barely speaking",
     assumed: "I hope things are no worse between you and Tom.",
     news: "My husband, Tom, and I haven’t spoken since Easter, except about the gutters.",
     still: "No worse. No better. He eats in the shed.",
@@ -229,13 +230,13 @@ pub table wording(fact: Fact) -> Wording {
     still: "We’re well. He treads on my feet every Friday.",
   }
   :parted           => Wording {
-    summary: "Parted from Tom",
-    assumed: "It must be quiet there without Tom.",
-    news: "My marriage is over. Tom took the truck and left me the woodpile.",
-    still: "Quiet, yes. I saw him in town, and we nodded.",
+    summary: "Parted from Tom, and lonely",
+    assumed: "It must be too quiet there without Tom.",
+    news: "My marriage is over. Tom took the truck and left me the woodpile. The evenings are long.",
+    still: "Too quiet, yes. I saw him in town, and we nodded.",
   }
   :widowed          => Wording {
-    summary: "Tom’s widow",
+    summary: "Mourning Tom",
     assumed: "I know you must miss Tom every day.",
     news: "Tom, my husband, is dead. He sat down by the woodpile and that was all.",
     still: "Every day. I still glaze two mugs.",
@@ -247,8 +248,8 @@ pub table wording(fact: Fact) -> Wording {
     still: "Alone, yes, and eating toast when I like.",
   }
   :ruth             => Wording {
-    summary: "Living with Ruth",
-    assumed: "Give my love to Ruth.",
+    summary: "An easy life with Ruth",
+    assumed: "Give my love to Ruth. You two haven’t a care in the world.",
     news: "Ruth isn’t my lodger, whatever people say. I have never been so happy.",
     still: "Ruth says that you sound the sensible one.",
     again: "Life with Ruth is easy again. It hasn’t been all along, and I’ll leave it at that.",
@@ -279,8 +280,8 @@ pub table wording(fact: Fact) -> Wording {
     still: "Anna is kissed, and was sticky.",
   }
   :schoolgirl       => Wording {
-    summary: "Anna, at school",
-    assumed: "I hope Anna is getting on at school.",
+    summary: "Little Anna, at school",
+    assumed: "I hope little Anna is getting on at school.",
     news: "My Anna goes to school barefoot, and corrects my vowels.",
     still: "Anna is top in sums. We can’t think where she gets it.",
   }
@@ -346,7 +347,7 @@ pub table wording(fact: Fact) -> Wording {
   }
   :spectacles       => Wording {
     summary: "Spectacles, resented",
-    assumed: "Do wear your spectacles, Hess.",
+    assumed: "Do stop sulking about your spectacles, Hess.",
     news: "I enclose a snap. I have spectacles, and can see what’s wrong with everything.",
     still: "I wear them. I don’t have to like them.",
   }
@@ -466,11 +467,11 @@ pub table wording(fact: Fact) -> Wording {
     again: "I’m back to saying that I’ll come home some day. That hasn’t always been my answer.",
   }
   :rooted           => Wording {
-    summary: "She’s staying for good",
-    assumed: "I know that your home is there now.",
-    news: "I’m not coming back. I’ve planted geraniums in the big case.",
+    summary: "Staying for good, and letters will do",
+    assumed: "I know that your home is there now, and that letters will do.",
+    news: "I’m not coming back, and letters will do. I’ve planted geraniums in the big case.",
     still: "It is. Thank you for saying so.",
-    again: "I’ve decided all over again to stay for good. For a time I wouldn’t have put it so.",
+    again: "I’ve decided all over again to stay for good, and make do with letters. For a time I felt otherwise.",
   }
   :afraid           => Wording {
     summary: "Afraid to come back",

@@ -92,22 +92,22 @@ table cues(fact: Fact) -> (Text, Text) {
   :valley           => ("valley", "valley")
   :beach            => ("beach", "tide")
 
-  :single           => ("glad of it", "no man")
+  :single           => ("nobody yet", "no man")
   :pining           => ("married man", "can’t be named")
   :courting         => ("walking out", "reasons to call")
-  :married          => ("married to tom", "love to tom")
-  :strained         => ("barely speaking", "no worse between")
+  :married          => ("no quarrels", "never having quarrelled")
+  :strained         => ("with tom, but", "no worse between")
   :mended           => ("happy again", "held on")
-  :parted           => ("parted", "without tom")
-  :widowed          => ("widow", "miss tom")
+  :parted           => ("lonely", "too quiet")
+  :widowed          => ("mourning", "miss tom")
   :alone            => ("alone", "own company")
-  :ruth             => ("living with ruth", "love to ruth")
+  :ruth             => ("easy life", "haven’t a care")
   :nursing_ruth     => ("nursing", "more good days")
 
   :childless        => ("no hurry", "how free")
   :longing          => ("longing", "won’t ask about babies")
   :baby             => ("baby", "baby anna")
-  :schoolgirl       => ("school", "school")
+  :schoolgirl       => ("little anna", "little anna")
   :teenager         => ("slamming", "slammed")
   :daughter_gone    => ("not writing", "word from anna")
   :daughter_potting => ("next wheel", "next wheel")
@@ -119,7 +119,7 @@ table cues(fact: Fact) -> (Text, Text) {
   :plait            => ("plait", "plait")
   :cropped          => ("cropped", "short hair")
   :sunburnt         => ("sunburnt", "brown")
-  :spectacles       => ("resented", "spectacles")
+  :spectacles       => ("resented", "sulking")
   :ill              => ("treatment", "eat something")
   :grey             => ("gone grey", "grey")
   :white            => ("white-haired", "white hair")
@@ -140,7 +140,7 @@ table cues(fact: Fact) -> (Text, Text) {
   :back_soon        => ("year or two", "keeping your wheel oiled")
   :homesick         => ("sick for home", "devon rain")
   :some_day         => ("some day", "come when you can")
-  :rooted           => ("for good", "home is there")
+  :rooted           => ("letters will do", "letters will do")
   :afraid           => ("afraid", "can bear to")
   :come_here        => ("come to her", "the fare")
 }
