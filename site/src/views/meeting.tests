@@ -1,4 +1,4 @@
-import test_tabs { css, role }
+import test_tabs { css, role, wait }
 import ../helpers { open_after, open_visit, parcel, send }
 
 with test_tabs
@@ -74,6 +74,17 @@ test "her forty years show when you heard of each chapter, and what you missed" 
   expect (
     tab.bounding_box(css(".decades span", text: "1990")).x - tab.bounding_box(css(ruth)).x
   ).abs() < 1.0
+}
+
+test "the keyboard can read a chapter that's too short for its words" {
+  tab = open_visit()
+  tab.resize(each(1280, 360), 800)
+  tab.focus(role(:group, "Her forty years"))
+
+  // Her eighth kind of bowl came in the last year.
+  for _ in 1..=8 { tab.press("tab") }
+  wait(1s)
+  expect tab.texts(role(:tooltip)) == ["Soup bowls, for the railways, 1999. You weren’t told."]
 }
 
 test "the slips are the secrets that she kept, from the earliest" {
