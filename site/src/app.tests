@@ -157,3 +157,24 @@ test "pressing things at random breaks nothing" {
   set_time_limit(120s)
   open_after(List.filled(38, parcel([:ask(:clay)]))).run_random_steps(80)
 }
+
+// The keyboard has another way to what these say. The guide explains a fact's year and its rain
+// cloud, and a year's mood is at the foot of her letter.
+const told_elsewhere = ".note .year, .note .sore, .marks i"
+
+test "whatever a tooltip tells the mouse, the keyboard can find out" {
+  set_time_limit(120s)
+  is_visit = each(false, true)
+  tab = if is_visit { open_visit() } else { open_after(List.filled(3, parcel([:assume(:honey)]))) }
+  tips = "[data-tip]:not({told_elsewhere})"
+
+  // This goes once round the page.
+  var reached = Set<Text>()
+  tab.focus("Start again")
+  for _ in 0..tab.count(css("button, input, [tabindex]")) {
+    tab.press("tab")
+    if tab.count(css("{tips}:focus")) == 1 { reached.add(tab.name_of(css(":focus"))) }
+  }
+
+  expect reached.size > 0 and reached.size == tab.count(css(tips))
+}
