@@ -109,6 +109,7 @@ may not suit.
 - How she drifts, which facts are secret, and which are sore.
 - That each fact that can come back has words of its own for it, and that the page marks it as news.
 - That listening to her does better than only asking questions, over ten simulated lives.
+- That the keyboard can reach each tooltip whose words aren't elsewhere on the page.
 - Saving, reloading, a second tab, a tab that's out of date, a damaged save, and a phone's width.
 
 ### Only read over

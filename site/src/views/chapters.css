@@ -34,6 +34,7 @@
   border-right: 3px solid var(--paper);
 }
 
+.chapter:focus-visible { z-index: 1 }
 .chapter, .key i { background: #f0c97c }
 .chapter i { position: absolute; inset: 0 auto 0 0 }
 

@@ -36,10 +36,12 @@ pub view Chapters(visit: Visit) {
   </div>
 }
 
+// It takes the focus so that the keyboard can bring up its tooltip.
 view Span(chapter: Chapter) {
   <div
     class="chapter"
     role="img"
+    tabindex="0"
     aria-label={describe(chapter)}
     data-tip={describe(chapter)}
     style.width="{percent(chapter.length(), year_count)}%"
