@@ -32,6 +32,13 @@ test "the guide opens and closes without touching the letter" {
   expect tab.count(role(:dialog)) == 0 and tab.count(css(".written")) == 1
 }
 
+test "on a phone, the guide opens at its heading" {
+  tab = open_after([])
+  tab.resize(360, 640)
+  tab.click("How it works")
+  expect tab.bounding_box(css(".guide h2")).y >= 0.0
+}
+
 test "starting again asks first, and then leaves nothing behind" {
   tab = open_visit()
   tab.click("Start again")
