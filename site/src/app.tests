@@ -185,3 +185,37 @@ test "whatever a tooltip tells the mouse, the keyboard can find out" {
 
   expect reached.size > 0 and reached.size == tab.count(css(tips))
 }
+
+// Whatever has just appeared has the focus, and the first thing to read in it is in the window.
+fn expect_to_start_at(tab: BrowserTab, whole: Str, first: Str, height: Int) {
+  expect tab.count(css("{whole}:focus-within")) == 1
+  box = tab.bounding_box(css("{whole} {first}"))
+  expect 0.0 <= box.y and box.y + box.height <= F64(height)
+}
+
+test "each screen and dialog starts at its beginning, however small the window" {
+  set_time_limit(120s)
+  (width, height) = each((320, 568), (844, 390), (1280, 600))
+  tab = open_after(List.filled(39, parcel([:ask(:bowls), :ask(:glaze), :assume(:honey)])))
+  tab.set_reduced_motion(true)
+  tab.resize(width, height)
+  for opener in [css(".lid-shelf button:last-child"), "How it works"] {
+    tab.click(opener)
+    expect_to_start_at(tab, "dialog", "h2", height)
+    tab.press("escape")
+  }
+
+  send(tab, ["Ask: Bowls", "Ask: Glaze", "Assume: Clay"])
+  expect_to_start_at(tab, "#latest", ".greeting", height)
+  tab.click("Go and see her")
+  expect_to_start_at(tab, ".meeting", "h2", height)
+  tab.click(css(".pot-shelf button:last-child"))
+  expect_to_start_at(tab, "dialog", "h2", height)
+  tab.press("escape")
+  tab.click("Start again")
+  expect_to_start_at(tab, "dialog", "h2", height)
+  tab.click("Burn the letters")
+  expect_to_start_at(tab, ".cover", "h1", height)
+  tab.click("Open her first letter")
+  expect_to_start_at(tab, "#latest", ".greeting", height)
+}
