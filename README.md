@@ -109,7 +109,8 @@ may not suit.
 - How she drifts, which facts are secret, and which are sore.
 - That each fact that can come back has words of its own for it, and that the page marks it as news.
 - That listening to her does better than only asking questions, over ten simulated lives.
-- That the keyboard can reach each tooltip whose words aren't elsewhere on the page.
+- That the keyboard can reach each tooltip whose words aren't elsewhere on the page, and that each
+  screen and dialog starts at its beginning in a small window.
 - Saving, reloading, a second tab, a tab that's out of date, a damaged save, and a phone's width.
 
 ### Only read over

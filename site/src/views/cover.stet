@@ -35,7 +35,7 @@ pub view Cover() {
     <div class="samples" role="img" aria-label="Five bowls, whose lids mostly don’t fit">
       for at, (bowl, lid) in samples key at { <Pot bowl={bowl} lid={lid}/> }
     </div>
-    <h1>"Lids for My Sister’s Bowls"</h1>
+    <h1 tabindex="-1" autofocus>"Lids for My Sister’s Bowls"</h1>
     <p class="premise">
       "Devon, 1959. Your sister Hester is sailing for New Zealand, and on the quay you strike a bargain: "
       "she’ll make the bowls, and you’ll make the lids. One lid a year, and one short letter. "

@@ -20,7 +20,8 @@ pub view WaysToWrite() {
 
 pub view Guide(on.close) {
   <dialog.Dialog class="guide" aria-label="How it works" on.close={on.close()}>
-    <h2>"How it works"</h2>
+    // The focus would otherwise go to the button, and scroll a small window to the end.
+    <h2 tabindex="-1" autofocus>"How it works"</h2>
     <p>
       "A letter has room for three lines. Two at most can be questions, and one can be your own news."
     </p>
