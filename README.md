@@ -67,10 +67,10 @@ the code to the numbers that are given here, and not just to its own constants.
 - **Her life is her own.** It follows from the seed, nothing that you send alters it, and the game
   gives it out only after the fortieth letter. Replaying a seed and its parcels never panics.
 - **Every lid is kept as you sent it,** and fits just when it's within 5 mm of the rim.
-- **The visit adds up.** That covers the facts that you had right, the lids that fit and the letters
-  with news of you. Each change in her life is listed once, with its years and the first in which
-  she told you. Her slips are all the secrets that she lived through and never told, and no others,
-  each once and at its first coming.
+- **The visit adds up.** That covers the facts that you had right, the changes that you heard of,
+  the lids that fit and the letters with news of you. Each change in her life is listed once, with
+  its years and the first in which she told you. Her slips are all the secrets that she lived
+  through and never told, and no others, each once and at its first coming.
 - **Only burning loses a game.** No other move changes her seed or a parcel that you've sent. The
   parcel that's posted is the one that the tab was showing. If another tab has saved something that
   this one missed, a move here changes nothing.
@@ -101,8 +101,7 @@ may not suit.
   does. So she never denies being married to Tom while she's only quarrelling with him.
 - **The page shows what the rules work out.** Three whole games are played through the page, going
   only by her words. Each fact, year and part of the portrait is read back after every letter, and
-  at the end so are the old letters and the visit. The count of changes that you heard of is made in
-  the view, so it's only tested.
+  at the end so are the old letters and the visit.
 - That two lives look the same from the desk while her letters are the same.
 - That the bowl's size and its year have a row of their own, so that "still so" and "no longer so"
   are said only of the kind of bowl.

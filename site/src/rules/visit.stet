@@ -212,6 +212,14 @@ pub fn Visit.changes(self) -> List<Chapter> {
   found.sorted_by(chapter => chapter.from)
 }
 
+// You heard of a change if she told you of it while it lasted.
+pub fn Visit.changes_heard(self) -> Int {
+  claim result == @changes()
+    .count(chapter => any year in chapter.from..=chapter.to { @told_you(chapter.fact, year) })
+
+  @changes().count(chapter => chapter.heard is not none)
+}
+
 fn Visit.changes_to(self, topic: Topic) -> List<Chapter> {
   claim every chapter in result {
     chapter.from > 1959 and @bears_out(chapter) and @is_whole(chapter)

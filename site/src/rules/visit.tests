@@ -17,7 +17,7 @@ test "the reckoning counts what's right, even by luck" {
   expect Topic.all.filter(topic => visit.is_right_about(topic)) == [:glaze, :house, :pots]
   expect visit.facts_right() == 3 and visit.lids_that_fit() == 4 and visit.news_shared() == 0
   expect visit.changes().size == 7 + 7 + 6 + 4 + 6 + 5 + 6 + 7 + 5 + 5
-  expect visit.changes().count(chapter => chapter.heard is not none) == 4
+  expect visit.changes_heard() == 4
 }
 
 test "a chapter is heard from the year that she tells you, or never" {

@@ -11,7 +11,6 @@ import ./slips { Slips }
 
 pub view Meeting(visit: Visit) {
   live right = visit.facts_right()
-  live changes = visit.changes()
 
   <main class="meeting">
     <header tabindex="-1" autofocus>
@@ -39,8 +38,8 @@ pub view Meeting(visit: Visit) {
     <dl>
       <Tally count={@right} total={Topic.all.size} label="things you had right"/>
       <Tally
-        count={@changes.count(chapter => chapter.heard is not none)}
-        total={@changes.size}
+        count={visit.changes_heard()}
+        total={visit.changes().size}
         label="changes you heard of"
       />
       <Tally count={visit.lids_that_fit()} total={letter_count} label="lids that fit"/>
