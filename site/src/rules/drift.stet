@@ -17,7 +17,8 @@ pub fn life_story(seed: Int) -> List<Life> {
   var rng = random.new(seed)
   var life = Life.at_parting()
   var due = Topic.all.map(topic => parting_year + span(life.about(topic), edit rng))
-  var hand = Hand { creep: 0, heading: rng.choice([-creep_step, creep_step]) else creep_step }
+  heading = rng.choice([-creep_step, creep_step]) else panic("there are two ways to creep")
+  var hand = Hand { creep: 0, heading }
   var story: List<Life> = [life]
 
   for year in parting_year + 1..=last_year {
