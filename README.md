@@ -13,6 +13,23 @@ you visit, and see your picture of her beside the woman, above a shelf of all fo
 It's written in Stet, whose pages are experimental. It needs Node 22.15 or later to build, and has
 only been tried in Chromium.
 
+## Questions for the owner
+
+The spec is silent on each of these, so the game does what's said here until you decide.
+
+- **Should she know news that you never shared?** A few of her answers take an earlier year's news
+  for granted. In 1990 she writes "Sleep when he sleeps", though you may never have told her that
+  Arthur is ill. They could be reworded to stand alone.
+- **May she hint at Ruth's illness when she isn't confiding?** If Ruth has been ill and got well,
+  and you assume that their life is easy, she says "It hasn't been all along", however closed she
+  is. She doesn't say why. To say less, she'd have to let you think that nothing had changed.
+- **Should a game survive a change to the rules?** A save is replayed, so a new version with other
+  drift or scores would silently rewrite her old letters. A save could carry its rules' version.
+- **Should a save that's been edited by hand be refused?** It can guess at her secrets, or have your
+  news scored as another year's. That cheats only the player, so it's accepted.
+- **Should the save outlast a browser's crash?** A browser that's killed can lose its last minute,
+  which is a letter or two. Stet's `:unsent` area would keep that, but old saves would need moving.
+
 ## How to play
 
 Read her letter, and then choose up to three lines for yours.
@@ -33,8 +50,8 @@ These are proved of the code in `site/src/rules`, for every life and every lette
 the code to the numbers that are given here, and not just to its own constants.
 
 - **A letter has little room.** It has at most three lines, of which at most two are questions and
-  one is news, and no two are about the same part of her life. A line is refused only as a fourth
-  line or a third question.
+  one is news. It asks or assumes just one thing of any part of her life, though your news may touch
+  that part too. A line is refused only as a fourth line or a third question.
 - **Your picture changes only through her letters.** After a parcel, a fact is different only if her
   answer stated, confirmed or denied it. Whatever she does state goes in.
 - **Each fact carries the year that you learned it.** Her letter of that year stated it, or it's one
@@ -76,8 +93,8 @@ the code to the numbers that are given here, and not just to its own constants.
   this one missed, a move here changes nothing.
 
 Two things are proved of the page itself, by Stet's experimental model of pages. One function alone
-writes the save, and it's told to burn your letters only after you've said yes. That it makes those
-moves, with what the tab was showing, is only tested.
+writes the save, and it's told to burn your letters only after you've said yes. That it goes by the
+rule above, and passes it what the tab was showing, is only tested.
 
 The proofs stop at the rules' values. They say nothing of words, drawings or the browser's storage,
 and they take as given how open she has to be for each fact, and which facts are sore.
@@ -97,8 +114,8 @@ may not suit.
   wide down to 320.
 - **Her words mean what she does.** The tests have a reader that knows each of her sentences by a
   phrase, and it has to find in each just the meaning that she intended. Your own lines and your
-  picture's summaries are checked in the same way, and that they stop being true when their fact
-  does. So she never denies being married to Tom while she's only quarrelling with him.
+  picture's summaries are checked in the same way. Each has to stop being true when its fact does,
+  so that she doesn't deny being married to Tom while she's only quarrelling with him.
 - **The page shows what the rules work out.** Three whole games are played through the page, going
   only by her words. Each fact, year and part of the portrait is read back after every letter, and
   at the end so are the old letters and the visit.
