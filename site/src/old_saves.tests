@@ -1,0 +1,54 @@
+// Games that were saved in January 2027, opened in the page. Each is written out as the browser
+// kept it, and not encoded by today's types. If one of these fails, somebody's game has changed.
+import test_tabs { BrowserTab, css, open_blank_tab }
+
+with test_tabs
+
+const first_lid = `{"width":150,"glaze":"honey","knob":"button"}`
+
+fn sent(lines: Str, lid: Str = first_lid) -> Text {
+  "\{\"letter\":\{\"lines\":[{lines}]},\"lid\":{lid}}"
+}
+
+fn about_her_clay(years: Size) -> List<Text> { List.filled(years, sent(`{"ask":"clay"}`)) }
+
+fn open_save(seed: Int, parcels: [Text], draft: Str = "", has_arrived: Bool = false) -> BrowserTab {
+  fields = [
+    "\"seed\":{seed}",
+    "\"sent\":[{parcels.join(",")}]",
+    "\"letter\":\{\"lines\":[{draft}]}",
+    "\"lid\":{first_lid}",
+    "\"has_arrived\":{has_arrived}",
+  ]
+  tab = open_blank_tab()
+  tab.store(:local, "correspondence", "\{{fields.join(",")}}")
+  tab.visit("/")
+  tab
+}
+
+test "in the life from seed 6, she tells you in 1975 that Tom is dead" {
+  tab = open_save(6, about_her_clay(15) + [sent(`{"ask":"heart"}`)])
+  expect tab.texts(css(".postmark b")) == ["1975"] and tab.texts(css(".mood b")) == ["guarded"]
+  expect tab.texts(css(".answering + .passage"))
+    == ["Tom, my husband, is dead. He sat down by the woodpile and that was all."]
+}
+
+test "in the life from seed 15, she's sick for home at the visit" {
+  tab = open_save(15, about_her_clay(40), has_arrived: true)
+  expect tab.texts(css(".actual"))[9] == "Sick for home"
+}
+
+test "a save with each kind of line opens to the same picture, lids and half-written letter" {
+  last = sent(
+    `{"ask":"bowls"},{"assume":"honey"},{"share":{"topic":"heart","tone":"glad"}}`,
+    lid: `{"width":95,"glaze":"cobalt","knob":"bird"}`,
+  )
+  tab = open_save(1, about_her_clay(3) + [last], draft: `{"ask":"house"}`)
+  expect tab.texts(css(".mood b")) == ["warm"] and tab.is_visible("Your news struck a chord.")
+  expect tab.texts(css(".fresh .summary")) == ["Walking out with Tom"]
+  expect tab.texts(css(".since")) == ["still so in 1963", "still so in 1962", "still so in 1963"]
+  expect tab.texts(css(".measure")) == ["Bowl size 16.5 cm in 1963"]
+  expect tab.texts(css(".written span")) == ["Tell me where you’re living. I want to picture it."]
+  tab.click("1963: a lid of 9.5 cm")
+  expect tab.is_visible("I enclose a lid, 9.5 cm across, in cobalt.")
+}
