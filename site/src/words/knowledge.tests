@@ -1,0 +1,105 @@
+// She never writes as if she knew news that you didn't share. This reads each of her answers to
+// your news for what it takes for granted, and looks for that in the lines that you sent. The lists
+// are made by hand, so if you reword an answer, add whatever it leans on.
+import ../rules/facts { Tone }
+import ../rules/game { Exchange, Parcel }
+import ../rules/letter { Letter }
+import ../rules/lid { Lid }
+import ../rules/reply { Reply }
+import ./prose { sheet_of }
+import ./tidings { WritingYear, news_of, tiding }
+
+data Piece { year: WritingYear, tone: Tone }
+
+const all_news: List<Piece> =
+  List.filled_by(80, at => Piece { year: 1960 + at / 2, tone: Tone.all[at % 2] })
+
+// Words of hers, and the words of yours that she'd have to have read first.
+const leanings: List<(Text, Text)> = [
+  ("in heaven", "new carrier, Arthur"),
+  ("when he sleeps", "Arthur got lost"),
+  ("thinks the world of him", "I married Arthur"),
+  ("tell her about us", "has a daughter"),
+  ("could wait", "we can wait"),
+]
+
+// No line of yours tells her how much Arthur talks, or warns her of a wedding or a funeral.
+const never_told: List<Text> = ["speech he ever made", "drank your health", "at that hour"]
+
+// She hadn't met these people by 1959, and nor had you been to these places.
+const names: List<Text> = ["arthur", "peter", "london", "leeds", "venice"]
+
+// Pronouns, and whom they could stand for in a line of yours. The Jubilee was the Queen's.
+const pronouns: List<(List<Text>, List<Text>)> = [
+  (["he", "him", "his"], ["arthur", "peter", "father", "man", "postman", "critic"]),
+  (["she", "her", "hers"], ["mother", "daughter", "girl", "wife", "jubilee"]),
+]
+
+fn words_of(text: Str) -> List<Text> {
+  var plain = text.lower_ascii()
+  for mark in ["’", "“", "”", ".", ",", "!", "?"] { plain = plain.replace(mark, " ") }
+  plain.words().list().map(word => Text(word))
+}
+
+// Whatever in her answer to this line she couldn't have got from it, or from the earlier ones.
+fn unearned(answer: Str, line: Str, earlier: Str) -> List<Text> {
+  (hers, yours) = (words_of(answer), words_of(line))
+  leant_on = leanings.filter(it => answer.contains(it.0))
+  var found = leant_on.filter(it => not earlier.contains(it.1)).map(it => it.0)
+  found += never_told.filter(phrase => answer.contains(phrase))
+  found += names.filter(name => hers.has(name) and not (yours + words_of(earlier)).has(name))
+
+  // A pronoun is for someone in this year's line, unless she's harking back.
+  for (forms, people) in pronouns {
+    if leant_on.is_empty() and not people.any(person => yours.has(person)) {
+      found += forms.filter(form => hers.has(form))
+    }
+  }
+
+  found
+}
+
+expect unearned("Kiss Peter, and tell her so.", "I’m tired.", "") == ["peter", "her"]
+expect unearned("Kiss Peter, and tell her so.", "Mother is here.", "We have Peter.").is_empty()
+
+fn exchange_of(piece: Piece) -> Exchange {
+  news = news_of(piece.year, piece.tone)
+  Exchange {
+    parcel: Parcel { letter: Letter.of([:share(news)]), lid: Lid {} },
+    fit: 0,
+    reply: Reply {
+      year: piece.year,
+      openness: :warm,
+      remarks: [:reacts(news, :heard)],
+      seat: none,
+      rim: none,
+    },
+  }
+}
+
+// `shared` is the news in your other letters, including any that you wrote afterwards.
+fn answer_to(piece: Piece, _shared: [Piece]) -> Text {
+  sheet_of(exchange_of(piece)).passages[1].text else panic("she answers news unless she's closed")
+}
+
+// Each thing that she knows and shouldn't, if you share this piece among those others.
+fn slips(piece: Piece, shared: [Piece]) -> List<Text> {
+  earlier = shared.filter(it => it.year < piece.year).map(it => Text(tiding(it.year, it.tone).text))
+  unearned(answer_to(piece, shared), tiding(piece.year, piece.tone).text, earlier.join(" "))
+    .map(words => "{piece.year}: {words}")
+}
+
+test "if you've shared nothing else, each answer needs only its own line" {
+  expect all_news.flat_map(piece => slips(piece, [])) == []
+}
+
+test "no piece of news tells her what was in another" {
+  for other in all_news {
+    expect all_news.flat_map(piece => slips(piece, [other])) == []
+  }
+}
+
+test "whatever you share over forty years, she goes by that alone" (choices: [Tone?; 40]) {
+  shared = all_news.filter(piece => choices[piece.year - 1960] == piece.tone)
+  expect shared.flat_map(piece => slips(piece, shared)) == []
+}
