@@ -3,8 +3,14 @@ import ../rules/game { Exchange }
 import ../words/prose { centimetres, glaze_name, line_text, sheet_of }
 import ./her_letter { HerLetter }
 
-// One year's letter of yours and her answer, to read again. `children` go above them.
-pub view OldLetters(exchange: Exchange, on.close, children: view() = view() {}) {
+// One year's letter of yours and her answer, to read again. `exchanges` is the whole
+// correspondence, and `children` go above the letters.
+pub view OldLetters(
+  exchange: Exchange,
+  exchanges: List<Exchange>,
+  on.close,
+  children: view() = view() {},
+) {
   live year = exchange.reply.year
   live lid = exchange.parcel.lid
 
@@ -25,7 +31,7 @@ pub view OldLetters(exchange: Exchange, on.close, children: view() = view() {}) 
         </p>
         <p class="signed">"Frankie"</p>
       </div>
-      <HerLetter sheet={sheet_of(exchange)}/>
+      <HerLetter sheet={sheet_of(exchange, exchanges)}/>
     </div>
   </dialog.Dialog>
 }

@@ -11,7 +11,8 @@ import ./notes { Notes }
 import ./wheel { Wheel }
 
 pub view Desk() {
-  live sheet = state.game.exchanges.last().map(sheet_of) else first_sheet()
+  live exchanges = state.game.exchanges
+  live sheet = @exchanges.last().map(latest => sheet_of(latest, @exchanges)) else first_sheet()
   live likeness = Likeness.from_picture(state.game.picture, @sheet.year, @sheet.openness)
 
   <main class="desk">
@@ -31,7 +32,7 @@ pub view Desk() {
     </section>
     <section class="sent">
       <h2 class="caption">"Lids you’ve sent"</h2>
-      <LidShelf exchanges={state.game.exchanges}/>
+      <LidShelf exchanges={@exchanges}/>
     </section>
   </main>
 }

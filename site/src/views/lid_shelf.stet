@@ -18,6 +18,6 @@ pub view LidShelf(exchanges: List<Exchange>) {
     }
   </div>
   if @opened is some(at) and exchanges.get(at) is some(exchange) {
-    <OldLetters exchange={exchange} on.close={@opened = none}/>
+    <OldLetters exchange={exchange} exchanges={exchanges} on.close={@opened = none}/>
   }
 }

@@ -33,7 +33,7 @@ pub view PotShelf(visit: Visit) {
   </section>
   if @opened is some(at) {
     exchange = visit.exchanges[at]
-    <OldLetters exchange={exchange} on.close={@opened = none}>
+    <OldLetters exchange={exchange} exchanges={visit.exchanges} on.close={@opened = none}>
       <div class="lifted">
         <Pot bowl={bowl_of(visit.life_in(exchange.reply.year))} lid={exchange.parcel.lid}/>
         <p>{describe(exchange, visit)}</p>

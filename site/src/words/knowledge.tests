@@ -7,6 +7,7 @@ import ../rules/letter { Letter }
 import ../rules/lid { Lid }
 import ../rules/reply { Reply }
 import ./prose { sheet_of }
+import ./reader { meanings }
 import ./tidings { WritingYear, news_of, tiding }
 
 data Piece { year: WritingYear, tone: Tone }
@@ -78,8 +79,9 @@ fn exchange_of(piece: Piece) -> Exchange {
 }
 
 // `shared` is the news in your other letters, including any that you wrote afterwards.
-fn answer_to(piece: Piece, _shared: [Piece]) -> Text {
-  sheet_of(exchange_of(piece)).passages[1].text else panic("she answers news unless she's closed")
+fn answer_to(piece: Piece, shared: [Piece]) -> Text {
+  sheet_of(exchange_of(piece), shared.map(exchange_of)).passages[1].text
+    else panic("she answers news unless she's closed")
 }
 
 // Each thing that she knows and shouldn't, if you share this piece among those others.
@@ -102,4 +104,24 @@ test "no piece of news tells her what was in another" {
 test "whatever you share over forty years, she goes by that alone" (choices: [Tone?; 40]) {
   shared = all_news.filter(piece => choices[piece.year - 1960] == piece.tone)
   expect shared.flat_map(piece => slips(piece, shared)) == []
+}
+
+test "she harks back just when it's earned, and gives nothing of her own life away" {
+  var found = List<Text>()
+  for piece in all_news {
+    for other in all_news {
+      answer = answer_to(piece, [other])
+      if answer == answer_to(piece, []) { continue }
+      expect meanings(answer).is_empty()
+      found.push("{piece.year} {piece.tone.name}, after {other.year} {other.tone.name}: {answer}")
+    }
+  }
+
+  expect found == [
+    "1985 glad, after 1962 glad: All by water! He must have been in heaven.",
+    "1990 sore, after 1989 sore: Leave the buckets. Sleep when he sleeps.",
+    "1991 sore, after 1963 glad: Tell him she’s on her way, and thinks the world of him.",
+    "1995 glad, after 1990 glad: Beginner’s luck. Don’t tell her about us.",
+    "1997 glad, after 1975 glad: So Arthur was right. You could wait.",
+  ]
 }

@@ -6,7 +6,7 @@ import ../rules/letter { Letter, Line }
 import ../rules/lid { Glaze, Seat }
 import ../rules/reply { Prompt, Remark, Reply }
 import ./phrases { phrases }
-import ./tidings { WritingYear, tiding }
+import ./tidings { WritingYear, retort_to, tiding }
 import ./wording { wording }
 
 // Whether a passage tells you something, is touched by your news, holds something back, or is
@@ -65,7 +65,8 @@ pub fn first_sheet() -> Sheet {
   }
 }
 
-pub fn sheet_of(exchange: Exchange) -> Sheet {
+// `exchanges` is the whole correspondence, since she may hark back to news that you shared before.
+pub fn sheet_of(exchange: Exchange, exchanges: [Exchange]) -> Sheet {
   (reply, letter) = (exchange.reply, exchange.parcel.letter)
   var passages: List<Passage> = [Passage { text: lid_report(reply) }]
 
@@ -73,7 +74,7 @@ pub fn sheet_of(exchange: Exchange) -> Sheet {
   for at, remark in reply.remarks {
     passages.push(Passage {
       answering: letter.lines.get(at).map(line => line_text(line, reply.year)),
-      text: remark_text(remark, reply, letter),
+      text: remark_text(remark, reply, letter, exchanges),
       ink: ink_of(remark),
     })
   }
@@ -90,7 +91,7 @@ fn ink_of(remark: Remark) -> Ink {
   }
 }
 
-fn remark_text(remark: Remark, reply: Reply, letter: Letter) -> Text? {
+fn remark_text(remark: Remark, reply: Reply, letter: Letter, exchanges: [Exchange]) -> Text? {
   year = reply.year
   match remark {
     :tells(fact, prompt) => "{lead_in(prompt, year)}{wording(fact).news}"
@@ -100,7 +101,7 @@ fn remark_text(remark: Remark, reply: Reply, letter: Letter) -> Text? {
     :denies(fact) => Text(phrases(fact.topic).denial)
     :evades(topic) => Text(phrases(topic).evasion)
     :reacts(_, :stung) => in_turn(stings, year)
-    :reacts(news, _) => Text(tiding(year, news.tone).retort)
+    :reacts(news, _) => Text(retort_to(year, news.tone, exchanges))
     :ignores => none
   }
 }

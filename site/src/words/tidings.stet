@@ -1,16 +1,40 @@
 // Your own forty years. Each brings one piece of good news and one of bad, which you may share.
 import ../rules/calendar { Year, parting_year }
 import ../rules/facts { Tone, Topic }
+import ../rules/game { Exchange }
 import ../rules/letter { News }
 
 // `topic` is the part of her life that it touches, and `retort` is what she says if it doesn't
-// hurt.
-pub data Tiding { topic: Topic, text: Str, retort: Str }
+// hurt. That mustn't draw on anything but `text` and what you both knew in 1959.
+pub data Tiding { topic: Topic, text: Str, retort: Str, allusion: Allusion? = none }
+
+// What she says instead, if you shared this earlier piece of news.
+pub data Allusion { year: WritingYear, tone: Tone, retort: Str }
 
 pub type WritingYear = Year where it > parting_year
 
 pub fn news_of(year: WritingYear, tone: Tone) -> News {
   News { topic: tiding(year, tone).topic, tone }
+}
+
+// Her answer to your news. She has read every line that you sent, whatever she made of it.
+pub fn retort_to(year: WritingYear, tone: Tone, exchanges: [Exchange]) -> Str {
+  piece = tiding(year, tone)
+  allusion = piece.allusion else return piece.retort
+  was_shared = exchanges.any(
+    exchange => exchange.reply.year == allusion.year
+      and exchange.parcel.letter.lines.any(
+        line => line is :share(news) and news.tone == allusion.tone
+      )
+  )
+  if was_shared { allusion.retort } else { piece.retort }
+}
+
+// An old letter of hers reads as it did when it came, whatever you've sent since.
+pub proof fn only_harks_back(year: WritingYear, tone: Tone, exchanges: [Exchange], count: Size) {
+  require count <= exchanges.size
+  require every later in exchanges[count..] { later.reply.year >= year }
+  claim retort_to(year, tone, exchanges) == retort_to(year, tone, exchanges[..count])
 }
 
 pub table tiding(year: WritingYear, tone: Tone) -> Tiding {
@@ -47,7 +71,7 @@ pub table tiding(year: WritingYear, tone: Tone) -> Tiding {
   1963 | :glad => Tiding {
     topic: :heart,
     text: "I married Arthur in the snow. We went to church on a tractor.",
-    retort: "I drank your health out of a slop bowl.",
+    retort: "Married! I am drinking your health out of a slop bowl.",
   }
   1963 | :sore => Tiding {
     topic: :clay,
@@ -167,7 +191,7 @@ pub table tiding(year: WritingYear, tone: Tone) -> Tiding {
   1975 | :glad => Tiding {
     topic: :heart,
     text: "Arthur has planted me a walnut. He says that we can wait.",
-    retort: "That’s the longest speech he ever made.",
+    retort: "Nobody plants a walnut who means to leave.",
   }
   1975 | :sore => Tiding {
     topic: :looks,
@@ -267,7 +291,12 @@ pub table tiding(year: WritingYear, tone: Tone) -> Tiding {
   1985 | :glad => Tiding {
     topic: :heart,
     text: "Arthur took me to Venice, and admired the deliveries.",
-    retort: "All by water! He must have been in heaven.",
+    retort: "All that way, to watch the cabbages go by! Did you see a church?",
+    allusion: Allusion {
+      year: 1962,
+      tone: :glad,
+      retort: "All by water! He must have been in heaven.",
+    },
   }
   1985 | :sore => Tiding {
     topic: :clay,
@@ -322,7 +351,12 @@ pub table tiding(year: WritingYear, tone: Tone) -> Tiding {
   1990 | :sore => Tiding {
     topic: :glaze,
     text: "I mixed a glaze twice over and spoiled the lot. I’m so tired.",
-    retort: "Leave the buckets. Sleep when he sleeps.",
+    retort: "Pour it away and go to bed. No glaze was ever mended after dark.",
+    allusion: Allusion {
+      year: 1989,
+      tone: :sore,
+      retort: "Leave the buckets. Sleep when he sleeps.",
+    },
   }
   1991 | :glad => Tiding {
     topic: :father,
@@ -332,7 +366,12 @@ pub table tiding(year: WritingYear, tone: Tone) -> Tiding {
   1991 | :sore => Tiding {
     topic: :heart,
     text: "Arthur asks me, very politely, when his wife is coming.",
-    retort: "Tell him she’s on her way, and thinks the world of him.",
+    retort: "That “very politely” has kept me awake. What do you tell him?",
+    allusion: Allusion {
+      year: 1963,
+      tone: :glad,
+      retort: "Tell him she’s on her way, and thinks the world of him.",
+    },
   }
   1992 | :glad => Tiding {
     topic: :glaze,
@@ -342,7 +381,7 @@ pub table tiding(year: WritingYear, tone: Tone) -> Tiding {
   1992 | :sore => Tiding {
     topic: :homecoming,
     text: "We buried Arthur in June. I kept looking for you at the back.",
-    retort: "I stood in the yard at that hour, in the dark, with my hat on.",
+    retort: "I should have been there. When I’d read it I put on my hat, and had nowhere to go.",
   }
   1993 | :glad => Tiding {
     topic: :house,
@@ -367,7 +406,12 @@ pub table tiding(year: WritingYear, tone: Tone) -> Tiding {
   1995 | :glad => Tiding {
     topic: :bowls,
     text: "The child made a bowl and I made its lid, and they fit.",
-    retort: "Beginner’s luck. Don’t tell her about us.",
+    retort: "Anyone can do it at one bench. Now try it with an ocean in between.",
+    allusion: Allusion {
+      year: 1990,
+      tone: :glad,
+      retort: "Beginner’s luck. Don’t tell her about us.",
+    },
   }
   1995 | :sore => Tiding {
     topic: :clay,
@@ -387,7 +431,8 @@ pub table tiding(year: WritingYear, tone: Tone) -> Tiding {
   1997 | :glad => Tiding {
     topic: :father,
     text: "The walnut has fruited, over by Father’s bench. I sat there all day.",
-    retort: "So Arthur was right. You could wait.",
+    retort: "All day! That bench never got five minutes out of Father. Save me a nut.",
+    allusion: Allusion { year: 1975, tone: :glad, retort: "So Arthur was right. You could wait." },
   }
   1997 | :sore => Tiding {
     topic: :glaze,
