@@ -45,7 +45,7 @@ pub view Comparison(visit: Visit) {
       match field {
         "topic" => <span class="caption">{row.topic}</span>
         "pictured" => <span class="pictured-fact" class.denied={row.was_denied}>
-          {row.pictured}
+          <Words text={row.pictured}/>
         </span>
         "learned" => <span class="learned">"{row.learned}"</span>
         else => {
@@ -53,10 +53,20 @@ pub view Comparison(visit: Visit) {
             <span role="img" aria-label={if row.is_right { "Right" } else { "Wrong" }}>
               <Icon name={if row.is_right { icons.check } else { icons.x }}/>
             </span>
-            {row.actual}
+            <Words text={row.actual}/>
           </span>
         }
       }
     }
   </data_table.Table>
+}
+
+// Each word is an element, so that it can be kept whole, even at a hyphen.
+view Words(text: Str) {
+  <span>
+    for at, word in text.words().list() key at {
+      if at > 0 { " " }
+      <span class="word">{word}</span>
+    }
+  </span>
 }

@@ -1,5 +1,9 @@
-import test_tabs { css }
-import ../helpers { open_visit }
+import test_tabs { BrowserTab, css }
+import ../helpers { open_after, open_visit, parcel }
+import ../rules/drift { life_story }
+import ../rules/facts { Fact, Topic }
+import ../rules/game { Game, Parcel }
+import ../words/wording { wording }
 
 with test_tabs
 
@@ -15,4 +19,70 @@ test "on a phone, no fact takes more lines than it has words" {
   }
 
   expect not tab.overflows_horizontally(css("html"))
+}
+
+data Save { seed: Int, sent: List<Parcel> }
+
+// Each letter guesses at one fact that's true that year and isn't among `pictured`, if there's one
+// on a subject that you haven't guessed at yet.
+fn guessing(seed: Int, pictured: Set<Fact>) -> Save {
+  var topics = Set<Topic>(), sent = List<Parcel>()
+  for life in life_story(seed)[1..] {
+    guess = Fact.all.first_where(
+      fact => life.has(fact) and not pictured.has(fact) and not topics.has(fact.topic)
+    )
+    if guess is some(fact) { topics.add(fact.topic) }
+    sent.push(if guess is some(fact) { parcel([:assume(fact)]) } else { parcel([]) })
+  }
+
+  Save { seed, sent }
+}
+
+// Between them, these visits have every fact in your picture. Beside it they have every fact that
+// she ends with in any of 200 lives.
+fn visits_with_every_fact() -> List<Save> {
+  var pictured = Set<Fact>(), actual = Set<Fact>(), saves = List<Save>()
+  for seed in 1..=200 {
+    (save, before) = (guessing(seed, pictured), pictured.size + actual.size)
+    (picture, woman) = (Game.replay(seed, save.sent).picture, life_story(seed)[40])
+    for topic in Topic.all {
+      pictured.add(picture.note(topic).fact)
+      actual.add(woman.about(topic))
+    }
+
+    if pictured.size + actual.size > before { saves.push(save) }
+  }
+
+  saves
+}
+
+// Each word is on one line and inside its cell.
+fn expect_whole_words(tab: BrowserTab) {
+  cells = tab.bounding_boxes(css(".comparison td"))
+  for word in tab.bounding_boxes(css(".comparison .word")) {
+    expect word.height < 1.5 * line_height
+    [cell] = cells.filter(it => it.overlaps(word)) else panic("a word runs into another cell")
+    expect cell.x <= word.x and word.x + word.width <= cell.x + cell.width + 0.5
+  }
+
+  expect not tab.overflows_horizontally(css("html, .comparison"))
+}
+
+test "no word of any fact is split or cut off, from 320 pixels up" {
+  set_time_limit(120s)
+  var pictured = Set<Text>()
+  for save in visits_with_every_fact() {
+    tab = open_after(save.sent, seed: save.seed)
+    tab.click("Go and see her")
+    for text in tab.texts(css(".pictured-fact")) { pictured.add(text) }
+    expect tab.texts(css(".word")).join(" ") == tab.texts(css(".pictured-fact, .actual")).join(" ")
+    for width in [320, 360, 414, 545, 737, 800, 1400] {
+      tab.resize(width, 800)
+      expect_whole_words(tab)
+    }
+
+    tab.close()
+  }
+
+  expect Fact.all.all(fact => pictured.has(wording(fact).summary))
 }
