@@ -11,3 +11,11 @@
 
 .actual { display: inline-flex; align-items: baseline; gap: 0.5rem; color: var(--moss) }
 .wrong { color: var(--terracotta) }
+
+.word { white-space: nowrap }
+
+/* A third of a phone is too narrow for "earthenware", so Hester goes under your picture. */
+@media (max-width: 34rem) {
+  .comparison :global(td:nth-child(2)) { flex-basis: 60% }
+  .comparison :global(td:last-child) { flex-basis: 100% }
+}

@@ -18,7 +18,7 @@ test "on a phone, no fact takes more lines than it has words" {
     expect (height / line_height).round() <= F64(words.words().list().size)
   }
 
-  expect not tab.overflows_horizontally(css("html"))
+  expect_whole_words(tab)
 }
 
 data Save { seed: Int, sent: List<Parcel> }
@@ -56,10 +56,10 @@ fn visits_with_every_fact() -> List<Save> {
   saves
 }
 
-// Each word is on one line and inside its cell.
+// Each word, subject and year is on one line and inside its cell.
 fn expect_whole_words(tab: BrowserTab) {
   cells = tab.bounding_boxes(css(".comparison td"))
-  for word in tab.bounding_boxes(css(".comparison .word")) {
+  for word in tab.bounding_boxes(css(".comparison :is(.word, .caption, .learned)")) {
     expect word.height < 1.5 * line_height
     [cell] = cells.filter(it => it.overlaps(word)) else panic("a word runs into another cell")
     expect cell.x <= word.x and word.x + word.width <= cell.x + cell.width + 0.5
@@ -76,7 +76,9 @@ test "no word of any fact is split or cut off, from 320 pixels up" {
     tab.click("Go and see her")
     for text in tab.texts(css(".pictured-fact")) { pictured.add(text) }
     expect tab.texts(css(".word")).join(" ") == tab.texts(css(".pictured-fact, .actual")).join(" ")
-    for width in [320, 360, 414, 545, 737, 800, 1400] {
+
+    // The table's three layouts begin at 320, 545 and 769 pixels.
+    for width in [320, 360, 414, 545, 737, 769, 1400] {
       tab.resize(width, 800)
       expect_whole_words(tab)
     }
