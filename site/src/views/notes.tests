@@ -165,3 +165,16 @@ test "at any width, the size has a row to itself, whether the kind is confirmed 
     }
   }
 }
+
+// The dot is drawn by the style sheet, so only the room that it takes shows whether it's there.
+const dot_width = 3.0
+
+test "on a phone, “still so” doesn't take its dot to the next line" {
+  tab = open_after(asking(:homecoming, 1960, 1961))
+  tab.resize(1400, 800)
+  dotted = tab.bounding_box(css(".since", text: "still so in 1961"))
+  tab.resize(360, 800)
+  dropped = tab.bounding_box(css(".since", text: "still so in 1961"))
+  expect dropped.y > tab.bounding_box(css(".note-homecoming .topic")).y + 6.0
+  expect dropped.width < dotted.width - dot_width
+}
