@@ -178,3 +178,32 @@ test "on a phone, “still so” doesn't take its dot to the next line" {
   expect dropped.y > tab.bounding_box(css(".note-homecoming .topic")).y + 6.0
   expect dropped.width < dotted.width - dot_width
 }
+
+test "at any width, no line on the desk begins or ends with a dot" {
+  set_time_limit(120s)
+
+  // Every fact is confirmed, and then the one with the longest label may be denied.
+  last = each(parcel([:ask(:clay)]), parcel([:assume(:red_clay), :assume(:back_soon)]))
+  tab = open_after([
+    parcel([:ask(:heart), :ask(:looks), :assume(:back_soon)]),
+    parcel([:ask(:house), :ask(:young), :assume(:for_use)]),
+    parcel([:ask(:father), :ask(:bowls), :assume(:honey)]),
+    last,
+  ])
+  tab.resize(1400, 800)
+  dotted = tab.bounding_boxes(css(".since"))
+  expect dotted.size == 10
+  for width in 320..=1400 by 20 {
+    tab.resize(width, 800)
+    (labels, columns) = (tab.bounding_boxes(css(".note .topic")), tab.bounding_boxes(css(".what")))
+    for at, since in tab.bounding_boxes(css(".since")) {
+      is_beside = since.y < labels[at].y + labels[at].height - 6.0 and since.x > labels[at].x
+      expect is_beside or since.width < dotted[at].width - dot_width
+      expect since.height == dotted[at].height
+      expect since.x + since.width <= columns[at].x + columns[at].width
+    }
+
+    // Your two pieces of news have a dot in their headings, which each keep to one line.
+    expect tab.bounding_boxes(css(".offer small")).all(heading => heading.height < 20.0)
+  }
+}
