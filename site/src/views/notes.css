@@ -15,12 +15,19 @@
 
 .fresh { background: #fbefc4 }
 
-.what { flex: 1; min-width: 0 }
+.what { flex: 1; min-width: 0; container-type: inline-size }
 
 small { display: block; font-size: 0.68rem; line-height: 1.25; color: var(--pencil) }
 .topic { font-weight: 600; letter-spacing: 0.08em; text-transform: uppercase }
 .since { display: inline-block; white-space: pre }
-.since::before { content: " · " }
+.note .topic { margin-right: 0.5em }
+
+/* There's a dot between the two only where the longest pair has room to share a line. */
+@container (min-width: 15rem) {
+  .what small { white-space: nowrap }
+  .note .topic { margin-right: 0 }
+  .since::before { content: " · " }
+}
 
 .summary, .measure span { font: 1.03rem/1.2 var(--font-serif) }
 .summary s { color: var(--pencil); text-decoration-color: var(--terracotta) }
