@@ -13,23 +13,6 @@ you visit, and see your picture of her beside the woman, above a shelf of all fo
 It's written in Stet, whose pages are experimental. It needs Node 22.15 or later to build, and has
 only been tried in Chromium.
 
-## Questions for the owner
-
-The spec is silent on each of these, so the game does what's said here until you decide.
-
-- **Should she know news that you never shared?** A few of her answers take an earlier year's news
-  for granted. In 1990 she writes "Sleep when he sleeps", though you may never have told her that
-  Arthur is ill. They could be reworded to stand alone.
-- **May she hint at Ruth's illness when she isn't confiding?** If Ruth has been ill and got well,
-  and you assume that their life is easy, she says "It hasn't been all along", however closed she
-  is. She doesn't say why. To say less, she'd have to let you think that nothing had changed.
-- **Should a game survive a change to the rules?** A save is replayed, so a new version with other
-  drift or scores would silently rewrite her old letters. A save could carry its rules' version.
-- **Should a save that's been edited by hand be refused?** It can guess at her secrets, or have your
-  news scored as another year's. That cheats only the player, so it's accepted.
-- **Should the save outlast a browser's crash?** A browser that's killed can lose its last minute,
-  which is a letter or two. Stet's `:unsent` area would keep that, but old saves would need moving.
-
 ## How to play
 
 Read her letter, and then choose up to three lines for yours.
@@ -92,12 +75,14 @@ the code to the numbers that are given here, and not just to its own constants.
   parcel that's posted is the one that the tab was showing. If another tab has saved something that
   this one missed, a move here changes nothing.
 
+One thing is proved of her words: nothing that you send later changes her answer to a piece of news.
+
 Two things are proved of the page itself, by Stet's experimental model of pages. One function alone
 writes the save, and it's told to burn your letters only after you've said yes. That it goes by the
 rule above, and passes it what the tab was showing, is only tested.
 
-The proofs stop at the rules' values. They say nothing of words, drawings or the browser's storage,
-and they take as given how open she has to be for each fact, and which facts are sore.
+Otherwise the proofs stop at the rules' values. They say nothing of words, drawings or the browser's
+storage, and they take as given how open she has to be for each fact, and which facts are sore.
 
 ### Checked as it runs
 
@@ -108,6 +93,16 @@ may not suit.
 
 ### Only tested
 
+- **She never writes as if she knew news that you didn't share.** Her answer to your news draws on
+  that line, on news in your earlier letters, and on what you both knew in 1959. She has read every
+  line that you sent, even one that hurt, or that she passed over while closed. Five answers hark
+  back to earlier news, just when you shared it. All eighty are tried alone, after each other piece
+  of news, and in generated games.
+- **A saved game opens to the same life, the same picture and letters that mean the same,** in every
+  later version. Only her wording may be mended, and the save has no version number. The tests keep
+  fingerprints of 2,000 lives, and of every score, answer and picture in 200 games. They also open
+  three saves as the browser kept them, and hold each piece of your news to its year. An edit that
+  changed none of those, but only some rarer life, would get past them.
 - **Every lid is drawn at the size that you sent.** Lids and bowls are drawn in millimetres, with
   one scale to a shelf. Tests measure all 53 widths in Chromium, on the wheel and on both shelves,
   and each of the forty lifted pots. Each of those places is tried in four windows, from 1400 pixels
@@ -127,14 +122,24 @@ may not suit.
 - That listening to her does better than only asking questions, over ten simulated lives.
 - That the keyboard can reach each tooltip whose words aren't elsewhere on the page, and that each
   screen and dialog starts at its beginning in a small window.
+- That no word of the visit's table is split, for any fact, at seven widths from 320 pixels up, and
+  that no line on the desk begins or ends with the dot before "still so".
 - Saving, reloading, a second tab, a tab that's out of date, a damaged save, and a phone's width.
 
 ### Only read over
 
 The reader's phrases were chosen by hand, so it wouldn't notice a sentence that kept its phrase and
-went on to say something else. So was the list of what stays true from one fact to the next. Nor
-does any test know whether her words for a fact that has come back keep quiet about what came
-between, or whether a drawing of her room looks like its fact.
+went on to say something else. So was the list of what stays true from one fact to the next, and the
+list of names, pronouns and allusions by which an answer can lean on your news. Nor does any test
+know whether her words for a fact that has come back keep quiet about what came between, or whether
+a drawing of her room looks like its fact.
+
+### Limits that the owner has accepted
+
+- She may say that life with Ruth hasn't been easy all along, however closed she is. She gives no
+  reason, and that's better than a lie.
+- A save that's been edited by hand is accepted, if it passes the checks above.
+- A browser's crash may lose the last minute.
 
 ### Choices that the brief left open
 
@@ -158,13 +163,15 @@ between, or whether a drawing of her room looks like its fact.
 | In `site/src` | |
 |-|-|
 | `rules/` | Her life, your letters, her answers and your picture, with their claims. Start at `game.stet`. |
-| `words/` | Everything that either sister writes. If you reword her, see `reader.tests`. |
+| `words/` | Everything that either sister writes. If you reword her, see `reader.tests` and `knowledge.tests`. |
 | `art/` | The SVG: pots, people and her room. |
 | `views/` | The screens, each with its styles. |
 | `state.stet` | What's saved, which is a seed and your parcels. The rest is replayed from those. |
 
-A save is replayed, so a change to `rules/drift.stet` or to the scores changes a game that's under
-way.
+A save is replayed, so her drift, the scores and how she chooses her answers mustn't change. If
+`rules/replay.tests` fails, undo the edit, and don't take its fingerprints again. Run it on any new
+release of Stet too, since she drifts by `choice` and `between`, whose draws Stet doesn't promise to
+keep.
 
 Of Stet's own parts it uses the look, icons, dialogs, tooltips and extra/data_table. It leaves out
 widgets/tabs, since the visit is meant to be read from top to bottom. The facts on the desk are a

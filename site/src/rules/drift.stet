@@ -1,4 +1,5 @@
 // How Hester changes. Her whole life follows from a seed, and nothing that you write alters it.
+// A save has only the seed, so the numbers here, and the order of each list, have to stay put.
 import random { Rng }
 import ./calendar { last_year, letter_count, parting_year }
 import ./facts { Fact, Topic }
