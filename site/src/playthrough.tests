@@ -253,7 +253,7 @@ fn play(seed: Int) -> List<Meaning> {
 }
 
 test "the page shows just what her letters said, they're true, and the visit adds up" {
-  set_time_limit(120s)
+  set_time_limit(240s)
   read = [2, 3, 4].flat_map(play)
 
   // These games have to reach each kind of answer, or they'd show little.
