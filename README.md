@@ -25,6 +25,28 @@ Read her letter, and then choose up to three lines for yours.
 Set the lid's width, glaze and knob, and post the parcel. Click any lid that you've sent to read
 that year's letters again. The browser keeps your place, and each new game gives her a new life.
 
+### Her questions
+
+- **She asks after you,** in a postscript on one subject of your life. There's none in 1959 or 1999,
+  while she's closed, or if her previous letter had one.
+- **The subject is a hint.** Of those on which your picture is wrong or struck out after that
+  letter, it's the one that changed most recently in her own life, secret or not. A tie goes to the
+  first in the picture, and with no such subject she doesn't ask. Her words state nothing of her
+  life, and leave your picture alone.
+- **Only your next letter can answer.** You're offered your latest good news and your latest bad
+  news on the subject, of those that you haven't told her, up to and including this year. An earlier
+  year's goes as a page of your diary, with its year. Sharing this year's is an answer too.
+- **An answer is the letter's one piece of news.** It's worth 3 if it strikes a chord with her life
+  in the year that you send it, and otherwise 0, so it never hurts. In all else it's news that you
+  shared. Leaving her question unanswered costs nothing.
+- **You can't tell her the same news twice, or before it has happened.**
+- **Her picture of you changes only through your letters.** At the visit it gives the latest news
+  that you told her on each subject, going by the year that it happened, with the year that she
+  learned it. Beside that is your real last news. The visit also counts the questions that you
+  answered, if she asked any.
+- **A game that was begun before she asked questions** plays to its end with no postscripts, though
+  its visit has her picture of you.
+
 ## The rules that it keeps
 
 ### Proved
