@@ -1,4 +1,4 @@
-import ./letter { News }
+import ./diary { News }
 
 const quiet_years = List.filled(7, Life.at_parting())
 

@@ -1,12 +1,10 @@
 // A letter of yours, and how little fits in it.
 import json { Json }
-import ./facts { Fact, Tone, Topic }
+import ./diary { News }
+import ./facts { Fact, Topic }
 
 pub const max_lines = 3
 pub const max_questions = 2
-
-// Something that has happened to you, and the part of her life that it touches.
-pub data News { topic: Topic, tone: Tone }
 
 pub type Line = ask(Topic) | assume(Fact) | share(News)
 

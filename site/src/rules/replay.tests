@@ -6,7 +6,7 @@ import codec
 import json
 import random { Rng }
 import sha256
-import ../words/tidings { news_of }
+import ./diary { news_of }
 import ./drift { life_story }
 import ./facts { Openness, Tone, Topic }
 import ./game { Exchange, Game, Parcel }

@@ -1,7 +1,7 @@
 // What a letter of hers says. It's all that you ever have to go on.
 import ./calendar { Year }
+import ./diary { News }
 import ./facts { Fact, Openness, Topic }
-import ./letter { News }
 import ./lid { Seat }
 import ./life { Width }
 import ./warmth { Landing }

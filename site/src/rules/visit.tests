@@ -1,5 +1,6 @@
+import ./diary { News }
 import ./game { Parcel }
-import ./letter { Letter, News }
+import ./letter { Letter }
 import ./lid { Lid }
 
 // The answers here were worked out by hand from a printout of the life that seed 1 gives.

@@ -1,6 +1,7 @@
 // How well your letters fit her life, and how open that leaves her.
+import ./diary { News }
 import ./facts { Openness }
-import ./letter { Letter, Line, News }
+import ./letter { Letter, Line }
 import ./life { Life }
 
 // She goes by this many letters, counting the one that she's answering.

@@ -1,9 +1,9 @@
 // Where you spend the forty years: her last letter, your picture of her, and your next letter.
 import icons { Icon }
 import ../art/portrait { Likeness, Portrait }
+import ../rules/calendar { WritingYear }
 import ../state
 import ../words/prose { first_sheet, sheet_of }
-import ../words/tidings { WritingYear }
 import ./draft { Draft }
 import ./her_letter { HerLetter }
 import ./lid_shelf { LidShelf }

@@ -1,11 +1,13 @@
 // The letter that you're writing, and the news that you could put in it.
 import icons { Icon }
+import ../rules/calendar { WritingYear }
+import ../rules/diary { news_of }
 import ../rules/facts { Tone }
 import ../rules/letter { Line, max_lines, max_questions }
 import ../state
 import ../words/phrases { phrases }
 import ../words/prose { line_text }
-import ../words/tidings { WritingYear, news_of, tiding }
+import ../words/tidings { tiding }
 
 pub view Draft(year: WritingYear) {
   <div class="draft">
@@ -64,7 +66,7 @@ view Offer(year: WritingYear, tone: Tone) {
   >
     <Icon name={if tone == :glad { icons.sun } else { icons.cloud_rain }}/>
     <span>
-      <small>"{@kind} · {phrases(tiding(year, tone).topic).label}"</small>
+      <small>"{@kind} · {phrases(news_of(year, tone).topic).label}"</small>
       <span class="tiding">{tiding(year, tone).text}</span>
     </span>
   </button>

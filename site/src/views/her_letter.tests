@@ -1,9 +1,10 @@
 // She knows only the news that you've told her.
 import test_tabs { BrowserTab, css }
 import ../helpers { open_after, parcel }
+import ../rules/calendar { WritingYear }
+import ../rules/diary { news_of }
 import ../rules/facts { Tone }
 import ../rules/letter { Line }
-import ../words/tidings { WritingYear, news_of }
 
 with test_tabs
 

@@ -1,6 +1,8 @@
 // She never writes as if she knew news that you didn't share. This reads each of her answers to
 // your news for what it takes for granted, and looks for that in the lines that you sent. The lists
 // are made by hand, so if you reword an answer, add whatever it leans on.
+import ../rules/calendar { WritingYear }
+import ../rules/diary { news_of }
 import ../rules/facts { Tone }
 import ../rules/game { Exchange, Parcel }
 import ../rules/letter { Letter }
@@ -8,7 +10,7 @@ import ../rules/lid { Lid }
 import ../rules/reply { Reply }
 import ./prose { sheet_of }
 import ./reader { meanings }
-import ./tidings { WritingYear, news_of, tiding }
+import ./tidings { tiding }
 
 data Piece { year: WritingYear, tone: Tone }
 

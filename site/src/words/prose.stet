@@ -1,12 +1,12 @@
 // Turns the lines of your letter and the remarks of hers into sentences.
-import ../rules/calendar { Year }
+import ../rules/calendar { WritingYear, Year }
 import ../rules/facts { Openness }
 import ../rules/game { Exchange }
 import ../rules/letter { Letter, Line }
 import ../rules/lid { Glaze, Seat }
 import ../rules/reply { Prompt, Remark, Reply }
 import ./phrases { phrases }
-import ./tidings { WritingYear, retort_to, tiding }
+import ./tidings { retort_to, tiding }
 import ./wording { wording }
 
 // Whether a passage tells you something, is touched by your news, holds something back, or is

@@ -1,10 +1,10 @@
+import ../rules/diary { news_of }
 import ../rules/facts { Fact, Tone, Topic }
 import ../rules/game { Parcel }
 import ../rules/lid { Lid }
 import ../rules/picture { Picture }
 import ../rules/warmth { Landing }
 import ./reader { Meaning, meanings }
-import ./tidings { news_of }
 import ./wording { plainly_again }
 
 expect centimetres(150) == "15 cm"

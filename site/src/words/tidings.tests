@@ -1,17 +1,3 @@
-test "each year's two pieces of news touch different parts of her life" {
-  for year in 1960..=1999 {
-    expect tiding(year, :glad).topic != tiding(year, :sore).topic
-  }
-}
-
-test "every part of her life is touched by good news and by bad" {
-  for topic in Topic.all {
-    for tone in Tone.all {
-      expect List.filled_by(40, at => news_of(1960 + at, tone)).has(News { topic, tone })
-    }
-  }
-}
-
 // A save only says whether you shared the good news or the bad. So if a piece of news were moved or
 // replaced, an old letter would say something that you never wrote.
 test "each year's news is what it was when games were first saved" {
