@@ -6,11 +6,12 @@ import ./rules/visit { Visit }
 
 live saved = storage.slot("correspondence", Progress {})
 live seed = @saved.value.seed
+live has_postscripts = @saved.value.has_postscripts
 live sent = @saved.value.sent
 
 pub live has_begun = @seed is not none
 pub live is_save_unreadable = @saved.is_unreadable
-pub live game = Game.replay(@seed else 0, @sent)
+pub live game = Game.replay(@seed else 0, @sent, has_postscripts: @has_postscripts)
 pub live letter = @saved.value.letter
 pub live lid = @saved.value.lid
 pub live visit = if @saved.value.has_arrived { Visit.after(@game) } else { none }

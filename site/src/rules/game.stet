@@ -1,7 +1,7 @@
 // A whole correspondence. Her life is private to this file until the visit, so nothing that draws
 // the page can give it away.
 import ./answer { Writer, draws_out, is_discreet, is_forthcoming, is_truthful }
-import ./calendar { Year, letter_count, parting_year }
+import ./calendar { Year, last_year, letter_count, parting_year }
 import ./drift { life_story }
 import ./facts { Fact, Openness, Topic, first_fact }
 import ./letter { Letter }
@@ -9,16 +9,20 @@ import ./lid { Lid }
 import ./life { Life }
 import ./owed { adds_what_is_due, answers_each_line, reports_on_the_pot }
 import ./picture { Measure, Note, Picture }
+import ./question { is_on_her_mind, on_her_mind }
 import ./reply { Reply }
 import ./warmth { Fit, letter_fit, memory, openness }
 
 pub data Parcel { letter: Letter, lid: Lid }
 
-// One year's post: what you sent, how well the letter fitted her, and what came back.
-pub data Exchange { parcel: Parcel, fit: Fit, reply: Reply }
+// One year's post: what you sent, how well the letter fitted her, and what came back. `postscript`
+// is the subject that she asked you about. It's no part of `reply`, so your picture never sees it.
+pub data Exchange { parcel: Parcel, fit: Fit, reply: Reply, postscript: Topic? = none }
 
+// `has_postscripts` is false for a game that was begun before she asked questions.
 pub type Game {
   story: List<Life>,
+  pub readonly has_postscripts: Bool,
   pub readonly exchanges: List<Exchange>,
   pub readonly picture: Picture,
 }
@@ -36,6 +40,19 @@ pub type Game {
   }
   // This holds of every letter that you can read again, however it came to be here.
   claim every at, exchange in @exchanges { is_in_character(exchange, @story[at + 1]) }
+  claim every at, exchange in @exchanges {
+    exchange.postscript is none or (@has_postscripts and is_time_to_ask(@exchanges, at))
+  }
+
+// Her question in the letter before the one at this position. Her first letter, in 1959, has none.
+spec fn asked_before(exchanges: [Exchange], at: Int) -> Topic? {
+  if at > 0 { exchanges[at - 1].postscript } else { none }
+}
+
+spec fn is_time_to_ask(exchanges: [Exchange], at: Int) -> Bool {
+  reply = exchanges[at].reply
+  reply.year != 1999 and reply.openness != :closed and asked_before(exchanges, at) is none
+}
 
 spec fn came_by_post(note: Note, exchanges: [Exchange]) -> Bool {
   at = note.learned - parting_year - 1
@@ -73,21 +90,21 @@ spec fn was_rightly_struck_out(note: Note, exchanges: [Exchange], story: [Life])
     and not story[at + 1].has(note.fact)
 }
 
-pub fn Game.new(seed: Int) -> Game {
-  claim result.story == life_story(seed)
+pub fn Game.new(seed: Int, has_postscripts: Bool = true) -> Game {
+  claim result.story == life_story(seed) and result.has_postscripts == has_postscripts
   claim result.exchanges.is_empty() and result.picture == Picture.at_parting()
 
-  Game { story: life_story(seed), exchanges: [], picture: Picture.at_parting() }
+  Game { story: life_story(seed), has_postscripts, exchanges: [], picture: Picture.at_parting() }
 }
 
 // The game is saved as its seed and the parcels that you've sent.
-pub fn Game.replay(seed: Int, parcels: [Parcel]) -> Game {
+pub fn Game.replay(seed: Int, parcels: [Parcel], has_postscripts: Bool = true) -> Game {
   claim never panics
-  claim result.story == life_story(seed)
+  claim result.story == life_story(seed) and result.has_postscripts == has_postscripts
   claim result.exchanges.size == min(parcels.size, letter_count)
   claim every at, exchange in result.exchanges { exchange.parcel == parcels[at] }
 
-  var game = Game(seed)
+  var game = Game(seed, has_postscripts: has_postscripts)
   for parcel in parcels { game.send(parcel) }
   game
 }
@@ -100,6 +117,13 @@ pub fn Game.is_over(self) -> Bool {
 
 // The year of her latest letter.
 pub fn Game.latest_year(self) -> Year { parting_year + @exchanges.size }
+
+// What her latest letter asked about, which only your next can answer.
+pub fn Game.question(self) -> Topic? {
+  claim result == asked_before(@exchanges, @exchanges.size)
+
+  (try @exchanges.last()).postscript
+}
 
 // Your letters that she'll still have in mind when she reads the next.
 pub fn Game.remembered(self) -> List<Letter> {
@@ -116,7 +140,7 @@ pub fn Game.remembered(self) -> List<Letter> {
 pub fn Game.send(edit self, parcel: Parcel) {
   spec sent = old @exchanges.size
   claim never panics
-  claim @story == old @story
+  claim @story == old @story and @has_postscripts == old @has_postscripts
   claim if old @is_over() { identical(self, old self) }
   claim if not old @is_over() {
     @exchanges.size == sent + 1
@@ -162,6 +186,11 @@ pub fn Game.send(edit self, parcel: Parcel) {
     }
   }
 
+  // Whenever she may ask, she asks about what's on her mind.
+  claim if not old @is_over() and @has_postscripts and is_time_to_ask(@exchanges, sent) {
+    is_on_her_mind(@exchanges[sent].postscript, @story[..sent + 2], @picture)
+  }
+
   if @is_over() { return }
   life = @story[@exchanges.size + 1]
   fit = letter_fit(parcel.letter, life, @remembered())
@@ -176,8 +205,13 @@ pub fn Game.send(edit self, parcel: Parcel) {
   }
 
   reply = writer.answer(parcel.letter, parcel.lid)
+  may_ask = @has_postscripts
+    and reply.year < last_year
+    and reply.openness != :closed
+    and @question() is none
   @picture = @picture.after(reply)
-  @exchanges.push(Exchange { parcel, fit, reply })
+  postscript = if may_ask { on_her_mind(@story[..@exchanges.size + 2], @picture) } else { none }
+  @exchanges.push(Exchange { parcel, fit, reply, postscript })
 }
 
 spec fn is_in_character(exchange: Exchange, life: Life) -> Bool {

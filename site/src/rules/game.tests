@@ -84,3 +84,39 @@ test "she remembers your last two letters when she reads the next" {
   expect game.exchanges.map(exchange => exchange.fit) == [3, 0, 1]
   expect Game.replay(3, [same, blank, blank, same]).exchanges[3].fit == 3
 }
+
+const about_her_clay = Parcel { letter: Letter.of([:ask(:clay)]), lid: Lid {} }
+
+fn years_asked(game: Game) -> List<Int> {
+  game.exchanges.filter(it => it.postscript is not none).map(it => Int(it.reply.year))
+}
+
+test "she asks every other year once something has changed, but not in her last letter" {
+  game = Game.replay(1, List.filled(40, about_her_clay))
+  expect years_asked(game) == List.filled_by(18, at => 1963 + 2 * at)
+  expect game.exchanges[3].postscript == :heart and game.exchanges[5].postscript == :bowls
+}
+
+test "she doesn't ask about what this very letter tells you" {
+  about_her_heart = Parcel { letter: Letter.of([:ask(:heart), :assume(:honey)]), lid: Lid {} }
+  game = Game.replay(1, List.filled(3, about_her_clay) + [about_her_heart])
+  expect game.picture.believes(:courting) and game.question() == :looks
+}
+
+test "she doesn't ask while she's closed" {
+  stale = Parcel { letter: Letter.of([:assume(:white)]), lid: Lid {} }
+  game = Game.replay(1, List.filled(3, about_her_clay) + [stale] + List.filled(3, about_her_clay))
+  expect game.exchanges[3..6].all(it => it.reply.openness == :closed)
+  expect years_asked(game) == [1966]
+}
+
+test "questions that you never answer change nothing else" (seed: Int, letters: [Line; 40]) {
+  parcels = letters.map(line => Parcel {
+    letter: Letter.of([if line is :ask(_) | :assume(_) { line } else { :ask(:clay) }]),
+    lid: Lid {},
+  })
+
+  (game, without) = (Game.replay(seed, parcels), Game.replay(seed, parcels, has_postscripts: false))
+  expect game.exchanges.map(it => Exchange { ..it, postscript: none }) == without.exchanges
+  expect game.picture == without.picture
+}

@@ -5,9 +5,11 @@ import ./game { Parcel }
 import ./letter { Letter, Line }
 import ./lid { Lid }
 
-// `seed` is none until you begin.
+// `seed` is none until you begin. A game that was saved before she asked questions has no
+// `has_postscripts`, and goes on without them.
 pub data Progress {
   seed: Int? = none,
+  has_postscripts: Bool = false,
   sent: List<Parcel> = [],
   letter: Letter = Letter.blank(),
   lid: Lid = Lid {},
@@ -29,6 +31,10 @@ pub fn Progress.make(edit self, move: Move, seen: Progress) {
     @seed == old @seed and @sent.size >= old @sent.size and @sent[..old @sent.size] == old @sent
   }
 
+  // Every new game has postscripts, and no game gains or loses them on the way.
+  claim if old @seed is none and @seed is not none { @has_postscripts }
+  claim if old @seed is not none and move != :burn { @has_postscripts == old @has_postscripts }
+
   // No parcel goes but the one that you were looking at, and that one does.
   spec is_posted =
     move == :post and old self == seen and seen.letter.lines.size > 0 and seen.sent.size < 40
@@ -40,7 +46,7 @@ pub fn Progress.make(edit self, move: Move, seen: Progress) {
 
   if self != seen { return }
   match move {
-    :begin(seed) => if @seed is none { self = Progress { seed } }
+    :begin(seed) => if @seed is none { self = Progress { seed, has_postscripts: true } }
     :toggle(line) => @letter.toggle(line)
     :shape(lid) => @lid = lid
     :post => @post()

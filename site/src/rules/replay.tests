@@ -69,7 +69,7 @@ fn some_parcel(game: Game, edit rng: Rng) -> Parcel {
 }
 
 fn played(seed: Int) -> Game {
-  var game = Game(seed), rng = random.stream(seed, 1)
+  var game = Game(seed, has_postscripts: false), rng = random.stream(seed, 1)
   while not game.is_over() { game.send(some_parcel(game, edit rng)) }
   game
 }
@@ -107,9 +107,9 @@ fn picture_text(picture: Picture) -> Text {
 // Plays a game and saves it. Then this gives each letter of the replay, and the picture after it.
 fn transcript(seed: Int) -> List<Text> {
   save = json.encode(Progress { seed, sent: played(seed).exchanges.map(it => it.parcel) })
-  sent = json.try_decode<Progress>(save)?.sent else panic("a save can be read")
+  saved = json.try_decode<Progress>(save) else panic("a save can be read")
   var picture = Picture.at_parting(), lines = List<Text>()
-  game = Game.replay(seed, sent)
+  game = Game.replay(seed, saved.sent, has_postscripts: saved.has_postscripts)
   for exchange in game.exchanges {
     picture = picture.after(exchange.reply)
     lines.push("{exchange_text(exchange)}; {picture_text(picture)}")
