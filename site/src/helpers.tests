@@ -16,9 +16,9 @@ pub fn parcel(lines: [Line], lid: Lid = Lid {}) -> Parcel {
 }
 
 // Opens the page on a correspondence in which these parcels have been sent already.
-pub fn open_after(sent: List<Parcel>, seed: Int = 1) -> BrowserTab {
+pub fn open_after(sent: List<Parcel>, seed: Int = 1, has_postscripts: Bool = true) -> BrowserTab {
   tab = open_blank_tab()
-  tab.store(:local, "correspondence", json.encode(Progress { seed, sent }))
+  tab.store(:local, "correspondence", json.encode(Progress { seed, has_postscripts, sent }))
   tab.visit("/")
   tab
 }
@@ -27,6 +27,17 @@ pub fn open_after(sent: List<Parcel>, seed: Int = 1) -> BrowserTab {
 pub fn send(tab: BrowserTab, choices: [Str]) {
   for choice in choices { tab.click(choice) }
   tab.click("Post the parcel")
+}
+
+// Opens the draft of this year, after letters that have only asked about her clay.
+pub fn open_draft(year: Int, seed: Int = 1) -> BrowserTab {
+  open_after(List.filled(year - 1960, parcel([:ask(:clay)])), seed: seed)
+}
+
+// Asks about her clay in each of these years.
+pub fn ask_about_clay(tab: BrowserTab, from: Int, to: Int) {
+  expect tab.is_visible("Devon, {from}")
+  for _ in from..=to { send(tab, ["Ask: Clay"]) }
 }
 
 // Opens the visit, after forty letters that asked only where she lived. Every lid was 20 cm across,

@@ -1,6 +1,7 @@
 // Games that were saved in January 2027, opened in the page. Each is written out as the browser
 // kept it, and not encoded by today's types. If one of these fails, somebody's game has changed.
 import test_tabs { BrowserTab, css, open_blank_tab }
+import ./helpers { ask_about_clay, send }
 
 with test_tabs
 
@@ -51,4 +52,29 @@ test "a save with each kind of line opens to the same picture, lids and half-wri
   expect tab.texts(css(".written span")) == ["Tell me where you’re living. I want to picture it."]
   tab.click("1963: a lid of 9.5 cm")
   expect tab.is_visible("I enclose a lid, 9.5 cm across, in cobalt.")
+}
+
+test "a game that was begun before she asked questions goes on without them, and the next has them" {
+  set_time_limit(120s)
+  tab = open_save(1, about_her_clay(3))
+  for year in 1963..=1999 {
+    send(tab, [if year == 1976 { css(".offer-glad") } else { "Ask: Clay" }])
+    expect tab.count(css(".postscript")) == 0
+    if year == 1976 {
+      expect tab.texts(css(".ink-cold")) == ["I had to put your good news down for a day or two."]
+    }
+  }
+
+  tab.click("Go and see her")
+  expect tab.texts(css("dd")).size == 4
+
+  // Whatever her new life is, something in it has changed by 1966.
+  tab.click("Start again")
+  tab.click("Burn the letters")
+  tab.click("Open her first letter")
+  ask_about_clay(tab, 1960, 1965)
+  tab.reload()
+  asked = tab.count(css(".postscript"))
+  send(tab, ["Ask: Clay"])
+  expect asked + tab.count(css(".postscript")) == 1
 }

@@ -37,7 +37,7 @@ footer { margin-top: 1rem; align-items: baseline }
 
 .postmark b { font-size: 1.1rem }
 
-.passage, .answering { margin-top: 0.75rem }
+.passage, .answering, .postscript { margin-top: 0.75rem }
 .answering + .passage { margin-top: 0.1rem }
 
 .answering, .silence, .chord, .mood { font: 0.76rem/1.35 var(--font-sans); color: #59606b }

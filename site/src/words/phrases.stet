@@ -77,3 +77,58 @@ pub table phrases(topic: Topic) -> Phrases {
     evasion: "You ask about coming home. The fares are shocking.",
   }
 }
+
+// How she asks about that part of your life. Each has to suit whatever is true of her, and whatever
+// you have or haven't told her.
+pub table enquiries(topic: Topic) -> List<Text> {
+  :bowls      => [
+    "Never mind my bowls. How goes your half of the bargain?",
+    "What is it like, making lids for bowls that you never see?",
+    "Tell me something from your end of the bowls-and-lids business.",
+  ]
+  :clay       => [
+    "How is the clay treating you?",
+    "What news of your clay? Nobody else will ask.",
+    "Tell me about your clay, and don’t spare me the lumps.",
+  ]
+  :glaze      => [
+    "Have your glazes been behaving?",
+    "Tell me a glaze story. Triumph or disaster will do.",
+    "What have your glazes been up to, behind the kiln door?",
+  ]
+  :house      => [
+    "How is the old house? Take me round it.",
+    "What goes on under your roof? I mean the house, and not the kiln.",
+    "Tell me something about the house, if it’s only which door sticks.",
+  ]
+  :heart      => [
+    "How is your heart? I don’t mean what the doctor says.",
+    "Tell me something from the heart. It needn’t be tidy.",
+    "What has your heart had to say for itself?",
+  ]
+  :young      => [
+    "Tell me something on the subject of children, if you care to.",
+    "What have you to say about children? I’ll take the rough or the smooth.",
+    "Do children come into your thoughts much?",
+  ]
+  :looks      => [
+    "What does the looking-glass tell you?",
+    "How do you look? Be as rude as you like.",
+    "Tell me about your looks. I can’t go by the handwriting.",
+  ]
+  :pots       => [
+    "Is it worth it, do you find, making pots?",
+    "What does the world make of your pots, and what do you?",
+    "How do you and pots get on, when nobody’s listening?",
+  ]
+  :father     => [
+    "Does Father cross your mind?",
+    "Do you come across Father much, about the place?",
+    "How do things stand between you and Father?",
+  ]
+  :homecoming => [
+    "How does home get along without me?",
+    "Did I leave much of a gap at home?",
+    "Does it seem a long way, from home to here?",
+  ]
+}

@@ -1,11 +1,11 @@
 // Turns the lines of your letter and the remarks of hers into sentences.
 import ../rules/calendar { WritingYear, Year }
-import ../rules/facts { Openness }
+import ../rules/facts { Openness, Topic }
 import ../rules/game { Exchange }
 import ../rules/letter { Letter, Line }
 import ../rules/lid { Glaze, Seat }
 import ../rules/reply { Prompt, Remark, Reply }
-import ./phrases { phrases }
+import ./phrases { enquiries, phrases }
 import ./tidings { retort_to, tiding }
 import ./wording { wording }
 
@@ -16,7 +16,7 @@ pub type Ink = news | touched | cold | plain
 // A paragraph of hers, with the line of yours that it answers. `text` is none if she let that pass.
 pub data Passage { answering: Text? = none, text: Text?, ink: Ink = :plain }
 
-pub data Sheet { year: Year, openness: Openness, passages: List<Passage> }
+pub data Sheet { year: Year, openness: Openness, passages: List<Passage>, postscript: Text? = none }
 
 // How she begins and ends is the surest sign of how she feels.
 pub table greeting(openness: Openness) -> Str {
@@ -79,8 +79,12 @@ pub fn sheet_of(exchange: Exchange, exchanges: [Exchange]) -> Sheet {
     })
   }
 
-  Sheet { year: reply.year, openness: reply.openness, passages }
+  postscript = exchange.postscript.map(topic => question_text(topic, reply.year))
+  Sheet { year: reply.year, openness: reply.openness, passages, postscript }
 }
+
+// Her words go by the subject and the year alone, so they give nothing else away.
+pub fn question_text(topic: Topic, year: Year) -> Text { in_turn(enquiries(topic), year) }
 
 fn ink_of(remark: Remark) -> Ink {
   match remark {

@@ -132,3 +132,10 @@ test "how she begins and ends follows how open she is" {
     "My dearest Frankie, All my love, always, Hess",
   ]
 }
+
+test "asking again two years on, or four, she finds other words" {
+  topic = each(Topic.all)
+  for year in 1960..=1994 {
+    expect Set.of([year, year + 2, year + 4].map(it => question_text(topic, Year(it)))).size == 3
+  }
+}
