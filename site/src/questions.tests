@@ -31,3 +31,11 @@ test "an old letter keeps its postscript, as the last thing in it" {
   tab.click("1963: a lid of 15 cm")
   expect words.size == 1 and tab.texts(css("dialog .postscript")) == words
 }
+
+test "good news that she asked for doesn't hurt, though her own clay is a sore subject" {
+  tab = open_draft(1976)
+  send(tab, [css(".offer-glad")])
+  expect tab.texts(css(".answering + .passage"))
+    == ["Look out for my left boot. I lost it in 1946."]
+  expect tab.count(css(".ink-cold, .chord")) == 0 and tab.texts(css(".mood b")) == ["guarded"]
+}

@@ -10,8 +10,16 @@ import ./reply { Prompt, Remark, Reply }
 import ./warmth { news_landing }
 
 // Hester as she sits down to write. She remembers what she has told you, which is your picture.
-// `past` is her life in each year before this one, from the parting on.
-pub data Writer { year: Year, life: Life, past: [Life], openness: Openness, told: Picture }
+// `past` is her life in each year before this one, from the parting on, and `question` is what
+// her last letter asked about.
+pub data Writer {
+  year: Year,
+  life: Life,
+  past: [Life],
+  openness: Openness,
+  told: Picture,
+  question: Topic? = none,
+}
 
 pub fn Writer.answer(self, letter: Letter, lid: Lid) -> Reply {
   proved require every topic: Topic { @told.note(topic).heard - parting_year < @past.size }
@@ -20,7 +28,7 @@ pub fn Writer.answer(self, letter: Letter, lid: Lid) -> Reply {
   claim is_truthful(result, @life, lid)
   claim is_discreet(result, letter)
   claim is_forthcoming(result, letter, @life)
-  claim answers_each_line(result, letter, @life)
+  claim answers_each_line(result, letter, @life, @question)
   claim adds_what_is_due(result, letter, @life, @told)
   claim reports_on_the_pot(result, letter)
   claim if letter.lines.has(:ask(:bowls)) { result.rim == @life.rim }
@@ -105,7 +113,7 @@ fn Writer.remark_on(self, line: Line) -> Remark {
     :ask(topic) => @reply_to_question(topic)
     :assume(fact) => @reply_to_assumption(fact)
     :share(_) if @openness == :closed => :ignores
-    :share(news) => :reacts(news, news_landing(news, @life))
+    :share(news) => :reacts(news, news_landing(news, @life, @question))
   }
 }
 

@@ -39,7 +39,9 @@ pub type Game {
     was_rightly_struck_out(@picture.note(topic), @exchanges, @story)
   }
   // This holds of every letter that you can read again, however it came to be here.
-  claim every at, exchange in @exchanges { is_in_character(exchange, @story[at + 1]) }
+  claim every at, exchange in @exchanges {
+    is_in_character(exchange, @story[at + 1], asked_before(@exchanges, at))
+  }
   claim every at, exchange in @exchanges {
     exchange.postscript is none or (@has_postscripts and is_time_to_ask(@exchanges, at))
   }
@@ -150,11 +152,15 @@ pub fn Game.send(edit self, parcel: Parcel) {
 
   claim if not old @is_over() { @picture == (old @picture).after(@exchanges[sent].reply) }
   claim if not old @is_over() {
-    @exchanges[sent].fit == letter_fit(parcel.letter, @story[sent + 1], old @remembered())
+    @exchanges[sent].fit
+        == letter_fit(parcel.letter, @story[sent + 1], old @remembered(), old @question())
       and @exchanges[sent].reply.openness == openness(@exchanges.map(exchange => exchange.fit))
   }
 
-  claim if not old @is_over() { is_in_character(@exchanges[sent], @story[sent + 1]) }
+  claim if not old @is_over() {
+    is_in_character(@exchanges[sent], @story[sent + 1], old @question())
+  }
+
   claim if not old @is_over() {
     adds_what_is_due(@exchanges[sent].reply, parcel.letter, @story[sent + 1], old @picture)
   }
@@ -193,7 +199,7 @@ pub fn Game.send(edit self, parcel: Parcel) {
 
   if @is_over() { return }
   life = @story[@exchanges.size + 1]
-  fit = letter_fit(parcel.letter, life, @remembered())
+  fit = letter_fit(parcel.letter, life, @remembered(), @question())
   var fits = @exchanges.map(exchange => exchange.fit)
   fits.push(fit)
   writer = Writer {
@@ -202,6 +208,7 @@ pub fn Game.send(edit self, parcel: Parcel) {
     past: @story[..@exchanges.size + 1],
     openness: openness(fits),
     told: @picture,
+    question: @question(),
   }
 
   reply = writer.answer(parcel.letter, parcel.lid)
@@ -214,12 +221,12 @@ pub fn Game.send(edit self, parcel: Parcel) {
   @exchanges.push(Exchange { parcel, fit, reply, postscript })
 }
 
-spec fn is_in_character(exchange: Exchange, life: Life) -> Bool {
+spec fn is_in_character(exchange: Exchange, life: Life, question: Topic?) -> Bool {
   (reply, parcel) = (exchange.reply, exchange.parcel)
   is_truthful(reply, life, parcel.lid)
     and is_discreet(reply, parcel.letter)
     and is_forthcoming(reply, parcel.letter, life)
-    and answers_each_line(reply, parcel.letter, life)
+    and answers_each_line(reply, parcel.letter, life, question)
     and reports_on_the_pot(reply, parcel.letter)
 }
 

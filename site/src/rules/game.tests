@@ -1,3 +1,4 @@
+import ./diary { News }
 import ./letter { Line }
 
 // Some ways to keep up a correspondence.
@@ -119,4 +120,16 @@ test "questions that you never answer change nothing else" (seed: Int, letters: 
   (game, without) = (Game.replay(seed, parcels), Game.replay(seed, parcels, has_postscripts: false))
   expect game.exchanges.map(it => Exchange { ..it, postscript: none }) == without.exchanges
   expect game.picture == without.picture
+}
+
+test "only the very next letter is an answer" {
+  // She asks about her sore subject, clay, in 1975, and about something else in 1977.
+  good_clay = Parcel {
+    letter: Letter.of([:share(News { topic: :clay, tone: :glad })]),
+    lid: Lid {},
+  }
+
+  game = Game.replay(1, List.filled(16, about_her_clay) + [good_clay, good_clay])
+  expect game.exchanges[15].postscript == :clay
+  expect game.exchanges[16..].map(it => it.fit) == [0, -2]
 }

@@ -10,12 +10,19 @@ import ./reply { Prompt, Remark, Reply }
 import ./warmth { news_landing }
 
 // Her remarks follow your lines in order, with one for each.
-pub spec fn answers_each_line(reply: Reply, letter: Letter, life: Life) -> Bool {
-  reply.remarks.size >= letter.lines.size
-    and every at, line in letter.lines { is_answer(reply.remarks[at], line, life, reply.openness) }
+pub spec fn answers_each_line(reply: Reply, letter: Letter, life: Life, question: Topic?) -> Bool {
+  reply.remarks.size >= letter.lines.size and every at, line in letter.lines {
+    is_answer(reply.remarks[at], line, life, reply.openness, question)
+  }
 }
 
-spec fn is_answer(remark: Remark, line: Line, life: Life, openness: Openness) -> Bool {
+spec fn is_answer(
+  remark: Remark,
+  line: Line,
+  life: Life,
+  openness: Openness,
+  question: Topic?,
+) -> Bool {
   match line {
     :ask(topic) if openness.reaches(life.about(topic).needs) =>
       gives(remark, life.about(topic), :asked)
@@ -25,7 +32,7 @@ spec fn is_answer(remark: Remark, line: Line, life: Life, openness: Openness) ->
     :assume(fact) if openness.reaches(:warm) and openness.reaches(life.about(fact.topic).needs) =>
       gives(remark, life.about(fact.topic), :corrected)
     :assume(fact) => remark == :denies(fact)
-    :share(news) => remark == :reacts(news, news_landing(news, life))
+    :share(news) => remark == :reacts(news, news_landing(news, life, question))
   }
 }
 
@@ -74,7 +81,7 @@ pub spec fn is_due(
 
 pub spec fn chimes(letter: Letter, life: Life, topic: Topic) -> Bool {
   any line in letter.lines {
-    line is :share(news) and news.topic == topic and news_landing(news, life) == :chimed
+    line is :share(news) and news.topic == topic and news.tone == life.about(topic).tone
   }
 }
 
@@ -97,9 +104,16 @@ pub spec fn reports_on_the_pot(reply: Reply, letter: Letter) -> Bool {
 }
 
 // What those rules do for you. `Game.send` claims that each reply of hers meets these conditions.
-pub proof fn puts_you_right(before: Picture, letter: Letter, lid: Lid, life: Life, reply: Reply) {
+pub proof fn puts_you_right(
+  before: Picture,
+  letter: Letter,
+  lid: Lid,
+  life: Life,
+  question: Topic?,
+  reply: Reply,
+) {
   require is_truthful(reply, life, lid)
-  require answers_each_line(reply, letter, life)
+  require answers_each_line(reply, letter, life, question)
   require adds_what_is_due(reply, letter, life, before)
 
   spec after = before.after(reply)

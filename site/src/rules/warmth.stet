@@ -1,6 +1,6 @@
 // How well your letters fit her life, and how open that leaves her.
 import ./diary { News }
-import ./facts { Openness }
+import ./facts { Openness, Topic }
 import ./letter { Letter, Line }
 import ./life { Life }
 
@@ -16,6 +16,7 @@ pub type Fit = Int where -12 <= it <= 9
 // What one line does to her.
 pub table Landing | fit: Int {
   recognised      | 3
+  answered        | 3
   chimed          | 2
   repeated        | 1
   asked           | 0
@@ -24,31 +25,37 @@ pub table Landing | fit: Int {
   outdated        | -4
 }
 
-// `earlier` holds the other letters that she remembers.
-pub fn landing(line: Line, life: Life, earlier: [Letter]) -> Landing {
+// `earlier` holds the other letters that she remembers, and `question` is what she last asked
+// about.
+pub fn landing(line: Line, life: Life, earlier: [Letter], question: Topic?) -> Landing {
   // Writing to who she used to be always costs you, and writing to who she is never does.
   claim if line is :assume(fact) {
     if life.about(fact.topic) == fact { result.fit > 0 } else { result == :outdated }
   }
 
   claim if line is :ask(_) { result.fit == 0 }
-  claim result.fit == worth(line, life, earlier)
+  claim result.fit == worth(line, life, earlier, question)
 
   match line {
     :ask(_) => :asked
     :assume(fact) if not life.has(fact) => :outdated
     :assume(_) if earlier.any(letter => letter.lines.has(line)) => :repeated
     :assume(_) => :recognised
-    :share(news) => news_landing(news, life)
+    :share(news) => news_landing(news, life, question)
   }
 }
 
 // What README.md says that a line is worth.
-pub spec fn worth(line: Line, life: Life, earlier: [Letter]) -> Int {
+pub spec fn worth(line: Line, life: Life, earlier: [Letter], question: Topic?) -> Int {
   match line {
     :ask(_) => 0
     :assume(fact) if life.about(fact.topic) != fact => -4
     :assume(_) => if any letter in earlier { letter.lines.has(line) } { 1 } else { 3 }
+    :share(news) if question == news.topic => if news.tone == life.about(news.topic).tone {
+      3
+    } else {
+      0
+    }
     :share(news) => match (news.tone, life.about(news.topic).tone) {
       (:glad, :glad) | (:sore, :sore) => 2
       (:glad, :sore) => -2
@@ -57,20 +64,27 @@ pub spec fn worth(line: Line, life: Life, earlier: [Letter]) -> Int {
   }
 }
 
-// Joy meets joy and trouble meets trouble, but your good luck hurts where hers is bad.
-pub fn news_landing(news: News, life: Life) -> Landing {
+// Joy meets joy and trouble meets trouble, but your good luck hurts where hers is bad, unless
+// she asked for it.
+pub fn news_landing(news: News, life: Life, question: Topic?) -> Landing {
   spec hers = life.about(news.topic).tone
-  claim result is :chimed | :stung | :heard
-  claim (result == :chimed) == (news.tone == hers)
-  claim (result == :stung) == (news.tone == :glad and hers == :sore)
+  claim result is :answered | :chimed | :stung | :heard
+  claim (result == :answered) == (news.tone == hers and question == news.topic)
+  claim (result == :chimed) == (news.tone == hers and question != news.topic)
+  claim (result == :stung) == (news.tone == :glad and hers == :sore and question != news.topic)
 
-  if news.tone == life.about(news.topic).tone { return :chimed }
+  is_chord = news.tone == life.about(news.topic).tone
+  if question == news.topic {
+    return if is_chord { :answered } else { :heard }
+  }
+
+  if is_chord { return :chimed }
   if news.tone == :glad { :stung } else { :heard }
 }
 
-pub fn letter_fit(letter: Letter, life: Life, earlier: [Letter]) -> Fit {
+pub fn letter_fit(letter: Letter, life: Life, earlier: [Letter], question: Topic?) -> Fit {
   claim never panics
-  claim result == letter.lines.sum(line => worth(line, life, earlier))
+  claim result == letter.lines.sum(line => worth(line, life, earlier, question))
 
   // Questions alone earn nothing, and a letter that's only for her old self always costs you.
   claim if letter.lines.all(line => line.is_question()) { result == 0 }
@@ -82,11 +96,19 @@ pub fn letter_fit(letter: Letter, life: Life, earlier: [Letter]) -> Fit {
   // However it's mixed, a letter never costs you unless it's stale somewhere or its news hurts, and
   // one stale line takes two others to make up for.
   spec stale = letter.lines.count(line => line is :assume(fact) and not life.has(fact))
-  spec hurts = letter.lines.any(line => line is :share(news) and news_landing(news, life) == :stung)
+  spec hurts =
+    letter.lines.any(line => line is :share(news) and news_landing(news, life, question) == :stung)
   claim if stale == 0 and not hurts { result >= 0 }
   claim if stale > 0 and letter.lines.size - stale < 2 { result < 0 }
 
-  letter.lines.sum(line => landing(line, life, earlier).fit)
+  letter.lines.sum(line => landing(line, life, earlier, question).fit)
+}
+
+// Whatever you write, it's never the worse for her having asked, and an answer never costs you.
+pub proof fn asking_does_no_harm(line: Line, life: Life, earlier: [Letter], topic: Topic) {
+  spec fit = landing(line, life, earlier, topic).fit
+  claim fit >= landing(line, life, earlier, none).fit
+  claim if line is :share(news) and news.topic == topic { fit >= 0 }
 }
 
 // `fits` has the fit of every letter so far, from the first.

@@ -90,7 +90,7 @@ fn ink_of(remark: Remark) -> Ink {
   match remark {
     :tells(_, _) | :revives(_) => :news
     :denies(_) | :evades(_) | :reacts(_, :stung) | :ignores => :cold
-    :reacts(_, :chimed) => :touched
+    :reacts(_, :chimed | :answered) => :touched
     :confirms(_) | :reacts(_, _) => :plain
   }
 }

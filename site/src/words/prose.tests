@@ -86,12 +86,12 @@ test "her answer to your news gives nothing away, except that it hurt" {
     for tone in Tone.all {
       news = news_of(year, tone)
       expect read_back(:share(news), :reacts(news, :stung), year: year) == [:hurt]
-      for landing in [Landing.chimed, :heard] {
+      for landing in [Landing.answered, :chimed, :heard] {
         expect read_back(:share(news), :reacts(news, landing), year: year).is_empty()
         passage = sheet_in(year, [:share(news)], [:reacts(news, landing)]).passages[1]
         expect passage.answering == tiding(year, tone).text
         expect passage.text == tiding(year, tone).retort
-        expect (passage.ink == :touched) == (landing == :chimed)
+        expect (passage.ink == :touched) == (landing != :heard)
       }
     }
   }
