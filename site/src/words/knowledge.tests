@@ -127,3 +127,32 @@ test "she harks back just when it's earned, and gives nothing of her own life aw
     "1997 glad, after 1975 glad: So Arthur was right. You could wait.",
   ]
 }
+
+const diary_pages: List<Piece> = all_news.filter(piece => piece.year < 1999)
+
+fn belated_words(page: Piece) -> Text {
+  tiding(page.year, page.tone).belated else panic("each page has its words")
+}
+
+test "each page of your diary has words of its own, which need nothing but that page" {
+  var seen = Set.of(all_news.map(piece => Text(tiding(piece.year, piece.tone).retort)))
+  for page in diary_pages {
+    words = belated_words(page)
+    expect not seen.has(words) and meanings(words).is_empty()
+    expect unearned(words, tiding(page.year, page.tone).text, "") == []
+    seen.add(words)
+  }
+}
+
+// By the time that a page comes she may know that Arthur or Mother is dead, or how a thing turned
+// out. So she asks nothing, sends no word to anyone, and doesn't say how late it is.
+const untimely: List<Text> = [
+  "?", "hold on", "tell him", "tell her", "give him", "give her", "kiss ", "he is", "he’s",
+  "he’ll", "who is", "never told", "last year", "years ago", "all this time", "so long",
+]
+
+test "her words for a page suit however late it comes" {
+  for page in diary_pages {
+    expect untimely.filter(phrase => belated_words(page).lower_ascii().contains(phrase)) == []
+  }
+}
