@@ -1,5 +1,6 @@
 // How Hester decides what to write back.
 import ./calendar { Year, parting_year }
+import ./diary { News, news_of }
 import ./facts { Fact, Openness, Topic }
 import ./letter { Letter, Line }
 import ./lid { Lid }
@@ -112,9 +113,14 @@ fn Writer.remark_on(self, line: Line) -> Remark {
   match line {
     :ask(topic) => @reply_to_question(topic)
     :assume(fact) => @reply_to_assumption(fact)
-    :share(_) if @openness == :closed => :ignores
-    :share(news) => :reacts(news, news_landing(news, @life, @question))
+    :share(news) => @reply_to_news(news)
+    :recall(page) => @reply_to_news(news_of(page.year, page.tone))
   }
+}
+
+fn Writer.reply_to_news(self, news: News) -> Remark {
+  if @openness == :closed { return :ignores }
+  :reacts(news, news_landing(news, @life, @question))
 }
 
 fn Writer.reply_to_question(self, topic: Topic) -> Remark {
@@ -180,5 +186,7 @@ fn Writer.is_stirred(self, letter: Letter, topic: Topic) -> Bool {
 
   tone = @life.about(topic).tone
   @openness != :closed
-    and letter.lines.any(line => line is :share(news) and news.topic == topic and news.tone == tone)
+    and letter.lines.any(
+      line => line.news() is some(news) and news.topic == topic and news.tone == tone
+    )
 }

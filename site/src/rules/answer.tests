@@ -1,4 +1,4 @@
-import ./diary { News }
+import ./diary { News, Piece }
 
 const quiet_years = List.filled(7, Life.at_parting())
 
@@ -36,6 +36,14 @@ test "news that chimes is answered in kind, and news that doesn't isn't" {
   expect remarks(:guarded, [:share(glad)]) == [:reacts(glad, :chimed), :tells(:orchard, :in_kind)]
   expect remarks(:guarded, [:share(sore)]) == [:reacts(sore, :heard)]
   expect remarks(:closed, [:share(glad)]) == [:ignores]
+}
+
+test "a page of your diary is news like any other, and is worth more for being asked for" {
+  (letter, news) =
+    (Letter.of([:recall(Piece { year: 1961, tone: :glad })]), News { topic: :house, tone: :glad })
+  expect Writer { ..writer(:guarded), question: :house }.answer(letter, Lid {}).remarks
+    == [:reacts(news, :answered), :tells(:orchard, :in_kind)]
+  expect Writer { ..writer(:closed), question: :house }.answer(letter, Lid {}).remarks == [:ignores]
 }
 
 test "when she's confiding she adds one thing, and not one that she has just said" {

@@ -6,6 +6,11 @@ import ./facts { Tone, Topic }
 // Something that has happened to you, and the part of her life that it touches.
 pub data News { topic: Topic, tone: Tone }
 
+// One of the eighty.
+pub data Piece { year: WritingYear, tone: Tone }
+
+pub fn Piece.topic(self) -> Topic { news_of(@year, @tone).topic }
+
 pub fn news_of(year: WritingYear, tone: Tone) -> News {
   (good, bad) = subjects(year)
   News { topic: if tone == :glad { good } else { bad }, tone }

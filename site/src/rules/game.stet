@@ -2,6 +2,7 @@
 // the page can give it away.
 import ./answer { Writer, draws_out, is_discreet, is_forthcoming, is_truthful }
 import ./calendar { Year, last_year, letter_count, parting_year }
+import ./diary { Piece }
 import ./drift { life_story }
 import ./facts { Fact, Openness, Topic, first_fact }
 import ./letter { Letter }
@@ -18,6 +19,9 @@ pub data Parcel { letter: Letter, lid: Lid }
 // One year's post: what you sent, how well the letter fitted her, and what came back. `postscript`
 // is the subject that she asked you about. It's no part of `reply`, so your picture never sees it.
 pub data Exchange { parcel: Parcel, fit: Fit, reply: Reply, postscript: Topic? = none }
+
+// She has read every line that you sent, whatever she made of it.
+pub fn Exchange.tells(self, piece: Piece) -> Bool { @parcel.letter.tells(piece, @reply.year) }
 
 // `has_postscripts` is false for a game that was begun before she asked questions.
 pub type Game {

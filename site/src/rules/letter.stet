@@ -1,12 +1,21 @@
 // A letter of yours, and how little fits in it.
 import json { Json }
-import ./diary { News }
+import ./diary { News, Piece, news_of }
 import ./facts { Fact, Topic }
 
 pub const max_lines = 3
 pub const max_questions = 2
 
-pub type Line = ask(Topic) | assume(Fact) | share(News)
+// You `share` this year's news, and `recall` an earlier year's as a page of your diary.
+pub type Line = ask(Topic) | assume(Fact) | share(News) | recall(Piece)
+
+pub fn Line.news(self) -> News? {
+  match self {
+    :ask(_) | :assume(_) => none
+    :share(news) => news
+    :recall(page) => news_of(page.year, page.tone)
+  }
+}
 
 pub fn Line.is_question(self) -> Bool { self is :ask(_) }
 
@@ -15,7 +24,7 @@ pub fn Line.subject(self) -> Topic? {
   match self {
     :ask(topic) => topic
     :assume(fact) => fact.topic
-    :share(_) => none
+    :share(_) | :recall(_) => none
   }
 }
 
@@ -33,7 +42,7 @@ pub Letter is Json
 pub proof fn has_little_room(letter: Letter) {
   claim letter.lines.size <= 3
   claim letter.lines.count(line => line is :ask(_)) <= 2
-  claim letter.lines.count(line => line is :share(_)) <= 1
+  claim letter.lines.count(line => line is :share(_) | :recall(_)) <= 1
   claim every later in 0..letter.lines.size {
     every earlier in 0..later { not are_rivals(letter.lines[earlier], letter.lines[later]) }
   }
@@ -45,12 +54,19 @@ spec fn are_rivals(one: Line, other: Line) -> Bool {
     (:ask(a), :ask(b)) => a == b
     (:ask(topic), :assume(fact)) | (:assume(fact), :ask(topic)) => fact.topic == topic
     (:assume(a), :assume(b)) => a.topic == b.topic
-    (:share(_), :share(_)) => true
+    (:share(_) | :recall(_), :share(_) | :recall(_)) => true
     else => false
   }
 }
 
 pub fn Letter.blank() -> Letter { Letter {} }
+
+// Whether the letter tells her this piece of your news, if it's sent in that year.
+pub fn Letter.tells(self, piece: Piece, sent_in: Int) -> Bool {
+  @lines.has(:recall(piece))
+    or (piece.year == sent_in
+      and @lines.any(line => line is :share(news) and news.tone == piece.tone))
+}
 
 pub fn Letter.question_count(self) -> Int { @lines.count(line => line.is_question()) }
 

@@ -29,3 +29,11 @@ test "no two lines have the same subject" (presses: List<Line>) {
   for line in presses { letter.toggle(line) }
   expect Set.of(letter.lines.map(line => line.subject())).size == letter.lines.size
 }
+
+test "a page of your diary is the letter's one piece of news" {
+  page = Line.recall(Piece { year: 1963, tone: :glad })
+  var letter = Letter.of([:ask(:glaze), :ask(:house), good_news])
+  letter.toggle(page)
+  expect letter.lines == [:ask(:glaze), :ask(:house), page]
+  expect not Letter.of([:ask(:glaze), :ask(:house), :assume(:plait)]).has_room_for(page)
+}

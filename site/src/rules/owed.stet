@@ -28,11 +28,12 @@ spec fn is_answer(
       gives(remark, life.about(topic), :asked)
     :ask(topic) => remark == :evades(topic)
     :assume(fact) if life.has(fact) => gives(remark, fact, :guessed)
-    :assume(_) | :share(_) if openness == :closed => remark == :ignores
+    :assume(_) | :share(_) | :recall(_) if openness == :closed => remark == :ignores
     :assume(fact) if openness.reaches(:warm) and openness.reaches(life.about(fact.topic).needs) =>
       gives(remark, life.about(fact.topic), :corrected)
     :assume(fact) => remark == :denies(fact)
-    :share(news) => remark == :reacts(news, news_landing(news, life, question))
+    :share(_) | :recall(_) =>
+      line.news() is some(news) and remark == :reacts(news, news_landing(news, life, question))
   }
 }
 
@@ -81,7 +82,7 @@ pub spec fn is_due(
 
 pub spec fn chimes(letter: Letter, life: Life, topic: Topic) -> Bool {
   any line in letter.lines {
-    line is :share(news) and news.topic == topic and news.tone == life.about(topic).tone
+    line.news() is some(news) and news.topic == topic and news.tone == life.about(topic).tone
   }
 }
 

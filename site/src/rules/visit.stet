@@ -69,9 +69,10 @@ pub fn Visit.lids_that_fit(self) -> Int {
 
 pub fn Visit.news_shared(self) -> Int {
   // It counts letters, and that's the number of pieces of news too.
-  claim result == @exchanges.sum(it => it.parcel.letter.lines.count(line => line is :share(_)))
+  claim result
+    == @exchanges.sum(it => it.parcel.letter.lines.count(line => line is :share(_) | :recall(_)))
 
-  @exchanges.count(exchange => exchange.parcel.letter.lines.any(line => line is :share(_)))
+  @exchanges.count(exchange => exchange.parcel.letter.lines.any(line => line.news() is not none))
 }
 
 // A run of years in which one fact held. `heard` is the first of them in which she told you of it.

@@ -1,5 +1,5 @@
 // How well your letters fit her life, and how open that leaves her.
-import ./diary { News }
+import ./diary { News, news_of }
 import ./facts { Openness, Topic }
 import ./letter { Letter, Line }
 import ./life { Life }
@@ -42,6 +42,7 @@ pub fn landing(line: Line, life: Life, earlier: [Letter], question: Topic?) -> L
     :assume(_) if earlier.any(letter => letter.lines.has(line)) => :repeated
     :assume(_) => :recognised
     :share(news) => news_landing(news, life, question)
+    :recall(page) => news_landing(news_of(page.year, page.tone), life, question)
   }
 }
 
@@ -51,16 +52,17 @@ pub spec fn worth(line: Line, life: Life, earlier: [Letter], question: Topic?) -
     :ask(_) => 0
     :assume(fact) if life.about(fact.topic) != fact => -4
     :assume(_) => if any letter in earlier { letter.lines.has(line) } { 1 } else { 3 }
-    :share(news) if question == news.topic => if news.tone == life.about(news.topic).tone {
-      3
-    } else {
-      0
-    }
-    :share(news) => match (news.tone, life.about(news.topic).tone) {
-      (:glad, :glad) | (:sore, :sore) => 2
-      (:glad, :sore) => -2
-      (:sore, :glad) => 0
-    }
+    :share(news) => news_worth(news, life, question)
+    :recall(page) => news_worth(news_of(page.year, page.tone), life, question)
+  }
+}
+
+spec fn news_worth(news: News, life: Life, question: Topic?) -> Int {
+  is_answer = question == news.topic
+  match (news.tone, life.about(news.topic).tone) {
+    (:glad, :glad) | (:sore, :sore) => if is_answer { 3 } else { 2 }
+    (:glad, :sore) => if is_answer { 0 } else { -2 }
+    (:sore, :glad) => 0
   }
 }
 
@@ -96,8 +98,9 @@ pub fn letter_fit(letter: Letter, life: Life, earlier: [Letter], question: Topic
   // However it's mixed, a letter never costs you unless it's stale somewhere or its news hurts, and
   // one stale line takes two others to make up for.
   spec stale = letter.lines.count(line => line is :assume(fact) and not life.has(fact))
-  spec hurts =
-    letter.lines.any(line => line is :share(news) and news_landing(news, life, question) == :stung)
+  spec hurts = letter.lines.any(
+    line => line.news() is some(news) and news_landing(news, life, question) == :stung
+  )
   claim if stale == 0 and not hurts { result >= 0 }
   claim if stale > 0 and letter.lines.size - stale < 2 { result < 0 }
 
@@ -108,7 +111,7 @@ pub fn letter_fit(letter: Letter, life: Life, earlier: [Letter], question: Topic
 pub proof fn asking_does_no_harm(line: Line, life: Life, earlier: [Letter], topic: Topic) {
   spec fit = landing(line, life, earlier, topic).fit
   claim fit >= landing(line, life, earlier, none).fit
-  claim if line is :share(news) and news.topic == topic { fit >= 0 }
+  claim if line.news() is some(news) and news.topic == topic { fit >= 0 }
 }
 
 // `fits` has the fit of every letter so far, from the first.

@@ -1,8 +1,7 @@
 // She never writes as if she knew news that you didn't share. This reads each of her answers to
 // your news for what it takes for granted, and looks for that in the lines that you sent. The lists
 // are made by hand, so if you reword an answer, add whatever it leans on.
-import ../rules/calendar { WritingYear }
-import ../rules/diary { news_of }
+import ../rules/diary { Piece, news_of }
 import ../rules/facts { Tone }
 import ../rules/game { Exchange, Parcel }
 import ../rules/letter { Letter }
@@ -11,8 +10,6 @@ import ../rules/reply { Reply }
 import ./prose { sheet_of }
 import ./reader { meanings }
 import ./tidings { tiding }
-
-data Piece { year: WritingYear, tone: Tone }
 
 const all_news: List<Piece> =
   List.filled_by(80, at => Piece { year: 1960 + at / 2, tone: Tone.all[at % 2] })
@@ -155,4 +152,43 @@ test "her words for a page suit however late it comes" {
   for page in diary_pages {
     expect untimely.filter(phrase => belated_words(page).lower_ascii().contains(phrase)) == []
   }
+}
+
+// The page goes in answer to her question, in that year's letter.
+fn exchange_recalling(page: Piece, year: Int) -> Exchange {
+  sharing = exchange_of(page)
+  Exchange {
+    ..sharing,
+    parcel: Parcel { letter: Letter.of([:recall(page)]), lid: Lid {} },
+    reply: Reply { ..sharing.reply, year },
+  }
+}
+
+test "a page goes with its year and gets its own words, whenever it's sent and whatever she knows" {
+  everything = all_news.map(exchange_of)
+  for page in diary_pages {
+    for year in [page.year + 1, 1999] {
+      passage = sheet_of(exchange_recalling(page, year), everything).passages[1]
+      expect passage.answering == "From my diary, {page.year}: {tiding(page.year, page.tone).text}"
+      expect passage.text == belated_words(page)
+    }
+  }
+}
+
+test "she harks back to a page of your diary, but only once she has had it" {
+  for piece in all_news {
+    allusion = tiding(piece.year, piece.tone).allusion else continue
+    page = Piece { year: allusion.year, tone: allusion.tone }
+    for year in page.year + 1..=1999 {
+      words = sheet_of(exchange_of(piece), [exchange_recalling(page, year)]).passages[1].text
+      expect words == answer_to(piece, if year < piece.year { [page] } else { [] })
+    }
+  }
+}
+
+test "a page isn't taken for the news of the year that it's sent in" {
+  // The walnut was planted in 1975, and that letter had only your wedding in it.
+  (wedding, fruit) = (Piece { year: 1963, tone: :glad }, Piece { year: 1997, tone: :glad })
+  expect sheet_of(exchange_of(fruit), [exchange_recalling(wedding, 1975)]).passages[1].text
+    == answer_to(fruit, [])
 }

@@ -48,6 +48,7 @@ pub fn line_text(line: Line, year: WritingYear) -> Text {
     :ask(topic) => phrases(topic).question
     :assume(fact) => wording(fact).assumed
     :share(news) => tiding(year, news.tone).text
+    :recall(page) => "From my diary, {page.year}: {tiding(page.year, page.tone).text}"
   }
 }
 
@@ -105,7 +106,11 @@ fn remark_text(remark: Remark, reply: Reply, letter: Letter, exchanges: [Exchang
     :denies(fact) => Text(phrases(fact.topic).denial)
     :evades(topic) => Text(phrases(topic).evasion)
     :reacts(_, :stung) => in_turn(stings, year)
-    :reacts(news, _) => Text(retort_to(year, news.tone, exchanges))
+    :reacts(news, _) => match letter.lines.first_where(line => line.news() == news) {
+      some(:recall(page)) =>
+        Text(tiding(page.year, page.tone).belated else panic("1999 can't come late"))
+      else => Text(retort_to(year, news.tone, exchanges))
+    }
     :ignores => none
   }
 }

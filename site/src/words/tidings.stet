@@ -1,5 +1,6 @@
 // The words for each piece of your news, and hers in return. rules/diary.stet has their subjects.
 import ../rules/calendar { WritingYear }
+import ../rules/diary { Piece }
 import ../rules/facts { Tone }
 import ../rules/game { Exchange }
 
@@ -9,19 +10,15 @@ import ../rules/game { Exchange }
 // the page. The news of 1999 can't come late.
 pub data Tiding { text: Str, retort: Str, belated: Str? = none, allusion: Allusion? = none }
 
-// What she says instead, if you shared this earlier piece of news.
+// What she says instead, if an earlier letter told her this piece of news.
 pub data Allusion { year: WritingYear, tone: Tone, retort: Str }
 
 // Her answer to your news. She has read every line that you sent, whatever she made of it.
 pub fn retort_to(year: WritingYear, tone: Tone, exchanges: [Exchange]) -> Str {
   piece = tiding(year, tone)
   allusion = piece.allusion else return piece.retort
-  was_shared = exchanges.any(
-    exchange => exchange.reply.year == allusion.year
-      and exchange.parcel.letter.lines.any(
-        line => line is :share(news) and news.tone == allusion.tone
-      )
-  )
+  earlier = Piece { year: allusion.year, tone: allusion.tone }
+  was_shared = exchanges.any(exchange => exchange.reply.year < year and exchange.tells(earlier))
   if was_shared { allusion.retort } else { piece.retort }
 }
 
