@@ -1,10 +1,10 @@
 // A whole correspondence. Her life is private to this file until the visit, so nothing that draws
 // the page can give it away.
 import ./answer { Writer, draws_out, is_discreet, is_forthcoming, is_truthful }
-import ./calendar { Year, last_year, letter_count, parting_year }
+import ./calendar { WritingYear, Year, last_year, letter_count, parting_year }
 import ./diary { Piece }
 import ./drift { life_story }
-import ./facts { Fact, Openness, Topic, first_fact }
+import ./facts { Fact, Openness, Tone, Topic, first_fact }
 import ./letter { Letter }
 import ./lid { Lid }
 import ./life { Life }
@@ -129,6 +129,32 @@ pub fn Game.question(self) -> Topic? {
   claim result == asked_before(@exchanges, @exchanges.size)
 
   (try @exchanges.last()).postscript
+}
+
+// The good or the bad news that you could answer her question with. It's your latest on the subject
+// that you haven't told her, up to and including the year of your next letter.
+pub fn Game.answer_on_offer(self, tone: Tone) -> Piece? {
+  claim never panics
+  claim if result is some(piece) { piece.tone == tone and @could_answer_with(piece) }
+  claim every other: Piece {
+    if other.tone == tone and @could_answer_with(other) {
+      result is some(piece) and other.year <= piece.year
+    }
+  }
+
+  topic = try @question()
+  for year in reverse parting_year + 1..=@latest_year() + 1 {
+    piece = Piece { year: WritingYear(year), tone }
+    if piece.topic() == topic and not @exchanges.any(it => it.tells(piece)) { return piece }
+  }
+
+  none
+}
+
+spec fn Game.could_answer_with(self, piece: Piece) -> Bool {
+  asked_before(@exchanges, @exchanges.size) == piece.topic()
+    and piece.year <= 1960 + @exchanges.size
+    and every exchange in @exchanges { not exchange.tells(piece) }
 }
 
 // Your letters that she'll still have in mind when she reads the next.

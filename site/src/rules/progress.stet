@@ -1,7 +1,8 @@
 // What's saved: enough to replay the correspondence, and the parcel that you're still packing.
 import json { Json }
-import ./calendar { letter_count }
-import ./game { Parcel }
+import ./calendar { letter_count, parting_year }
+import ./diary { Piece }
+import ./game { Game, Parcel }
 import ./letter { Letter, Line }
 import ./lid { Lid }
 
@@ -14,9 +15,40 @@ pub data Progress {
   letter: Letter = Letter.blank(),
   lid: Lid = Lid {},
   has_arrived: Bool = false,
-}
+} where are_in_turn(sent) and may_follow(letter, sent)
 
 pub Progress is Json
+
+fn are_in_turn(sent: [Parcel]) -> Bool {
+  claim result == every at, parcel in sent { may_follow(parcel.letter, sent[..at]) }
+
+  for at, parcel in sent {
+    if not may_follow(parcel.letter, sent[..at]) { return false }
+  }
+
+  true
+}
+
+fn may_follow(letter: Letter, earlier: [Parcel]) -> Bool {
+  letter.lines.all(line => line is not :recall(page) or is_untold_page(page, earlier))
+}
+
+// The page is from an earlier year than the next letter's, and none of these told her of it.
+fn is_untold_page(page: Piece, earlier: [Parcel]) -> Bool {
+  if page.year - parting_year > earlier.size { return false }
+  for at, parcel in earlier {
+    if parcel.letter.tells(page, parting_year + 1 + at) { return false }
+  }
+
+  true
+}
+
+// You can't tell her the same news twice, or before it has happened. That holds of any save.
+pub proof fn tells_news_once(progress: Progress, piece: Piece, at: Size) {
+  require at < progress.sent.size and progress.sent[at].letter.tells(piece, 1960 + at)
+  claim piece.year <= 1960 + at
+  claim every before in 0..at { not progress.sent[before].letter.tells(piece, 1960 + before) }
+}
 
 // Everything that you can do to what's saved.
 pub type Move = begin(seed: Int) | toggle(Line) | shape(Lid) | post | arrive | burn
@@ -24,6 +56,7 @@ pub type Move = begin(seed: Int) | toggle(Line) | shape(Lid) | post | arrive | b
 // `seen` is what the tab was showing when you chose the move. A tab that has been asleep may have
 // missed what another one saved, and then it only catches up.
 pub fn Progress.make(edit self, move: Move, seen: Progress) {
+  claim never panics
   claim if old self != seen { identical(self, old self) }
 
   // Only burning loses a game, or a parcel that you've sent.
@@ -44,15 +77,32 @@ pub fn Progress.make(edit self, move: Move, seen: Progress) {
     @sent.size <= old @sent.size
   }
 
+  // A page of your diary gets into a letter only as an answer that's on offer.
+  claim every line in @letter.lines {
+    if line is :recall(page) and not old @letter.lines.has(line) { seen.offers(page) }
+  }
+
   if self != seen { return }
   match move {
     :begin(seed) => if @seed is none { self = Progress { seed, has_postscripts: true } }
-    :toggle(line) => @letter.toggle(line)
+    :toggle(line) => @toggle(line)
     :shape(lid) => @lid = lid
     :post => @post()
     :arrive => @has_arrived = true
     :burn => self = Progress {}
   }
+}
+
+fn Progress.toggle(edit self, line: Line) {
+  if line is :recall(page) and not @letter.lines.has(line) and not @offers(page) { return }
+  @letter.toggle(line)
+}
+
+// This year's news isn't a page of your diary yet, and is shared as usual.
+fn Progress.offers(self, page: Piece) -> Bool {
+  seed = @seed else return false
+  game = Game.replay(seed, @sent, has_postscripts: @has_postscripts)
+  page.year <= game.latest_year() and game.answer_on_offer(page.tone) == page
 }
 
 // The next lid starts as a copy of this one. A blank letter isn't sent, so a second press of the
@@ -69,6 +119,9 @@ fn Progress.post(edit self) {
   claim identical(self, Progress { ..old self, sent: @sent, letter: @letter })
 
   if @letter.lines.is_empty() or @sent.size >= letter_count { return }
-  @sent.push(Parcel { letter: @letter, lid: @lid })
-  @letter = Letter.blank()
+  self = Progress {
+    ..self,
+    sent: @sent + [Parcel { letter: @letter, lid: @lid }],
+    letter: Letter.blank(),
+  }
 }
