@@ -1,9 +1,21 @@
 // She asks after you, and you answer. Each game is played through the page, and in any year that a
 // test doesn't name, your letter only asks about her clay.
-import test_tabs { css }
+import test_tabs { BrowserTab, css }
 import ./helpers { ask_about_clay, open_draft, send }
 
 with test_tabs
+
+const good_answer = css(".question .offer-glad")
+const bad_answer = css(".question .offer-sore")
+const good_news = css(".news .offer-glad")
+const bad_news = css(".news .offer-sore")
+
+// The draft's heading for her question, and then the heading of each answer that it offers.
+fn offers(tab: BrowserTab) -> List<Text> { tab.texts(css(".question :is(h3, small)")) }
+
+fn her_words(tab: BrowserTab) -> List<Text> { tab.texts(css(".answering + .passage")) }
+
+fn mood(tab: BrowserTab) -> Text { tab.texts(css(".mood b")).join(" ") }
 
 test "she first asks about your heart, when hers has changed, and then in every other year" {
   set_time_limit(120s)
@@ -13,6 +25,7 @@ test "she first asks about your heart, when hers has changed, and then in every 
   for year in 1960..=1999 {
     send(tab, ["Ask: Clay"])
     for words in tab.texts(css(".postscript")) { asked[year] = words }
+    expect tab.count(css(".question")) == tab.count(css(".postscript"))
     if year == 1963 {
       expect tab.texts(css(".note-heart .summary")) == ["Nobody yet, and glad of it"]
       expect tab.texts(css(".note-heart .year")) == ["1959"]
@@ -34,8 +47,111 @@ test "an old letter keeps its postscript, as the last thing in it" {
 
 test "good news that she asked for doesn't hurt, though her own clay is a sore subject" {
   tab = open_draft(1976)
-  send(tab, [css(".offer-glad")])
-  expect tab.texts(css(".answering + .passage"))
-    == ["Look out for my left boot. I lost it in 1946."]
-  expect tab.count(css(".ink-cold, .chord")) == 0 and tab.texts(css(".mood b")) == ["guarded"]
+  expect offers(tab)
+    == ["Her question · Clay", "Good news · Clay", "Bad news · From your diary, 1973"]
+  expect tab.texts(css(".tiding")) == [
+    "The drought has bared the old pit, and I’m digging like a child.",
+    "They want to put the bypass through our clay field.",
+    "The well is dry, and a crack has opened from cellar to roof.",
+  ]
+  send(tab, [good_answer])
+  expect her_words(tab) == ["Look out for my left boot. I lost it in 1946."]
+  expect tab.count(css(".ink-cold, .chord")) == 0 and mood(tab) == "guarded"
+}
+
+const wedding = "From my diary, 1963: I married Arthur in the snow. We went to church on a tractor."
+
+test "the draft repeats her question, and an answer takes the letter's one line of news" {
+  tab = open_draft(1964)
+  expect offers(tab) == ["Her question · Heart", "Good news · From your diary, 1963"]
+  expect tab.texts(css(".asked")) == ["“Tell me something from the heart. It needn’t be tidy.”"]
+  for choice in ["Ask: Clay", "Ask: Bowls", "Assume: Glaze"] { tab.click(choice) }
+  expect tab.is_disabled(good_answer)
+
+  tab.click("Assume: Glaze")
+  tab.click(bad_news)
+  tab.click(good_answer)
+  tab.reload()
+  lines = tab.texts(css(".written span"))
+  expect lines.size == 3 and lines[2] == wedding
+  expect tab.attribute(good_answer, "aria-pressed") == "true"
+  expect tab.attribute(bad_news, "aria-pressed") == "false"
+}
+
+test "a page that strikes a chord warms her, is answered in kind, and keeps its year" {
+  tab = open_draft(1964)
+  send(tab, [good_answer])
+  expect her_words(tab)
+    == ["A tractor! I’d have given a year’s pots to see you climb down from it."]
+  expect tab.is_visible("Your news struck a chord.") and mood(tab) == "warm"
+  expect tab.texts(css(".fresh .summary")) == ["Walking out with Tom"]
+  expect tab.texts(css(".note-heart .year")) == ["1964"]
+  tab.click("1964: a lid of 15 cm")
+  expect tab.texts(css("dialog .line")) == [wedding]
+  expect tab.texts(css("dialog .answering")) == ["You wrote: “{wedding}”"]
+}
+
+fn words_on_the_walnut(tab: BrowserTab) -> List<Text> {
+  ask_about_clay(tab, 1977, 1996)
+  send(tab, [css(".offer-glad", showing: "The walnut has fruited")])
+  her_words(tab)
+}
+
+test "the walnut doesn't hurt as an answer, and she harks back to it" {
+  tab = open_draft(1976, seed: 2)
+  expect offers(tab) == [
+    "Her question · Heart",
+    "Good news · From your diary, 1975",
+    "Bad news · From your diary, 1970",
+  ]
+  send(tab, [good_answer])
+  expect tab.count(css(".ink-cold, .chord")) == 0 and mood(tab) == "guarded"
+  expect words_on_the_walnut(tab) == ["So Arthur was right. You could wait."]
+}
+
+test "the quarrel draws her out, and tells her nothing of the walnut" {
+  tab = open_draft(1976, seed: 2)
+  send(tab, [bad_answer])
+  expect mood(tab) == "warm"
+    and tab.texts(css(".fresh .summary")) == ["Parted from Tom, and lonely"]
+  expect words_on_the_walnut(tab)
+    == ["All day! That bench never got five minutes out of Father. Save me a nut."]
+}
+
+test "if you've told her all there is, the draft says so and offers the year's news as usual" {
+  tab = open_draft(1961, seed: 2)
+  send(tab, [bad_news])
+  ask_about_clay(tab, 1962, 1963)
+  expect offers(tab) == ["Her question · Bowls"]
+  expect tab.is_visible("You have nothing to tell her on this subject.")
+  expect tab.texts(css(".news :is(h3, small)")) == [
+    "Your news this year. You may share one piece.",
+    "Good news · On pots",
+    "Bad news · Children",
+  ]
+}
+
+test "news that hurt has still been told, so the piece before it is offered" {
+  tab = open_draft(1975, seed: 2)
+  send(tab, [good_news])
+  expect tab.texts(css(".ink-cold")) == ["I’m glad that one of us has had luck in that line."]
+  expect offers(tab) == [
+    "Her question · Heart",
+    "Good news · From your diary, 1963",
+    "Bad news · From your diary, 1970",
+  ]
+  send(tab, [good_answer])
+}
+
+test "she passes over an answer while she's closed, and doesn't ask again until she opens" {
+  tab = open_draft(1974)
+  expect offers(tab)[..2] == ["Her question · Home", "Good news · From your diary, 1971"]
+  send(tab, ["Assume: Looks", "Assume: Glaze", good_answer])
+  expect mood(tab) == "closed" and tab.count(css(".silence")) == 3
+  for year in 1975..=1977 {
+    expect tab.count(css(".postscript")) == 0
+    ask_about_clay(tab, year, year)
+  }
+
+  expect offers(tab)[0] == "Her question · Bowls"
 }

@@ -30,8 +30,14 @@ li {
 .written button { flex: none }
 .blank { font-size: 0.8rem; color: var(--pencil) }
 
-.news { display: grid; gap: 0.3rem }
+.news, .question { display: grid; gap: 0.3rem }
 h3 { font: 0.76rem var(--font-sans); color: var(--pencil) }
+
+/* This is on her own blue paper. */
+.question { margin: 0 -0.5rem 0.6rem; padding: 0.5rem; background: var(--airmail); border-radius: var(--radius) }
+.question .offer { background: var(--paper) }
+.asked { font: italic 1rem/1.2 var(--font-serif); color: var(--her-ink) }
+.nothing { font-size: 0.8rem; color: var(--pencil) }
 
 .offer {
   display: grid;

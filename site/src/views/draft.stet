@@ -1,15 +1,18 @@
 // The letter that you're writing, and the news that you could put in it.
 import icons { Icon }
 import ../rules/calendar { WritingYear }
-import ../rules/diary { news_of }
-import ../rules/facts { Tone }
+import ../rules/diary { Piece, news_of }
+import ../rules/facts { Tone, Topic }
 import ../rules/letter { Line, max_lines, max_questions }
 import ../state
 import ../words/phrases { phrases }
-import ../words/prose { line_text }
+import ../words/prose { line_text, question_text }
 import ../words/tidings { tiding }
 
 pub view Draft(year: WritingYear) {
+  live answers = Tone.all.filter_map(tone => state.game.answer_on_offer(tone))
+  live other_news = Tone.all.map(tone => Piece { year, tone }).filter(it => not @answers.has(it))
+
   <div class="draft">
     <header><p>"Dear Hess,"</p><p class="dateline">"Devon, {year}"</p></header>
     <ol tabindex="-1">
@@ -23,10 +26,26 @@ pub view Draft(year: WritingYear) {
         }
       }
     </ol>
+    if state.game.question() is some(topic) { <Question topic={topic} answers={@answers} year={year}/> }
     <div class="news" role="group" aria-labelledby="news-heading">
-      <h3 id="news-heading">"Your news this year. You may share one piece."</h3>
-      for tone in Tone.all { <Offer year={year} tone={tone}/> }
+      <h3 id="news-heading">
+        if @answers.is_empty() {
+          "Your news this year. You may share one piece."
+        } else {
+          "Or share this year’s news instead."
+        }
+      </h3>
+      for piece in @other_news key piece.tone { <Offer piece={piece} year={year}/> }
     </div>
+  </div>
+}
+
+view Question(topic: Topic, answers: List<Piece>, year: WritingYear) {
+  <div class="question" role="group" aria-labelledby="question-heading">
+    <h3 id="question-heading">"Her question · {phrases(topic).label}"</h3>
+    <p class="asked">"“{question_text(topic, year - 1)}”"</p>
+    for piece in answers key piece.tone { <Offer piece={piece} year={year}/> }
+    if answers.is_empty() { <p class="nothing">"You have nothing to tell her on this subject."</p> }
   </div>
 }
 
@@ -53,21 +72,24 @@ view Written(line: Line, year: WritingYear) {
   </li>
 }
 
-view Offer(year: WritingYear, tone: Tone) {
-  live line = Line.share(news_of(year, tone))
+// `year` is the letter's, and a piece from before then goes as a page of your diary.
+view Offer(piece: Piece, year: WritingYear) {
+  live tone = piece.tone
+  live line = if piece.year < year { Line.recall(piece) } else { Line.share(news_of(year, @tone)) }
   live is_written = state.letter.lines.has(@line)
-  live kind = if tone == :glad { "Good news" } else { "Bad news" }
+  live kind = if @tone == :glad { "Good news" } else { "Bad news" }
+  live source = if piece.year < year { "From your diary, {piece.year}" } else { Text(phrases(piece.topic()).label) }
 
   <button
-    class="plain offer offer-{tone.name}"
+    class="plain offer offer-{@tone.name}"
     aria-pressed={@is_written}
     disabled={not @is_written and not state.letter.has_room_for(@line)}
     on.click={state.make(:toggle(@line))}
   >
-    <Icon name={if tone == :glad { icons.sun } else { icons.cloud_rain }}/>
+    <Icon name={if @tone == :glad { icons.sun } else { icons.cloud_rain }}/>
     <span>
-      <small>"{@kind} · {phrases(news_of(year, tone).topic).label}"</small>
-      <span class="tiding">{tiding(year, tone).text}</span>
+      <small>"{@kind} · {@source}"</small>
+      <span class="tiding">{tiding(piece.year, @tone).text}</span>
     </span>
   </button>
 }
