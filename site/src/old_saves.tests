@@ -67,6 +67,9 @@ test "a game that was begun before she asked questions goes on without them, and
 
   tab.click("Go and see her")
   expect tab.texts(css("dd")).size == 4
+  expect tab.texts(css(".she-has"))[1]
+    == "1976: The drought has bared the old pit, and I’m digging like a child."
+  expect tab.texts(css(".she-learned")) == ["1976"]
 
   // Whatever her new life is, something in it has changed by 1966.
   tab.click("Start again")

@@ -15,6 +15,16 @@ fn offers(tab: BrowserTab) -> List<Text> { tab.texts(css(".question :is(h3, smal
 
 fn her_words(tab: BrowserTab) -> List<Text> { tab.texts(css(".answering + .passage")) }
 
+fn go_to_the_visit(tab: BrowserTab, from: Int) {
+  ask_about_clay(tab, from, 1999)
+  tab.click("Go and see her")
+}
+
+// Each piece in her picture of you, and then the years that she learned them.
+fn her_picture(tab: BrowserTab) -> List<Text> {
+  tab.texts(css(".she-has:has(small)")) + tab.texts(css(".she-learned"))
+}
+
 fn mood(tab: BrowserTab) -> Text { tab.texts(css(".mood b")).join(" ") }
 
 test "she first asks about your heart, when hers has changed, and then in every other year" {
@@ -35,6 +45,8 @@ test "she first asks about your heart, when hers has changed, and then in every 
   expect asked.keys() == List.filled_by(18, at => 1963 + 2 * at)
   expect asked.get(1963) == "P.S. Tell me something from the heart. It needn’t be tidy."
   expect asked.get(1965) == "P.S. Never mind my bowls. How goes your half of the bargain?"
+  tab.click("Go and see her")
+  expect tab.count(css(".never")) == 10
 }
 
 test "an old letter keeps its postscript, as the last thing in it" {
@@ -141,6 +153,13 @@ test "news that hurt has still been told, so the piece before it is offered" {
     "Bad news · From your diary, 1970",
   ]
   send(tab, [good_answer])
+
+  // The wedding came in a later letter, but the walnut is the later news.
+  go_to_the_visit(tab, 1977)
+  expect her_picture(tab)
+    == ["1975: Arthur has planted me a walnut. He says that we can wait.", "1975"]
+  expect tab.texts(css(".you-have"))[4]
+    == "1991: Arthur asks me, very politely, when his wife is coming."
 }
 
 test "she passes over an answer while she's closed, and doesn't ask again until she opens" {
@@ -154,4 +173,7 @@ test "she passes over an answer while she's closed, and doesn't ask again until 
   }
 
   expect offers(tab)[0] == "Her question · Bowls"
+  go_to_the_visit(tab, 1978)
+  expect her_picture(tab)
+    == ["1971: We have an indoor lavatory. People come to look at it.", "1974"]
 }

@@ -1,6 +1,6 @@
 // Your own forty years. Each brings one piece of good news and one of bad, whose words are in
 // words/tidings.stet.
-import ./calendar { WritingYear }
+import ./calendar { WritingYear, last_year, parting_year }
 import ./facts { Tone, Topic }
 
 // Something that has happened to you, and the part of her life that it touches.
@@ -14,6 +14,21 @@ pub fn Piece.topic(self) -> Topic { news_of(@year, @tone).topic }
 pub fn news_of(year: WritingYear, tone: Tone) -> News {
   (good, bad) = subjects(year)
   News { topic: if tone == :glad { good } else { bad }, tone }
+}
+
+// What last happened to you on this subject, whether or not she heard of it.
+pub fn last_news_on(topic: Topic) -> Piece {
+  claim result.topic() == topic
+  claim every other: Piece { other.topic() != topic or other.year <= result.year }
+
+  for year in reverse parting_year + 1..=last_year {
+    for tone in Tone.all {
+      piece = Piece { year, tone }
+      if piece.topic() == topic { return piece }
+    }
+  }
+
+  panic("you have news on every subject")
 }
 
 // The subjects of each year's good news and bad. Saved games go by these, so they have to stay put.

@@ -62,7 +62,7 @@ pub view Comparison(visit: Visit) {
 }
 
 // Each word is an element, so that it can be kept whole, even at a hyphen.
-view Words(text: Str) {
+pub view Words(text: Str) {
   <span>
     for at, word in text.words().list() key at {
       if at > 0 { " " }

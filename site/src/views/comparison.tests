@@ -75,7 +75,8 @@ test "no word of any fact is split or cut off, from 320 pixels up" {
     tab = open_after(save.sent, seed: save.seed)
     tab.click("Go and see her")
     for text in tab.texts(css(".pictured-fact")) { pictured.add(text) }
-    expect tab.texts(css(".word")).join(" ") == tab.texts(css(".pictured-fact, .actual")).join(" ")
+    expect tab.texts(css(".comparison .word")).join(" ")
+      == tab.texts(css(".pictured-fact, .actual")).join(" ")
 
     // The table's three layouts begin at 320, 545 and 769 pixels.
     for width in [320, 360, 414, 545, 737, 769, 1400] {

@@ -26,7 +26,9 @@ pub view Draft(year: WritingYear) {
         }
       }
     </ol>
-    if state.game.question() is some(topic) { <Question topic={topic} answers={@answers} year={year}/> }
+    if state.game.question() is some(topic) {
+      <Question topic={topic} answers={@answers} year={year}/>
+    }
     <div class="news" role="group" aria-labelledby="news-heading">
       <h3 id="news-heading">
         if @answers.is_empty() {
@@ -45,7 +47,9 @@ view Question(topic: Topic, answers: List<Piece>, year: WritingYear) {
     <h3 id="question-heading">"Her question · {phrases(topic).label}"</h3>
     <p class="asked">"“{question_text(topic, year - 1)}”"</p>
     for piece in answers key piece.tone { <Offer piece={piece} year={year}/> }
-    if answers.is_empty() { <p class="nothing">"You have nothing to tell her on this subject."</p> }
+    if answers.is_empty() {
+      <p class="nothing">"You have nothing to tell her on this subject."</p>
+    }
   </div>
 }
 
@@ -78,7 +82,11 @@ view Offer(piece: Piece, year: WritingYear) {
   live line = if piece.year < year { Line.recall(piece) } else { Line.share(news_of(year, @tone)) }
   live is_written = state.letter.lines.has(@line)
   live kind = if @tone == :glad { "Good news" } else { "Bad news" }
-  live source = if piece.year < year { "From your diary, {piece.year}" } else { Text(phrases(piece.topic()).label) }
+  live source = if piece.year < year {
+    "From your diary, {piece.year}"
+  } else {
+    Text(phrases(piece.topic()).label)
+  }
 
   <button
     class="plain offer offer-{@tone.name}"

@@ -6,6 +6,7 @@ import ../rules/visit { Visit }
 import ../words/ending { recognition, title, welcome }
 import ./chapters { Chapters }
 import ./comparison { Comparison }
+import ./her_picture { HerPicture }
 import ./pot_shelf { PotShelf }
 import ./slips { Slips }
 
@@ -46,6 +47,7 @@ pub view Meeting(visit: Visit) {
       <Tally count={visit.news_shared()} total={letter_count} label="letters with news of you"/>
     </dl>
     <section><h3>"What you thought, and what is so"</h3><Comparison visit={visit}/></section>
+    <section><h3>"Her picture of you"</h3><HerPicture exchanges={visit.exchanges}/></section>
     <section><h3>"Her forty years"</h3><Chapters visit={visit}/></section>
     <section><h3>"What she never posted"</h3><Slips chapters={visit.unposted()}/></section>
   </main>

@@ -1,0 +1,84 @@
+import test_tabs { BrowserTab, css }
+import ../helpers { open_after, open_visit, parcel }
+import ../rules/diary { news_of }
+import ../rules/facts { Tone }
+import ../words/tidings { tiding }
+
+with test_tabs
+
+// Opens the visit, after letters that shared the news of this tone in each year up to `until`.
+fn open_having_shared(tone: Tone, until: Int) -> BrowserTab {
+  tab = open_after(List.filled_by(40, at => {
+    parcel([if 1960 + at <= until { :share(news_of(1960 + at, tone)) } else { :ask(:clay) }])
+  }))
+
+  tab.click("Go and see her")
+  tab
+}
+
+test "your real last news is there on every subject, though she never heard any" {
+  tab = open_visit()
+  expect tab.texts(css(".she-has")) == List.filled(10, Text("She never heard."))
+  expect tab.count(css(".she-learned")) == 0 and tab.count(css(".missed")) == 10
+  expect tab.texts(css(".you-have")) == [
+    "1998: I dropped the last bowl you made here. I’ve kept the bits.",
+    "1996: I found your thumbprint in a lump at the back of the old store.",
+    "1997: My eyes are clouding, and every glaze looks like weak tea.",
+    "1993: I’ve let the barn to two girls who weave, and there’s singing.",
+    "1991: Arthur asks me, very politely, when his wife is coming.",
+    "1993: Peter wants me to sell up and live in his annexe.",
+    "1998: I’ve had my eyes done. Nobody told me that the world was so blue!",
+    "1999: I’ve let the kiln go out. This is the last lid.",
+    "1997: The walnut has fruited, over by Father’s bench. I sat there all day.",
+    "1999: I’ve bought a ticket, Hess. I land on the second of January.",
+  ]
+}
+
+test "she has the latest that you told her on each subject, and some of it is up to date" {
+  tab = open_having_shared(:glad, 1999)
+  years: List<Text> = [
+    "1995", "1996", "1992", "1993", "1985", "1990", "1998", "1994", "1997", "1999",
+  ]
+  expect tab.texts(css(".she-learned")) == years
+  expect tab.texts(css(".she-has small")) == years.map(year => "{year}:")
+  expect tab.texts(css(".you-have:not(.missed) small"))
+    == ["1996:", "1993:", "1998:", "1997:", "1999:"]
+}
+
+// The table's words are 1.08 rem high, on lines of 1.25 times that.
+const line_height = 21.6
+
+// Each word, subject and year is on one line and inside its cell.
+fn expect_whole_words(tab: BrowserTab) {
+  cells = tab.bounding_boxes(css(".her-picture td"))
+  for word in tab.bounding_boxes(
+    css(".her-picture :is(.word, .caption, small, .never, .she-learned)")
+  ) {
+    expect word.height < 1.5 * line_height
+    [cell] = cells.filter(it => it.overlaps(word)) else panic("a word runs into another cell")
+    expect cell.x <= word.x and word.x + word.width <= cell.x + cell.width + 0.5
+  }
+
+  expect not tab.overflows_horizontally(css("html, .her-picture"))
+}
+
+test "no word of any of your news is split or cut off, from 320 pixels up" {
+  set_time_limit(240s)
+  tone = each(Tone.all)
+  var seen = Set<Text>()
+  for until in reverse 1960..=1999 {
+    if seen.has("{until}: {tiding(until, tone).text}") { continue }
+    tab = open_having_shared(tone, until)
+    for text in tab.texts(css(".she-has")) { seen.add(text) }
+
+    // The table's two layouts begin at 320 and 769 pixels.
+    for width in [320, 414, 768, 769, 1400] {
+      tab.resize(width, 800)
+      expect_whole_words(tab)
+    }
+
+    tab.close()
+  }
+
+  for year in 1960..=1999 { expect seen.has("{year}: {tiding(year, tone).text}") }
+}
