@@ -238,7 +238,7 @@ fn Notebook.check_the_strand(self, tab: BrowserTab, topic: Topic) {
 // Returns all that her letters said.
 fn play(seed: Int) -> List<Meaning> {
   var book = Notebook(seed), rng = random.new(seed)
-  tab = open_after([], seed: seed)
+  tab = open_after([], seed: seed, has_postscripts: false)
   for year in 1960..=1999 {
     book.write(tab, year, edit rng)
     book.read_her_letter(tab, year)

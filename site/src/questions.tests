@@ -25,6 +25,9 @@ fn her_picture(tab: BrowserTab) -> List<Text> {
   tab.texts(css(".she-has:has(small)")) + tab.texts(css(".she-learned"))
 }
 
+// How many letters had news of you, and how many of her questions you answered.
+fn counts(tab: BrowserTab) -> List<Text> { tab.texts(css("dd"))[3..] }
+
 fn mood(tab: BrowserTab) -> Text { tab.texts(css(".mood b")).join(" ") }
 
 test "she first asks about your heart, when hers has changed, and then in every other year" {
@@ -46,7 +49,8 @@ test "she first asks about your heart, when hers has changed, and then in every 
   expect asked.get(1963) == "P.S. Tell me something from the heart. It needn’t be tidy."
   expect asked.get(1965) == "P.S. Never mind my bowls. How goes your half of the bargain?"
   tab.click("Go and see her")
-  expect tab.count(css(".never")) == 10
+  expect tab.count(css(".never")) == 10 and counts(tab) == ["0 of 40", "0 of 18"]
+  expect tab.texts(css("dt")).last() == "questions of hers answered"
 }
 
 test "an old letter keeps its postscript, as the last thing in it" {
@@ -69,6 +73,8 @@ test "good news that she asked for doesn't hurt, though her own clay is a sore s
   send(tab, [good_answer])
   expect her_words(tab) == ["Look out for my left boot. I lost it in 1946."]
   expect tab.count(css(".ink-cold, .chord")) == 0 and mood(tab) == "guarded"
+  go_to_the_visit(tab, 1977)
+  expect counts(tab) == ["1 of 40", "1 of 18"]
 }
 
 const wedding = "From my diary, 1963: I married Arthur in the snow. We went to church on a tractor."
@@ -141,6 +147,8 @@ test "if you've told her all there is, the draft says so and offers the year's n
     "Good news · On pots",
     "Bad news · Children",
   ]
+  go_to_the_visit(tab, 1964)
+  expect counts(tab) == ["1 of 40", "0 of 18"]
 }
 
 test "news that hurt has still been told, so the piece before it is offered" {
@@ -156,6 +164,7 @@ test "news that hurt has still been told, so the piece before it is offered" {
 
   // The wedding came in a later letter, but the walnut is the later news.
   go_to_the_visit(tab, 1977)
+  expect counts(tab) == ["2 of 40", "1 of 18"]
   expect her_picture(tab)
     == ["1975: Arthur has planted me a walnut. He says that we can wait.", "1975"]
   expect tab.texts(css(".you-have"))[4]
@@ -174,6 +183,7 @@ test "she passes over an answer while she's closed, and doesn't ask again until 
 
   expect offers(tab)[0] == "Her question · Bowls"
   go_to_the_visit(tab, 1978)
+  expect counts(tab) == ["1 of 40", "1 of 17"]
   expect her_picture(tab)
     == ["1971: We have an indoor lavatory. People come to look at it.", "1974"]
 }

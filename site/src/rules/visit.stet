@@ -75,6 +75,27 @@ pub fn Visit.news_shared(self) -> Int {
   @exchanges.count(exchange => exchange.parcel.letter.lines.any(line => line.news() is not none))
 }
 
+pub fn Visit.questions_asked(self) -> Int {
+  claim result == @exchanges.size - @exchanges.count(it => it.postscript is none)
+
+  @exchanges.count(exchange => exchange.postscript is not none)
+}
+
+// A question is answered if your next letter has news on its subject, whatever she made of that.
+pub fn Visit.questions_answered(self) -> Int {
+  claim result == range_list(1, 40).count(at => any line in @exchanges[at].parcel.letter.lines {
+    line.news() is some(news) and @exchanges[at - 1].postscript == news.topic
+  })
+
+  var count = 0
+  for at in 1..letter_count {
+    question = @exchanges[at - 1].postscript else continue
+    if @exchanges[at].parcel.letter.lines.any(line => line.news()?.topic == question) { count += 1 }
+  }
+
+  count
+}
+
 // A run of years in which one fact held. `heard` is the first of them in which she told you of it.
 pub data Chapter { fact: Fact, from: Year, to: Year, heard: Year? }
 

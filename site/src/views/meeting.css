@@ -39,7 +39,8 @@ figcaption {
 
 dl {
   display: grid;
-  grid-template-columns: repeat(4, 1fr);
+  grid-auto-flow: column;
+  grid-auto-columns: 1fr;
   gap: 1rem;
   margin: 0;
   text-align: center;
@@ -60,5 +61,6 @@ h3 { font: italic 500 1.7rem/1.15 var(--font-serif); text-align: center }
 @media (max-width: 46rem) {
   .meeting { padding-inline: 0.75rem }
   .likenesses { grid-template-columns: 1fr; gap: 1rem; padding: 0 }
-  dl { grid-template-columns: 1fr 1fr }
+  dl { grid-auto-flow: row; grid-template-columns: 1fr 1fr }
+  dl > div:nth-child(5) { grid-column: span 2 }
 }

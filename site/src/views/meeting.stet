@@ -12,6 +12,7 @@ import ./slips { Slips }
 
 pub view Meeting(visit: Visit) {
   live right = visit.facts_right()
+  live asked = visit.questions_asked()
 
   <main class="meeting">
     <header tabindex="-1" autofocus>
@@ -45,6 +46,13 @@ pub view Meeting(visit: Visit) {
       />
       <Tally count={visit.lids_that_fit()} total={letter_count} label="lids that fit"/>
       <Tally count={visit.news_shared()} total={letter_count} label="letters with news of you"/>
+      if @asked > 0 {
+        <Tally
+          count={visit.questions_answered()}
+          total={@asked}
+          label="questions of hers answered"
+        />
+      }
     </dl>
     <section><h3>"What you thought, and what is so"</h3><Comparison visit={visit}/></section>
     <section><h3>"Her picture of you"</h3><HerPicture exchanges={visit.exchanges}/></section>

@@ -22,7 +22,14 @@ test "the visit sets the girl that you picture beside the woman" {
   expect tab.attribute(css(".woman .part-heart"), "data-fact") == "ruth"
   expect tab.is_visible("Someone you used to know")
   expect tab.has_text(css(".story"), "She is at the bus stop in her good coat.")
-  expect tab.texts(css("dd")) == ["3 of 10", "4 of 58", "4 of 40", "0 of 40"]
+  expect tab.texts(css("dd")) == ["3 of 10", "4 of 58", "4 of 40", "0 of 40", "0 of 18"]
+}
+
+test "there's no count of her questions if she was always too closed to ask one" {
+  tab = open_after(List.filled(40, parcel([:assume(:pining), :assume(:apprentice)])))
+  tab.click("Go and see her")
+  expect tab.count(css(".marks .was-closed")) == 40
+  expect tab.texts(css("dt")).last() == "letters with news of you"
 }
 
 test "the shelf has each year's bowl under the lid that you sent" {
