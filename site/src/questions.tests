@@ -1,7 +1,7 @@
 // She asks after you, and you answer. Each game is played through the page, and in any year that a
 // test doesn't name, your letter only asks about her clay.
 import test_tabs { BrowserTab, css }
-import ./helpers { ask_about_clay, open_draft, send }
+import ./helpers { ask_about_clay, open_after, open_draft, send }
 
 with test_tabs
 
@@ -186,4 +186,19 @@ test "she passes over an answer while she's closed, and doesn't ask again until 
   expect counts(tab) == ["1 of 40", "1 of 17"]
   expect her_picture(tab)
     == ["1971: We have an indoor lavatory. People come to look at it.", "1974"]
+}
+
+test "the guide explains her questions, and says so if this game has none" {
+  has_postscripts = each(true, false)
+  tab = open_after([], has_postscripts: has_postscripts)
+  tab.click("How it works")
+  for words in [
+    "Her postscript is a hint.",
+    "Only your next letter can answer.",
+    "it never hurts",
+  ] {
+    expect tab.has_text(css(".guide"), words)
+  }
+
+  expect tab.has_text(css(".guide"), "begun before she took to asking") == not has_postscripts
 }

@@ -1,5 +1,6 @@
 // How to play, in short for the first screen and in full for the dialog.
 import widgets/dialog
+import ../state
 
 pub view WaysToWrite() {
   <dl class="ways">
@@ -39,6 +40,21 @@ pub view Guide(on.close) {
       <b>"Your picture changes only when she writes. "</b>
       "Each fact shows the year that you learned it, and fades from the drawing while she doesn’t mention it. "
       "A rain cloud marks a sore subject."
+    </p>
+    <p>
+      <b>"Her postscript is a hint. "</b>
+      "Unless she’s closed, she may end by asking about your life, though never twice running. "
+      "She asks what’s on her mind: of the subjects that you have wrong or struck out, the one that changed last for her. "
+      "It doesn’t say how, so your picture stays as it was."
+      if not state.game.has_postscripts {
+        " This game was begun before she took to asking, so she won’t until you start again."
+      }
+    </p>
+    <p>
+      <b>"Only your next letter can answer. "</b>
+      "You’re offered your latest good and bad news on that subject that she hasn’t heard, from this year or from your diary. "
+      "An answer is the letter’s one piece of news. It counts for more than other news if it strikes a chord, and it never hurts. "
+      "Leaving her unanswered costs nothing, but all that she knows of you at the visit is what you’ve told her."
     </p>
     <p>
       <b>"A lid fits within half a centimetre. "</b>
