@@ -1,18 +1,20 @@
 // Whole games, played through the page by someone who keeps a notebook of her letters' words. What
 // she writes is checked against her life, and what the page shows against the notebook. Nothing
-// here asks the rules what to expect, apart from her life itself.
+// here asks the rules what to expect, apart from her life itself and the subjects of your news.
 import random { Rng }
 import test_tabs { BrowserTab, css }
 import ./helpers { open_after }
+import ./rules/diary { Piece }
 import ./rules/drift { life_story }
-import ./rules/facts { Fact, Topic }
+import ./rules/facts { Fact, Tone, Topic }
 import ./rules/lid { Seat }
 import ./rules/life { Life }
 import ./rules/reply { Prompt }
 import ./words/ending { seat_words }
-import ./words/phrases { phrases }
+import ./words/phrases { enquiries, phrases }
 import ./words/prose { centimetres }
 import ./words/reader { Meaning, meanings }
+import ./words/tidings { tiding }
 import ./words/wording { wording }
 
 with test_tabs
@@ -20,22 +22,28 @@ with test_tabs
 data Entry { fact: Fact, learned: Int, heard: Int, denied: Int? = none }
 
 // `story` is her life, which is only for checking. `told` has each fact that she stated, and when.
+// `shared` has each piece of your own news and when you sent it, and `question` is her latest.
 data Notebook {
+  has_postscripts: Bool,
   story: List<Life>,
   entries: List<Entry>,
   rim: Int = 150,
   measured: Int = 1959,
   told: List<(Fact, Int)>,
   lids: List<Int> = [],
-  news_shared: Int = 0,
+  shared: List<(Piece, Int)> = [],
+  question: Topic? = none,
+  asked: Int = 0,
+  answered: Int = 0,
   letters: List<List<Text>> = [],
   read: List<Meaning> = [],
 }
 
-fn Notebook.new(seed: Int) -> Notebook {
+fn Notebook.new(seed: Int, has_postscripts: Bool) -> Notebook {
   story = life_story(seed)
   facts = Topic.all.map(topic => story[0].about(topic))
   Notebook {
+    has_postscripts,
     entries: facts.map(fact => Entry { fact, learned: 1959, heard: 1959 }),
     told: facts.map(fact => (fact, 1959)),
     story,
@@ -53,6 +61,25 @@ fn Notebook.seat_in(self, year: Int) -> Seat {
   }
 }
 
+const all_news: List<Piece> =
+  List.filled_by(80, at => Piece { year: 1960 + at / 2, tone: Tone.all[at % 2] })
+
+fn text_of(piece: Piece) -> Text { tiding(piece.year, piece.tone).text }
+
+// Your latest good news and bad on her subject, of what has happened and she hasn't been told.
+fn Notebook.answers(self, year: Int) -> List<Piece> {
+  untold = all_news
+    .filter(piece => piece.topic() == @question and piece.year <= year)
+    .filter(piece => not @shared.any(it => it.0 == piece))
+  Tone.all.filter_map(tone => untold.last_where(piece => piece.tone == tone))
+}
+
+fn Notebook.share(edit self, tab: BrowserTab, piece: Piece, year: Int) {
+  tab.click(css(".offer", showing: text_of(piece)))
+  @shared.push((piece, year))
+  if piece.topic() == @question { @answered += 1 }
+}
+
 // Mostly you assume what you've lately heard and ask about the rest, but now and then you lapse.
 fn Notebook.write(edit self, tab: BrowserTab, year: Int, edit rng: Rng) {
   var labels = Topic.all
@@ -62,11 +89,14 @@ fn Notebook.write(edit self, tab: BrowserTab, year: Int, edit rng: Rng) {
   rng.shuffle(edit labels[7..])
   tab.click(if rng.below(5) == 0 { "Assume: {labels[0]}" } else { "Ask: {labels[0]}" })
   tab.click("Assume: {labels[9]}")
+  answers = @answers(year)
+  others = Tone.all.map(tone => Piece { year, tone }).filter(piece => not answers.has(piece))
+  expect tab.texts(css(".question .tiding")) == answers.map(text_of)
+  expect tab.texts(css(".news .tiding")) == others.map(text_of)
   match rng.below(4) {
-    0 => {
-      tab.click(css(if rng.below(2) == 0 { ".offer-glad" } else { ".offer-sore" }))
-      @news_shared += 1
-    }
+    _ if not answers.is_empty() and rng.below(3) > 0 =>
+      @share(tab, answers[rng.below(answers.size)], year)
+    0 => @share(tab, Piece { year, tone: Tone.all[rng.below(2)] }, year)
     1 => tab.click("Ask: {labels[1]}")
     else => tab.click("Assume: {labels[8]}")
   }
@@ -94,6 +124,41 @@ fn Notebook.read_her_letter(edit self, tab: BrowserTab, year: Int) {
       expect size == "{centimetres(@rim)} across."
     }
   }
+}
+
+// This goes back through her years to the first change on a subject that you have amiss.
+fn Notebook.on_her_mind(self, year: Int) -> Topic? {
+  amiss = @entries
+    .filter(entry => entry.denied is not none or not @was_so(entry.fact, year))
+    .map(entry => entry.fact.topic)
+  for at in reverse 1..=year - 1959 {
+    for topic in amiss {
+      if @story[at].about(topic) != @story[at - 1].about(topic) { return topic }
+    }
+  }
+
+  none
+}
+
+fn Notebook.read_her_postscript(edit self, tab: BrowserTab, year: Int) {
+  is_closed = tab.texts(css(".mood b")) == ["closed"]
+
+  // An answer of yours never hurts, and strikes a chord just if her life is going the same way.
+  if @shared.last() is some((piece, sent)) and sent == year and piece.topic() == @question {
+    expect not tab.texts(css(".passage")).flat_map(it => meanings(it)).has(:hurt)
+    is_chord = piece.tone == @story[year - 1959].about(piece.topic()).tone
+    expect tab.is_visible("Your news struck a chord.") == (is_chord and not is_closed)
+  }
+
+  may_ask = @has_postscripts and year < 1999 and not is_closed and @question is none
+  @question = if may_ask { @on_her_mind(year) } else { none }
+  postscripts = tab.texts(css(".postscript"))
+  expect postscripts.size == if @question is none { 0 } else { 1 }
+  topic = @question else return
+  @asked += 1
+  expect enquiries(topic).any(words => postscripts[0] == "P.S. {words}")
+  expect tab.texts(css(".asked")) == ["“{postscripts[0].replace("P.S. ", "")}”"]
+  expect tab.texts(css(".question h3")) == ["Her question · {phrases(topic).label}"]
 }
 
 // She never lies.
@@ -190,12 +255,14 @@ fn Notebook.check_the_visit(self, tab: BrowserTab) {
   right = @entries.filter(entry => entry.denied is none and woman.has(entry.fact))
   changes = Topic.all.flat_map(topic => @spells(topic)).filter(spell => spell.from > 1959)
   fitting = List.filled_by(40, at => 1960 + at).filter(year => @seat_in(year) == :fits)
-  expect tab.texts(css("dd")) == [
-    "{right.size} of 10",
-    "{changes.count(spell => spell.heard is not none)} of {changes.size}",
-    "{fitting.size} of 40",
-    "{@news_shared} of 40",
-  ]
+  questions: List<Text> = if @asked > 0 { ["{@answered} of {@asked}"] } else { [] }
+  expect tab.texts(css("dd"))
+    == [
+      "{right.size} of 10",
+      "{changes.count(spell => spell.heard is not none)} of {changes.size}",
+      "{fitting.size} of 40",
+      "{@shared.size} of 40",
+    ] + questions
 
   expect tab.texts(css(".pictured-fact")) == summaries(@entries)
   expect tab.texts(css(".learned")) == @entries.map(entry => "{entry.learned}")
@@ -224,6 +291,15 @@ fn Notebook.check_the_visit(self, tab: BrowserTab) {
   expect tab.texts(css(".slip + small")) == secrets.map(spell => "{spell.from}")
 }
 
+// Her picture of you changes only through your letters, and shows the years that she learned it.
+fn Notebook.check_her_picture(self, tab: BrowserTab) {
+  latest =
+    Topic.all.map(topic => @shared.filter(it => it.0.topic() == topic).max_by(it => it.0.year))
+  expect tab.texts(css(".she-has"))
+    == latest.map(told => told.map(it => "{it.0.year}: {text_of(it.0)}") else "She never heard.")
+  expect tab.texts(css(".she-learned")) == latest.filter_map(told => told.map(it => "{it.1}"))
+}
+
 fn Notebook.check_the_strand(self, tab: BrowserTab, topic: Topic) {
   spells = @spells(topic)
   expect tab.count(css(".strand-{topic.name} .chapter")) == spells.size
@@ -235,30 +311,40 @@ fn Notebook.check_the_strand(self, tab: BrowserTab, topic: Topic) {
   }
 }
 
-// Returns all that her letters said.
-fn play(seed: Int) -> List<Meaning> {
-  var book = Notebook(seed), rng = random.new(seed)
-  tab = open_after([], seed: seed, has_postscripts: false)
+fn play(seed: Int, has_postscripts: Bool) -> Notebook {
+  var book = Notebook(seed, has_postscripts), rng = random.new(seed)
+  tab = open_after([], seed: seed, has_postscripts: has_postscripts)
   for year in 1960..=1999 {
     book.write(tab, year, edit rng)
     book.read_her_letter(tab, year)
+    book.read_her_postscript(tab, year)
     book.check_the_desk(tab)
   }
 
   book.reread(tab)
   tab.click("Go and see her")
   book.check_the_visit(tab)
+  book.check_her_picture(tab)
   tab.close()
-  book.read
+  book
 }
 
 test "the page shows just what her letters said, they're true, and the visit adds up" {
   set_time_limit(240s)
-  read = [2, 3, 4].flat_map(play)
+  read = [2, 3, 4].flat_map(seed => play(seed, false).read)
 
   // These games have to reach each kind of answer, or they'd show little.
   expect read.any(it => it is :again(_)) and read.any(it => it is :denial(_))
   expect read.any(it => it is :still(_)) and read.any(it => it is :unchanged(_))
   for prompt in [Prompt.corrected, :in_kind, :unasked] { expect read.has(:lead_in(prompt)) }
   for seat in Seat.all { expect read.has(:lid(seat)) }
+}
+
+test "in a new game she asks what's on her mind, and you can answer with just what's untold" {
+  set_time_limit(240s)
+  books = [3, 4, 5].map(seed => play(seed, true))
+
+  // These games have to have answers from this year and from the diary, and questions left hanging.
+  pages = books.sum(book => book.shared.count(it => it.0.year < it.1))
+  expect 5 < pages < books.sum(book => book.answered) < books.sum(book => book.asked)
 }

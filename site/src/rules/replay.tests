@@ -68,9 +68,27 @@ fn some_parcel(game: Game, edit rng: Rng) -> Parcel {
   Parcel { letter: Letter.of(lines), lid }
 }
 
-fn played(seed: Int) -> Game {
-  var game = Game(seed, has_postscripts: false), rng = random.stream(seed, 1)
-  while not game.is_over() { game.send(some_parcel(game, edit rng)) }
+// If she has asked, two letters in three try for an answer in place of their last line.
+fn some_answer(game: Game, take parcel: Parcel, edit rng: Rng) -> Parcel {
+  if game.question() is none or rng.below(3) == 0 { return parcel }
+  piece = game.answer_on_offer(Tone.all[rng.below(2)]) else return parcel
+  line = if piece.year <= game.latest_year() {
+    Line.recall(piece)
+  } else {
+    :share(news_of(piece.year, piece.tone))
+  }
+
+  lines = parcel.letter.lines
+  Parcel { ..parcel, letter: Letter.of(lines[..lines.size - 1] + [line]) }
+}
+
+fn played(seed: Int, has_postscripts: Bool) -> Game {
+  var game = Game(seed, has_postscripts: has_postscripts), rng = random.stream(seed, 1)
+  while not game.is_over() {
+    parcel = some_parcel(game, edit rng)
+    game.send(some_answer(game, parcel, edit rng))
+  }
+
   game
 }
 
@@ -105,23 +123,28 @@ fn picture_text(picture: Picture) -> Text {
 }
 
 // Plays a game and saves it. Then this gives each letter of the replay, and the picture after it.
-fn transcript(seed: Int) -> List<Text> {
-  save = json.encode(Progress { seed, sent: played(seed).exchanges.map(it => it.parcel) })
+fn transcript(seed: Int, has_postscripts: Bool = false) -> List<Text> {
+  sent = played(seed, has_postscripts).exchanges.map(it => it.parcel)
+  save = json.encode(Progress { seed, has_postscripts, sent })
   saved = json.try_decode<Progress>(save) else panic("a save can be read")
   var picture = Picture.at_parting(), lines = List<Text>()
   game = Game.replay(seed, saved.sent, has_postscripts: saved.has_postscripts)
   for exchange in game.exchanges {
     picture = picture.after(exchange.reply)
     lines.push("{exchange_text(exchange)}; {picture_text(picture)}")
+    if exchange.postscript is some(topic) { lines.push("postscript {topic.name}") }
+    for line in exchange.parcel.letter.lines {
+      if line is :recall(page) { lines.push("diary {page.year} {page.tone.name}") }
+    }
   }
 
   expect picture == game.picture
   lines
 }
 
-// Fingerprints the 50 games from this seed on.
+// Fingerprints the 50 games from this seed on, as begun before she asked questions.
 fn games_from(first: Int) -> Text {
-  fingerprint(List.filled_by(50, at => first + at).flat_map(transcript))
+  fingerprint(List.filled_by(50, at => first + at).flat_map(seed => transcript(seed)))
 }
 
 test games_from {
@@ -133,7 +156,7 @@ test games_from {
 
 // Otherwise the fingerprints would show little.
 test "the first fifty of those games have each kind of answer" {
-  text = List.filled_by(50, at => 1 + at).flat_map(transcript).join("\n")
+  text = List.filled_by(50, at => 1 + at).flat_map(seed => transcript(seed)).join("\n")
   for level in Openness.all { expect text.contains(" {level.name};") }
   for seat in Seat.all { expect text.contains("; {seat.name};") }
   for kind in ["asked", "corrected", "in_kind", "unasked", "confirms", "revives", "denies"] {
@@ -141,4 +164,23 @@ test "the first fifty of those games have each kind of answer" {
   }
 
   for kind in ["evades", "chimed", "heard", "stung", "ignores"] { expect text.contains(" {kind}") }
+}
+
+fn with_postscripts_from(first: Int) -> List<Text> {
+  List.filled_by(50, at => first + at).flat_map(seed => transcript(seed, has_postscripts: true))
+}
+
+fn games_with_postscripts_from(first: Int) -> Text { fingerprint(with_postscripts_from(first)) }
+
+test games_with_postscripts_from {
+  1           => "4ed8b360656f023b"
+  999_999_950 => "41e11fc068f45b62"
+}
+
+test "the first fifty games with postscripts have each kind of question and answer" {
+  text = with_postscripts_from(1).join("\n")
+  for topic in Topic.all { expect text.contains("postscript {topic.name}") }
+  for kind in ["diary 19", "glad answered", "sore answered", "glad heard"] {
+    expect text.contains(kind)
+  }
 }
