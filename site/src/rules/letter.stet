@@ -63,6 +63,15 @@ pub fn Letter.blank() -> Letter { Letter {} }
 
 // Whether the letter tells her this piece of your news, if it's sent in that year.
 pub fn Letter.tells(self, piece: Piece, sent_in: Int) -> Bool {
+  // The claims on what she knows all go by this, so it's pinned down here.
+  claim result == any line in @lines {
+    match line {
+      :ask(_) | :assume(_) => false
+      :share(news) => piece.year == sent_in and piece.tone == news.tone
+      :recall(page) => page == piece
+    }
+  }
+
   @lines.has(:recall(piece))
     or (piece.year == sent_in
       and @lines.any(line => line is :share(news) and news.tone == piece.tone))

@@ -138,4 +138,9 @@ pub proof fn puts_you_right(
       remark.stated() is some(fact) and not before.believes(fact) and after.believes(fact)
     }
   }
+
+  // Whatever she states is true, so no other remark of hers can displace it.
+  prove every remark in reply.remarks {
+    if remark.stated() is some(fact) { after.believes(fact) }
+  }
 }

@@ -82,6 +82,13 @@ pub fn Progress.make(edit self, move: Move, seen: Progress) {
     if line is :recall(page) and not old @letter.lines.has(line) { seen.offers(page) }
   }
 
+  // Any other line, and a page that's on offer, goes in if there's room.
+  claim if move is :toggle(line)
+      and old self == seen
+      and (line is not :recall(page) or seen.offers(page)) {
+    @letter.lines.has(line) == (not seen.letter.lines.has(line) and seen.letter.has_room_for(line))
+  }
+
   if self != seen { return }
   match move {
     :begin(seed) => if @seed is none { self = Progress { seed, has_postscripts: true } }

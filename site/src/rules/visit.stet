@@ -83,9 +83,7 @@ pub fn Visit.questions_asked(self) -> Int {
 
 // A question is answered if your next letter has news on its subject, whatever she made of that.
 pub fn Visit.questions_answered(self) -> Int {
-  claim result == range_list(1, 40).count(at => any line in @exchanges[at].parcel.letter.lines {
-    line.news() is some(news) and @exchanges[at - 1].postscript == news.topic
-  })
+  claim result == range_list(1, 40).count(at => @has_an_answer(at))
 
   var count = 0
   for at in 1..letter_count {
@@ -94,6 +92,12 @@ pub fn Visit.questions_answered(self) -> Int {
   }
 
   count
+}
+
+spec fn Visit.has_an_answer(self, at: Int) -> Bool {
+  0 < at < @exchanges.size and any line in @exchanges[at].parcel.letter.lines {
+    line.news() is some(news) and @exchanges[at - 1].postscript == news.topic
+  }
 }
 
 // A run of years in which one fact held. `heard` is the first of them in which she told you of it.
