@@ -13,14 +13,20 @@ fn sent(lines: Str, lid: Str = first_lid) -> Text {
 
 fn about_her_clay(years: Size) -> List<Text> { List.filled(years, sent(`{"ask":"clay"}`)) }
 
-fn open_save(seed: Int, parcels: [Text], draft: Str = "", has_arrived: Bool = false) -> BrowserTab {
-  fields = [
+fn open_save(
+  seed: Int,
+  parcels: [Text],
+  draft: Str = "",
+  has_arrived: Bool = false,
+  more: List<Text> = [],
+) -> BrowserTab {
+  fields: List<Text> = [
     "\"seed\":{seed}",
     "\"sent\":[{parcels.join(",")}]",
     "\"letter\":\{\"lines\":[{draft}]}",
     "\"lid\":{first_lid}",
     "\"has_arrived\":{has_arrived}",
-  ]
+  ] + more
   tab = open_blank_tab()
   tab.store(:local, "correspondence", "\{{fields.join(",")}}")
   tab.visit("/")
@@ -80,4 +86,15 @@ test "a game that was begun before she asked questions goes on without them, and
   asked = tab.count(css(".postscript"))
   send(tab, ["Ask: Clay"])
   expect asked + tab.count(css(".postscript")) == 1
+}
+
+test "a save with postscripts opens to the same page of your diary, and the same question" {
+  wedding = sent(`{"recall":{"year":1963,"tone":"glad"}}`)
+  tab = open_save(1, about_her_clay(4) + [wedding] + about_her_clay(1), more: [
+    `"has_postscripts":true`,
+  ])
+  expect tab.texts(css(".question h3")) == ["Her question · Bowls"]
+  expect tab.texts(css(".note-heart .summary")) == ["Walking out with Tom"]
+  tab.click("1964: a lid of 15 cm")
+  expect tab.has_text(css("dialog .line"), "1963: I married Arthur")
 }

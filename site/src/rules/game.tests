@@ -1,4 +1,4 @@
-import ./diary { News }
+import ./diary { News, Piece }
 import ./letter { Line }
 
 // Some ways to keep up a correspondence.
@@ -132,4 +132,14 @@ test "only the very next letter is an answer" {
   game = Game.replay(1, List.filled(16, about_her_clay) + [good_clay, good_clay])
   expect game.exchanges[15].postscript == :clay
   expect game.exchanges[16..].map(it => it.fit) == [0, -2]
+}
+
+test "an answer keeps its worth, though she passes over it" {
+  // Her plait and her honey glaze are long gone by 1974, but she's happy up the valley.
+  lines = [Line.assume(:plait), :assume(:honey), :recall(Piece { year: 1971, tone: :glad })]
+  game = Game.replay(
+    1,
+    List.filled(14, about_her_clay) + [Parcel { letter: Letter.of(lines), lid: Lid {} }],
+  )
+  expect game.exchanges[14].fit == -5 and game.exchanges[14].reply.remarks[2] == :ignores
 }
