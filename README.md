@@ -55,8 +55,9 @@ These are proved of the code in `site/src/rules`, for every life and every lette
 the code to the numbers that are given here, and not just to its own constants.
 
 - **A letter has little room.** It has at most three lines, of which at most two are questions and
-  one is news. It asks or assumes just one thing of any part of her life, though your news may touch
-  that part too. A line is refused only as a fourth line or a third question.
+  one is news, this year's or a page of your diary. It asks or assumes just one thing of any part of
+  her life, though your news may touch that part too. A line is refused only as a fourth line or a
+  third question.
 - **Your picture changes only through her letters.** After a parcel, a fact is different only if her
   answer stated, confirmed or denied it. Whatever she does state goes in.
 - **Each fact carries the year that you learned it.** Her letter of that year stated it, or it's one
@@ -86,13 +87,25 @@ the code to the numbers that are given here, and not just to its own constants.
 - **She never lies,** in what she states or denies, in a bowl's size or in how a lid sat. No letter
   of hers takes from you something that you have right. This is proved of what she means to say, and
   her words for it are only tested.
+- **She asks just when and what "Her questions" says,** and her question is no part of what your
+  picture is made from. Her having asked never makes a line worth less.
+- **You're offered just your latest untold good and bad news** on the subject that she last asked
+  about. A page of your diary goes into a letter only if it's one of those, and then it does if
+  there's room.
+- **You can't tell her the same news twice, or before it has happened.** No move can make a save
+  that does, and such a save isn't read.
+- **Her picture of you is made from your letters alone.** On each subject it's the latest news that
+  one of them told, with that letter's year, and it's empty only if none did.
+- **Every new game has postscripts,** and no move gives them to a game or takes them away. A game
+  without them has none in any letter.
 - **Her life is her own.** It follows from the seed, nothing that you send alters it, and the game
   gives it out only after the fortieth letter. Replaying a seed and its parcels never panics.
 - **Every lid is kept as you sent it,** and fits just when it's within 5 mm of the rim.
 - **The visit adds up.** That covers the facts that you had right, the changes that you heard of,
-  the lids that fit and the letters with news of you. Each change in her life is listed once, with
-  its years and the first in which she told you. Her slips are all the secrets that she lived
-  through and never told, and no others, each once and at its first coming.
+  the lids that fit, the letters with news of you, her questions, your answers and your last news
+  on each subject. Each change in her life is listed once, with its years and the first in which she
+  told you. Her slips are all the secrets that she lived through and never told, and no others, each
+  once and at its first coming.
 - **Only burning loses a game.** No other move changes her seed or a parcel that you've sent. The
   parcel that's posted is the one that the tab was showing. If another tab has saved something that
   this one missed, a move here changes nothing.
@@ -104,27 +117,32 @@ writes the save, and it's told to burn your letters only after you've said yes. 
 rule above, and passes it what the tab was showing, is only tested.
 
 Otherwise the proofs stop at the rules' values. They say nothing of words, drawings or the browser's
-storage, and they take as given how open she has to be for each fact, and which facts are sore.
+storage, and they take as given how open she has to be for each fact, which facts are sore, and
+the subject of each piece of your news.
 
 ### Checked as it runs
 
-A saved letter's room and a saved lid's width are checked when the save is read, and a save that
-fails isn't used. A save that's been edited by hand can still hold a line that the page wouldn't
-offer, such as a guess at something that was never so. The proofs cover that, but her words for it
-may not suit.
+A saved letter's room, a saved lid's width, and that no news is told twice or too soon are checked
+when the save is read, and a save that fails isn't used. A save that's been edited by hand can still
+hold a line that the page wouldn't offer, such as a guess at something that was never so, or a page
+that she didn't ask for. The proofs cover that, but her words for it may not suit.
 
 ### Only tested
 
 - **She never writes as if she knew news that you didn't share.** Her answer to your news draws on
   that line, on news in your earlier letters, and on what you both knew in 1959. She has read every
   line that you sent, even one that hurt, or that she passed over while closed. Five answers hark
-  back to earlier news, just when you shared it. All eighty are tried alone, after each other piece
-  of news, and in generated games.
+  back to earlier news, just when an earlier letter had it, as that year's or from your diary. All
+  eighty are tried alone, after each other piece of news, and in generated games. Each of the 78
+  pages of your diary has words of its own, which draw on that page alone.
+- **Her questions give nothing away but their subject.** Each subject has three wordings, and the
+  year alone picks among them.
 - **A saved game opens to the same life, the same picture and letters that mean the same,** in every
   later version. Only her wording may be mended, and the save has no version number. The tests keep
-  fingerprints of 2,000 lives, and of every score, answer and picture in 200 games. They also open
-  three saves as the browser kept them, and hold each piece of your news to its year. An edit that
-  changed none of those, but only some rarer life, would get past them.
+  fingerprints of 2,000 lives, and of every score, answer and picture in 200 games without
+  postscripts and 100 with. They also open five saves as the browser kept them, and hold each piece
+  of your news to its year. An edit that changed none of those, but only some rarer life, would get
+  past them.
 - **Every lid is drawn at the size that you sent.** Lids and bowls are drawn in millimetres, with
   one scale to a shelf. Tests measure all 53 widths in Chromium, on the wheel and on both shelves,
   and each of the forty lifted pots. Each of those places is tried in four windows, from 1400 pixels
@@ -133,9 +151,9 @@ may not suit.
   phrase, and it has to find in each just the meaning that she intended. Your own lines and your
   picture's summaries are checked in the same way. Each has to stop being true when its fact does,
   so that she doesn't deny being married to Tom while she's only quarrelling with him.
-- **The page shows what the rules work out.** Three whole games are played through the page, going
-  only by her words. Each fact, year and part of the portrait is read back after every letter, and
-  at the end so are the old letters and the visit.
+- **The page shows what the rules work out.** Six whole games are played through the page, three
+  with postscripts, going only by her words. Each fact, year, question, offer of news and part of
+  the portrait is read back after every letter, and at the end so are the old letters and the visit.
 - That two lives look the same from the desk while her letters are the same.
 - That the bowl's size and its year have a row of their own, so that "still so" and "no longer so"
   are said only of the kind of bowl.
@@ -144,8 +162,9 @@ may not suit.
 - That listening to her does better than only asking questions, over ten simulated lives.
 - That the keyboard can reach each tooltip whose words aren't elsewhere on the page, and that each
   screen and dialog starts at its beginning in a small window.
-- That no word of the visit's table is split, for any fact, at seven widths from 320 pixels up, and
-  that no line on the desk begins or ends with the dot before "still so".
+- That no word of the visit's tables is split from 320 pixels up, for any fact at seven widths and
+  any of your news at five, and that no line on the desk begins or ends with the dot before "still
+  so".
 - Saving, reloading, a second tab, a tab that's out of date, a damaged save, and a phone's width.
 
 ### Only read over
@@ -154,7 +173,9 @@ The reader's phrases were chosen by hand, so it wouldn't notice a sentence that 
 went on to say something else. So was the list of what stays true from one fact to the next, and the
 list of names, pronouns and allusions by which an answer can lean on your news. Nor does any test
 know whether her words for a fact that has come back keep quiet about what came between, or whether
-a drawing of her room looks like its fact.
+a drawing of her room looks like its fact. That her words for a page of your diary suit however late
+it comes, and her questions whatever you've told her, was judged by reading. A test only looks in
+the former for a hand-made list of phrases that wouldn't.
 
 ### Limits that the owner has accepted
 
@@ -166,7 +187,8 @@ a drawing of her room looks like its fact.
 ### Choices that the brief left open
 
 - A line is worth 3 if it's a true assumption, or 1 if that was also in either of your two letters
-  before, and −4 if it's stale. News is worth 2 if it strikes a chord, and −2 if it hurts.
+  before, and −4 if it's stale. News is worth 2 if it strikes a chord, and −2 if it hurts. An
+  answer is worth 3 or 0.
 - She adds up the last three letters, counting the one that she's answering. She's guarded from −2,
   warm from 3 and confiding from 10, and closed below all those. The parting counts 2 in place of
   each letter that you haven't yet written.
@@ -177,6 +199,9 @@ a drawing of her room looks like its fact.
   other. If she brings it up unasked, she tells it as she would any news.
 - A secret is a fact that she has to be warm or confiding to tell.
 - A lid that's up to 20 mm out rattles or overhangs. Beyond that it falls in or swamps the bowl.
+- A bowl's size isn't a subject, so a size that's out of date doesn't make her ask about bowls.
+- An answer that she passes over while closed has been told, and counts as an answer.
+- In a game without postscripts, "How it works" explains them and says that this game has none.
 - A blank letter can't be posted.
 - A press in a tab that's out of date only brings it up to date.
 
@@ -184,16 +209,16 @@ a drawing of her room looks like its fact.
 
 | In `site/src` | |
 |-|-|
-| `rules/` | Her life, your letters, her answers and your picture, with their claims. Start at `game.stet`. |
+| `rules/` | Her life, your news and letters, her answers and questions, and both pictures, with their claims. Start at `game.stet`. |
 | `words/` | Everything that either sister writes. If you reword her, see `reader.tests` and `knowledge.tests`. |
 | `art/` | The SVG: pots, people and her room. |
 | `views/` | The screens, each with its styles. |
-| `state.stet` | What's saved, which is a seed and your parcels. The rest is replayed from those. |
+| `state.stet` | What's saved, which is a seed, your parcels and whether the game has postscripts. The rest is replayed from those. |
 
-A save is replayed, so her drift, the scores and how she chooses her answers mustn't change. If
-`rules/replay.tests` fails, undo the edit, and don't take its fingerprints again. Run it on any new
-release of Stet too, since she drifts by `choice` and `between`, whose draws Stet doesn't promise to
-keep.
+A save is replayed, so her drift, the scores, the subjects of your news and how she chooses her
+answers and questions mustn't change. If `rules/replay.tests` fails, undo the edit, and don't take
+its fingerprints again. Run it on any new release of Stet too, since she drifts by `choice` and
+`between`, whose draws Stet doesn't promise to keep.
 
 Of Stet's own parts it uses the look, icons, dialogs, tooltips and extra/data_table. It leaves out
 widgets/tabs, since the visit is meant to be read from top to bottom. The facts on the desk are a
