@@ -13,6 +13,14 @@ you visit, and see your picture of her beside the woman, above a shelf of all fo
 It's written in Stet, whose pages are experimental. It needs Node 22.15 or later to build, and has
 only been tried in Chromium.
 
+## A question for the owner
+
+- **Should the desk mark a lid that she said nothing about?** While she's closed she doesn't say how
+  your lid sat. A mark would then tell you about her bowl with no letter, and the brief says that
+  your picture changes only through her letters. So for now that lid has no mark and isn't counted
+  as fitting, unless the same letter gave the bowl's size. The visit may therefore gild more years
+  than the desk did.
+
 ## How to play
 
 Read her letter, and then choose up to three lines for yours.
@@ -24,6 +32,23 @@ Read her letter, and then choose up to three lines for yours.
 
 Set the lid's width, glaze and knob, and post the parcel. Click any lid that you've sent to read
 that year's letters again. The browser keeps your place, and each new game gives her a new life.
+
+### The lids that you've sent
+
+Each lid on the desk is marked by how it sat on that year's bowl, in new games and old. The words
+end its tooltip and its name, as in "1963: a lid of 15 cm, a little small".
+
+| The lid | Its year | In words |
+|-|-|-|
+| Too small by more than 2 cm | −− after it | far too small |
+| Too small by 1 to 2 cm | − after it | a little small |
+| Within 5 mm | gilded | a good fit |
+| Too big by 1 to 2 cm | + after it | a little big |
+| Too big by more than 2 cm | ++ after it | far too big |
+| She was closed, and gave no size | plain | she didn't say how it sat |
+
+Once you've sent a lid, the gilded years are counted beside the heading, out of all that you've
+sent, as in "2 of 5 fit".
 
 ### Her questions
 
@@ -202,6 +227,9 @@ the former for a hand-made list of phrases that wouldn't.
 - A bowl's size isn't a subject, so a size that's out of date doesn't make her ask about bowls.
 - An answer that she passes over while closed has been told, and counts as an answer.
 - In a game without postscripts, "How it works" explains them and says that this game has none.
+- A lid that she said nothing about stays unmarked on the desk after the fortieth letter too.
+- In a window of 1280 by 800, your three lines, the lid's width and "Post the parcel" are in view
+  together, even with her question on the draft.
 - A blank letter can't be posted.
 - A press in a tab that's out of date only brings it up to date.
 
