@@ -6,7 +6,7 @@ import ./diary { Piece }
 import ./drift { life_story }
 import ./facts { Fact, Openness, Tone, Topic, first_fact }
 import ./letter { Letter }
-import ./lid { Lid }
+import ./lid { Lid, Seat }
 import ./life { Life }
 import ./owed { adds_what_is_due, answers_each_line, reports_on_the_pot }
 import ./picture { Measure, Note, Picture }
@@ -22,6 +22,14 @@ pub data Exchange { parcel: Parcel, fit: Fit, reply: Reply, postscript: Topic? =
 
 // She has read every line that you sent, whatever she made of it.
 pub fn Exchange.tells(self, piece: Piece) -> Bool { @parcel.letter.tells(piece, @reply.year) }
+
+// How your lid sat, as far as her answer lets you know. She doesn't say while she's closed, but if
+// she gives the bowl's size you can work it out.
+pub fn Exchange.known_seat(self) -> Seat? {
+  claim (result is none) == (@reply.seat is none and @reply.rim is none)
+
+  if @reply.rim is some(rim) { @parcel.lid.seat_on(rim) } else { @reply.seat }
+}
 
 // `has_postscripts` is false for a game that was begun before she asked questions.
 pub type Game {
@@ -123,6 +131,34 @@ pub fn Game.is_over(self) -> Bool {
 
 // The year of her latest letter.
 pub fn Game.latest_year(self) -> Year { parting_year + @exchanges.size }
+
+pub fn Game.lids_known_to_fit(self) -> Int {
+  claim result == @exchanges.count(it => it.known_seat() == :fits)
+
+  @exchanges.count(exchange => exchange.known_seat() == :fits)
+}
+
+// What the desk may say of a lid, held to her real bowl of that year and to README.md's numbers.
+pub proof fn knows_how_a_lid_sat(game: Game, at: Size) {
+  require at < game.exchanges.size
+
+  spec exchange = game.exchanges[at]
+  spec gap = exchange.parcel.lid.width - game.story[exchange.reply.year - 1959].rim
+  claim match exchange.known_seat() {
+    some(:falls_in) => gap < -20
+    some(:rattles) => -20 <= gap < -5
+    some(:fits) => -5 <= gap <= 5
+    some(:overhangs) => 5 < gap <= 20
+    some(:swamps) => 20 < gap
+    none =>
+      exchange.reply.openness == :closed and not exchange.parcel.letter.lines.has(:ask(:bowls))
+  }
+
+  // It gives away nothing that she kept to herself.
+  claim if exchange.reply.openness == :closed and exchange.reply.rim is none {
+    exchange.known_seat() is none
+  }
+}
 
 // What her latest letter asked about, which only your next can answer.
 pub fn Game.question(self) -> Topic? {

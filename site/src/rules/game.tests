@@ -143,3 +143,17 @@ test "an answer keeps its worth, though she passes over it" {
   )
   expect game.exchanges[14].fit == -5 and game.exchanges[14].reply.remarks[2] == :ignores
 }
+
+// Her rim is 15.5 cm in 1960, 16 in 1961 and 1962, and 16.5 in 1963.
+test "you know how a lid sat if she said, or if she gave the bowl's size, and not otherwise" {
+  stale = [Line.assume(:white), :assume(:come_here)]
+  game = Game.replay(1, [
+    about_her_clay,
+    Parcel { letter: Letter.of(stale), lid: Lid { width: 160 } },
+    Parcel { letter: Letter.of([:ask(:bowls)]), lid: Lid { width: 165 } },
+    Parcel { letter: Letter.of([:ask(:bowls)]), lid: Lid { width: 140 } },
+  ])
+  expect game.exchanges.map(it => it.reply.openness) == [:warm, :closed, :closed, :closed]
+  expect game.exchanges.map(it => it.known_seat()) == [:fits, none, :fits, :falls_in]
+  expect game.lids_known_to_fit() == 2 and Game(1).lids_known_to_fit() == 0
+}
