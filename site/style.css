@@ -16,6 +16,8 @@
   --terracotta: #a4472b;
   --moss: #48663f;
   --wood: #8a6140;
+  --gilt: #f2cd6b;
+  --on-gilt: #3a2a1c;
   --lift: 0 1px 2px #4a331a2e, 0 8px 20px -10px #4a331a66;
 }
 

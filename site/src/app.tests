@@ -1,6 +1,6 @@
 import json
 import test_tabs { BrowserTab, css, open_tab, role }
-import ./helpers { open_after, open_visit, parcel, send }
+import ./helpers { gilded_years, open_after, open_visit, parcel, send, shelf_years }
 import ./rules/drift { life_story }
 import ./rules/facts { Topic }
 import ./rules/letter { Letter }
@@ -67,7 +67,7 @@ test "a saved letter with too many questions isn't believed" {
 test "a saved lid of a width that you can't throw isn't believed" {
   tab = open_after([parcel([:ask(:clay)], lid: Lid { width: 320 })])
   saved = tab.stored(:local, "correspondence") else ""
-  expect tab.is_visible("1960: a lid of 32 cm")
+  expect tab.is_visible("1960: a lid of 32 cm, far too big")
   tab.store(:local, "correspondence", saved.replace("320", "325"))
   tab.reload()
   expect tab.has_text(role(:alert), "they can’t be read")
@@ -84,6 +84,11 @@ fn desk_of_a_stranger(seed: Int) -> List<Text?> {
     }
   }
 
+  for at in 1..=20 {
+    seen.push(tab.attribute(css(".lid-shelf button:nth-child({at})"), "data-tip"))
+  }
+
+  seen.extend((shelf_years(tab) + gilded_years(tab)).map(year => some(year)))
   expect seen.all(it => it is not none) and tab.is_visible("20 of 40 sent")
   tab.close()
   seen
@@ -102,7 +107,7 @@ test "a tab that hasn't yet heard of another's parcel doesn't lose it" {
   save_unheard(tab, theirs)
   tab.click("Post the parcel")
   tab.reload()
-  expect tab.is_visible("1 of 40 sent") and tab.is_visible("1960: a lid of 9.5 cm")
+  expect tab.is_visible("1 of 40 sent") and tab.is_visible("1960: a lid of 9.5 cm, far too small")
 }
 
 // Another tab saves this while ours is frozen, or in the back/forward cache, and so doesn't hear.

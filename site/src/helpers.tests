@@ -5,7 +5,7 @@
 //   1964          tenmoku, the villa, pots are for money, and a rim of 17 cm
 //   1965          soup bowls of 20 cm, married, a baby
 import json
-import test_tabs { BrowserTab, open_blank_tab }
+import test_tabs { BrowserTab, css, open_blank_tab }
 import ./rules/game { Parcel }
 import ./rules/letter { Letter, Line }
 import ./rules/lid { Lid }
@@ -38,6 +38,30 @@ pub fn open_draft(year: Int, seed: Int = 1) -> BrowserTab {
 pub fn ask_about_clay(tab: BrowserTab, from: Int, to: Int) {
   expect tab.is_visible("Devon, {from}")
   for _ in from..=to { send(tab, ["Ask: Clay"]) }
+}
+
+// The years on the desk's shelf, each with its mark, and then just those that are gilded.
+pub fn shelf_years(tab: BrowserTab) -> List<Text> { tab.texts(css(".lid-shelf span")) }
+
+pub fn gilded_years(tab: BrowserTab) -> List<Text> { tab.texts(css(".lid-shelf .fits")) }
+
+// Each year and its mark are on one line within their own lid's place, and clear of every other.
+pub fn expect_legible_shelf(tab: BrowserTab) {
+  labels = tab.bounding_boxes(css(".lid-shelf span"))
+  places = tab.bounding_boxes(css(".lid-shelf button"))
+  expect labels.size == places.size and not tab.overflows_horizontally(css("html"))
+  for at, label in labels {
+    place = places[at]
+    expect label.height < 20.0
+    expect place.x < label.x and label.x + label.width < place.x + place.width
+    expect place.y < label.y and label.y + label.height < place.y + place.height
+    expect labels[..at].all(other => other.y != label.y or other.x + other.width + 3.0 < label.x)
+  }
+
+  for mark in tab.bounding_boxes(css(".lid-shelf b")) {
+    expect mark.width >= 8.0
+    expect labels.any(it => it.overlaps(mark) and mark.x + mark.width <= it.x + it.width)
+  }
 }
 
 // Opens the visit, after forty letters that asked only where she lived. Every lid was 20 cm across,

@@ -1,7 +1,7 @@
 // Games that were saved in January 2027, opened in the page. Each is written out as the browser
 // kept it, and not encoded by today's types. If one of these fails, somebody's game has changed.
 import test_tabs { BrowserTab, css, open_blank_tab }
-import ./helpers { ask_about_clay, send }
+import ./helpers { ask_about_clay, expect_legible_shelf, gilded_years, send, shelf_years }
 
 with test_tabs
 
@@ -56,7 +56,7 @@ test "a save with each kind of line opens to the same picture, lids and half-wri
   expect tab.texts(css(".since")) == ["still so in 1963", "still so in 1962", "still so in 1963"]
   expect tab.texts(css(".measure")) == ["Bowl size 16.5 cm in 1963"]
   expect tab.texts(css(".written span")) == ["Tell me where you’re living. I want to picture it."]
-  tab.click("1963: a lid of 9.5 cm")
+  tab.click("1963: a lid of 9.5 cm, far too small")
   expect tab.is_visible("I enclose a lid, 9.5 cm across, in cobalt.")
 }
 
@@ -95,6 +95,18 @@ test "a save with postscripts opens to the same page of your diary, and the same
   ])
   expect tab.texts(css(".question h3")) == ["Her question · Bowls"]
   expect tab.texts(css(".note-heart .summary")) == ["Walking out with Tom"]
-  tab.click("1964: a lid of 15 cm")
+  tab.click("1964: a lid of 15 cm, a little small")
   expect tab.has_text(css("dialog .line"), "1963: I married Arthur")
+}
+
+test "a game that was saved before lids were marked has its marks, clear of each other on a phone" {
+  parcels = [60, 60, 60, 320, 60, 60].map(
+    width => sent(`{"ask":"clay"}`, lid: first_lid.replace("150", "{width}"))
+  )
+  more: List<Text> = if each(true, false) { [`"has_postscripts":true`] } else { [] }
+  tab = open_save(3, parcels, more: more)
+  tab.resize(320, 568)
+  expect shelf_years(tab) == ["’60−−", "’61−−", "’62−−", "’63++", "’64−−", "’65−−"]
+  expect gilded_years(tab).is_empty()
+  expect_legible_shelf(tab)
 }

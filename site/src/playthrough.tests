@@ -23,6 +23,7 @@ data Entry { fact: Fact, learned: Int, heard: Int, denied: Int? = none }
 
 // `story` is her life, which is only for checking. `told` has each fact that she stated, and when.
 // `shared` has each piece of your own news and when you sent it, and `question` is her latest.
+// `seats` has how each year's lid sat, where her words let you know.
 data Notebook {
   has_postscripts: Bool,
   story: List<Life>,
@@ -31,6 +32,7 @@ data Notebook {
   measured: Int = 1959,
   told: List<(Fact, Int)>,
   lids: List<Int> = [],
+  seats: Map<Int, Seat> = Map(),
   shared: List<(Piece, Int)> = [],
   question: Topic? = none,
   asked: Int = 0,
@@ -121,6 +123,7 @@ fn Notebook.read_her_letter(edit self, tab: BrowserTab, year: Int) {
     if passage.cut_text("This year’s bowl is ").1 is some(size) {
       @rim = @story[year - 1959].rim
       @measured = year
+      @seats[year] = @seat_in(year)
       expect size == "{centimetres(@rim)} across."
     }
   }
@@ -179,7 +182,10 @@ fn Notebook.take_in(edit self, meaning: Meaning, year: Int) {
       edit entry = @entries[Int(topic)]
       entry.denied = entry.denied else year
     }
-    :lid(seat) => { expect seat == @seat_in(year) }
+    :lid(seat) => {
+      expect seat == @seat_in(year)
+      @seats[year] = seat
+    }
     :evasion(_) | :lead_in(_) | :hurt => {}
   }
 }
@@ -220,6 +226,24 @@ fn Notebook.check_the_desk(self, tab: BrowserTab) {
   }
 }
 
+// What follows a lid's year on the desk, and what ends its name.
+table marking(seat: Seat?) -> (Str, Str) {
+  some(:falls_in)  => ("−−", "far too small")
+  some(:rattles)   => ("−", "a little small")
+  some(:fits)      => ("", "a good fit")
+  some(:overhangs) => ("+", "a little big")
+  some(:swamps)    => ("++", "far too big")
+  none             => ("", "she didn’t say how it sat")
+}
+
+fn Notebook.check_the_shelf(self, tab: BrowserTab) {
+  years = List.filled_by(@lids.size, at => 1960 + at)
+  gilded = years.filter(year => @seats.get(year) == :fits)
+  expect tab.texts(css(".lid-shelf span"))
+    == years.map(year => "’{year - 1900}{marking(@seats.get(year)).0}")
+  expect tab.texts(css(".lid-shelf .fits")) == gilded.map(year => "’{year - 1900}")
+}
+
 fn drawn(tab: BrowserTab, portrait: Str, topic: Topic) -> Fact? {
   Fact.from_name(try tab.attribute(css("{portrait} .part-{topic.name}"), "data-fact"))
 }
@@ -227,7 +251,7 @@ fn drawn(tab: BrowserTab, portrait: Str, topic: Topic) -> Fact? {
 // Each lid opens its own year's letters, which read as they did when they came.
 fn Notebook.reread(self, tab: BrowserTab) {
   for at, lid in @lids {
-    tab.click("{1960 + at}: a lid of {centimetres(lid)}")
+    tab.click("{1960 + at}: a lid of {centimetres(lid)}, {marking(@seats.get(1960 + at)).1}")
     expect tab.texts(css("dialog .air-letter p")) == @letters[at]
     expect tab.has_text(css(".enclosed"), "a lid, {centimetres(lid)} across")
     tab.press("escape")
@@ -319,6 +343,7 @@ fn play(seed: Int, has_postscripts: Bool) -> Notebook {
     book.read_her_letter(tab, year)
     book.read_her_postscript(tab, year)
     book.check_the_desk(tab)
+    book.check_the_shelf(tab)
   }
 
   book.reread(tab)

@@ -57,7 +57,7 @@ test "an old letter keeps its postscript, as the last thing in it" {
   tab = open_draft(1964)
   words = tab.texts(css(".air-letter > .postscript:last-child"))
   ask_about_clay(tab, 1964, 1965)
-  tab.click("1963: a lid of 15 cm")
+  tab.click("1963: a lid of 15 cm, a little small")
   expect words.size == 1 and tab.texts(css("dialog .postscript")) == words
 }
 
@@ -104,7 +104,7 @@ test "a page that strikes a chord warms her, is answered in kind, and keeps its 
   expect tab.is_visible("Your news struck a chord.") and mood(tab) == "warm"
   expect tab.texts(css(".fresh .summary")) == ["Walking out with Tom"]
   expect tab.texts(css(".note-heart .year")) == ["1964"]
-  tab.click("1964: a lid of 15 cm")
+  tab.click("1964: a lid of 15 cm, a little small")
   expect tab.texts(css("dialog .line")) == [wedding]
   expect tab.texts(css("dialog .answering")) == ["You wrote: “{wedding}”"]
 }

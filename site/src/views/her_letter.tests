@@ -38,7 +38,7 @@ test "she doesn't know of Arthur's illness if you've only said that you're tired
   words = answer(tab)
   expect tab.texts(css(".mood b")) == ["guarded"]
   expect not uses_any(words, ["arthur", "he", "him", "his", "ill", "illness"])
-  tab.click("1990: a lid of 15 cm")
+  tab.click("1990: a lid of 15 cm, far too small")
   expect answer(tab, within: "dialog") == words
 }
 
@@ -49,7 +49,7 @@ test "she does if you told her that he got lost, wherever you read her letter" {
   tab.close()
 
   later = open_in(1999, letters)
-  later.click("1990: a lid of 15 cm")
+  later.click("1990: a lid of 15 cm, far too small")
   expect answer(later, within: "dialog") == sleep_when_he_sleeps
   later.press("escape")
   later.click("Go and see her")
@@ -61,7 +61,7 @@ test "she has read the news that she passed over while she was closed" {
   stale = Sent { year: 1987, lines: [:assume(:plait), :assume(:bakery)] }
   tab = open_in(1990, [stale, sharing(1989, :sore), sharing(1990, :sore)])
   expect tab.texts(css(".mood b")) == ["guarded"] and answer(tab) == sleep_when_he_sleeps
-  tab.click("1989: a lid of 15 cm")
+  tab.click("1989: a lid of 15 cm, she didn’t say how it sat")
   expect tab.texts(css("dialog .mood b")) == ["closed"]
   expect tab.texts(css("dialog .silence")) == ["She says nothing about this."]
 }
@@ -75,7 +75,7 @@ test "she doesn't know who planted the walnut, or what he said, unless you told 
 test "she has read the news that hurt her" {
   tab = open_in(1997, [sharing(1975, :glad), sharing(1997, :glad)], seed: 2)
   expect answer(tab) == "So Arthur was right. You could wait."
-  tab.click("1975: a lid of 15 cm")
+  tab.click("1975: a lid of 15 cm, far too small")
   expect tab.texts(css("dialog .ink-cold"))
     == ["I’m glad that one of us has had luck in that line."]
 }

@@ -39,7 +39,7 @@ span {
   color: #fff6e4;
 }
 
-.fits { background: #f2cd6b; color: #3a2a1c; font-weight: 600 }
+.fits { background: var(--gilt); color: var(--on-gilt); font-weight: 600 }
 
 .note { margin-top: 0.6rem; font-size: 0.85rem; color: var(--pencil); text-align: center }
 
