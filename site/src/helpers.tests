@@ -45,6 +45,9 @@ pub fn shelf_years(tab: BrowserTab) -> List<Text> { tab.texts(css(".lid-shelf sp
 
 pub fn gilded_years(tab: BrowserTab) -> List<Text> { tab.texts(css(".lid-shelf .fits")) }
 
+// The count beside the shelf's heading, if there is one.
+pub fn tally(tab: BrowserTab) -> List<Text> { tab.texts(css(".sent h2 + .tally")) }
+
 // Each year and its mark are on one line within their own lid's place, and clear of every other.
 pub fn expect_legible_shelf(tab: BrowserTab) {
   labels = tab.bounding_boxes(css(".lid-shelf span"))

@@ -1,7 +1,7 @@
 // Games that were saved in January 2027, opened in the page. Each is written out as the browser
 // kept it, and not encoded by today's types. If one of these fails, somebody's game has changed.
 import test_tabs { BrowserTab, css, open_blank_tab }
-import ./helpers { ask_about_clay, expect_legible_shelf, gilded_years, send, shelf_years }
+import ./helpers { ask_about_clay, expect_legible_shelf, gilded_years, send, shelf_years, tally }
 
 with test_tabs
 
@@ -107,6 +107,6 @@ test "a game that was saved before lids were marked has its marks, clear of each
   tab = open_save(3, parcels, more: more)
   tab.resize(320, 568)
   expect shelf_years(tab) == ["’60−−", "’61−−", "’62−−", "’63++", "’64−−", "’65−−"]
-  expect gilded_years(tab).is_empty()
+  expect gilded_years(tab).is_empty() and tally(tab) == ["0 of 6 fit"]
   expect_legible_shelf(tab)
 }

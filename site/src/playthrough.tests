@@ -242,6 +242,7 @@ fn Notebook.check_the_shelf(self, tab: BrowserTab) {
   expect tab.texts(css(".lid-shelf span"))
     == years.map(year => "’{year - 1900}{marking(@seats.get(year)).0}")
   expect tab.texts(css(".lid-shelf .fits")) == gilded.map(year => "’{year - 1900}")
+  expect tab.texts(css(".tally")) == ["{gilded.size} of {years.size} fit"]
 }
 
 fn drawn(tab: BrowserTab, portrait: Str, topic: Topic) -> Fact? {

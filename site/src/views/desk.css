@@ -17,6 +17,9 @@ section { display: grid; gap: 0.5rem; scroll-margin-top: 5rem }
 .parcel { grid-area: parcel }
 .sent { grid-area: sent }
 
+.sent header { display: flex; align-items: baseline; gap: 0.75rem }
+.tally { font-size: 0.8rem; line-height: 1; font-weight: 600 }
+
 .picture { background: var(--paper); box-shadow: var(--lift); border-radius: 3px; overflow: hidden }
 
 .ticket {

@@ -31,7 +31,12 @@ pub view Desk() {
       if state.game.is_over() { <Departure/> } else { <Packing year={@sheet.year + 1}/> }
     </section>
     <section class="sent">
-      <h2 class="caption">"Lids you’ve sent"</h2>
+      <header>
+        <h2 class="caption">"Lids you’ve sent"</h2>
+        if not @exchanges.is_empty() {
+          <p class="tally">"{state.game.lids_known_to_fit()} of {@exchanges.size} fit"</p>
+        }
+      </header>
       <LidShelf exchanges={@exchanges}/>
     </section>
   </main>

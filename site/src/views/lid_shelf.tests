@@ -1,5 +1,7 @@
 import test_tabs { BrowserTab, css, role }
-import ../helpers { expect_legible_shelf, gilded_years, open_after, parcel, send, shelf_years }
+import ../helpers {
+  expect_legible_shelf, gilded_years, open_after, parcel, send, shelf_years, tally,
+}
 import ../rules/lid { Lid }
 
 with test_tabs
@@ -47,10 +49,12 @@ fn name_in(tab: BrowserTab, year: Int) -> Text {
   tab.name_of(lid)
 }
 
-test "a lid that fits is gilded, and still opens its letters" {
+test "a lid that fits is gilded and counted, and still opens its letters" {
   tab = open_with([], 1)
+  expect tally(tab).is_empty()
   send(tab, ["Ask: Clay"])
   expect shelf_years(tab) == ["’60"] and gilded_years(tab) == ["’60"]
+  expect tally(tab) == ["1 of 1 fit"]
   expect name_in(tab, 1960) == "1960: a lid of 15 cm, a good fit"
   tab.click("1960: a lid of 15 cm, a good fit")
   expect tab.is_visible(role(:dialog, "The letters of 1960"))
@@ -60,7 +64,7 @@ test "lids that are too small have a minus or two, before and after a reload" {
   tab = open_with(List.filled(6, 150), 1)
   if each(false, true) { tab.reload() }
   expect shelf_years(tab) == ["’60", "’61−", "’62−", "’63−", "’64−", "’65−−"]
-  expect gilded_years(tab) == ["’60"]
+  expect gilded_years(tab) == ["’60"] and tally(tab) == ["1 of 6 fit"]
   expect name_in(tab, 1964) == "1964: a lid of 15 cm, a little small"
   expect name_in(tab, 1965) == "1965: a lid of 15 cm, far too small"
 }
@@ -69,7 +73,7 @@ test "lids that are too big have a plus or two, whatever is on the wheel now" {
   tab = open_with([160, 170, 175, 235, 200], 2)
   tab.type("Width of the lid", each("200", "60", "320"))
   expect shelf_years(tab) == ["’60", "’61+", "’62+", "’63++", "’64"]
-  expect gilded_years(tab) == ["’60", "’64"]
+  expect gilded_years(tab) == ["’60", "’64"] and tally(tab) == ["2 of 5 fit"]
   expect name_in(tab, 1962) == "1962: a lid of 17.5 cm, a little big"
   expect name_in(tab, 1963) == "1963: a lid of 23.5 cm, far too big"
 }
@@ -78,7 +82,7 @@ test "the desk gilds the same years as the visit, if she was never closed" {
   set_time_limit(120s)
   tab = open_with(List.filled(40, 125), 2)
   years = [68, 69, 76, 77, 78, 79, 80, 95, 96, 97]
-  expect gilded_years(tab) == years.map(year => "’{year}")
+  expect gilded_years(tab) == years.map(year => "’{year}") and tally(tab) == ["10 of 40 fit"]
   tab.click("Go and see her")
   expect tab.texts(css(".pot-shelf .fits")) == years.map(year => "19{year}")
 }
@@ -91,7 +95,7 @@ test "a lid that she said nothing about isn't marked until the visit, unless she
   tab = open_after([stale, stale, measured, too_big] + List.filled(each(0, 36), stale))
   expect tab.count(css(".marks .was-closed")) == shelf_years(tab).size
   expect shelf_years(tab)[..4] == ["’60", "’61", "’62", "’63++"] and gilded_years(tab) == ["’62"]
-  expect tab.count(css(".lid-shelf b")) == 1
+  expect tab.count(css(".lid-shelf b")) == 1 and tally(tab) == ["1 of {shelf_years(tab).size} fit"]
   expect name_in(tab, 1960) == "1960: a lid of 15 cm, she didn’t say how it sat"
   expect name_in(tab, 1962) == "1962: a lid of 16 cm, a good fit"
   if not tab.is_visible("Go and see her") { return }
