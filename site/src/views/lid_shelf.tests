@@ -113,3 +113,16 @@ test "forty years and their marks keep apart in each layout, under lids of any s
     expect_legible_shelf(tab)
   }
 }
+
+test "the guide explains each mark, and a year that has none" {
+  tab = open_after([])
+  tab.click("How it works")
+  for words in [
+    "A gilded year is a good fit",
+    ", − is a little small and + is a little big, by 1 to 2 cm",
+    "−− is far too small and ++ is far too big",
+    "its year stays plain",
+  ] {
+    expect tab.has_text(css(".guide"), words)
+  }
+}
