@@ -50,7 +50,7 @@ view Packing(year: WritingYear) {
 
   <h2 class="caption">"Your parcel"</h2>
   <Draft year={year}/>
-  <Wheel picture={state.game.picture}/>
+  <Wheel picture={state.game.picture} is_crowded={state.game.question() is not none}/>
   <button class="primary post" disabled={state.letter.lines.is_empty()} on.click={post()}>
     <Icon name={icons.ship}/>"Post the parcel"
   </button>

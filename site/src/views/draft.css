@@ -63,6 +63,14 @@ h3 { font: 0.76rem var(--font-sans); color: var(--pencil) }
 .offer small { display: block; color: inherit; opacity: 0.78; font-size: 0.68rem; line-height: 1.3 }
 .tiding { display: block; font: 0.95rem/1.15 var(--font-serif) }
 
+/* With her question on it, the draft closes up so that the rest of the parcel stays in view. */
+@media (width > 68rem) and (max-height: 62rem) {
+  .draft:has(.question) { padding-block: 0.5rem }
+  .draft:has(.question) ol { margin-block: 0 0.35rem }
+  .draft:has(.question) .offer { gap: 0.45rem; padding: 0.15rem 0.45rem }
+  .question { margin-bottom: 0.35rem; padding-block: 0.35rem }
+}
+
 @keyframes write {
   from { clip-path: inset(0 100% 0 0) }
   to { clip-path: inset(0) }

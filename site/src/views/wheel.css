@@ -32,6 +32,22 @@ output { width: 4rem; font: 600 1.05rem var(--font-serif); text-align: right }
   color: var(--ink);
 }
 
+/* The width comes first, and the drawing shrinks to stand beside the glazes and knobs. */
+@media (width > 68rem) and (max-height: 62rem) {
+  .crowded {
+    display: grid;
+    grid-template: "size size" "drawing finish" 1fr "known finish" / minmax(0, 1fr) auto;
+    padding-block: 0.2rem 0.4rem;
+  }
+
+  .crowded .size { grid-area: size }
+  .crowded > svg { grid-area: drawing; align-self: center; max-height: 5rem }
+  .crowded .known { grid-area: known; line-height: 1.2 }
+  .crowded .finish { grid-area: finish; display: grid }
+  .crowded .finish > div { display: grid; grid-template-columns: repeat(4, auto) }
+  .crowded .finish button { max-height: 1.8rem; max-width: 1.8rem }
+}
+
 @media (pointer: coarse) {
   .finish button { width: 2.2rem; height: 2.2rem }
 }

@@ -16,11 +16,12 @@ fn resize(millimetres: Int) {
   state.make(:shape(Lid { ..state.lid, width }))
 }
 
-pub view Wheel(picture: Picture) {
+// It `is_crowded` when the draft above it is long, and then gives up room in a short window.
+pub view Wheel(picture: Picture, is_crowded: Bool) {
   live width = state.lid.width
   live measure = picture.measure
 
-  <div class="wheel">
+  <div class="wheel" class.crowded={is_crowded}>
     <svg viewBox="-190 -92 380 190" role="img" aria-label="Your lid, {centimetres(@width)} across">
       <BowlGhost bowl={pictured_bowl(picture)}/>
       <LidShape lid={state.lid}/>
