@@ -126,6 +126,10 @@ the code to the numbers that are given here, and not just to its own constants.
 - **Her life is her own.** It follows from the seed, nothing that you send alters it, and the game
   gives it out only after the fortieth letter. Replaying a seed and its parcels never panics.
 - **Every lid is kept as you sent it,** and fits just when it's within 5 mm of the rim.
+- **No lid is marked as fitting, small or big unless it is,** on her real bowl of that year and by
+  the table above. A lid goes unmarked just when she was closed and gave no size. The count is the
+  number that are marked as fitting. That the shelf draws each with the right sign, words or
+  gilding is only tested.
 - **The visit adds up.** That covers the facts that you had right, the changes that you heard of,
   the lids that fit, the letters with news of you, her questions, your answers and your last news
   on each subject. Each change in her life is listed once, with its years and the first in which she
@@ -171,15 +175,21 @@ that she didn't ask for. The proofs cover that, but her words for it may not sui
 - **Every lid is drawn at the size that you sent.** Lids and bowls are drawn in millimetres, with
   one scale to a shelf. Tests measure all 53 widths in Chromium, on the wheel and on both shelves,
   and each of the forty lifted pots. Each of those places is tried in four windows, from 1400 pixels
-  wide down to 320.
+  wide down to 320. The wheel's smaller drawing, under her question, is measured at three widths.
 - **Her words mean what she does.** The tests have a reader that knows each of her sentences by a
   phrase, and it has to find in each just the meaning that she intended. Your own lines and your
   picture's summaries are checked in the same way. Each has to stop being true when its fact does,
   so that she doesn't deny being married to Tom while she's only quarrelling with him.
 - **The page shows what the rules work out.** Six whole games are played through the page, three
-  with postscripts, going only by her words. Each fact, year, question, offer of news and part of
-  the portrait is read back after every letter, and at the end so are the old letters and the visit.
-- That two lives look the same from the desk while her letters are the same.
+  with postscripts, going only by her words. Each fact, year, question, offer of news, mark on a lid
+  and part of the portrait is read back after every letter, with the count of lids that fit. At the
+  end, so are the old letters and the visit.
+- That two lives look the same from the desk, marks and all, while her letters are the same.
+- That no year or mark on the desk's shelf touches its neighbour or is cut off, at six widths from
+  320 pixels up.
+- That the parcel is all in view at 1280 by 800, in every draft of three games with the longest
+  lines. That's measured in Liberation's fonts. If a wider one leaves too little room, the button
+  stays at the foot of the window, over the bottom of the wheel.
 - That the bowl's size and its year have a row of their own, so that "still so" and "no longer so"
   are said only of the kind of bowl.
 - How she drifts, which facts are secret, and which are sore.
@@ -229,7 +239,7 @@ the former for a hand-made list of phrases that wouldn't.
 - In a game without postscripts, "How it works" explains them and says that this game has none.
 - A lid that she said nothing about stays unmarked on the desk after the fortieth letter too.
 - In a window of 1280 by 800, your three lines, the lid's width and "Post the parcel" are in view
-  together, even with her question on the draft.
+  together. To make room for her question in a short window, the wheel's drawing is smaller.
 - A blank letter can't be posted.
 - A press in a tab that's out of date only brings it up to date.
 
