@@ -64,8 +64,16 @@ pub view Guide(on.close) {
     <p>
       <b>"Each lid that you’ve sent is marked by how it sat. "</b>
       "A gilded year is a good fit, and those are counted beside the heading. "
-      "After a year, "<b class="signs">"−"</b>" is a little small and "<b class="signs">"+"</b>" is a little big, by 1 to 2 cm. "
-      "Beyond that, "<b class="signs">"−−"</b>" is far too small and "<b class="signs">"++"</b>" is far too big. "
+      "After a year, "
+      <b class="signs">"−"</b>
+      " is a little small and "
+      <b class="signs">"+"</b>
+      " is a little big, by 1 to 2 cm. "
+      "Beyond that, "
+      <b class="signs">"−−"</b>
+      " is far too small and "
+      <b class="signs">"++"</b>
+      " is far too big. "
       "While she’s closed she doesn’t say how a lid sat, so its year stays plain unless you asked about her bowls."
     </p>
     <button class="primary" on.click={on.close()}>"Back to the letters"</button>
