@@ -76,78 +76,91 @@ sent, as in "2 of 5 fit".
 
 ### Proved
 
-These are proved of the code in `site/src/rules`, for every life and every letter. The claims hold
-the code to the numbers that are given here, and not just to its own constants.
+These are proved of the code in `site/src/rules`, for every life and every letter, with the numbers
+that this page gives. Where the proofs stop is at the end of the list.
+
+Your letters and lids:
 
 - **A letter has little room.** It has at most three lines, of which at most two are questions and
-  one is news, this year's or a page of your diary. It asks or assumes just one thing of any part of
-  her life, though your news may touch that part too. A line is refused only as a fourth line or a
-  third question.
-- **Your picture changes only through her letters.** After a parcel, a fact is different only if her
-  answer stated, confirmed or denied it. Whatever she does state goes in.
-- **Each fact carries the year that you learned it.** Her letter of that year stated it, or it's one
-  that you started with in 1959. It was true in that year, in any year that it's shown as still
-  so, and in every year between. If it's struck out, she denied it in the year shown, and it was
-  untrue then. The bowl's size is the last that she gave, and was true in the year that it shows.
-- **She says that a fact is unchanged only if it is.** It was true in every year since she last
-  stated or confirmed it.
-- **A fact that has come back is news.** That's one in your picture that's true now, but was untrue
-  in some year since she last stated or confirmed it. If you assume it, or ask while she's open
-  enough, she says that it's so again, and it takes that letter's year, with no "still so". She says
-  that of no other fact.
-- **She goes by how well your last three letters fit.** Any letter's fit is the sum of what its
-  lines are worth, and her openness follows from the fits by the numbers under Choices, from the
-  first letter on. A better fit never makes her less open. Three letters running that fit badly
-  close her, and three that fit at all make her warm again. She's never closed unless one of the
-  three cost you something.
-- **She confides by how open she is.** She states no fact that she isn't open enough for, unless you
-  wrote it first. She answers every question that she is open enough for, and evades the rest.
-- **She puts you right, unless she's closed.** If you assume something stale, she tells you what's
-  so when she's at least warm and open enough for it, and otherwise denies it. Either way you no
-  longer believe it.
-- **She adds one thing unasked, just when it's due.** It's something that she's open enough for, and
-  that you don't know. Unless she's closed, she answers news that strikes a chord in kind, if she
-  has such a thing to tell of that part of her life. Failing that, if she's confiding, she tells the
-  one whose subject you've gone longest without hearing about.
-- **She never lies,** in what she states or denies, in a bowl's size or in how a lid sat. No letter
-  of hers takes from you something that you have right. This is proved of what she means to say, and
-  her words for it are only tested.
-- **She asks just when and what "Her questions" says,** and her question is no part of what your
-  picture is made from. Her having asked never makes a line worth less.
-- **You're offered just your latest untold good and bad news** on the subject that she last asked
-  about. A page of your diary goes into a letter only if it's one of those, and then it does if
-  there's room.
-- **You can't tell her the same news twice, or before it has happened.** No move can make a save
-  that does, and such a save isn't read.
-- **Her picture of you is made from your letters alone.** On each subject it's the latest news that
-  one of them told, with that letter's year, and it's empty only if none did.
-- **Every new game has postscripts,** and no move gives them to a game or takes them away. A game
-  without them has none in any letter.
-- **Her life is her own.** It follows from the seed, nothing that you send alters it, and the game
-  gives it out only after the fortieth letter. Replaying a seed and its parcels never panics.
+  one is news. It asks or assumes just one thing about any subject, though your news may be on that
+  subject too. It's too full only for a fourth line or a third question.
+- **You can't tell her the same news twice, or before it has happened.**
+- **To answer her question, you're offered just your latest untold good and bad news** on its
+  subject.
 - **Every lid is kept as you sent it,** and fits just when it's within 5 mm of the rim.
-- **No lid is marked as fitting, small or big unless it is,** on her real bowl of that year and by
-  the table above. A lid goes unmarked just when she was closed and gave no size. The count is the
-  number that are marked as fitting. That the shelf draws each with the right sign, words or
-  gilding is only tested.
-- **The visit adds up.** That covers the facts that you had right, the changes that you heard of,
-  the lids that fit, the letters with news of you, her questions, your answers and your last news
-  on each subject. Each change in her life is listed once, with its years and the first in which she
-  told you. Her slips are all the secrets that she lived through and never told, and no others, each
-  once and at its first coming.
-- **Only burning loses a game.** No other move changes her seed or a parcel that you've sent. The
-  parcel that's posted is the one that the tab was showing. If another tab has saved something that
-  this one missed, a move here changes nothing.
+- **No lid is marked as fitting, small or big unless it is,** on her real bowl of that year. A lid
+  goes unmarked just when she was closed and gave no size. The desk counts those that are marked as
+  fitting.
 
-One thing is proved of her words: nothing that you send later changes her answer to a piece of news.
+Your picture of her:
 
-Two things are proved of the page itself, by Stet's experimental model of pages. One function alone
-writes the save, and it's told to burn your letters only after you've said yes. That it goes by the
-rule above, and passes it what the tab was showing, is only tested.
+- **It changes only through her letters.** A fact changes only if her answer stated, confirmed or
+  denied it. Whatever she does state goes in.
+- **Each fact carries the year that you learned it,** from her letter of that year. It was true from
+  then until any year that it's shown as still so. If it's struck out, she denied it in the year
+  shown, and it was untrue then. The bowl's size is the last that she gave, and was true in the year
+  that it shows.
+- **She says that a fact is unchanged only if it is,** and has been in every year since she last
+  stated or confirmed it.
+- **A fact that has come back is news.** Say that one in your picture stopped being true, and is now
+  true again. If you assume it, or ask while she's open enough, she says that it's so again, and it
+  takes that letter's year. She says that of no other fact.
 
-Otherwise the proofs stop at the rules' values. They say nothing of words, drawings or the browser's
-storage, and they take as given how open she has to be for each fact, which facts are sore, and
-the subject of each piece of your news.
+Her letters:
+
+- **She goes by how well your last three letters fit her life,** as scored under "Choices that the
+  brief left open". A better score never makes her less open. Three letters running that score below
+  0 close her, and three that score above 0 make her at least warm. She's never closed unless one of
+  the three scored below 0.
+- **She confides by how open she is.** She states no fact that she isn't open enough for, unless you
+  assumed it in that letter. She answers every question that she's open enough for, and evades the
+  rest.
+- **She puts you right, unless she's closed.** If you assume something that's no longer true, she
+  tells you what is, when she's at least warm and open enough for it. Otherwise she denies it.
+  Either way, your picture stops showing it as true.
+- **She adds at most one fact unasked,** which you don't know and she's open enough for. If your news
+  strikes a chord and she isn't closed, she adds the one on its subject, if there is one. Failing
+  that, if she's confiding, she adds the one whose subject you've gone longest without hearing about.
+- **She never lies,** about a fact, a bowl's size or how a lid sat. No letter of hers takes from you
+  something that you have right.
+- **Her postscripts come in just the years, and on just the subjects, that "Her questions" gives.**
+  They never change your picture, or make a line of yours worth less.
+- **Her life is her own.** It follows from the seed, which is a random number that each game starts
+  with. Nothing that you send alters it, and it's revealed only after the fortieth letter.
+
+The visit:
+
+- **Its counts are right:** the facts that you had right, the changes that you heard of, the lids
+  that fit, the letters with news of you, her questions and your answers.
+- **Each change in her life is listed once,** with its years and the first in which she told you.
+- **"What she never posted" has just the secrets that she lived through and never told,** each once,
+  with the year that it first came.
+- **Her picture of you is made from your letters alone.** On each subject it's the latest news that
+  you told her, with the year of that letter, and it's empty only if you told her none. Beside it is
+  your real last news.
+
+Your saved game:
+
+- **Only "Start again" changes her seed or a parcel that you've sent.** The parcel that's posted is
+  the one that the tab was showing. If another tab has saved something that this one missed, a press
+  here changes nothing.
+- **Every new game has postscripts,** and no game gains or loses them. A game without them has none
+  in any letter.
+- **Replaying a seed and its parcels never panics.**
+
+Where the proofs stop:
+
+- **They cover what the rules work out, and not the words, drawings or storage.** That her sentences
+  say what she means, that the page shows the right marks and years, and that it saves and reloads by
+  these rules are only tested.
+- Three things beyond the rules are proved. Nothing that you send later changes her words for a piece
+  of your news. One function alone writes the save. And it's told to burn your letters only after
+  you've said yes. The last two rest on Stet's experimental model of pages.
+- Two steps in answering her are only tested. One is looking up which news your letters have told
+  her, for what you're offered and for her picture of you. The other is that a page of your diary
+  goes into a letter just when it's on offer and there's room.
+- The proofs take as given how open she has to be for each fact, which facts are sore, and the
+  subject of each piece of your news.
 
 ### Checked as it runs
 
