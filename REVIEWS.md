@@ -57,3 +57,60 @@ committed code has none of them, and README.md now says that these parts are onl
 - `Progress.offers` takes any untold page of your diary, whatever she asked.
 - `Progress.offers` replays the game without postscripts, and so takes no page at all.
 - `Exchange.tells` counts a year's bad news as told when only its good news was.
+
+## 2027-01-09, a second review, of b35f2cb
+
+I found one small bug in her words, and none in the rules. The program hasn't changed since the
+review above, so its findings still stand.
+
+### What I tried
+
+Except for the fingerprints, all of it was on the released page, in Chromium. Touch and high
+contrast were emulated.
+
+- 55 whole games, with seeds of the size that new games get, against a separate model of README.md's
+  rules. Ten had no postscripts. The page agreed on the room in each letter, her mood, each fact and
+  its years, her questions and the news on offer. At the visit it agreed on the counts, the slips and
+  her picture of you, and every old letter read as it had when it came.
+- The fingerprints in `rules/replay.tests`, run as JavaScript. They pass.
+- Each line that assumes a fact, read against the facts that can follow it.
+- Swipes, held keys, double clicks on other buttons, and sorting the visit's table. Going back to a
+  tab after another had changed the lid, and clearing the storage in mid-game.
+- High contrast, larger text, a phone on its side, and lids of 6 and 32 cm. Case 6 of the ticket
+  holds on a touch screen and in a wider font. In 1999, with the processor slowed six times, a move
+  of the slider takes under 70 ms.
+
+### Bugs
+
+1. **When Ruth gets well, or the marriage mends, she answers as if things had got worse.**
+   - Input: seed 4. Ask about her clay until 1995, and about her bowls and glaze in 1996. In 1997
+     assume those three. In 1998 assume her clay and ask about her heart, and she says that Ruth is
+     very ill. In 1999 assume her heart: "I hope Ruth has more good days than bad."
+   - Right: she doesn't deny that, since Ruth is well and the visit shows "An easy life with Ruth".
+     README.md says that she never lies, and that each of your lines has to stop being true when its
+     fact does.
+   - Seen: "That is not how things are, and I wish you hadn't said it." "Nursing Ruth" is struck out,
+     so it reads as if Ruth had died.
+   - The same happens with Tom. With seed 12, ask about her clay until 1970, and send those next
+     three letters in 1971 to 1973. Ask about her clay in 1974, and in 1975 assume her heart and her
+     clay. "I hope things are no worse between you and Tom" gets the same denial, though she has been
+     "Happy again with Tom" since 1974.
+
+### For the owner to decide
+
+1. **On a phone, scrolling down to "Post the parcel" can change the lid's width.** With seed 1, at
+   390 by 664, ask about her clay. Then swipe straight up from the middle of the screen's width,
+   starting on the slider. The page scrolls, and the lid goes from 15 to 24 cm. Post, and the shelf
+   has "1960: a lid of 24 cm, far too big". The wheel shows the new width, and a bare slider does the
+   same in Chromium. But this one lies on the way to the button every year, and a lid can't be taken
+   back.
+2. **A double click on a line's × strikes out two lines.** In a new game, ask about her home and her
+   heart, and assume her glaze. Double-click the first ×, with 140 ms between the clicks, and only
+   the glaze is left. The lines can be written again.
+3. **High contrast loses what's shown by colour alone.** With forced colours, "Her forty years" has
+   no shading, and its key has two empty boxes. Six of the seven glazes are empty circles, her moods
+   vanish from the top of the page, and a gilded year is only bold.
+4. **With very large text in a narrow window, the years are printed over the facts.** With the
+   browser's font size at 24 and a window 360 pixels wide, "1959" covers the "children" of "No
+   children, no hurry", and the desk scrolls sideways. At the usual size, I saw neither from 320
+   pixels up.
