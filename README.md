@@ -13,14 +13,6 @@ you visit, and see your picture of her beside the woman, above a shelf of all fo
 It's written in Stet, whose pages are experimental. It needs Node 22.15 or later to build, and has
 only been tried in Chromium.
 
-## A question for the owner
-
-- **Should the desk mark a lid that she said nothing about?** While she's closed she doesn't say how
-  your lid sat. A mark would then tell you about her bowl with no letter, and the brief says that
-  your picture changes only through her letters. So for now that lid has no mark and isn't counted
-  as fitting, unless the same letter gave the bowl's size. The visit may therefore gild more years
-  than the desk did.
-
 ## How to play
 
 Read her letter, and then choose up to three lines for yours.
@@ -49,6 +41,9 @@ end its tooltip and its name, as in "1963: a lid of 15 cm, a little small".
 
 Once you've sent a lid, the gilded years are counted beside the heading, out of all that you've
 sent, as in "2 of 5 fit".
+
+A lid that she said nothing of stays unmarked and uncounted, unless that letter gave the bowl's size.
+That's so after the fortieth letter too, so the visit may gild more years than the desk did.
 
 ### Her questions
 
@@ -250,7 +245,6 @@ the former for a hand-made list of phrases that wouldn't.
 - A bowl's size isn't a subject, so a size that's out of date doesn't make her ask about bowls.
 - An answer that she passes over while closed has been told, and counts as an answer.
 - In a game without postscripts, "How it works" explains them and says that this game has none.
-- A lid that she said nothing about stays unmarked on the desk after the fortieth letter too.
 - In a window of 1280 by 800, your three lines, the lid's width and "Post the parcel" are in view
   together. To make room for her question in a short window, the wheel's drawing is smaller.
 - A blank letter can't be posted.
