@@ -1,3 +1,5 @@
+import ../rules/drift { life_story }
+
 test "no two facts are put in the same words" {
   all = Fact.all.map(wording)
   expect Set.of(all.map(words => Text(words.summary))).size == all.size
@@ -30,6 +32,43 @@ test "a fact's summary, and the line that assumes it, are true while it holds an
   expect true_during(wording(fact).assumed, other => cues(other).1) == [fact]
 }
 
+// She can't help denying the whole of a line, so no part of it may stay true.
+test "no part of a line that assumes a fact outlasts the fact" {
+  expect Fact.all.filter(
+    fact => lasting.any(((phrase, _)) => wording(fact).assumed.lower_ascii().contains(phrase))
+  ) == []
+}
+
+// The ways in which you begin to say how you believe things are.
+const supposings: List<Text> = [
+  "I suppose",
+  "I expect",
+  "I dare say",
+  "No doubt",
+  "I take it",
+  "I know",
+  "I picture",
+  "I think of",
+  "I hate to think of",
+  "I worry about",
+]
+
+// A hope, a cheer or a piece of advice can't go out of date, so to deny one is to give bad news.
+// And when a trouble ends, the hope has come true.
+fn only_supposes(line: Str) -> Bool {
+  supposings.any(opening => line.starts_with(opening))
+    and not [". ", "hope", "wish", "glad"].any(more => line.contains(more))
+}
+
+test "a line that she may deny, on a trouble or on someone that she loves, only says how things are" {
+  stories = List.filled_by(60, seed => life_story(seed))
+  delicate = Fact.all
+    .filter(fact => fact.tone == :sore or fact.topic is :heart | :young)
+    .filter(fact => stories.any(lives => lives.any(it => it.has(fact)) and not lives[40].has(fact)))
+  expect delicate.size == 37
+  expect delicate.filter(fact => not only_supposes(wording(fact).assumed)) == []
+}
+
 // The facts under which all that the words say is so.
 fn true_during(words: Str, cue_of: fn(Fact) -> Text) -> List<Fact> {
   var phrases = Map.of(Fact.all, fact => (cue_of(fact), List.filled(1, fact)))
@@ -46,6 +85,7 @@ const lasting: List<(Text, List<Fact>)> = [
   ("glad of it", [:single, :alone]),
   ("married to tom", [:married, :strained, :mended]),
   ("love to tom", [:courting, :married, :strained, :mended]),
+  ("held on", [:mended, :widowed]),
   ("barely speaking", [:strained, :parted]),
   ("parted", [:parted, :alone, :ruth, :nursing_ruth]),
   ("widow", [:widowed, :alone, :ruth, :nursing_ruth]),
@@ -55,6 +95,7 @@ const lasting: List<(Text, List<Fact>)> = [
   ("no children", [:childless, :longing, :apprentice, :apprentice_gone, :saturday_class]),
   ("nobody underfoot", [:childless, :longing, :daughter_gone, :apprentice_gone]),
   ("school", [:schoolgirl, :teenager]),
+  ("without danny", [:apprentice_gone, :saturday_class]),
   ("spectacles", [:spectacles, :ill, :grey, :white]),
   ("for good", [:rooted, :come_here]),
   ("home is there", [:rooted, :come_here]),
