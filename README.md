@@ -25,6 +25,12 @@ Read her letter, and then choose up to three lines for yours.
 Set the lid's width, glaze and knob, and post the parcel. Click any lid that you've sent to read
 that year's letters again. The browser keeps your place, and each new game gives her a new life.
 
+### Her denials
+
+A denial says that your line is out of date, and no more: not that things are worse or better, nor
+what's so instead. Read beside the line that it answers, it suggests nothing untrue of her, and gives
+away nothing that she's keeping back.
+
 ### The lids that you've sent
 
 Each lid on the desk is marked by how it sat on that year's bowl, in new games and old. The words
@@ -188,6 +194,10 @@ that she didn't ask for. The proofs cover that, but her words for it may not sui
   phrase, and it has to find in each just the meaning that she intended. Your own lines and your
   picture's summaries are checked in the same way. Each has to stop being true when its fact does,
   so that she doesn't deny being married to Tom while she's only quarrelling with him.
+- **A denial only dates your line.** Each of the ten has a phrase such as "out of date", and besides
+  that only its subject and words from a neutral list. No line of yours has a phrase that's listed as
+  outlasting its fact. If she can deny a line about a trouble, her heart or the young, it's one
+  sentence that begins with words such as "I suppose", and has no hope or wish in it.
 - **The page shows what the rules work out.** Six whole games are played through the page, three
   with postscripts, going only by her words. Each fact, year, question, offer of news, mark on a lid
   and part of the portrait is read back after every letter, with the count of lids that fit. At the
@@ -211,6 +221,11 @@ that she didn't ask for. The proofs cover that, but her words for it may not sui
 - Saving, reloading, a second tab, a tab that's out of date, a damaged save, and a phone's width.
 
 ### Only read over
+
+**What a denial suggests is judged only by reading.** Each line that she can deny was read beside her
+denial, against the facts that can follow it. The tests hold four of those pairs word for word. For
+the rest they only go by hand-made lists of words, so a misleading sentence in allowed words would
+pass. A denial does tell you that the fact is over, and you may guess from that what came next.
 
 The reader's phrases were chosen by hand, so it wouldn't notice a sentence that kept its phrase and
 went on to say something else. So was the list of what stays true from one fact to the next, and the

@@ -2,7 +2,8 @@
 import ../rules/facts { Topic }
 
 // You write `question`. She writes `unchanged` if there's nothing new, `denial` if you have it
-// wrong and she won't say how, and `evasion` if she won't answer.
+// wrong and she won't say how, and `evasion` if she won't answer. A denial has to suit whatever has
+// come since, good or bad, so it says that your line is out of date and no more.
 pub data Phrases { label: Str, question: Str, unchanged: Str, denial: Str, evasion: Str }
 
 pub table phrases(topic: Topic) -> Phrases {
@@ -24,7 +25,7 @@ pub table phrases(topic: Topic) -> Phrases {
     label: "Glaze",
     question: "What’s in your glaze bucket these days?",
     unchanged: "It’s the same bucket, topped up.",
-    denial: "I threw that glaze out.",
+    denial: "That was an earlier glaze.",
     evasion: "You wouldn’t know the glaze.",
   }
   :house      => Phrases {
@@ -38,21 +39,21 @@ pub table phrases(topic: Topic) -> Phrases {
     label: "Heart",
     question: "And your heart, Hess? Who has it?",
     unchanged: "My heart is just where you last saw it.",
-    denial: "That is not how things are, and I wish you hadn’t said it.",
+    denial: "You are going by an earlier letter. It is out of date.",
     evasion: "I don’t think that’s a thing for a letter.",
   }
   :young      => Phrases {
     label: "Children",
     question: "Are there young ones about the place?",
     unchanged: "On the subject of the young, nothing is new.",
-    denial: "You’re some way behind, as to children.",
+    denial: "That is out of date. You might look at the postmark.",
     evasion: "You ask about children. How is your own weather?",
   }
   :looks      => Phrases {
     label: "Looks",
     question: "Send a photograph. How do you look now?",
     unchanged: "No snap. I look just as I did.",
-    denial: "You wouldn’t know me in the street.",
+    denial: "That picture of me is out of date.",
     evasion: "I have no photograph that I’d care to send.",
   }
   :pots       => Phrases {
@@ -66,14 +67,14 @@ pub table phrases(topic: Topic) -> Phrases {
     label: "On Father",
     question: "Do you ever think about Father?",
     unchanged: "About Father, I feel as I did.",
-    denial: "Please don’t tell me what I feel about Father.",
+    denial: "What I told you about Father is out of date.",
     evasion: "Let’s leave Father where he is.",
   }
   :homecoming => Phrases {
     label: "On coming home",
     question: "Will you ever come home?",
     unchanged: "As to coming home, my answer’s the same.",
-    denial: "You have me wrong about coming home.",
+    denial: "As to coming home, that was an earlier answer.",
     evasion: "You ask about coming home. The fares are shocking.",
   }
 }

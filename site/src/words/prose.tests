@@ -25,7 +25,7 @@ test "the same fact is confirmed differently for a question and for an assumptio
   asked = passages([:ask(:father)], [:confirms(:unforgiven)])[1]
   expect asked.text == "About Father, I feel as I did."
   assumed = passages([:assume(:unforgiven)], [:confirms(:unforgiven)])[1]
-  expect assumed.answering == "I shan’t ask you to forgive Father."
+  expect assumed.answering == "I know the barrow rankles, and I shan’t plead for Father."
     and assumed.text == "Good. Don’t."
 }
 

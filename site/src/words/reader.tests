@@ -70,14 +70,14 @@ table prompt_cues(prompt: Prompt) -> List<Text> {
 table topic_cues(topic: Topic) -> List<Text> {
   :bowls      => ["same bowls", "left off making those", "bowls are bowls"]
   :clay       => ["clay is just as", "don’t use that clay", "as to clay, i manage"]
-  :glaze      => ["same bucket", "threw that glaze out", "wouldn’t know the glaze"]
+  :glaze      => ["same bucket", "an earlier glaze", "wouldn’t know the glaze"]
   :house      => ["haven’t moved", "don’t live there", "will always find me"]
-  :heart      => ["heart is just where", "not how things are", "a thing for a letter"]
-  :young      => ["young, nothing is new", "behind, as to children", "your own weather"]
-  :looks      => ["look just as i did", "wouldn’t know me", "no photograph"]
+  :heart      => ["heart is just where", "an earlier letter", "a thing for a letter"]
+  :young      => ["young, nothing is new", "look at the postmark", "your own weather"]
+  :looks      => ["look just as i did", "picture of me is out of date", "no photograph"]
   :pots       => ["pots, i haven’t changed", "pots? i don’t think it now", "time for theories"]
-  :father     => ["father, i feel as i did", "don’t tell me what i feel", "leave father where"]
-  :homecoming => ["home, my answer’s the same", "wrong about coming home", "fares are shocking"]
+  :father     => ["father, i feel as i did", "father is out of date", "leave father where"]
+  :homecoming => ["home, my answer’s the same", "an earlier answer", "fares are shocking"]
 }
 
 // It's news, it's still so and, if it can come back, it's so again.
@@ -118,7 +118,7 @@ table fact_cues(fact: Fact) -> List<Text> {
   :married          => ["i am a married woman", "tom sends his"]
   :strained         => ["haven’t spoken since", "no worse. no better"]
   :mended           => ["near to leaving tom", "we’re well"]
-  :parted           => ["marriage is over", "quiet, yes"]
+  :parted           => ["marriage is over", "they’re long, yes"]
   :widowed          => ["my husband, is dead", "still glaze two mugs"]
   :alone            => ["done with love", "alone, yes"]
   :ruth             => ["ruth isn’t my lodger", "ruth says", "ruth is easy again"]
@@ -126,7 +126,7 @@ table fact_cues(fact: Fact) -> List<Text> {
 
   :childless        => ["no children", "nobody underfoot"]
   :longing          => ["did want a child", "thank you for not asking"]
-  :baby             => ["i have a daughter", "anna is kissed"]
+  :baby             => ["i have a daughter", "she is, and very sticky"]
   :schoolgirl       => ["anna goes to school", "top in sums"]
   :teenager         => ["taller than i am", "door is off its hinges"]
   :daughter_gone    => ["gone to sydney", "no word"]
@@ -139,7 +139,7 @@ table fact_cues(fact: Fact) -> List<Text> {
   :plait            => ["plait and all", "plait is safe"]
   :cropped          => ["it’s all off", "still cropped"]
   :sunburnt         => ["brown person", "browner"]
-  :spectacles       => ["i have spectacles", "i wear them"]
+  :spectacles       => ["i have spectacles", "i wear the things"]
   :ill              => ["found a lump", "i’m eating"]
   :grey             => ["gone grey", "grey, yes"]
   :white            => ["white-haired", "white as slip"]
@@ -158,9 +158,9 @@ table fact_cues(fact: Fact) -> List<Text> {
   :forgiven         => ["flowers by his picture", "such a lot of room", "forgiven father again"]
 
   :back_soon        => ["home in a year or two", "year or two, at the most"]
-  :homesick         => ["so homesick", "so do i. even the mud", "homesick again"]
+  :homesick         => ["so homesick", "i do. even the mud", "homesick again"]
   :some_day         => ["some day, i expect", "some day, yes", "back to saying that i’ll come home"]
   :rooted           => ["not coming back", "thank you for saying so", "again to stay for good"]
-  :afraid           => ["ticket home and didn’t", "not yet", "again i’m afraid"]
+  :afraid           => ["ticket home and didn’t", "roped the case shut", "again i’m afraid"]
   :come_here        => ["so you must", "put by faster", "back to wanting you to make"]
 }

@@ -1,6 +1,7 @@
 // How each fact is put into words. You may miss any number of changes, so each piece of news has to
 // make sense to someone who never heard the one before it. And she denies a fact once it's over, so
-// its summary and the line that assumes it have to say something that ends with it.
+// its summary and the line that assumes it have to say something that ends with it. Beside its
+// topic's denial, that line mustn't suggest anything untrue of any fact that can follow.
 import ../rules/facts { Fact }
 
 // `summary` goes in your picture, and `assumed` in your letter. She writes `news` when she first
@@ -21,7 +22,7 @@ pub table wording(fact: Fact) -> Wording {
   }
   :salt_bowls       => Wording {
     summary: "Salt bowls, for her bad wrists",
-    assumed: "Go gently with those wrists, and keep to salts.",
+    assumed: "I expect it’s all little salts with you.",
     news: "My wrists have gone bad, and I can manage nothing but little salt bowls.",
     still: "Only salts, still. The wrists won’t have more.",
     again: "It’s salt bowls again. My wrists let me off for a time, and then thought better of it.",
@@ -35,7 +36,7 @@ pub table wording(fact: Fact) -> Wording {
   }
   :soup_bowls       => Wording {
     summary: "Soup bowls, for the railways",
-    assumed: "Don’t let the railways wear you out with soup.",
+    assumed: "No doubt the railways are wearing you out with soup.",
     news: "I throw soup bowls for the railways, six hundred a month, all alike.",
     still: "Soup bowls, God help me. The passengers steal them.",
     again: "Soup bowls again. I got away from the railways for a time, but they found me.",
@@ -77,7 +78,7 @@ pub table wording(fact: Fact) -> Wording {
   }
   :porcelain        => Wording {
     summary: "Porcelain, which cracks",
-    assumed: "I hope the porcelain is cracking less.",
+    assumed: "I think of you lying awake over the porcelain.",
     news: "I am trying porcelain. Seven in ten crack, and I lie awake listening to them.",
     still: "Porcelain, yes, and it still hates me.",
     again: "I swore off porcelain, and kept my word for years. Now I’m at it again, and it cracks.",
@@ -147,7 +148,7 @@ pub table wording(fact: Fact) -> Wording {
   }
   :copper_red       => Wording {
     summary: "A copper red that fails",
-    assumed: "May the copper red come right this year.",
+    assumed: "I dare say you’re still after that copper red.",
     news: "I’m chasing copper red. It comes out liver, kiln after kiln.",
     still: "Liver again. I can’t leave it alone.",
     again: "I gave up copper red for some years, and now I’m chasing it again. Liver, so far.",
@@ -167,7 +168,7 @@ pub table wording(fact: Fact) -> Wording {
   }
   :villa            => Wording {
     summary: "A damp villa in town",
-    assumed: "I hope you’ve got the better of the damp.",
+    assumed: "I picture you at war with the damp.",
     news: "I’m in a villa in town, with a mortgage and mushrooms in the hall.",
     still: "Still the villa. The damp has reached the picture rail.",
     again: "I’m in a villa in town again, after some years elsewhere. It is damp, of course.",
@@ -195,9 +196,9 @@ pub table wording(fact: Fact) -> Wording {
   }
   :single           => Wording {
     summary: "Nobody yet, and glad of it",
-    assumed: "I take it that no man has been found good enough.",
+    assumed: "I take it you’re as heart-whole as the day you sailed.",
     news: "There is nobody, and I have the whole bed.",
-    still: "Nobody, thank you, and no vacancy.",
+    still: "Quite whole, thank you, and no vacancy.",
   }
   :pining           => Wording {
     summary: "In love with a married man",
@@ -207,33 +208,33 @@ pub table wording(fact: Fact) -> Wording {
   }
   :courting         => Wording {
     summary: "Walking out with Tom",
-    assumed: "Is Tom still finding reasons to call?",
+    assumed: "I take it you and Tom are still at the firewood stage.",
     news: "A man called Tom brings my firewood, far more than I could ever burn.",
     still: "Tom calls, yes. The woodpile is over the eaves.",
   }
   :married          => Wording {
     summary: "Married to Tom, with no quarrels",
-    assumed: "Give my love to Tom. Fancy never having quarrelled!",
+    assumed: "I picture you and Tom going on just as you began.",
     news: "I am a married woman. He’s called Tom, he cuts wood, he whistles, and we never quarrel.",
-    still: "Not once. Tom sends his, and is whistling as I write.",
+    still: "Just the same. Tom sends his love, and is whistling as I write.",
   }
   :strained         => Wording {
     summary: "With Tom, but barely speaking",
-    assumed: "I hope things are no worse between you and Tom.",
+    assumed: "I suppose you and Tom are where you were that Easter.",
     news: "My husband, Tom, and I haven’t spoken since Easter, except about the gutters.",
     still: "No worse. No better. He eats in the shed.",
   }
   :mended           => Wording {
     summary: "Happy again with Tom",
-    assumed: "I’m so glad that you and Tom held on.",
+    assumed: "I think of you and Tom at your dancing.",
     news: "I came near to leaving Tom, my husband. I didn’t, and now we go dancing.",
     still: "We’re well. He treads on my feet every Friday.",
   }
   :parted           => Wording {
     summary: "Parted from Tom, and lonely",
-    assumed: "It must be too quiet there without Tom.",
+    assumed: "I think of you, getting through those long evenings.",
     news: "My marriage is over. Tom took the truck and left me the woodpile. The evenings are long.",
-    still: "Too quiet, yes. I saw him in town, and we nodded.",
+    still: "They’re long, yes. I saw Tom in town, and we nodded.",
   }
   :widowed          => Wording {
     summary: "Mourning Tom",
@@ -243,63 +244,63 @@ pub table wording(fact: Fact) -> Wording {
   }
   :alone            => Wording {
     summary: "Alone, and at peace",
-    assumed: "I envy you your own company.",
+    assumed: "I suppose your days run on in their own quiet groove.",
     news: "I’ve done with love, and I find that I’m excellent company.",
     still: "Alone, yes, and eating toast when I like.",
   }
   :ruth             => Wording {
     summary: "An easy life with Ruth",
-    assumed: "Give my love to Ruth. You two haven’t a care in the world.",
+    assumed: "I expect one day is much like another, for you and Ruth.",
     news: "Ruth isn’t my lodger, whatever people say. I have never been so happy.",
-    still: "Ruth says that you sound the sensible one.",
+    still: "Blessedly. Ruth says that you sound the sensible one.",
     again: "Life with Ruth is easy again. It hasn’t been all along, and I’ll leave it at that.",
   }
   :nursing_ruth     => Wording {
     summary: "Nursing Ruth",
-    assumed: "I hope Ruth has more good days than bad.",
+    assumed: "I expect you fit the pots round Ruth’s appointments.",
     news: "Ruth, whom I love, is very ill. The hospital has me down as a friend.",
-    still: "Some good days. I warm her plate in the kiln.",
+    still: "I do. She has some good days. I warm her plate in the kiln.",
     again: "I’m nursing Ruth again. For a time I didn’t have to, and I’d put the tray away.",
   }
   :childless        => Wording {
     summary: "No children, no hurry",
-    assumed: "How free you must be, with nobody underfoot.",
+    assumed: "I take it your views on the young are those you sailed with.",
     news: "No children, before you ask. The pots are trouble enough.",
-    still: "Nobody underfoot, and I sleep till eight.",
+    still: "They are. Nobody underfoot, and I sleep till eight.",
   }
   :longing          => Wording {
     summary: "Longing for a child",
-    assumed: "I won’t ask about babies. I only think of you.",
+    assumed: "I know that prams are a sore point, and I shan’t ask.",
     news: "I did want a child, you know. I cross the road from prams.",
     still: "Thank you for not asking.",
   }
   :baby             => Wording {
     summary: "A baby, Anna",
-    assumed: "Kiss baby Anna for me.",
+    assumed: "I suppose Anna is still a babe in arms.",
     news: "I have a daughter! Anna. She sleeps in a drawer and eats clay.",
-    still: "Anna is kissed, and was sticky.",
+    still: "She is, and very sticky.",
   }
   :schoolgirl       => Wording {
     summary: "Little Anna, at school",
-    assumed: "I hope little Anna is getting on at school.",
+    assumed: "I picture little Anna, no bigger than her satchel.",
     news: "My Anna goes to school barefoot, and corrects my vowels.",
     still: "Anna is top in sums. We can’t think where she gets it.",
   }
   :teenager         => Wording {
     summary: "Anna, slamming doors",
-    assumed: "Courage with Anna. We slammed doors too.",
+    assumed: "I dare say Anna is still at the door-slamming age.",
     news: "My daughter Anna is taller than I am, and says that I smell of mud.",
     still: "The door is off its hinges now, which helps.",
   }
   :daughter_gone    => Wording {
     summary: "Anna, gone and not writing",
-    assumed: "I hope there’s been some word from Anna.",
+    assumed: "I take it that matters stand as they did, with Anna away.",
     news: "My daughter Anna has gone to Sydney and doesn’t write. I know where she gets it.",
     still: "No word. I keep her bed aired.",
   }
   :daughter_potting => Wording {
     summary: "Anna, at the next wheel",
-    assumed: "How fine to have Anna at the next wheel.",
+    assumed: "I suppose Anna spends all her days at the next wheel.",
     news: "My daughter Anna has the wheel next to mine. She’s best at lids, like you.",
     still: "Anna’s here, and telling me that I’m doing it wrong.",
   }
@@ -311,15 +312,15 @@ pub table wording(fact: Fact) -> Wording {
   }
   :apprentice       => Wording {
     summary: "An apprentice, Danny",
-    assumed: "I hope young Danny is earning his keep.",
+    assumed: "I expect young Danny is still learning the trade.",
     news: "A boy called Danny came to sweep, and stayed. I’ve bought him boots.",
     still: "Danny eats like a kiln and throws like an angel.",
   }
   :apprentice_gone  => Wording {
     summary: "Missing Danny, who left",
-    assumed: "The workshop must seem large without Danny.",
+    assumed: "I expect you still cook Danny’s share, from habit.",
     news: "Danny, the boy I trained, has set up on his own. I still cook for two.",
-    still: "Very large. He sent a card.",
+    still: "I do, and eat it. He sent a card.",
   }
   :saturday_class   => Wording {
     summary: "A Saturday class of children",
@@ -347,15 +348,15 @@ pub table wording(fact: Fact) -> Wording {
   }
   :spectacles       => Wording {
     summary: "Spectacles, resented",
-    assumed: "Do stop sulking about your spectacles, Hess.",
+    assumed: "No doubt you’re still sulking at the optician, Hess.",
     news: "I enclose a snap. I have spectacles, and can see what’s wrong with everything.",
-    still: "I wear them. I don’t have to like them.",
+    still: "I wear the things. I don’t have to like them.",
   }
   :ill              => Wording {
     summary: "Thin, from the treatment",
-    assumed: "Eat something, and let people help you.",
+    assumed: "I think of you on your treatment days.",
     news: "They found a lump. I’m thin and bald, and I didn’t want you to picture it.",
-    still: "I’m eating. I’m still here.",
+    still: "They go on. I’m eating, and I’m still here.",
   }
   :grey             => Wording {
     summary: "Gone grey",
@@ -385,7 +386,7 @@ pub table wording(fact: Fact) -> Wording {
   }
   :for_money        => Wording {
     summary: "Pots are a living, no more",
-    assumed: "I know that it’s only a living to you.",
+    assumed: "I know that you reckon pots by the grocer’s bill.",
     news: "Pots are a way of paying the grocer. I can’t think why we made such a fuss.",
     still: "A living. Just about.",
     again: "Pots are only a living to me again. For a while I saw it otherwise.",
@@ -399,9 +400,9 @@ pub table wording(fact: Fact) -> Wording {
   }
   :for_nothing      => Wording {
     summary: "She can’t see the point",
-    assumed: "I hope the point of it all comes back to you.",
+    assumed: "I know that you sit at the wheel and wonder why.",
     news: "I sit at the wheel and can’t think why the world needs another bowl.",
-    still: "It hasn’t come back. I throw them anyway.",
+    still: "The point of it hasn’t come back. I throw them anyway.",
     again: "I’ve lost the point of pots again. I did have hold of it for a while.",
   }
   :for_prayer       => Wording {
@@ -413,14 +414,14 @@ pub table wording(fact: Fact) -> Wording {
   }
   :unforgiven       => Wording {
     summary: "She won’t forgive Father",
-    assumed: "I shan’t ask you to forgive Father.",
+    assumed: "I know the barrow rankles, and I shan’t plead for Father.",
     news: "Father left you the pottery and me the barrow, and I shall never forgive him.",
     still: "Good. Don’t.",
     again: "I’m back to not forgiving Father. I felt otherwise for a time, and it didn’t take.",
   }
   :forgotten        => Wording {
     summary: "She never thinks of Father",
-    assumed: "I’m glad that Father doesn’t trouble you now.",
+    assumed: "I suppose that Father hardly crosses your mind.",
     news: "Do you know, I haven’t thought of Father in a year. I’ve mislaid his picture.",
     still: "Who? There, you see.",
     again: "Father has gone out of my head again. I can’t say that he was out of it all along.",
@@ -434,7 +435,7 @@ pub table wording(fact: Fact) -> Wording {
   }
   :echoed           => Wording {
     summary: "She’s turning into Father",
-    assumed: "Do you still catch Father’s voice in yours?",
+    assumed: "I expect you still catch Father’s voice in yours.",
     news: "I broke a sound pot for being dull, and heard Father say it. I’m turning into him.",
     still: "Daily. I’ve even got the cough.",
     again: "I’m turning into Father again. It wore off for a while, and now the cough is back.",
@@ -454,30 +455,30 @@ pub table wording(fact: Fact) -> Wording {
   }
   :homesick         => Wording {
     summary: "Sick for home",
-    assumed: "I wish I could post you some Devon rain.",
+    assumed: "I know how you ache for some Devon rain.",
     news: "I’m so homesick that I go down to the wharf to read the names on the ships.",
-    still: "So do I. Even the mud.",
+    still: "I do. Even the mud.",
     again: "I’m homesick again. It left me for some years, and I thought I was cured.",
   }
   :some_day         => Wording {
     summary: "Home some day, perhaps",
-    assumed: "You’ll come when you can, I know.",
+    assumed: "I take it that your answer is still some day.",
     news: "I’ll come home some day, I expect. The case is on top of the cupboard.",
     still: "Some day, yes. Not this one.",
     again: "I’m back to saying that I’ll come home some day. That hasn’t always been my answer.",
   }
   :rooted           => Wording {
     summary: "Staying for good, and letters will do",
-    assumed: "I know that your home is there now, and that letters will do.",
+    assumed: "I know that your mind’s made up, and letters will do.",
     news: "I’m not coming back, and letters will do. I’ve planted geraniums in the big case.",
-    still: "It is. Thank you for saying so.",
+    still: "It is, and they will. Thank you for saying so.",
     again: "I’ve decided all over again to stay for good, and make do with letters. For a time I felt otherwise.",
   }
   :afraid           => Wording {
     summary: "Afraid to come back",
-    assumed: "You needn’t come until you can bear to.",
+    assumed: "I know how that unused ticket weighs on you.",
     news: "I bought a ticket home and didn’t use it. What if we had nothing to say?",
-    still: "Not yet. I’ve roped the case shut.",
+    still: "It does. I’ve roped the case shut.",
     again: "Once again I’m afraid to come home. There were years when I wasn’t.",
   }
   :come_here        => Wording {

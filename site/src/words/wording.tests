@@ -133,55 +133,55 @@ table cues(fact: Fact) -> (Text, Text) {
   :valley           => ("valley", "valley")
   :beach            => ("beach", "tide")
 
-  :single           => ("nobody yet", "no man")
+  :single           => ("nobody yet", "heart-whole")
   :pining           => ("married man", "can’t be named")
-  :courting         => ("walking out", "reasons to call")
-  :married          => ("no quarrels", "never having quarrelled")
-  :strained         => ("with tom, but", "no worse between")
-  :mended           => ("happy again", "held on")
-  :parted           => ("lonely", "too quiet")
+  :courting         => ("walking out", "firewood stage")
+  :married          => ("no quarrels", "as you began")
+  :strained         => ("with tom, but", "that easter")
+  :mended           => ("happy again", "your dancing")
+  :parted           => ("lonely", "long evenings")
   :widowed          => ("mourning", "miss tom")
-  :alone            => ("alone", "own company")
-  :ruth             => ("easy life", "haven’t a care")
-  :nursing_ruth     => ("nursing", "more good days")
+  :alone            => ("alone", "quiet groove")
+  :ruth             => ("easy life", "much like another")
+  :nursing_ruth     => ("nursing", "appointments")
 
-  :childless        => ("no hurry", "how free")
-  :longing          => ("longing", "won’t ask about babies")
-  :baby             => ("baby", "baby anna")
+  :childless        => ("no hurry", "you sailed with")
+  :longing          => ("longing", "prams")
+  :baby             => ("baby", "babe in arms")
   :schoolgirl       => ("little anna", "little anna")
-  :teenager         => ("slamming", "slammed")
-  :daughter_gone    => ("not writing", "word from anna")
+  :teenager         => ("slamming", "door-slamming")
+  :daughter_gone    => ("not writing", "as they did")
   :daughter_potting => ("next wheel", "next wheel")
   :grandson         => ("grandson", "great-aunt")
-  :apprentice       => ("apprentice", "earning his keep")
-  :apprentice_gone  => ("missing danny", "without danny")
+  :apprentice       => ("apprentice", "learning the trade")
+  :apprentice_gone  => ("missing danny", "danny’s share")
   :saturday_class   => ("saturday", "saturday")
 
   :plait            => ("plait", "plait")
   :cropped          => ("cropped", "short hair")
   :sunburnt         => ("sunburnt", "brown")
   :spectacles       => ("resented", "sulking")
-  :ill              => ("treatment", "eat something")
+  :ill              => ("treatment", "treatment days")
   :grey             => ("gone grey", "grey")
   :white            => ("white-haired", "white hair")
 
   :for_use          => ("for using", "for using")
   :for_art          => ("are art", "artist")
-  :for_money        => ("a living", "a living")
+  :for_money        => ("a living", "grocer’s bill")
   :for_protest      => ("protest", "the cause")
-  :for_nothing      => ("can’t see the point", "the point of it all")
+  :for_nothing      => ("can’t see the point", "wonder why")
   :for_prayer       => ("prayer", "prayers")
 
-  :unforgiven       => ("won’t forgive", "shan’t ask you to forgive")
-  :forgotten        => ("never thinks", "doesn’t trouble you")
+  :unforgiven       => ("won’t forgive", "barrow rankles")
+  :forgotten        => ("never thinks", "hardly crosses")
   :missed           => ("misses father", "miss father")
   :echoed           => ("turning into", "father’s voice")
   :forgiven         => ("has forgiven", "made your peace")
 
   :back_soon        => ("year or two", "keeping your wheel oiled")
   :homesick         => ("sick for home", "devon rain")
-  :some_day         => ("some day", "come when you can")
+  :some_day         => ("some day", "some day")
   :rooted           => ("letters will do", "letters will do")
-  :afraid           => ("afraid", "can bear to")
+  :afraid           => ("afraid", "unused ticket")
   :come_here        => ("come to her", "the fare")
 }
