@@ -23,6 +23,26 @@ pub fn open_after(sent: List<Parcel>, seed: Int = 1, has_postscripts: Bool = tru
   tab
 }
 
+// The same on a touch screen that's 390 pixels wide, after letters that only asked about her clay.
+pub fn open_phone(height: Int, year: Int = 1960, seed: Int = 1) -> BrowserTab {
+  tab = open_blank_tab()
+  tab.add_touch_screen()
+  sent = List.filled(year - 1960, parcel([:ask(:clay)]))
+  tab.store(:local, "correspondence", json.encode(Progress { seed, has_postscripts: true, sent }))
+  tab.visit("/")
+  tab.resize(390, height)
+  tab
+}
+
+// How far down the page has been scrolled.
+pub fn scrolled(tab: BrowserTab) -> F64 { -tab.bounding_box(css(".page")).y }
+
+// Scrolls the page until the top of the target is this far down the window, or as near as it can.
+pub fn scroll_until(tab: BrowserTab, target: Str, y: F64) {
+  tab.hover(target)
+  tab.scroll_by(target, 0.0, tab.bounding_box(target).y - y)
+}
+
 // Ticks these controls, and posts the parcel.
 pub fn send(tab: BrowserTab, choices: [Str]) {
   for choice in choices { tab.click(choice) }
