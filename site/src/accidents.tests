@@ -30,3 +30,87 @@ test "a swipe from the slider scrolls the page and leaves the lid, and a drag al
   tab.reload()
   expect width(tab) == ("32 cm", "320")
 }
+
+// All that's saved, and the width that's shown.
+fn parcel_state(tab: BrowserTab) -> (Text?, (Text, Text)) {
+  (tab.stored(:local, "correspondence"), width(tab))
+}
+
+// Up, down, and at slants as far as the diagonal, where the browser both scrolls and slides.
+const swipes: List<(F64, F64)> = [(0.0, -96.0), (0.0, 96.0), (56.0, -96.0), (96.0, 96.0)]
+
+test "no swipe that scrolls the desk changes the parcel, whichever control it begins on" {
+  set_time_limit(240s)
+  tab = open_phone(400, year: 1976, seed: 2)
+  tab.tap("Ask: Clay")
+  before = parcel_state(tab)
+  controls = [
+    slider,
+    "Narrower",
+    "Wider",
+    "cobalt",
+    "bird knob",
+    "Ask: Home",
+    "Assume: Home",
+    "Post the parcel",
+    css(".question .offer-glad"),
+    css(".written button"),
+  ]
+  var harms = List<Text>()
+  for control in controls {
+    shares: List<F64> = if control == slider { [0.02, 0.35, 0.6] } else { [0.5] }
+    for share in shares {
+      for (across, down) in swipes {
+        scroll_until(tab, control, 200.0)
+        (box, from) = (tab.bounding_box(control), scrolled(tab))
+        x = box.width * share
+        tab.finger_down(control, x, 8.0)
+        tab.finger_move(
+          control,
+          if box.x + x < 195.0 { x + across } else { x - across },
+          8.0 + down,
+        )
+        on_the_way = parcel_state(tab)
+        tab.finger_up()
+        expect scrolled(tab) != from
+        if on_the_way != before or parcel_state(tab) != before {
+          harms.push("{control} at {share}, by {across} and {down}")
+        }
+      }
+    }
+  }
+
+  expect harms == []
+}
+
+test "nor does a second finger that brushes the slider while the first is scrolling" {
+  tab = open_phone(664)
+  scroll_until(tab, slider, 600.0)
+  before = parcel_state(tab)
+  tab.finger_down(css(".known"), 20.0, 8.0)
+  tab.finger_move(css(".known"), 20.0, -40.0)
+  tab.finger_down(slider, 150.0, 8.0, finger: 2)
+  for finger in [2, 1] { tab.finger_up(finger: finger) }
+  expect parcel_state(tab) == before
+}
+
+test "a tap, the mouse, the keys and the buttons all set the width, even straight after a swipe" {
+  tab = open_phone(664)
+  scroll_until(tab, slider, 600.0)
+  end = tab.bounding_box(slider).width - 1.0
+  tab.finger_down(slider, 150.0, 8.0)
+  tab.finger_move(slider, 150.0, -60.0)
+  if each(false, true) { tab.cancel_touch() } else { tab.finger_up() }
+  tab.press_in(slider, "right")
+  tab.tap("Wider")
+  expect width(tab) == ("16 cm", "160")
+  tab.tap(slider)
+  tab.tap("Narrower")
+  expect width(tab) == ("18.5 cm", "185")
+  tab.point_at(slider, end, 8.0)
+  tab.pointer_down()
+  expect width(tab) == ("32 cm", "320")
+  tab.point_at(slider, 1.0, 8.0)
+  tab.pointer_up()
+  expect width(tab) == ("6 cm", "60")
+}
