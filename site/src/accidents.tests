@@ -36,8 +36,8 @@ fn parcel_state(tab: BrowserTab) -> (Text?, (Text, Text)) {
   (tab.stored(:local, "correspondence"), width(tab))
 }
 
-// Up, down, and at slants as far as the diagonal, where the browser both scrolls and slides.
-const swipes: List<(F64, F64)> = [(0.0, -96.0), (0.0, 96.0), (56.0, -96.0), (96.0, 96.0)]
+// Up, down, and at slants almost to the diagonal, from which on the slider takes it as a drag.
+const swipes: List<(F64, F64)> = [(0.0, -96.0), (0.0, 96.0), (56.0, -96.0), (88.0, 96.0)]
 
 test "no swipe that scrolls the desk changes the parcel, whichever control it begins on" {
   set_time_limit(240s)
@@ -100,7 +100,7 @@ test "a tap, the mouse, the keys and the buttons all set the width, even straigh
   end = tab.bounding_box(slider).width - 1.0
   tab.finger_down(slider, 150.0, 8.0)
   tab.finger_move(slider, 150.0, -60.0)
-  if each(false, true) { tab.cancel_touch() } else { tab.finger_up() }
+  tab.finger_up()
   tab.press_in(slider, "right")
   tab.tap("Wider")
   expect width(tab) == ("16 cm", "160")
@@ -113,4 +113,14 @@ test "a tap, the mouse, the keys and the buttons all set the width, even straigh
   tab.point_at(slider, 1.0, 8.0)
   tab.pointer_up()
   expect width(tab) == ("6 cm", "60")
+}
+
+test "a drag that's interrupted leaves the lid as it was, and the keys working" {
+  tab = open_phone(664)
+  tab.finger_down(slider, 20.0, 8.0)
+  tab.finger_move(slider, 150.0, 8.0)
+  expect width(tab).1 != "150"
+  tab.cancel_touch()
+  tab.press_in(slider, "right")
+  expect width(tab) == ("15.5 cm", "155")
 }
