@@ -1,10 +1,11 @@
 // Neither scrolling nor posting changes your lid, or adds a line to your next letter.
-import test_tabs { BrowserTab, css }
-import ./helpers { open_phone, scroll_until, scrolled }
+import test_tabs { BrowserTab, css, wait }
+import ./helpers { open_draft, open_phone, scroll_until, scrolled }
 
 with test_tabs
 
 const slider = "Width of the lid"
+const post = "Post the parcel"
 
 // The lid's width in words, and where the slider has its thumb.
 fn width(tab: BrowserTab) -> (Text, Text) { (tab.texts(css("output"))[0], tab.value(slider)) }
@@ -20,7 +21,7 @@ test "a swipe from the slider scrolls the page and leaves the lid, and a drag al
   tab.finger_up()
   expect scrolled(tab) > before + 100.0
   expect width(tab) == ("15 cm", "150")
-  tab.tap("Post the parcel")
+  tab.tap(post)
   expect tab.is_visible("1960: a lid of 15 cm, a good fit")
 
   tab.finger_down(slider, box.width * 0.35, 8.0)
@@ -52,7 +53,7 @@ test "no swipe that scrolls the desk changes the parcel, whichever control it be
     "bird knob",
     "Ask: Home",
     "Assume: Home",
-    "Post the parcel",
+    post,
     css(".question .offer-glad"),
     css(".written button"),
   ]
@@ -122,5 +123,30 @@ test "a drag that's interrupted leaves the lid as it was, and the keys working" 
   expect width(tab).1 != "150"
   tab.cancel_touch()
   tab.press_in(slider, "right")
+  expect width(tab) == ("15.5 cm", "155")
+}
+
+// Presses the mouse's button where it is, and again after this long.
+fn press_twice(tab: BrowserTab, gap: Duration) {
+  tab.pointer_down()
+  tab.pointer_up()
+  wait(gap)
+  tab.pointer_down()
+  tab.pointer_up()
+}
+
+test "a double click posts one parcel, and leaves the next one alone" {
+  tab = open_draft(1961)
+  tab.resize(1366, 650)
+  tab.click("Ask: Clay")
+  scroll_until(tab, post, 650.0 - tab.bounding_box(post).height)
+  tab.hover(post)
+  press_twice(tab, 140ms)
+  expect tab.is_visible("2 of 40 sent") and tab.is_visible("Devon, 1962")
+  expect tab.count(css(".written")) == 0 and width(tab) == ("15 cm", "150")
+  expect tab.attribute("honey", "aria-pressed") == "true"
+  expect tab.attribute("button knob", "aria-pressed") == "true"
+  wait(1s)
+  tab.click("Wider")
   expect width(tab) == ("15.5 cm", "155")
 }
