@@ -126,11 +126,8 @@ test "a drag that's interrupted leaves the lid as it was, and the keys working" 
   expect width(tab) == ("15.5 cm", "155")
 }
 
-// Presses the mouse's button where it is, and again after this long.
-fn press_twice(tab: BrowserTab, gap: Duration) {
-  tab.pointer_down()
-  tab.pointer_up()
-  wait(gap)
+// Clicks wherever the pointer is, whatever has come to be there.
+fn click_in_place(tab: BrowserTab) {
   tab.pointer_down()
   tab.pointer_up()
 }
@@ -141,7 +138,9 @@ test "a double click posts one parcel, and leaves the next one alone" {
   tab.click("Ask: Clay")
   scroll_until(tab, post, 650.0 - tab.bounding_box(post).height)
   tab.hover(post)
-  press_twice(tab, 140ms)
+  click_in_place(tab)
+  wait(140ms)
+  click_in_place(tab)
   expect tab.is_visible("2 of 40 sent") and tab.is_visible("Devon, 1962")
   expect tab.count(css(".written")) == 0 and width(tab) == ("15 cm", "150")
   expect tab.attribute("honey", "aria-pressed") == "true"
@@ -149,4 +148,93 @@ test "a double click posts one parcel, and leaves the next one alone" {
   wait(1s)
   tab.click("Wider")
   expect width(tab) == ("15.5 cm", "155")
+}
+
+// What's saved, what's shown, and what has the focus.
+fn everything(tab: BrowserTab) -> (Text?, Text, List<Int>) {
+  focus = ["#latest", ".page *", "button", "input"].map(part => tab.count(css("{part}:focus")))
+  (tab.stored(:local, "correspondence"), tab.screen(), focus)
+}
+
+// Whether a second click and a third, at that share of the button's width, do nothing at all.
+fn counts_once(tab: BrowserTab, button: Str, share: F64) -> Bool {
+  tab.point_at(button, tab.bounding_box(button).width * share, 12.0)
+  before = everything(tab)
+  click_in_place(tab)
+  wait(140ms)
+  once = everything(tab)
+  click_in_place(tab)
+  wait(480ms)
+  click_in_place(tab)
+  once != before and everything(tab) == once
+}
+
+const windows: List<(Int, Int)> = [(1920, 950), (1366, 650), (900, 700), (390, 664)]
+
+test "in any window, clicking over and over on the button that posts does what one click does" {
+  set_time_limit(240s)
+  var harms = List<Text>()
+  for (across, down) in windows {
+    for year in [1961, 1986, 1997] {
+      tab = open_draft(year)
+      tab.resize(across, down)
+      for share in [0.1, 0.9, 0.5] {
+        wait(1s)
+        tab.click("Ask: Clay")
+        scroll_until(tab, post, F64(down) - tab.bounding_box(post).height)
+        if not counts_once(tab, post, share) {
+          harms.push("{across} wide, from {year}, at {share}")
+          break
+        }
+      }
+
+      tab.close()
+    }
+  }
+
+  expect harms == []
+}
+
+test "so does clicking on any other button that gives way to something else" {
+  set_time_limit(240s)
+  routes: List<(Int, List<Text>)> = [
+    (1963, ["How it works", "Back to the letters"]),
+    (1963, [css(".lid-shelf button:first-child"), "Put them back"]),
+    (1963, ["Start again", "Keep them"]),
+    (1963, ["Start again", "Burn the letters"]),
+    (1963, ["Start again", "Burn the letters", "Open her first letter"]),
+    (2000, ["Go and see her"]),
+  ]
+  var harms = List<Text>()
+  for (across, down) in windows[2..] {
+    for (year, buttons) in routes {
+      tab = open_draft(year)
+      tab.resize(across, down)
+      for button in buttons[..buttons.size - 1] {
+        tab.click(button)
+        wait(1s)
+      }
+
+      last = buttons[buttons.size - 1]
+      if not counts_once(tab, last, 0.5) { harms.push("{last}, {across} wide") }
+      tab.close()
+    }
+  }
+
+  expect harms == []
+}
+
+test "and so does a double tap, though the finger comes down a little to one side" {
+  tab = open_phone(664, year: 1961)
+  tab.resize(900, 700)
+  tab.tap("Ask: Clay")
+  scroll_until(tab, post, 700.0 - tab.bounding_box(post).height)
+  box = tab.bounding_box(post)
+  tab.tap(post)
+  wait(140ms)
+  once = everything(tab)
+  (x, y) = (box.x + box.width / 2.0 + 12.0, box.y + box.height / 2.0 - 12.0)
+  tab.finger_down(css(".page"), x, y + scrolled(tab))
+  tab.finger_up()
+  expect tab.is_visible("2 of 40 sent") and everything(tab) == once
 }
