@@ -107,7 +107,7 @@ test "while she's unhappily married, she doesn't deny that she's married" {
   expect dates(tab, :heart) == ["1965", "no longer so in 1972"]
   expect tab.texts(css(".note-heart s")) == ["Married to Tom, with no quarrels"]
   expect tab.texts(css(".answering"))[0]
-    == "You wrote: “Give my love to Tom. Fancy never having quarrelled!”"
+    == "You wrote: “I picture you and Tom going on just as you began.”"
 }
 
 // Each item of your picture that gives a size, whole, as a screen reader would come to it.
