@@ -5,6 +5,7 @@ import ./views/cover { Cover }
 import ./views/desk { Desk }
 import ./views/masthead { Masthead }
 import ./views/meeting { Meeting }
+import ./views/shield { Shield }
 
 // Your letters can't be got back, so no handler burns them without asking.
 claim before state.make(move) { move != :burn or dialog.confirm returned true }
@@ -21,7 +22,9 @@ view Page() {
     } else {
       <Cover/>
     }
-    <dialog.ConfirmDialog/>
+    // It keeps its buttons' clicks to itself, so this goes by the pointer's release.
+    <div on.pointerup={shield.cover(event)}><dialog.ConfirmDialog/></div>
+    <Shield/>
     <tooltips.Tooltips/>
   </div>
 }

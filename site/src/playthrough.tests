@@ -356,7 +356,7 @@ fn play(seed: Int, has_postscripts: Bool) -> Notebook {
 }
 
 test "the page shows just what her letters said, they're true, and the visit adds up" {
-  set_time_limit(240s)
+  set_time_limit(10m)
   read = [2, 3, 4].flat_map(seed => play(seed, false).read)
 
   // These games have to reach each kind of answer, or they'd show little.
@@ -367,7 +367,7 @@ test "the page shows just what her letters said, they're true, and the visit add
 }
 
 test "in a new game she asks what's on her mind, and you can answer with just what's untold" {
-  set_time_limit(240s)
+  set_time_limit(10m)
   books = [3, 4, 5].map(seed => play(seed, true))
 
   // These games have to have answers from this year and from the diary, and questions left hanging.

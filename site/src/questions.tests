@@ -137,6 +137,7 @@ test "the quarrel draws her out, and tells her nothing of the walnut" {
 }
 
 test "if you've told her all there is, the draft says so and offers the year's news as usual" {
+  set_time_limit(120s)
   tab = open_draft(1961, seed: 2)
   send(tab, [bad_news])
   ask_about_clay(tab, 1962, 1963)

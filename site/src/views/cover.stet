@@ -4,6 +4,7 @@ import ../art/shelf_pieces { Pot }
 import ../rules/lid { Lid }
 import ../state
 import ./guide { WaysToWrite }
+import ./shield
 
 const samples: List<(Bowl, Lid)> = [
   (Bowl { kind: :porridge_bowls, rim: 150, clay: :red_clay, glaze: :honey }, Lid {}),
@@ -26,7 +27,8 @@ const samples: List<(Bowl, Lid)> = [
 ]
 
 pub view Cover() {
-  fn begin() {
+  fn begin(click: PointerEvent) {
+    shield.cover(click)
     state.make(:begin(Random.below(1_000_000_000)))
     Window.focus("latest")
   }
@@ -46,7 +48,7 @@ pub view Cover() {
         "Some letters were saved here, but they can’t be read. You’ll have to begin again."
       </p>
     }
-    <button class="primary" on.click={begin()}>"Open her first letter"</button>
+    <button class="primary" on.click={begin(event)}>"Open her first letter"</button>
     <WaysToWrite/>
     <p class="length">"It takes about twenty minutes, and keeps your place if you leave."</p>
   </main>

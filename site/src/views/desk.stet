@@ -8,6 +8,7 @@ import ./draft { Draft }
 import ./her_letter { HerLetter }
 import ./lid_shelf { LidShelf }
 import ./notes { Notes }
+import ./shield
 import ./wheel { Wheel }
 
 pub view Desk() {
@@ -43,7 +44,8 @@ pub view Desk() {
 }
 
 view Packing(year: WritingYear) {
-  fn post() {
+  fn post(click: PointerEvent) {
+    shield.cover(click)
     state.make(:post)
     Window.focus("latest")
   }
@@ -51,17 +53,22 @@ view Packing(year: WritingYear) {
   <h2 class="caption">"Your parcel"</h2>
   <Draft year={year}/>
   <Wheel picture={state.game.picture} is_crowded={state.game.question() is not none}/>
-  <button class="primary post" disabled={state.letter.lines.is_empty()} on.click={post()}>
+  <button class="primary post" disabled={state.letter.lines.is_empty()} on.click={post(event)}>
     <Icon name={icons.ship}/>"Post the parcel"
   </button>
 }
 
 view Departure() {
+  fn set_off(click: PointerEvent) {
+    shield.cover(click)
+    state.make(:arrive)
+  }
+
   <h2 class="caption">"Your ticket"</h2>
   <div class="ticket">
     <p>"Forty lids, and forty letters. The kiln is cold and your case is in the hall."</p>
     <p>"Take a last look at your picture of her. You’re about to meet the original."</p>
-    <button class="primary post" on.click={state.make(:arrive)}>
+    <button class="primary post" on.click={set_off(event)}>
       <Icon name={icons.plane}/>"Go and see her"
     </button>
   </div>
