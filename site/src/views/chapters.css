@@ -35,6 +35,7 @@
 }
 
 .chapter:focus-visible { z-index: 1 }
+.tapped { z-index: 1; outline: 2px solid var(--ink) }
 .chapter, .key i { background: #f0c97c }
 .chapter i { position: absolute; inset: 0 auto 0 0 }
 
@@ -62,3 +63,6 @@ i.unheard { background: repeating-linear-gradient(135deg, #dfe3e6 0 4px, #cfd5da
 
 .key { justify-content: center; gap: 1.25rem }
 .key i { width: 1.6rem; height: 0.9rem; outline: 1px solid #4a331a40 }
+
+/* A spell can be tapped even while another's words lie over it. */
+:global(#tapped-words) { pointer-events: none }

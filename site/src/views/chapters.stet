@@ -1,4 +1,5 @@
 // Her forty years, a line for each part of her life, shaded where you hadn't been told.
+import widgets/floating
 import ../rules/calendar { last_year, parting_year }
 import ../rules/facts { Topic }
 import ../rules/visit { Chapter, Visit }
@@ -16,6 +17,16 @@ fn describe(chapter: Chapter) -> Text {
 }
 
 pub view Chapters(visit: Visit) {
+  // A finger brings up no tooltip, so a tap shows the same words until the next press or scroll.
+  var tapped: Chapter? = none
+
+  task put_away {
+    run while @tapped is not none
+
+    _ = await Window.wait_for_input(false)
+    @tapped = none
+  }
+
   <p class="key">
     <span><i></i>"She had told you"</span><span><i class="unheard"></i>"She hadn’t"</span>
   </p>
@@ -29,22 +40,39 @@ pub view Chapters(visit: Visit) {
       for topic in Topic.all {
         <p class="caption">{phrases(topic).label}</p>
         <div class="strand strand-{topic.name}">
-          for chapter in visit.chapters(topic) key chapter.from { <Span chapter={chapter}/> }
+          for chapter in visit.chapters(topic) key chapter.from {
+            <Span chapter={chapter} is_tapped={@tapped == chapter} on.tap={@tapped = chapter}/>
+          }
         </div>
       }
     </div>
   </div>
+  if @tapped is some(chapter) {
+    <floating.Panel
+      id="tapped-words"
+      anchor={:element(".chapter.tapped")}
+      placement={floating.Placement { side: :top, align: :center }}
+    >
+      <span role="tooltip">{describe(chapter)}</span>
+    </floating.Panel>
+  }
 }
 
 // It takes the focus so that the keyboard can bring up its tooltip.
-view Span(chapter: Chapter) {
+view Span(chapter: Chapter, is_tapped: Bool, on.tap) {
+  var is_finger = false
+
   <div
     class="chapter"
+    class.tapped={is_tapped}
     role="img"
     tabindex="0"
     aria-label={describe(chapter)}
     data-tip={describe(chapter)}
     style.width="{percent(chapter.length(), year_count)}%"
+    on.pointerdown={@is_finger = event.touch or event.pen}
+    // A tap ends with this, after the presses that would put its words away. A swipe doesn't.
+    on.mouseup={if @is_finger { on.tap() }}
   >
     <i class="unheard" style.width="{percent(chapter.years_unheard(), chapter.length())}%"></i>
     if chapter.length() > 1 { <span>{wording(chapter.fact).summary}</span> }

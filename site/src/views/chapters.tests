@@ -83,7 +83,7 @@ test "the words stay for a second tap on their spell, and go when a wheel scroll
 
 test "the mouse still gets one tooltip, which a click puts away" {
   tab = open_visit()
-  tab.hover(heading)
+  scroll_until(tab, heading, 200.0)
   wait(1s)
   tab.hover(first_clay)
   wait(1s)
