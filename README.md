@@ -6,7 +6,7 @@ letter of three lines, while her clay, her household and her opinions change out
 you visit, and see your picture of her beside the woman, above a shelf of all forty pots.
 
     stet run --watch    # serves it at http://127.0.0.1:8080
-    stet test           # checks the code and runs its tests, some of them in Chromium
+    stet test           # checks the code and runs its tests, many of them in Chromium
     stet prove          # proves its claims
     stet release        # writes the site to site/dist
 
@@ -24,6 +24,16 @@ Read her letter, and then choose up to three lines for yours.
 
 Set the lid's width, glaze and knob, and post the parcel. Click any lid that you've sent to read
 that year's letters again. The browser keeps your place, and each new game gives her a new life.
+
+### The mouse and the finger
+
+- **Neither scrolling nor posting changes your lid, or adds a line to your next letter.**
+- A swipe that scrolls the page leaves the width alone, even if it begins on the slider. A sideways
+  drag or a tap sets it, once the finger lifts.
+- A double click on "Post the parcel" does what one click does. So does one on a button that closes
+  a dialog or leads to another screen. That spot takes no press for 0.6 seconds after the last.
+- A tap on a spell in "Her forty years" shows the fact, its years and when you heard. That stays,
+  wholly on the screen, until you tap elsewhere or scroll.
 
 ### Her denials
 
@@ -181,7 +191,7 @@ that she didn't ask for. The proofs cover that, but her words for it may not sui
 - **Her questions give nothing away but their subject.** Each subject has three wordings, and the
   year alone picks among them.
 - **A saved game opens to the same life, the same picture and letters that mean the same,** in every
-  later version. Only her wording may be mended, and the save has no version number. The tests keep
+  later version. Only the wording may be mended, and the save has no version number. The tests keep
   fingerprints of 2,000 lives, and of every score, answer and picture in 200 games without
   postscripts and 100 with. They also open five saves as the browser kept them, and hold each piece
   of your news to its year. An edit that changed none of those, but only some rarer life, would get
@@ -202,6 +212,12 @@ that she didn't ask for. The proofs cover that, but her words for it may not sui
   with postscripts, going only by her words. Each fact, year, question, offer of news, mark on a lid
   and part of the portrait is read back after every letter, with the count of lids that fit. At the
   end, so are the old letters and the visit.
+- **Neither scrolling nor posting changes the parcel.** Swipes begin on each kind of control on the
+  draft, the wheel and your picture, in four directions. "Post the parcel" is clicked three times
+  over in four windows, and the other buttons that give way in two. Touch is emulated, and no real
+  phone has been tried. That a finger which stops a coasting page doesn't set the width was tried
+  once in Chromium, and has no test.
+- That a tap shows the words of every spell in one life, in two small windows.
 - That two lives look the same from the desk, marks and all, while her letters are the same.
 - That no year or mark on the desk's shelf touches its neighbour or is cut off, at six widths from
   320 pixels up.
@@ -280,7 +296,7 @@ answers and questions mustn't change. If `rules/replay.tests` fails, undo the ed
 its fingerprints again. Run it on any new release of Stet too, since she drifts by `choice` and
 `between`, whose draws Stet doesn't promise to keep.
 
-Of Stet's own parts it uses the look, icons, dialogs, tooltips and extra/data_table. It leaves out
-widgets/tabs, since the visit is meant to be read from top to bottom. The facts on the desk are a
-plain list and not a data table, since each is a note with two buttons, in an order that never
-changes.
+Of Stet's own parts it uses the look, icons, dialogs, tooltips and extra/data_table. A tap
+brings up no tooltip, so a tapped spell's words are in widgets/floating. It leaves out widgets/tabs,
+since the visit is meant to be read from top to bottom. The facts on the desk are a plain list and
+not a data table, since each is a note with two buttons, in an order that never changes.
