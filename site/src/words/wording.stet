@@ -196,7 +196,7 @@ pub table wording(fact: Fact) -> Wording {
   }
   :single           => Wording {
     summary: "Nobody yet, and glad of it",
-    assumed: "I take it you’re as heart-whole as the day you sailed.",
+    assumed: "I dare say you’re as heart-whole as ever.",
     news: "There is nobody, and I have the whole bed.",
     still: "Quite whole, thank you, and no vacancy.",
   }
