@@ -258,6 +258,14 @@ the former for a hand-made list of phrases that wouldn't.
 - A save that's been edited by hand is accepted, if it passes the checks above.
 - A browser's crash may lose the last minute.
 
+### Known limits
+
+- Once the notice of a failed save is dismissed, later failures are silent.
+- A double click on a line's × strikes out two lines.
+- Anna can leave home as young as thirteen.
+- With very large text in a narrow window, the years print over the facts.
+- High contrast loses what's shown by colour alone.
+
 ### Choices that the brief left open
 
 - A line is worth 3 if it's a true assumption, or 1 if that was also in either of your two letters
