@@ -1,6 +1,6 @@
-import json
 import test_tabs { BrowserTab, css, open_tab, role }
-import ./helpers { gilded_years, open_after, open_visit, parcel, send, shelf_years }
+import ./helpers { gilded_years, open_after, open_draft, open_visit, send, shelf_years, store_save }
+import ./parcels { asking, parcel }
 import ./rules/drift { life_story }
 import ./rules/facts { Topic }
 import ./rules/letter { Letter }
@@ -17,7 +17,7 @@ test "the first screen leads to her first letter" {
 }
 
 test "the marks along the top record how open each answer was" {
-  tab = open_after(List.filled(3, parcel([:ask(:clay)])))
+  tab = open_draft(1963)
   expect tab.is_visible("3 of 40 sent")
   expect tab.count(css(".marks .was-warm")) == 1 and tab.count(css(".marks .was-guarded")) == 2
   expect tab.attribute(css(".was-warm"), "data-tip") == "1960: she was warm"
@@ -104,31 +104,24 @@ test "a tab that hasn't yet heard of another's parcel doesn't lose it" {
   tab = open_after([])
   tab.click("Ask: Clay")
   theirs = Progress { seed: 1, sent: [parcel([:ask(:clay)], lid: Lid { width: 95 })] }
-  save_unheard(tab, theirs)
+  store_save(tab, theirs, is_heard: false)
   tab.click("Post the parcel")
   tab.reload()
   expect tab.is_visible("1 of 40 sent") and tab.is_visible("1960: a lid of 9.5 cm, far too small")
 }
 
-// Another tab saves this while ours is frozen, or in the back/forward cache, and so doesn't hear.
-fn save_unheard(tab: BrowserTab, theirs: Progress) {
-  tab.store(:local, "correspondence", json.encode(theirs), is_heard: false)
-}
-
-fn thirty_years_in() -> Progress {
-  Progress { seed: 2, sent: List.filled(30, parcel([:ask(:clay)])) }
-}
+fn thirty_years_in() -> Progress { Progress { seed: 2, sent: asking(:clay, 1960, 1989) } }
 
 test "a first screen that was left open doesn't replace a game that's under way" {
   tab = open_tab("/")
-  save_unheard(tab, thirty_years_in())
+  store_save(tab, thirty_years_in(), is_heard: false)
   tab.click("Open her first letter")
   expect tab.is_visible("30 of 40 sent")
 }
 
 test "a tab that was left on an old game doesn't burn a newer one" {
   tab = open_visit()
-  save_unheard(tab, thirty_years_in())
+  store_save(tab, thirty_years_in(), is_heard: false)
   tab.click("Start again")
   tab.click("Burn the letters")
   expect tab.is_visible("30 of 40 sent")
@@ -136,7 +129,7 @@ test "a tab that was left on an old game doesn't burn a newer one" {
 
 test "a tab that was left in an earlier year doesn't put its news in this year's letter" {
   tab = open_after([], seed: 2)
-  save_unheard(tab, thirty_years_in())
+  store_save(tab, thirty_years_in(), is_heard: false)
   tab.click(css(".offer-glad"))
   expect tab.is_visible("Devon, 1990") and tab.count(css(".written")) == 0
 }
@@ -144,14 +137,18 @@ test "a tab that was left in an earlier year doesn't put its news in this year's
 test "a tab doesn't post a lid that it wasn't showing" {
   tab = open_after([])
   tab.click("Ask: Clay")
-  save_unheard(tab, Progress { seed: 1, letter: Letter.of([:ask(:clay)]), lid: Lid { width: 95 } })
+  store_save(
+    tab,
+    Progress { seed: 1, letter: Letter.of([:ask(:clay)]), lid: Lid { width: 95 } },
+    is_heard: false,
+  )
   tab.click("Post the parcel")
   expect tab.is_visible("0 of 40 sent") and tab.texts(css("output")) == ["9.5 cm"]
 }
 
 test "a ticket from an old game doesn't skip the last letter of a newer one" {
-  tab = open_after(List.filled(40, parcel([:ask(:clay)])))
-  save_unheard(tab, Progress { seed: 2, sent: List.filled(39, parcel([:ask(:clay)])) })
+  tab = open_draft(2000)
+  store_save(tab, Progress { seed: 2, sent: asking(:clay, 1960, 1998) }, is_heard: false)
   tab.click("Go and see her")
   send(tab, ["Ask: Clay"])
   expect tab.texts(css(".postmark b")) == ["1999"]
@@ -167,7 +164,7 @@ test "you can go on writing when the browser has no room to save" {
 
 test "pressing things at random breaks nothing" {
   set_time_limit(120s)
-  open_after(List.filled(38, parcel([:ask(:clay)]))).run_random_steps(80)
+  open_draft(1998).run_random_steps(80)
 }
 
 // The keyboard has another way to what these say. The guide explains a fact's year and its rain

@@ -6,31 +6,49 @@
 //   1965          soup bowls of 20 cm, married, a baby
 import json
 import test_tabs { BrowserTab, css, open_blank_tab }
+import ./parcels { asking, parcel }
 import ./rules/game { Parcel }
-import ./rules/letter { Letter, Line }
 import ./rules/lid { Lid }
 import ./rules/progress { Progress }
 
-pub fn parcel(lines: [Line], lid: Lid = Lid {}) -> Parcel {
-  Parcel { letter: Letter.of(lines), lid }
+// Writes the save as another tab would. One that's frozen, or in the back/forward cache, doesn't
+// hear of that.
+pub fn store_save(tab: BrowserTab, progress: Progress, is_heard: Bool = true) {
+  tab.store(:local, "correspondence", json.encode(progress), is_heard: is_heard)
 }
 
 // Opens the page on a correspondence in which these parcels have been sent already.
-pub fn open_after(sent: List<Parcel>, seed: Int = 1, has_postscripts: Bool = true) -> BrowserTab {
+pub fn open_after(
+  sent: List<Parcel>,
+  seed: Int = 1,
+  has_postscripts: Bool = true,
+  has_touch_screen: Bool = false,
+) -> BrowserTab {
   tab = open_blank_tab()
-  tab.store(:local, "correspondence", json.encode(Progress { seed, has_postscripts, sent }))
+  if has_touch_screen { tab.add_touch_screen() }
+  store_save(tab, Progress { seed, has_postscripts, sent })
   tab.visit("/")
   tab
 }
 
-// The same on a touch screen that's 390 pixels wide, after letters that only asked about her clay.
+// Opens the draft of this year, after letters that have only asked about her clay.
+pub fn open_draft(year: Int, seed: Int = 1, has_touch_screen: Bool = false) -> BrowserTab {
+  open_after(asking(:clay, 1960, year - 1), seed: seed, has_touch_screen: has_touch_screen)
+}
+
+// The same on a touch screen that's 390 pixels wide.
 pub fn open_phone(height: Int, year: Int = 1960, seed: Int = 1) -> BrowserTab {
-  tab = open_blank_tab()
-  tab.add_touch_screen()
-  sent = List.filled(year - 1960, parcel([:ask(:clay)]))
-  tab.store(:local, "correspondence", json.encode(Progress { seed, has_postscripts: true, sent }))
-  tab.visit("/")
+  tab = open_draft(year, seed: seed, has_touch_screen: true)
   tab.resize(390, height)
+  tab
+}
+
+// Opens the visit, after forty letters that asked only where she lived. Every lid was 20 cm across,
+// except for one of 6 cm in 1960 and one of 32 cm in 1961.
+pub fn open_visit() -> BrowserTab {
+  widths = [60, 320] + List.filled(38, 200)
+  tab = open_after(widths.map(width => parcel([:ask(:house)], lid: Lid { width })))
+  tab.click("Go and see her")
   tab
 }
 
@@ -49,12 +67,7 @@ pub fn send(tab: BrowserTab, choices: [Str]) {
   tab.click("Post the parcel")
 }
 
-// Opens the draft of this year, after letters that have only asked about her clay.
-pub fn open_draft(year: Int, seed: Int = 1) -> BrowserTab {
-  open_after(List.filled(year - 1960, parcel([:ask(:clay)])), seed: seed)
-}
-
-// Asks about her clay in each of these years.
+// Asks about her clay in each of these years, through the page.
 pub fn ask_about_clay(tab: BrowserTab, from: Int, to: Int) {
   expect tab.is_visible("Devon, {from}")
   for _ in from..=to { send(tab, ["Ask: Clay"]) }
@@ -85,13 +98,4 @@ pub fn expect_legible_shelf(tab: BrowserTab) {
     expect mark.width >= 8.0
     expect labels.any(it => it.overlaps(mark) and mark.x + mark.width <= it.x + it.width)
   }
-}
-
-// Opens the visit, after forty letters that asked only where she lived. Every lid was 20 cm across,
-// except for one of 6 cm in 1960 and one of 32 cm in 1961.
-pub fn open_visit() -> BrowserTab {
-  widths = [60, 320] + List.filled(38, 200)
-  tab = open_after(widths.map(width => parcel([:ask(:house)], lid: Lid { width })))
-  tab.click("Go and see her")
-  tab
 }

@@ -1,11 +1,11 @@
 import test_tabs { css }
-import ../helpers { open_after, parcel, send }
+import ../helpers { open_draft, send }
 
 with test_tabs
 
 test "the drawing shows what she has told you, and not what is so" {
   // By 1965 she has moved, married and had a baby, and you've asked only about her clay.
-  tab = open_after(List.filled(5, parcel([:ask(:clay)])))
+  tab = open_draft(1965)
   send(tab, ["Ask: Children"])
   expect tab.attribute(css(".part-young"), "data-fact") == "baby"
   expect tab.attribute(css(".part-house"), "data-fact") == "bakery"
@@ -18,10 +18,10 @@ test "the drawing shows what she has told you, and not what is so" {
 }
 
 test "a fact fades while she doesn't mention it, but never out of sight" {
-  tab = open_after(List.filled(5, parcel([:ask(:clay)])))
+  tab = open_draft(1965)
   expect tab.attribute(css(".part-clay"), "opacity") == "1.00"
   expect tab.attribute(css(".part-house"), "opacity") == "0.70"
 
-  later = open_after(List.filled(30, parcel([:ask(:clay)])))
+  later = open_draft(1990)
   expect later.attribute(css(".part-house"), "opacity") == "0.36"
 }

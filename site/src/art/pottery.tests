@@ -1,7 +1,8 @@
 // Every lid is drawn at the size that you sent. No claim can cover a drawing, so these measure
 // lids in Chromium, in each of the four places that draw yours, and in each of the page's layouts.
 import test_tabs { BoundingBox, BrowserTab, css }
-import ../helpers { open_after, parcel }
+import ../helpers { open_after }
+import ../parcels { parcel }
 import ../rules/drift { life_story }
 import ../rules/lid { Glaze }
 import ./colours { glaze_colour }
@@ -22,7 +23,7 @@ fn forty_lids(first: Int) -> List<Lid> { List.filled_by(40, at => lid_at(first +
 
 expect Set.of((forty_lids(0) + forty_lids(13)).map(lid => lid.width)).size == 53
 
-fn open_with(lids: [Lid]) -> BrowserTab {
+fn open_having_sent(lids: [Lid]) -> BrowserTab {
   open_after(lids.map(lid => parcel([:ask(:house)], lid: lid)))
 }
 
@@ -66,7 +67,7 @@ test "the lid on the wheel is to the scale of the bowl under it, at every width"
 test "all forty lids on the desk's shelf are to one scale" {
   set_time_limit(120s)
   lids = forty_lids(each(0, 13))
-  tab = open_with(lids)
+  tab = open_having_sent(lids)
   for window in windows {
     tab.resize(window, 800)
     brims = tab.bounding_boxes(css(".lid-shelf .brim"))
@@ -84,7 +85,7 @@ test "all forty lids on the desk's shelf are to one scale" {
 test "all forty lids and bowls at the visit are to one scale" {
   set_time_limit(120s)
   lids = forty_lids(each(0, 13))
-  tab = open_with(lids)
+  tab = open_having_sent(lids)
   tab.click("Go and see her")
   for window in windows {
     tab.resize(window, 800)
@@ -104,7 +105,7 @@ test "all forty lids and bowls at the visit are to one scale" {
 test "each pot that you lift is its own year's bowl and lid, to one scale" {
   set_time_limit(120s)
   lids = forty_lids(0)
-  tab = open_with(lids)
+  tab = open_having_sent(lids)
   tab.set_reduced_motion(true)
   tab.click("Go and see her")
   for at, rim in rims() {

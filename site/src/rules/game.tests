@@ -1,3 +1,4 @@
+import ../parcels { asking, parcel }
 import ./diary { News, Piece }
 import ./letter { Line }
 
@@ -71,51 +72,47 @@ test "she confides in a listener, and closes to someone who writes to the girl s
   expect percent_of_replies(:nostalgic, :closed) >= 75
 }
 
-test "nothing is revealed until the fortieth letter, and there is no forty-first" (parcel: Parcel) {
-  expect Game.replay(3, List.filled(39, parcel)).revealed() is none
-  game = Game.replay(3, List.filled(41, parcel))
+test "nothing is revealed until the fortieth letter, and there is no forty-first" (same: Parcel) {
+  expect Game.replay(3, List.filled(39, same)).revealed() is none
+  game = Game.replay(3, List.filled(41, same))
   expect game.revealed() == life_story(3)
   expect game.exchanges.size == 40 and game.latest_year() == 1999
 }
 
 test "she remembers your last two letters when she reads the next" {
-  same = Parcel { letter: Letter.of([:assume(:unforgiven)]), lid: Lid {} }
-  blank = Parcel { letter: Letter.blank(), lid: Lid {} }
+  same = parcel([:assume(:unforgiven)])
+  blank = parcel([])
   game = Game.replay(3, [same, blank, same])
   expect game.exchanges.map(exchange => exchange.fit) == [3, 0, 1]
   expect Game.replay(3, [same, blank, blank, same]).exchanges[3].fit == 3
 }
-
-const about_her_clay = Parcel { letter: Letter.of([:ask(:clay)]), lid: Lid {} }
 
 fn years_asked(game: Game) -> List<Int> {
   game.exchanges.filter(it => it.postscript is not none).map(it => Int(it.reply.year))
 }
 
 test "she asks every other year once something has changed, but not in her last letter" {
-  game = Game.replay(1, List.filled(40, about_her_clay))
+  game = Game.replay(1, asking(:clay, 1960, 1999))
   expect years_asked(game) == List.filled_by(18, at => 1963 + 2 * at)
   expect game.exchanges[3].postscript == :heart and game.exchanges[5].postscript == :bowls
 }
 
 test "she doesn't ask about what this very letter tells you" {
-  about_her_heart = Parcel { letter: Letter.of([:ask(:heart), :assume(:honey)]), lid: Lid {} }
-  game = Game.replay(1, List.filled(3, about_her_clay) + [about_her_heart])
+  about_her_heart = parcel([:ask(:heart), :assume(:honey)])
+  game = Game.replay(1, asking(:clay, 1960, 1962) + [about_her_heart])
   expect game.picture.believes(:courting) and game.question() == :looks
 }
 
 test "she doesn't ask while she's closed" {
-  stale = Parcel { letter: Letter.of([:assume(:white)]), lid: Lid {} }
-  game = Game.replay(1, List.filled(3, about_her_clay) + [stale] + List.filled(3, about_her_clay))
+  stale = parcel([:assume(:white)])
+  game = Game.replay(1, asking(:clay, 1960, 1962) + [stale] + asking(:clay, 1964, 1966))
   expect game.exchanges[3..6].all(it => it.reply.openness == :closed)
   expect years_asked(game) == [1966]
 }
 
 test "questions that you never answer change nothing else" (seed: Int, letters: [Line; 40]) {
-  parcels = letters.map(line => Parcel {
-    letter: Letter.of([if line is :ask(_) | :assume(_) { line } else { :ask(:clay) }]),
-    lid: Lid {},
-  })
+  parcels =
+    letters.map(line => parcel([if line is :ask(_) | :assume(_) { line } else { :ask(:clay) }]))
 
   (game, without) = (Game.replay(seed, parcels), Game.replay(seed, parcels, has_postscripts: false))
   expect game.exchanges.map(it => Exchange { ..it, postscript: none }) == without.exchanges
@@ -124,12 +121,9 @@ test "questions that you never answer change nothing else" (seed: Int, letters: 
 
 test "only the very next letter is an answer" {
   // She asks about her sore subject, clay, in 1975, and about something else in 1977.
-  good_clay = Parcel {
-    letter: Letter.of([:share(News { topic: :clay, tone: :glad })]),
-    lid: Lid {},
-  }
+  good_clay = parcel([:share(News { topic: :clay, tone: :glad })])
 
-  game = Game.replay(1, List.filled(16, about_her_clay) + [good_clay, good_clay])
+  game = Game.replay(1, asking(:clay, 1960, 1975) + [good_clay, good_clay])
   expect game.exchanges[15].postscript == :clay
   expect game.exchanges[16..].map(it => it.fit) == [0, -2]
 }
@@ -137,10 +131,7 @@ test "only the very next letter is an answer" {
 test "an answer keeps its worth, though she passes over it" {
   // Her plait and her honey glaze are long gone by 1974, but she's happy up the valley.
   lines = [Line.assume(:plait), :assume(:honey), :recall(Piece { year: 1971, tone: :glad })]
-  game = Game.replay(
-    1,
-    List.filled(14, about_her_clay) + [Parcel { letter: Letter.of(lines), lid: Lid {} }],
-  )
+  game = Game.replay(1, asking(:clay, 1960, 1973) + [parcel(lines)])
   expect game.exchanges[14].fit == -5 and game.exchanges[14].reply.remarks[2] == :ignores
 }
 
@@ -148,10 +139,10 @@ test "an answer keeps its worth, though she passes over it" {
 test "you know how a lid sat if she said, or if she gave the bowl's size, and not otherwise" {
   stale = [Line.assume(:white), :assume(:come_here)]
   game = Game.replay(1, [
-    about_her_clay,
-    Parcel { letter: Letter.of(stale), lid: Lid { width: 160 } },
-    Parcel { letter: Letter.of([:ask(:bowls)]), lid: Lid { width: 165 } },
-    Parcel { letter: Letter.of([:ask(:bowls)]), lid: Lid { width: 140 } },
+    parcel([:ask(:clay)]),
+    parcel(stale, lid: Lid { width: 160 }),
+    parcel([:ask(:bowls)], lid: Lid { width: 165 }),
+    parcel([:ask(:bowls)], lid: Lid { width: 140 }),
   ])
   expect game.exchanges.map(it => it.reply.openness) == [:warm, :closed, :closed, :closed]
   expect game.exchanges.map(it => it.known_seat()) == [:fits, none, :fits, :falls_in]

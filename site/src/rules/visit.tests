@@ -1,6 +1,6 @@
+import ../parcels { asking, parcel }
 import ./diary { News }
 import ./game { Parcel }
-import ./letter { Letter }
 import ./lid { Lid }
 
 // The answers here were worked out by hand from a printout of the life that seed 1 gives.
@@ -8,11 +8,8 @@ fn visit_after(parcels: [Parcel]) -> Visit {
   Visit.after(Game.replay(1, parcels)) else panic("it isn't over")
 }
 
-const about_the_house = Parcel { letter: Letter.of([:ask(:house)]), lid: Lid { width: 200 } }
-const about_the_clay = Parcel { letter: Letter.of([:ask(:clay)]), lid: Lid { width: 200 } }
-
 test "the reckoning counts what's right, even by luck" {
-  visit = visit_after(List.filled(40, about_the_house))
+  visit = visit_after(asking(:house, 1960, 1999, lid: Lid { width: 200 }))
 
   // She has come back round to honey glaze and useful pots without saying so.
   expect Topic.all.filter(topic => visit.is_right_about(topic)) == [:glaze, :house, :pots]
@@ -22,9 +19,8 @@ test "the reckoning counts what's right, even by luck" {
 }
 
 test "a chapter is heard from the year that she tells you, or never" {
-  visit = visit_after(
-    List.filled(15, about_the_clay) + [about_the_house] + List.filled(24, about_the_clay)
-  )
+  visit =
+    visit_after(asking(:clay, 1960, 1974) + asking(:house, 1975, 1975) + asking(:clay, 1976, 1999))
   expect visit.chapters(:house) == [
     Chapter { fact: :bakery, from: 1959, to: 1963, heard: 1959 },
     Chapter { fact: :villa, from: 1964, to: 1971, heard: none },
@@ -36,13 +32,11 @@ test "a chapter is heard from the year that she tells you, or never" {
 }
 
 test "a secret that she has told isn't among the unposted ones" {
-  expect visit_after(List.filled(40, about_the_house)).unposted().size == 18
+  expect visit_after(asking(:house, 1960, 1999)).unposted().size == 18
 
   // Good news of your own, and a true line, leave her warm enough to speak of Tom in 1963.
-  warming = Letter.of([:assume(:honey), :share(News { topic: :heart, tone: :glad })])
-  parcels =
-    List.filled(4, Parcel { letter: warming, lid: Lid {} }) + List.filled(36, about_the_house)
-  visit = visit_after(parcels)
+  warming = parcel([:assume(:honey), :share(News { topic: :heart, tone: :glad })])
+  visit = visit_after(List.filled(4, warming) + asking(:house, 1964, 1999))
   expect visit.news_shared() == 4
   expect visit.unposted().size == 17 and visit.unposted()[0].fact == :homesick
 }

@@ -1,5 +1,6 @@
 import test_tabs { BrowserTab, css }
-import ../helpers { open_after, open_visit, parcel }
+import ../helpers { open_after, open_visit }
+import ../parcels { parcel }
 import ../rules/drift { life_story }
 import ../rules/facts { Fact, Topic }
 import ../rules/game { Game, Parcel }

@@ -1,5 +1,6 @@
 import test_tabs { css, open_tab }
-import ../helpers { open_after, parcel, send }
+import ../helpers { open_after, send }
+import ../parcels { asking, parcel }
 import ../rules/game { Parcel }
 
 with test_tabs
@@ -55,7 +56,7 @@ test "her answer dates the facts that it gives, and leaves the rest as they were
 }
 
 test "writing to who she used to be makes her guarded, and then closed" {
-  tab = open_after(List.filled(3, parcel([:ask(:clay)])) + [parcel([:assume(:red_clay)])])
+  tab = open_after(asking(:clay, 1960, 1962) + [parcel([:assume(:red_clay)])])
   send(tab, ["Assume: Home", "Ask: Heart"])
   expect tab.texts(css(".mood b")) == ["guarded"]
   expect tab.texts(css(".ink-cold")) == [

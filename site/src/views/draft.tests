@@ -1,7 +1,7 @@
 // The whole parcel can be packed and posted in a window of 1280 by 800, with no scrolling.
-import json
-import test_tabs { BoundingBox, BrowserTab, css, open_blank_tab }
-import ../helpers { open_after, open_draft, parcel }
+import test_tabs { BoundingBox, BrowserTab, css }
+import ../helpers { open_after, open_draft, store_save }
+import ../parcels { asking }
 import ../rules/facts { Fact }
 import ../rules/game { Game }
 import ../rules/letter { Letter }
@@ -26,16 +26,7 @@ fn expect_in_view(tab: BrowserTab, parts: Str, count: Int, height: F64 = 800.0) 
 const essentials = ".written span, .size input, .size output, .post"
 
 test "with her question on the draft, your three lines, the lid's width and the button are in view" {
-  tab = open_blank_tab()
-  if each(false, true) { tab.add_touch_screen() }
-  sent = List.filled(16, parcel([:ask(:clay)]))
-  tab.store(:local, "correspondence", json.encode(Progress {
-    seed: 2,
-    has_postscripts: true,
-    sent,
-  }))
-
-  tab.visit("/")
+  tab = open_draft(1976, seed: 2, has_touch_screen: each(false, true))
   tab.resize(1280, 800)
   for choice in ["Ask: Home", "Ask: Heart", css(".offer", showing: "walnut")] { tab.click(choice) }
   expect_in_view(tab, "{essentials}, .finish button", 17)
@@ -66,12 +57,11 @@ test "so is the whole wheel, in each draft of a game, with the longest lines" {
   seed = each(1, 2, 3)
   tab = open_after([], seed: seed)
   tab.resize(1280, 800)
-  for count in 0..40 {
-    sent = List.filled(count, parcel([:ask(:clay)]))
+  for year in 1960..=1999 {
+    sent = asking(:clay, 1960, year - 1)
     letter = longest_letter(Game.replay(seed, sent))
-    saved = Progress { seed, has_postscripts: true, sent, letter }
-    tab.store(:local, "correspondence", json.encode(saved))
-    expect tab.is_visible("Devon, {1960 + count}")
+    store_save(tab, Progress { seed, has_postscripts: true, sent, letter })
+    expect tab.is_visible("Devon, {year}")
     expect_in_view(tab, "{essentials}, .wheel > svg, .known, .finish button", 19)
   }
 }

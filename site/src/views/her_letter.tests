@@ -1,6 +1,7 @@
 // She knows only the news that you've told her.
 import test_tabs { BrowserTab, css }
-import ../helpers { open_after, parcel }
+import ../helpers { open_after }
+import ../parcels { asking, parcel }
 import ../rules/calendar { WritingYear }
 import ../rules/diary { news_of }
 import ../rules/facts { Tone }
@@ -16,7 +17,7 @@ fn sharing(year: WritingYear, tone: Tone) -> Sent {
 
 // Opens the desk at her answer in this year. Every other letter has only asked about her clay.
 fn open_in(year: Int, letters: [Sent], seed: Int = 1) -> BrowserTab {
-  var sent = List.filled(year - 1959, parcel([:ask(:clay)]))
+  var sent = asking(:clay, 1960, year)
   for letter in letters { sent[letter.year - 1960] = parcel(letter.lines) }
   open_after(sent, seed: seed)
 }

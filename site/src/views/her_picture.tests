@@ -1,5 +1,6 @@
 import test_tabs { BrowserTab, css }
-import ../helpers { open_after, open_visit, parcel }
+import ../helpers { open_after, open_visit }
+import ../parcels { asking, parcel }
 import ../rules/diary { news_of }
 import ../rules/facts { Tone }
 import ../words/tidings { tiding }
@@ -8,10 +9,8 @@ with test_tabs
 
 // Opens the visit, after letters that shared the news of this tone in each year up to `until`.
 fn open_having_shared(tone: Tone, until: Int) -> BrowserTab {
-  tab = open_after(List.filled_by(40, at => {
-    parcel([if 1960 + at <= until { :share(news_of(1960 + at, tone)) } else { :ask(:clay) }])
-  }))
-
+  shared = List.filled_by(until - 1959, at => parcel([:share(news_of(1960 + at, tone))]))
+  tab = open_after(shared + asking(:clay, until + 1, 1999))
   tab.click("Go and see her")
   tab
 }

@@ -1,7 +1,6 @@
 import test_tabs { BrowserTab, css, role }
-import ../helpers {
-  expect_legible_shelf, gilded_years, open_after, parcel, send, shelf_years, tally,
-}
+import ../helpers { expect_legible_shelf, gilded_years, open_after, send, shelf_years, tally }
+import ../parcels { parcel }
 import ../rules/lid { Lid }
 
 with test_tabs
@@ -32,7 +31,7 @@ test "a lid opens the letters of its year" {
 }
 
 // Begins a game, and sends lids of these widths with letters that only ask about her clay.
-fn open_with(widths: [Int], seed: Int) -> BrowserTab {
+fn play_lids(widths: [Int], seed: Int) -> BrowserTab {
   tab = open_after([], seed: seed)
   for width in widths {
     tab.type("Width of the lid", "{width}")
@@ -50,7 +49,7 @@ fn name_in(tab: BrowserTab, year: Int) -> Text {
 }
 
 test "a lid that fits is gilded and counted, and still opens its letters" {
-  tab = open_with([], 1)
+  tab = play_lids([], 1)
   expect tally(tab).is_empty()
   send(tab, ["Ask: Clay"])
   expect shelf_years(tab) == ["’60"] and gilded_years(tab) == ["’60"]
@@ -61,7 +60,7 @@ test "a lid that fits is gilded and counted, and still opens its letters" {
 }
 
 test "lids that are too small have a minus or two, before and after a reload" {
-  tab = open_with(List.filled(6, 150), 1)
+  tab = play_lids(List.filled(6, 150), 1)
   if each(false, true) { tab.reload() }
   expect shelf_years(tab) == ["’60", "’61−", "’62−", "’63−", "’64−", "’65−−"]
   expect gilded_years(tab) == ["’60"] and tally(tab) == ["1 of 6 fit"]
@@ -70,7 +69,7 @@ test "lids that are too small have a minus or two, before and after a reload" {
 }
 
 test "lids that are too big have a plus or two, whatever is on the wheel now" {
-  tab = open_with([160, 170, 175, 235, 200], 2)
+  tab = play_lids([160, 170, 175, 235, 200], 2)
   tab.type("Width of the lid", each("200", "60", "320"))
   expect shelf_years(tab) == ["’60", "’61+", "’62+", "’63++", "’64"]
   expect gilded_years(tab) == ["’60", "’64"] and tally(tab) == ["2 of 5 fit"]
@@ -80,7 +79,7 @@ test "lids that are too big have a plus or two, whatever is on the wheel now" {
 
 test "the desk gilds the same years as the visit, if she was never closed" {
   set_time_limit(120s)
-  tab = open_with(List.filled(40, 125), 2)
+  tab = play_lids(List.filled(40, 125), 2)
   years = [68, 69, 76, 77, 78, 79, 80, 95, 96, 97]
   expect gilded_years(tab) == years.map(year => "’{year}") and tally(tab) == ["10 of 40 fit"]
   tab.click("Go and see her")

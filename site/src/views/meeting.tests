@@ -1,10 +1,11 @@
 import test_tabs { css, role, wait }
-import ../helpers { open_after, open_visit, parcel, send }
+import ../helpers { open_after, open_visit, send }
+import ../parcels { asking, parcel }
 
 with test_tabs
 
 test "after the fortieth parcel there's her answer to read, and nothing more to write" {
-  tab = open_after(List.filled(39, parcel([:ask(:house)])))
+  tab = open_after(asking(:house, 1960, 1998))
   expect tab.is_visible("Devon, 1999") and not tab.is_visible("Go and see her")
   send(tab, ["Ask: Bowls"])
   expect tab.texts(css(".postmark b")) == ["1999"]
@@ -102,7 +103,7 @@ test "the slips are the secrets that she kept, from the earliest" {
 }
 
 test "the desk and the visit fit a phone" {
-  tab = open_after(List.filled(39, parcel([:ask(:bowls)])))
+  tab = open_after(asking(:bowls, 1960, 1998))
   tab.resize(360, 740)
   expect not tab.overflows_horizontally(css("html"))
   send(tab, ["Ask: Bowls"])
@@ -112,8 +113,7 @@ test "the desk and the visit fit a phone" {
 }
 
 test "a chapter is shaded for just the years before you heard of it" {
-  sent = List.filled(15, parcel([:ask(:clay)])) + List.filled(25, parcel([:ask(:house)]))
-  tab = open_after(sent)
+  tab = open_after(asking(:clay, 1960, 1974) + asking(:house, 1975, 1999))
   tab.click("Go and see her")
 
   // She was up the valley for nine years from 1972, and you heard in 1975.

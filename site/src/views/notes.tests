@@ -1,16 +1,13 @@
 // In the life from seed 1, she has a villa from 1964 to 1971, and again from 1993.
 import test_tabs { BrowserTab, css }
-import ../helpers { open_after, parcel, send }
+import ../helpers { open_after, open_draft, send }
+import ../parcels { asking, parcel }
 import ../rules/drift { life_story }
 import ../rules/facts { Topic }
 import ../rules/game { Game, Parcel }
 import ../words/prose { centimetres }
 
 with test_tabs
-
-fn asking(topic: Topic, from: Int, to: Int) -> List<Parcel> {
-  List.filled(to - from + 1, parcel([:ask(topic)]))
-}
 
 // You learn of the villa in 1964, and then ask only about her bowls.
 fn villa_then_bowls(until: Int) -> List<Parcel> {
@@ -116,7 +113,7 @@ fn items_with_a_size(tab: BrowserTab) -> List<Text> {
 }
 
 test "confirming the kind of bowl doesn't confirm its size" {
-  tab = open_after(asking(:clay, 1960, 1962))
+  tab = open_draft(1963)
   send(tab, ["Assume: Bowls"])
   expect tab.texts(css(".note-bowls .summary")) == ["Porridge bowls"]
   expect dates(tab, :bowls) == ["1959", "still so in 1963"]
@@ -152,8 +149,8 @@ test "a size is shown with a year in which it was true, and with nothing else" (
 }
 
 test "at any width, the size has a row to itself, whether the kind is confirmed or denied" {
-  (until, since) = each((1962, "still so in 1963"), (1964, "no longer so in 1965"))
-  tab = open_after(asking(:clay, 1960, until))
+  (year, since) = each((1963, "still so in 1963"), (1965, "no longer so in 1965"))
+  tab = open_draft(year)
   send(tab, ["Assume: Bowls", "Assume: On Father"])
   expect dates(tab, :bowls) == ["1959", since]
   for width in [1400, 800, 360] {

@@ -1,11 +1,10 @@
 // She never writes as if she knew news that you didn't share. This reads each of her answers to
 // your news for what it takes for granted, and looks for that in the lines that you sent. The lists
 // are made by hand, so if you reword an answer, add whatever it leans on.
+import ../parcels { parcel }
 import ../rules/diary { Piece, news_of }
 import ../rules/facts { Tone }
-import ../rules/game { Exchange, Parcel }
-import ../rules/letter { Letter }
-import ../rules/lid { Lid }
+import ../rules/game { Exchange }
 import ../rules/reply { Reply }
 import ./prose { sheet_of }
 import ./reader { meanings }
@@ -65,7 +64,7 @@ expect unearned("Kiss Peter, and tell her so.", "Mother is here.", "We have Pete
 fn exchange_of(piece: Piece) -> Exchange {
   news = news_of(piece.year, piece.tone)
   Exchange {
-    parcel: Parcel { letter: Letter.of([:share(news)]), lid: Lid {} },
+    parcel: parcel([:share(news)]),
     fit: 0,
     reply: Reply {
       year: piece.year,
@@ -157,11 +156,7 @@ test "her words for a page suit however late it comes" {
 // The page goes in answer to her question, in that year's letter.
 fn exchange_recalling(page: Piece, year: Int) -> Exchange {
   sharing = exchange_of(page)
-  Exchange {
-    ..sharing,
-    parcel: Parcel { letter: Letter.of([:recall(page)]), lid: Lid {} },
-    reply: Reply { ..sharing.reply, year },
-  }
+  Exchange { ..sharing, parcel: parcel([:recall(page)]), reply: Reply { ..sharing.reply, year } }
 }
 
 test "a page goes with its year and gets its own words, whenever it's sent and whatever she knows" {

@@ -1,7 +1,6 @@
+import ../parcels { parcel }
 import ../rules/diary { news_of }
 import ../rules/facts { Fact, Tone, Topic }
-import ../rules/game { Parcel }
-import ../rules/lid { Lid }
 import ../rules/picture { Picture }
 import ../rules/warmth { Landing }
 import ./reader { Meaning, meanings }
@@ -11,9 +10,8 @@ expect centimetres(150) == "15 cm"
 expect centimetres(95) == "9.5 cm"
 
 fn passages(lines: [Line], remarks: List<Remark>) -> List<Passage> {
-  parcel = Parcel { letter: Letter.of(lines), lid: Lid {} }
   reply = Reply { year: 1962, openness: :warm, remarks, seat: :rattles, rim: 165 }
-  sheet_of(Exchange { parcel, fit: 0, reply }, []).passages
+  sheet_of(Exchange { parcel: parcel(lines), fit: 0, reply }, []).passages
 }
 
 test "she begins with the lid and the size of her bowl" {
@@ -44,9 +42,8 @@ test "a line that she lets pass is kept, with no answer" {
 const six_years: List<Year> = [1960, 1961, 1962, 1963, 1964, 1965]
 
 fn sheet_in(year: Year, lines: [Line], remarks: List<Remark>, seat: Seat? = none) -> Sheet {
-  parcel = Parcel { letter: Letter.of(lines), lid: Lid {} }
   reply = Reply { year, openness: :warm, remarks, seat, rim: none }
-  sheet_of(Exchange { parcel, fit: 0, reply }, [])
+  sheet_of(Exchange { parcel: parcel(lines), fit: 0, reply }, [])
 }
 
 // What a reader makes of her answer to one line.
