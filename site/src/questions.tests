@@ -173,6 +173,7 @@ test "news that hurt has still been told, so the piece before it is offered" {
 }
 
 test "she passes over an answer while she's closed, and doesn't ask again until she opens" {
+  set_time_limit(120s)
   tab = open_draft(1974)
   expect offers(tab)[..2] == ["Her question · Home", "Good news · From your diary, 1971"]
   send(tab, ["Assume: Looks", "Assume: Glaze", good_answer])

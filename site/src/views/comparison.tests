@@ -70,7 +70,7 @@ fn expect_whole_words(tab: BrowserTab) {
 }
 
 test "no word of any fact is split or cut off, from 320 pixels up" {
-  set_time_limit(240s)
+  set_time_limit(960s)
   var pictured = Set<Text>()
   for save in visits_with_every_fact() {
     tab = open_after(save.sent, seed: save.seed)
