@@ -73,6 +73,11 @@ pub fn ask_about_clay(tab: BrowserTab, from: Int, to: Int) {
   for _ in from..=to { send(tab, ["Ask: Clay"]) }
 }
 
+// What she wrote under each of your lines. It's her latest letter, unless you look in a "dialog".
+pub fn her_answers(tab: BrowserTab, within: Str = "#latest") -> List<Text> {
+  tab.texts(css("{within} .answering + .passage"))
+}
+
 // The years on the desk's shelf, each with its mark, and then just those that are gilded.
 pub fn shelf_years(tab: BrowserTab) -> List<Text> { tab.texts(css(".lid-shelf span")) }
 
@@ -98,4 +103,20 @@ pub fn expect_legible_shelf(tab: BrowserTab) {
     expect mark.width >= 8.0
     expect labels.any(it => it.overlaps(mark) and mark.x + mark.width <= it.x + it.width)
   }
+}
+
+// The words of the visit's tables are 1.08 rem high, on lines of 1.25 times that.
+pub const line_height = 21.6
+
+// In one of those tables, each word, subject and year is on one line and inside its cell.
+pub fn expect_whole_words(tab: BrowserTab, table: Str) {
+  cells = tab.bounding_boxes(css("{table} td"))
+  parts = ".word, .caption, .learned, .she-learned, .never, small"
+  for word in tab.bounding_boxes(css("{table} :is({parts})")) {
+    expect word.height < 1.5 * line_height
+    [cell] = cells.filter(it => it.overlaps(word)) else panic("a word runs into another cell")
+    expect cell.x <= word.x and word.x + word.width <= cell.x + cell.width + 0.5
+  }
+
+  expect not tab.overflows_horizontally(css("html, {table}"))
 }

@@ -1,7 +1,9 @@
 // Games that were saved in January 2027, opened in the page. Each is written out as the browser
 // kept it, and not encoded by today's types. If one of these fails, somebody's game has changed.
 import test_tabs { BrowserTab, css, open_blank_tab }
-import ./helpers { ask_about_clay, expect_legible_shelf, gilded_years, send, shelf_years, tally }
+import ./helpers {
+  ask_about_clay, expect_legible_shelf, gilded_years, her_answers, send, shelf_years, tally,
+}
 
 with test_tabs
 
@@ -36,7 +38,7 @@ fn open_save(
 test "in the life from seed 6, she tells you in 1975 that Tom is dead" {
   tab = open_save(6, about_her_clay(15) + [sent(`{"ask":"heart"}`)])
   expect tab.texts(css(".postmark b")) == ["1975"] and tab.texts(css(".mood b")) == ["guarded"]
-  expect tab.texts(css(".answering + .passage"))
+  expect her_answers(tab)
     == ["Tom, my husband, is dead. He sat down by the woodpile and that was all."]
 }
 

@@ -4,7 +4,7 @@
 import random { Rng }
 import test_tabs { BrowserTab, css }
 import ./helpers { open_after }
-import ./rules/diary { Piece }
+import ./rules/diary { Piece, all_pieces }
 import ./rules/drift { life_story }
 import ./rules/facts { Fact, Tone, Topic }
 import ./rules/lid { Seat }
@@ -63,14 +63,11 @@ fn Notebook.seat_in(self, year: Int) -> Seat {
   }
 }
 
-const all_news: List<Piece> =
-  List.filled_by(80, at => Piece { year: 1960 + at / 2, tone: Tone.all[at % 2] })
-
 fn text_of(piece: Piece) -> Text { tiding(piece.year, piece.tone).text }
 
 // Your latest good news and bad on her subject, of what has happened and she hasn't been told.
 fn Notebook.answers(self, year: Int) -> List<Piece> {
-  untold = all_news
+  untold = all_pieces
     .filter(piece => piece.topic() == @question and piece.year <= year)
     .filter(piece => not @shared.any(it => it.0 == piece))
   Tone.all.filter_map(tone => untold.last_where(piece => piece.tone == tone))

@@ -1,7 +1,7 @@
 // She asks after you, and you answer. Each game is played through the page, and in any year that a
 // test doesn't name, your letter only asks about her clay.
 import test_tabs { BrowserTab, css }
-import ./helpers { ask_about_clay, open_after, open_draft, send }
+import ./helpers { ask_about_clay, her_answers, open_after, open_draft, send }
 
 with test_tabs
 
@@ -12,8 +12,6 @@ const bad_news = css(".news .offer-sore")
 
 // The draft's heading for her question, and then the heading of each answer that it offers.
 fn offers(tab: BrowserTab) -> List<Text> { tab.texts(css(".question :is(h3, small)")) }
-
-fn her_words(tab: BrowserTab) -> List<Text> { tab.texts(css(".answering + .passage")) }
 
 fn go_to_the_visit(tab: BrowserTab, from: Int) {
   ask_about_clay(tab, from, 1999)
@@ -71,7 +69,7 @@ test "good news that she asked for doesn't hurt, though her own clay is a sore s
     "The well is dry, and a crack has opened from cellar to roof.",
   ]
   send(tab, [good_answer])
-  expect her_words(tab) == ["Look out for my left boot. I lost it in 1946."]
+  expect her_answers(tab) == ["Look out for my left boot. I lost it in 1946."]
   expect tab.count(css(".ink-cold, .chord")) == 0 and mood(tab) == "guarded"
   go_to_the_visit(tab, 1977)
   expect counts(tab) == ["1 of 40", "1 of 18"]
@@ -99,7 +97,7 @@ test "the draft repeats her question, and an answer takes the letter's one line 
 test "a page that strikes a chord warms her, is answered in kind, and keeps its year" {
   tab = open_draft(1964)
   send(tab, [good_answer])
-  expect her_words(tab)
+  expect her_answers(tab)
     == ["A tractor! I’d have given a year’s pots to see you climb down from it."]
   expect tab.is_visible("Your news struck a chord.") and mood(tab) == "warm"
   expect tab.texts(css(".fresh .summary")) == ["Walking out with Tom"]
@@ -112,7 +110,7 @@ test "a page that strikes a chord warms her, is answered in kind, and keeps its 
 fn words_on_the_walnut(tab: BrowserTab) -> List<Text> {
   ask_about_clay(tab, 1977, 1996)
   send(tab, [css(".offer-glad", showing: "The walnut has fruited")])
-  her_words(tab)
+  her_answers(tab)
 }
 
 test "the walnut doesn't hurt as an answer, and she harks back to it" {

@@ -1,5 +1,4 @@
-import ./diary { news_of }
-import ./facts { Tone }
+import ./diary { all_pieces, news_of }
 
 fn Progress.press(edit self, move: Move) { @make(move, copy self) }
 
@@ -18,7 +17,7 @@ fn draft_of(year: Int) -> Progress {
 
 // Every page of your diary that the draft will take.
 fn pages_taken(progress: Progress) -> List<Piece> {
-  List.filled_by(80, at => Piece { year: 1960 + at / 2, tone: Tone.all[at % 2] }).filter(page => {
+  all_pieces.filter(page => {
     var tried = copy progress
     tried.press(:toggle(:recall(page)))
     tried.letter.lines.has(:recall(page))

@@ -1,5 +1,5 @@
-import test_tabs { BrowserTab, css }
-import ../helpers { open_after, open_visit }
+import test_tabs { css }
+import ../helpers { expect_whole_words, line_height, open_after, open_visit }
 import ../parcels { parcel }
 import ../rules/drift { life_story }
 import ../rules/facts { Fact, Topic }
@@ -7,9 +7,6 @@ import ../rules/game { Game, Parcel }
 import ../words/wording { wording }
 
 with test_tabs
-
-// The table's words are 1.08 rem high, on lines of 1.25 times that.
-const line_height = 21.6
 
 test "on a phone, no fact takes more lines than it has words" {
   tab = open_visit()
@@ -19,7 +16,7 @@ test "on a phone, no fact takes more lines than it has words" {
     expect (height / line_height).round() <= F64(words.words().list().size)
   }
 
-  expect_whole_words(tab)
+  expect_whole_words(tab, ".comparison")
 }
 
 data Save { seed: Int, sent: List<Parcel> }
@@ -57,18 +54,6 @@ fn visits_with_every_fact() -> List<Save> {
   saves
 }
 
-// Each word, subject and year is on one line and inside its cell.
-fn expect_whole_words(tab: BrowserTab) {
-  cells = tab.bounding_boxes(css(".comparison td"))
-  for word in tab.bounding_boxes(css(".comparison :is(.word, .caption, .learned)")) {
-    expect word.height < 1.5 * line_height
-    [cell] = cells.filter(it => it.overlaps(word)) else panic("a word runs into another cell")
-    expect cell.x <= word.x and word.x + word.width <= cell.x + cell.width + 0.5
-  }
-
-  expect not tab.overflows_horizontally(css("html, .comparison"))
-}
-
 test "no word of any fact is split or cut off, from 320 pixels up" {
   set_time_limit(960s)
   var pictured = Set<Text>()
@@ -82,7 +67,7 @@ test "no word of any fact is split or cut off, from 320 pixels up" {
     // The table's three layouts begin at 320, 545 and 769 pixels.
     for width in [320, 360, 414, 545, 737, 769, 1400] {
       tab.resize(width, 800)
-      expect_whole_words(tab)
+      expect_whole_words(tab, ".comparison")
     }
 
     tab.close()

@@ -1,6 +1,6 @@
 // She knows only the news that you've told her.
 import test_tabs { BrowserTab, css }
-import ../helpers { open_after }
+import ../helpers { her_answers, open_after }
 import ../parcels { asking, parcel }
 import ../rules/calendar { WritingYear }
 import ../rules/diary { news_of }
@@ -22,13 +22,9 @@ fn open_in(year: Int, letters: [Sent], seed: Int = 1) -> BrowserTab {
   open_after(sent, seed: seed)
 }
 
-// Her answer to the one line that you wrote.
-fn answer(tab: BrowserTab, within: Str = "#latest") -> Text {
-  [text] = tab.texts(css("{within} .answering + .passage")) else panic("there's one answer")
-  text
-}
-
-fn uses_any(text: Str, words: [Str]) -> Bool {
+// Whether her answer to the one line that you wrote has any of these words.
+fn uses_any(tab: BrowserTab, words: [Str]) -> Bool {
+  [text] = her_answers(tab) else panic("there's one answer")
   text.lower_ascii().words().list().any(word => words.has(word.replace(".", "").replace(",", "")))
 }
 
@@ -36,32 +32,32 @@ const sleep_when_he_sleeps = "Leave the buckets. Sleep when he sleeps."
 
 test "she doesn't know of Arthur's illness if you've only said that you're tired" {
   tab = open_in(1990, [sharing(1990, :sore)])
-  words = answer(tab)
+  words = her_answers(tab)
   expect tab.texts(css(".mood b")) == ["guarded"]
-  expect not uses_any(words, ["arthur", "he", "him", "his", "ill", "illness"])
+  expect not uses_any(tab, ["arthur", "he", "him", "his", "ill", "illness"])
   tab.click("1990: a lid of 15 cm, far too small")
-  expect answer(tab, within: "dialog") == words
+  expect her_answers(tab, within: "dialog") == words
 }
 
 test "she does if you told her that he got lost, wherever you read her letter" {
   letters = [sharing(1989, :sore), sharing(1990, :sore)]
   tab = open_in(1990, letters)
-  expect answer(tab) == sleep_when_he_sleeps
+  expect her_answers(tab) == [sleep_when_he_sleeps]
   tab.close()
 
   later = open_in(1999, letters)
   later.click("1990: a lid of 15 cm, far too small")
-  expect answer(later, within: "dialog") == sleep_when_he_sleeps
+  expect her_answers(later, within: "dialog") == [sleep_when_he_sleeps]
   later.press("escape")
   later.click("Go and see her")
   later.click(css(".pot-shelf button:nth-child(31)"))
-  expect answer(later, within: "dialog") == sleep_when_he_sleeps
+  expect her_answers(later, within: "dialog") == [sleep_when_he_sleeps]
 }
 
 test "she has read the news that she passed over while she was closed" {
   stale = Sent { year: 1987, lines: [:assume(:plait), :assume(:bakery)] }
   tab = open_in(1990, [stale, sharing(1989, :sore), sharing(1990, :sore)])
-  expect tab.texts(css(".mood b")) == ["guarded"] and answer(tab) == sleep_when_he_sleeps
+  expect tab.texts(css(".mood b")) == ["guarded"] and her_answers(tab) == [sleep_when_he_sleeps]
   tab.click("1989: a lid of 15 cm, she didn’t say how it sat")
   expect tab.texts(css("dialog .mood b")) == ["closed"]
   expect tab.texts(css("dialog .silence")) == ["She says nothing about this."]
@@ -70,12 +66,12 @@ test "she has read the news that she passed over while she was closed" {
 test "she doesn't know who planted the walnut, or what he said, unless you told her" {
   tab = open_in(1997, [sharing(1997, :glad)], seed: 2)
   expect tab.is_visible("Your news struck a chord.")
-  expect not uses_any(answer(tab), ["arthur", "he", "right", "wait"])
+  expect not uses_any(tab, ["arthur", "he", "right", "wait"])
 }
 
 test "she has read the news that hurt her" {
   tab = open_in(1997, [sharing(1975, :glad), sharing(1997, :glad)], seed: 2)
-  expect answer(tab) == "So Arthur was right. You could wait."
+  expect her_answers(tab) == ["So Arthur was right. You could wait."]
   tab.click("1975: a lid of 15 cm, far too small")
   expect tab.texts(css("dialog .ink-cold"))
     == ["I’m glad that one of us has had luck in that line."]
@@ -83,17 +79,17 @@ test "she has read the news that hurt her" {
 
 test "she doesn't know that the child is a girl, and answers in kind all the same" {
   tab = open_in(1995, [sharing(1995, :glad)])
-  expect not uses_any(answer(tab), ["her", "him", "she", "he"])
+  expect not uses_any(tab, ["her", "him", "she", "he"])
   expect tab.texts(css(".fresh .summary")) == ["Great bread bowls"]
   expect tab.texts(css(".measure")) == ["Bowl size 28 cm in 1995"]
 }
 
 test "she does if you told her of Peter's daughter" {
   tab = open_in(1995, [sharing(1990, :glad), sharing(1995, :glad)])
-  expect answer(tab) == "Beginner’s luck. Don’t tell her about us."
+  expect her_answers(tab) == ["Beginner’s luck. Don’t tell her about us."]
 }
 
 test "she didn't mark the hour of a funeral that she's only now hearing of" {
   earlier = each(List<Sent>(), [sharing(1989, :sore), sharing(1991, :sore)])
-  expect not uses_any(answer(open_in(1992, earlier + [sharing(1992, :sore)])), ["hour"])
+  expect not uses_any(open_in(1992, earlier + [sharing(1992, :sore)]), ["hour"])
 }

@@ -1,5 +1,5 @@
 import test_tabs { BrowserTab, css }
-import ../helpers { open_after, open_visit }
+import ../helpers { expect_whole_words, open_after, open_visit }
 import ../parcels { asking, parcel }
 import ../rules/diary { news_of }
 import ../rules/facts { Tone }
@@ -44,23 +44,6 @@ test "she has the latest that you told her on each subject, and some of it is up
     == ["1996:", "1993:", "1998:", "1997:", "1999:"]
 }
 
-// The table's words are 1.08 rem high, on lines of 1.25 times that.
-const line_height = 21.6
-
-// Each word, subject and year is on one line and inside its cell.
-fn expect_whole_words(tab: BrowserTab) {
-  cells = tab.bounding_boxes(css(".her-picture td"))
-  for word in tab.bounding_boxes(
-    css(".her-picture :is(.word, .caption, small, .never, .she-learned)")
-  ) {
-    expect word.height < 1.5 * line_height
-    [cell] = cells.filter(it => it.overlaps(word)) else panic("a word runs into another cell")
-    expect cell.x <= word.x and word.x + word.width <= cell.x + cell.width + 0.5
-  }
-
-  expect not tab.overflows_horizontally(css("html, .her-picture"))
-}
-
 test "no word of any of your news is split or cut off, from 320 pixels up" {
   set_time_limit(240s)
   tone = each(Tone.all)
@@ -73,7 +56,7 @@ test "no word of any of your news is split or cut off, from 320 pixels up" {
     // The table's two layouts begin at 320 and 769 pixels.
     for width in [320, 414, 768, 769, 1400] {
       tab.resize(width, 800)
-      expect_whole_words(tab)
+      expect_whole_words(tab, ".her-picture")
     }
 
     tab.close()

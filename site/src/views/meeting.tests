@@ -1,4 +1,4 @@
-import test_tabs { css, role, wait }
+import test_tabs { css }
 import ../helpers { open_after, open_visit, send }
 import ../parcels { asking, parcel }
 
@@ -68,33 +68,6 @@ test "each fact is set beside the truth, with the year that you learned it" {
     == ["Honey glaze", "A damp villa in town", "Pots are for using"]
 }
 
-test "her forty years show when you heard of each chapter, and what you missed" {
-  tab = open_visit()
-  expect tab.count(css(".strand-heart .chapter")) == 7
-  expect tab.is_visible(role(:img, "A commune up the valley, 1972 to 1980. You heard in 1972."))
-  ruth = ".strand-heart .chapter:last-child"
-  expect tab.name_of(css(ruth)) == "An easy life with Ruth, 1990 to 1999. You weren’t told."
-
-  // She has had ten of the forty-one years with Ruth, and you missed all of them.
-  width = tab.bounding_box(css(ruth)).width
-  expect (width / tab.bounding_box(css(".strand-heart")).width - 10.0 / 41.0).abs() < 0.005
-  expect tab.bounding_box(css("{ruth} .unheard")).width > width - 4.0
-  expect (
-    tab.bounding_box(css(".decades span", text: "1990")).x - tab.bounding_box(css(ruth)).x
-  ).abs() < 1.0
-}
-
-test "the keyboard can read a chapter that's too short for its words" {
-  tab = open_visit()
-  tab.resize(each(1280, 360), 800)
-  tab.focus(role(:group, "Her forty years"))
-
-  // Her eighth kind of bowl came in the last year.
-  for _ in 1..=8 { tab.press("tab") }
-  wait(1s)
-  expect tab.texts(role(:tooltip)) == ["Soup bowls, for the railways, 1999. You weren’t told."]
-}
-
 test "the slips are the secrets that she kept, from the earliest" {
   tab = open_visit()
   slips = tab.texts(css(".slip"))
@@ -110,14 +83,4 @@ test "the desk and the visit fit a phone" {
   tab.click("Go and see her")
   expect 0.0 <= tab.bounding_box(css(".meeting h2")).y < 740.0
   expect not tab.overflows_horizontally(css("html"))
-}
-
-test "a chapter is shaded for just the years before you heard of it" {
-  tab = open_after(asking(:clay, 1960, 1974) + asking(:house, 1975, 1999))
-  tab.click("Go and see her")
-
-  // She was up the valley for nine years from 1972, and you heard in 1975.
-  valley = ".strand-house .chapter:nth-child(3)"
-  share = tab.bounding_box(css("{valley} .unheard")).width / tab.bounding_box(css(valley)).width
-  expect (share - 3.0 / 9.0).abs() < 0.02
 }

@@ -1,6 +1,6 @@
 // In the life from seed 1, she has a villa from 1964 to 1971, and again from 1993.
 import test_tabs { BrowserTab, css }
-import ../helpers { open_after, open_draft, send }
+import ../helpers { her_answers, open_after, open_draft, send }
 import ../parcels { asking, parcel }
 import ../rules/drift { life_story }
 import ../rules/facts { Topic }
@@ -19,8 +19,6 @@ fn dates(tab: BrowserTab, topic: Topic) -> List<Text> {
   tab.texts(css(".note-{topic.name} .year")) + tab.texts(css(".note-{topic.name} .since"))
 }
 
-fn answers(tab: BrowserTab) -> List<Text> { tab.texts(css(".answering + .passage")) }
-
 const villa_again =
   "I’m in a villa in town again, after some years elsewhere. It is damp, of course."
 
@@ -30,14 +28,14 @@ test "asked about a home that has come back, she says so, and it's news" {
   tab = open_after(villa_then_bowls(1992))
   send(tab, ["Ask: Home"])
   expect tab.texts(css(".mood b")) == ["guarded"]
-  expect answers(tab) == [villa_again] and tab.texts(css(".ink-news")) == [villa_again]
+  expect her_answers(tab) == [villa_again] and tab.texts(css(".ink-news")) == [villa_again]
   expect tab.texts(css(".fresh .summary")) == ["A damp villa in town"]
   expect dates(tab, :house) == ["1993"]
 }
 
 test "a fact that came back keeps its new year once it's confirmed, and at the visit" {
   tab = open_after(villa_then_bowls(1992) + asking(:house, 1993, 1994))
-  expect answers(tab) == [not_moved]
+  expect her_answers(tab) == [not_moved]
   expect dates(tab, :house) == ["1993", "still so in 1994"]
 
   for _ in 1995..=1999 { send(tab, ["Ask: Bowls"]) }
@@ -51,7 +49,7 @@ test "assuming a fact that has come back counts in full, and she says that it's 
   expect Game.replay(1, sent).exchanges.last()?.fit == 3
   tab = open_after(sent)
   expect tab.texts(css(".mood b")) == ["warm"]
-  expect answers(tab) == [villa_again] and tab.texts(css(".ink-news")) == [villa_again]
+  expect her_answers(tab) == [villa_again] and tab.texts(css(".ink-news")) == [villa_again]
   expect dates(tab, :house) == ["1993"]
 }
 
@@ -61,7 +59,7 @@ test "she doesn't say “still” of a fact that she once denied" {
   tab = open_after(villa_then_bowls(1971) + [denied] + asking(:bowls, 1973, 1992))
   expect dates(tab, :house) == ["1964", "no longer so in 1972"]
   send(tab, ["Assume: Home"])
-  expect answers(tab) == [villa_again]
+  expect her_answers(tab) == [villa_again]
   expect dates(tab, :house) == ["1993"]
 }
 
@@ -69,21 +67,21 @@ test "when she's closed, she doesn't let on that a fact has come back" {
   tab = open_after(villa_then_bowls(1991) + [parcel([:assume(:plait)])])
   send(tab, ["Ask: Home"])
   expect tab.texts(css(".mood b")) == ["closed"]
-  expect answers(tab) == ["The post office will always find me."]
+  expect her_answers(tab) == ["The post office will always find me."]
   expect dates(tab, :house) == ["1964"]
 }
 
 test "when she really hasn't moved, she says so, and it isn't news" {
   tab = open_after(villa_then_bowls(1970))
   send(tab, ["Ask: Home"])
-  expect answers(tab) == [not_moved] and tab.count(css(".ink-news, .fresh")) == 0
+  expect her_answers(tab) == [not_moved] and tab.count(css(".ink-news, .fresh")) == 0
   expect dates(tab, :house) == ["1964", "still so in 1971"]
 }
 
 test "an opinion comes back, and what she thought in between stays unposted" {
   sent = asking(:bowls, 1960, 1971) + [parcel([:ask(:pots)])]
   tab = open_after(sent)
-  expect answers(tab)
+  expect her_answers(tab)
     == ["I’ve come back to thinking that pots are for using. For a while I didn’t."]
   expect dates(tab, :pots) == ["1972"]
   tab.close()

@@ -2,16 +2,13 @@
 // your news for what it takes for granted, and looks for that in the lines that you sent. The lists
 // are made by hand, so if you reword an answer, add whatever it leans on.
 import ../parcels { parcel }
-import ../rules/diary { Piece, news_of }
+import ../rules/diary { Piece, all_pieces, news_of }
 import ../rules/facts { Tone }
 import ../rules/game { Exchange }
 import ../rules/reply { Reply }
 import ./prose { sheet_of }
 import ./reader { meanings }
 import ./tidings { tiding }
-
-const all_news: List<Piece> =
-  List.filled_by(80, at => Piece { year: 1960 + at / 2, tone: Tone.all[at % 2] })
 
 // Words of hers, and the words of yours that she'd have to have read first.
 const leanings: List<(Text, Text)> = [
@@ -90,24 +87,24 @@ fn slips(piece: Piece, shared: [Piece]) -> List<Text> {
 }
 
 test "if you've shared nothing else, each answer needs only its own line" {
-  expect all_news.flat_map(piece => slips(piece, [])) == []
+  expect all_pieces.flat_map(piece => slips(piece, [])) == []
 }
 
 test "no piece of news tells her what was in another" {
-  for other in all_news {
-    expect all_news.flat_map(piece => slips(piece, [other])) == []
+  for other in all_pieces {
+    expect all_pieces.flat_map(piece => slips(piece, [other])) == []
   }
 }
 
 test "whatever you share over forty years, she goes by that alone" (choices: [Tone?; 40]) {
-  shared = all_news.filter(piece => choices[piece.year - 1960] == piece.tone)
+  shared = all_pieces.filter(piece => choices[piece.year - 1960] == piece.tone)
   expect shared.flat_map(piece => slips(piece, shared)) == []
 }
 
 test "she harks back just when it's earned, and gives nothing of her own life away" {
   var found = List<Text>()
-  for piece in all_news {
-    for other in all_news {
+  for piece in all_pieces {
+    for other in all_pieces {
       answer = answer_to(piece, [other])
       if answer == answer_to(piece, []) { continue }
       expect meanings(answer).is_empty()
@@ -124,14 +121,14 @@ test "she harks back just when it's earned, and gives nothing of her own life aw
   ]
 }
 
-const diary_pages: List<Piece> = all_news.filter(piece => piece.year < 1999)
+const diary_pages: List<Piece> = all_pieces.filter(piece => piece.year < 1999)
 
 fn belated_words(page: Piece) -> Text {
   tiding(page.year, page.tone).belated else panic("each page has its words")
 }
 
 test "each page of your diary has words of its own, which need nothing but that page" {
-  var seen = Set.of(all_news.map(piece => Text(tiding(piece.year, piece.tone).retort)))
+  var seen = Set.of(all_pieces.map(piece => Text(tiding(piece.year, piece.tone).retort)))
   for page in diary_pages {
     words = belated_words(page)
     expect not seen.has(words) and meanings(words).is_empty()
@@ -160,7 +157,7 @@ fn exchange_recalling(page: Piece, year: Int) -> Exchange {
 }
 
 test "a page goes with its year and gets its own words, whenever it's sent and whatever she knows" {
-  everything = all_news.map(exchange_of)
+  everything = all_pieces.map(exchange_of)
   for page in diary_pages {
     for year in [page.year + 1, 1999] {
       passage = sheet_of(exchange_recalling(page, year), everything).passages[1]
@@ -171,7 +168,7 @@ test "a page goes with its year and gets its own words, whenever it's sent and w
 }
 
 test "she harks back to a page of your diary, but only once she has had it" {
-  for piece in all_news {
+  for piece in all_pieces {
     allusion = tiding(piece.year, piece.tone).allusion else continue
     page = Piece { year: allusion.year, tone: allusion.tone }
     for year in page.year + 1..=1999 {
