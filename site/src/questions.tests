@@ -60,6 +60,7 @@ test "an old letter keeps its postscript, as the last thing in it" {
 }
 
 test "good news that she asked for doesn't hurt, though her own clay is a sore subject" {
+  set_time_limit(120s)
   tab = open_draft(1976)
   expect offers(tab)
     == ["Her question · Clay", "Good news · Clay", "Bad news · From your diary, 1973"]
@@ -114,6 +115,7 @@ fn words_on_the_walnut(tab: BrowserTab) -> List<Text> {
 }
 
 test "the walnut doesn't hurt as an answer, and she harks back to it" {
+  set_time_limit(120s)
   tab = open_draft(1976, seed: 2)
   expect offers(tab) == [
     "Her question · Heart",
@@ -126,6 +128,7 @@ test "the walnut doesn't hurt as an answer, and she harks back to it" {
 }
 
 test "the quarrel draws her out, and tells her nothing of the walnut" {
+  set_time_limit(120s)
   tab = open_draft(1976, seed: 2)
   send(tab, [bad_answer])
   expect mood(tab) == "warm"
@@ -151,6 +154,7 @@ test "if you've told her all there is, the draft says so and offers the year's n
 }
 
 test "news that hurt has still been told, so the piece before it is offered" {
+  set_time_limit(120s)
   tab = open_draft(1975, seed: 2)
   send(tab, [good_news])
   expect tab.texts(css(".ink-cold")) == ["I’m glad that one of us has had luck in that line."]

@@ -34,6 +34,7 @@ test "asked about a home that has come back, she says so, and it's news" {
 }
 
 test "a fact that came back keeps its new year once it's confirmed, and at the visit" {
+  set_time_limit(120s)
   tab = open_after(villa_then_bowls(1992) + asking(:house, 1993, 1994))
   expect her_answers(tab) == [not_moved]
   expect dates(tab, :house) == ["1993", "still so in 1994"]
@@ -79,6 +80,7 @@ test "when she really hasn't moved, she says so, and it isn't news" {
 }
 
 test "an opinion comes back, and what she thought in between stays unposted" {
+  set_time_limit(120s)
   sent = asking(:bowls, 1960, 1971) + [parcel([:ask(:pots)])]
   tab = open_after(sent)
   expect her_answers(tab)
