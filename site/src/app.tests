@@ -1,5 +1,7 @@
 import test_tabs { BrowserTab, css, open_tab, role }
-import ./helpers { gilded_years, open_after, open_draft, open_visit, send, shelf_years, store_save }
+import ./helpers {
+  gilded_years, open_after, open_draft, open_visit, send, shelf_years, store_save, tally,
+}
 import ./parcels { asking, parcel }
 import ./rules/drift { life_story }
 import ./rules/facts { Topic }
@@ -14,6 +16,32 @@ test "the first screen leads to her first letter" {
   tab.click("Open her first letter")
   expect tab.texts(css(".postmark b")) == ["1959"] and tab.is_focused(css("#latest"))
   expect tab.is_visible("0 of 40 sent")
+}
+
+// README.md gives this year as its example.
+test "the first year goes the same way in any life" {
+  set_time_limit(120s)
+  seed: Int? = each(none, 1, 2, 19, 999_999_999)
+  tab = if seed is some(chosen) { open_draft(1960, seed: chosen) } else { open_tab("/") }
+  if seed is none { tab.click("Open her first letter") }
+  send(tab, ["Assume: Glaze"])
+  expect tab.texts(css(".passage"))
+    == ["The lid fits as if we’d been in the same room.", "Honey, yes. Why look further?"]
+  expect tab.texts(css(".mood b")) == ["warm"] and tab.count(css(".postscript")) == 0
+  expect tab.texts(css(".note-glaze :is(.since, .year)")) == ["still so in 1960", "1959"]
+  expect tally(tab) == ["1 of 1 fit"]
+}
+
+test "a year can be played by the keyboard, and the next lid starts as a copy of that one" {
+  tab = open_draft(1960)
+  tab.press_in("Ask: Clay", "enter")
+  for _ in 0..2 { tab.press_in("Width of the lid", "right") }
+  for control in ["cobalt", "bird knob", "Post the parcel"] { tab.press_in(control, "enter") }
+  expect tab.is_visible("1 of 40 sent") and tab.is_focused(css("#latest"))
+  expect tab.is_visible("1960: a lid of 16 cm, a good fit")
+  tab.reload()
+  expect tab.count(css(".written")) == 0 and tab.texts(css("output")) == ["16 cm"]
+  for choice in ["cobalt", "bird knob"] { expect tab.attribute(choice, "aria-pressed") == "true" }
 }
 
 test "the marks along the top record how open each answer was" {

@@ -192,6 +192,26 @@ test "she passes over an answer while she's closed, and doesn't ask again until 
     == ["1971: We have an indoor lavatory. People come to look at it.", "1974"]
 }
 
+test "your last letter can answer her" {
+  burial = "We buried Arthur in June. I kept looking for you at the back."
+  tab = open_draft(1999, seed: 19)
+  expect offers(tab) == [
+    "Her question · On coming home",
+    "Good news · On coming home",
+    "Bad news · From your diary, 1992",
+  ]
+  expect tab.texts(css(".question .tiding"))
+    == ["I’ve bought a ticket, Hess. I land on the second of January.", burial]
+  expect tab.texts(css(".news :is(h3, .tiding)"))
+    == ["Or share this year’s news instead.", "I’ve let the kiln go out. This is the last lid."]
+  send(tab, [bad_answer])
+  expect her_answers(tab)
+    == ["I am so sorry. You were looking round for me, and I was doing something ordinary."]
+  expect tab.is_visible("Your news struck a chord.") and mood(tab) == "warm"
+  tab.click("Go and see her")
+  expect counts(tab) == ["1 of 40", "1 of 19"] and her_picture(tab) == ["1992: {burial}", "1999"]
+}
+
 test "the guide explains her questions, and says so if this game has none" {
   has_postscripts = each(true, false)
   tab = open_after([], has_postscripts: has_postscripts)

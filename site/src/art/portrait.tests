@@ -25,3 +25,14 @@ test "a fact fades while she doesn't mention it, but never out of sight" {
   later = open_draft(1990)
   expect later.attribute(css(".part-house"), "opacity") == "0.36"
 }
+
+test "a fact that's struck out fades at once, and stays in the drawing" {
+  tab = open_draft(1963)
+  send(tab, ["Assume: Clay"])
+  expect tab.attribute(css(".part-house"), "opacity") == "0.76"
+  send(tab, ["Assume: Home"])
+  expect tab.texts(css(".note-house :is(.since, s)"))
+    == ["no longer so in 1964", "A room over a bakery"]
+  expect tab.attribute(css(".part-house"), "data-fact") == "bakery"
+  expect tab.attribute(css(".part-house"), "opacity") == "0.36"
+}

@@ -79,6 +79,12 @@ test "nothing is revealed until the fortieth letter, and there is no forty-first
   expect game.exchanges.size == 40 and game.latest_year() == 1999
 }
 
+test "in any life, the first lid fits and her glaze is as it was" (seed: Int) {
+  exchange = Game.replay(seed, [parcel([:assume(:honey)])]).exchanges[0]
+  expect exchange.reply.remarks == [:confirms(:honey)] and exchange.reply.seat == :fits
+  expect exchange.reply.openness == :warm and exchange.postscript is none
+}
+
 test "she remembers your last two letters when she reads the next" {
   same = parcel([:assume(:unforgiven)])
   blank = parcel([])

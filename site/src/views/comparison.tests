@@ -1,5 +1,5 @@
 import test_tabs { css }
-import ../helpers { expect_whole_words, line_height, open_after, open_visit }
+import ../helpers { expect_whole_words, line_height, open_after, open_draft, open_visit }
 import ../parcels { parcel }
 import ../rules/drift { life_story }
 import ../rules/facts { Fact, Topic }
@@ -7,6 +7,20 @@ import ../rules/game { Game, Parcel }
 import ../words/wording { wording }
 
 with test_tabs
+
+test "the facts sort by the year that you learned them, and ties keep their order" {
+  others: List<Text> = [
+    "Bowls", "Glaze", "Home", "Heart", "Children", "Looks", "On pots", "On Father",
+    "On coming home",
+  ]
+  tab = open_draft(2000)
+  tab.click("Go and see her")
+  tab.click("Learned in")
+  expect tab.texts(css(".comparison .caption")) == others + ["Clay"]
+  expect tab.texts(css(".learned")).last() == "1999"
+  tab.click("Learned in")
+  expect tab.texts(css(".comparison .caption")) == [Text("Clay")] + others
+}
 
 test "on a phone, no fact takes more lines than it has words" {
   tab = open_visit()

@@ -1,5 +1,5 @@
-import test_tabs { css, open_tab }
-import ../helpers { open_after, send }
+import test_tabs { BrowserTab, css, open_tab }
+import ../helpers { open_after, open_draft, send }
 import ../parcels { asking, parcel }
 import ../rules/game { Parcel }
 
@@ -38,6 +38,23 @@ test "a letter has room for three lines, and only two questions" {
   tab.click(css(".offer-sore"))
   expect tab.texts(css(".written span"))[2]
     == "I still lay Father’s place at table, and then feel a fool."
+}
+
+fn hint(tab: BrowserTab) -> Text { tab.texts(css(".draft .blank")).join("") }
+
+test "the draft's hint follows the room that's left, and the empty shelf says what it's for" {
+  tab = open_draft(1960)
+  expect hint(tab) == "Ask or assume something from your picture."
+  expect tab.texts(css(".lid-shelf")) == ["None yet. Each will stand here, to scale."]
+  tab.click("Ask: Clay")
+  expect hint(tab) == "Room for 2 more lines."
+  tab.click("Assume: Home")
+  expect hint(tab) == "Room for 1 more line."
+  tab.click("Strike out: I hope it’s snug over the bakery.")
+  tab.click("Ask: Glaze")
+  expect hint(tab) == "No room for another question. Assume or share."
+  tab.click("Assume: Home")
+  expect hint(tab) == ""
 }
 
 test "her answer dates the facts that it gives, and leaves the rest as they were" {
@@ -112,4 +129,16 @@ test "an assumption is marked as a repeat for the next two letters only" {
   tab = open_after(good_start())
   expect tab.count(css(".repeat")) == 4 and tab.count(css(".note-clay .repeat")) == 1
   expect tab.count(css(".note-glaze .repeat")) == 0
+}
+
+test "a repeat's tooltip says that it will count for less, for those two letters" {
+  tab = open_draft(1960)
+  send(tab, ["Assume: Glaze"])
+  for _ in 1961..=1962 {
+    expect tab.attribute("Assume: Glaze", "data-tip")
+      == "You said this lately, so it will count for less."
+    send(tab, ["Ask: Clay"])
+  }
+
+  expect tab.is_visible("Devon, 1963") and tab.attribute("Assume: Glaze", "data-tip") is none
 }

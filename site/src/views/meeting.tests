@@ -1,5 +1,5 @@
 import test_tabs { css }
-import ../helpers { open_after, open_visit, send }
+import ../helpers { open_after, open_draft, open_visit, send }
 import ../parcels { asking, parcel }
 
 with test_tabs
@@ -24,6 +24,16 @@ test "the visit sets the girl that you picture beside the woman" {
   expect tab.is_visible("Someone you used to know")
   expect tab.has_text(css(".story"), "She is at the bus stop in her good coat.")
   expect tab.texts(css("dd")) == ["3 of 10", "4 of 58", "4 of 40", "0 of 40", "0 of 18"]
+}
+
+test "if you've closed her by the end, nobody meets the bus" {
+  tab = open_draft(1997)
+  for _ in 1997..=1999 { send(tab, ["Assume: Looks", "Assume: Heart"]) }
+  expect tab.texts(css(".mood b")) == ["closed"]
+  tab.click("Go and see her")
+  expect tab.texts(css(".meeting h2")) == ["A stranger with your sister’s hands"]
+  expect tab.texts(css(".story"))[0].starts_with("Nobody meets the bus.")
+  expect tab.texts(css("dd"))[0] == "2 of 10"
 }
 
 test "there's no count of her questions if she was always too closed to ask one" {
