@@ -63,7 +63,7 @@ fn Notebook.seat_in(self, year: Int) -> Seat {
   }
 }
 
-fn text_of(piece: Piece) -> Text { tiding(piece.year, piece.tone).text }
+fn text_of(piece: Piece) -> Text { tiding(piece).text }
 
 // Your latest good news and bad on her subject, of what has happened and she hasn't been told.
 fn Notebook.answers(self, year: Int) -> List<Piece> {

@@ -1,6 +1,6 @@
 // How Hester decides what to write back.
 import ./calendar { Year, parting_year }
-import ./diary { News, news_of }
+import ./diary { News }
 import ./facts { Fact, Openness, Topic }
 import ./letter { Letter, Line }
 import ./lid { Lid }
@@ -113,14 +113,13 @@ fn Writer.remark_on(self, line: Line) -> Remark {
   match line {
     :ask(topic) => @reply_to_question(topic)
     :assume(fact) => @reply_to_assumption(fact)
-    :share(news) => @reply_to_news(news)
-    :recall(page) => @reply_to_news(news_of(page.year, page.tone))
+    :share(_) | :recall(_) => @reply_to_news(line.news() else panic("both of those are news"))
   }
 }
 
 fn Writer.reply_to_news(self, news: News) -> Remark {
   if @openness == :closed { return :ignores }
-  :reacts(news, news_landing(news, @life, @question))
+  :reacts(news_landing(news, @life, @question))
 }
 
 fn Writer.reply_to_question(self, topic: Topic) -> Remark {

@@ -33,16 +33,15 @@ test "a stale assumption is corrected, denied or let pass, as she cools" {
 test "news that chimes is answered in kind, and news that doesn't isn't" {
   glad = News { topic: :house, tone: :glad }
   sore = News { topic: :house, tone: :sore }
-  expect remarks(:guarded, [:share(glad)]) == [:reacts(glad, :chimed), :tells(:orchard, :in_kind)]
-  expect remarks(:guarded, [:share(sore)]) == [:reacts(sore, :heard)]
+  expect remarks(:guarded, [:share(glad)]) == [:reacts(:chimed), :tells(:orchard, :in_kind)]
+  expect remarks(:guarded, [:share(sore)]) == [:reacts(:heard)]
   expect remarks(:closed, [:share(glad)]) == [:ignores]
 }
 
 test "a page of your diary is news like any other, and is worth more for being asked for" {
-  (letter, news) =
-    (Letter.of([:recall(Piece { year: 1961, tone: :glad })]), News { topic: :house, tone: :glad })
+  letter = Letter.of([:recall(Piece { year: 1961, tone: :glad })])
   expect Writer { ..writer(:guarded), question: :house }.answer(letter, Lid {}).remarks
-    == [:reacts(news, :answered), :tells(:orchard, :in_kind)]
+    == [:reacts(:answered), :tells(:orchard, :in_kind)]
   expect Writer { ..writer(:closed), question: :house }.answer(letter, Lid {}).remarks == [:ignores]
 }
 

@@ -3,18 +3,22 @@
 import ./calendar { WritingYear, last_year, parting_year }
 import ./facts { Tone, Topic }
 
-// Something that has happened to you, and the part of her life that it touches.
-pub data News { topic: Topic, tone: Tone }
-
-// One of the eighty.
+// One of the eighty. Anything that has to know which of your news is meant takes one of these.
 pub data Piece { year: WritingYear, tone: Tone }
 
-pub fn Piece.topic(self) -> Topic { news_of(@year, @tone).topic }
+// How a piece bears on her: the part of her life that it touches, and whether it's good or bad.
+// That's all that the score goes by, and all that a save keeps of news that went in its own year.
+pub data News { topic: Topic, tone: Tone }
 
-pub fn news_of(year: WritingYear, tone: Tone) -> News {
-  (good, bad) = subjects(year)
-  News { topic: if tone == :glad { good } else { bad }, tone }
+pub fn Piece.topic(self) -> Topic {
+  (good, bad) = subjects(@year)
+  if @tone == :glad { good } else { bad }
 }
+
+pub fn Piece.news(self) -> News { News { topic: @topic(), tone: @tone } }
+
+// The piece that you meant, if you shared this news in that year.
+pub fn News.piece_in(self, year: WritingYear) -> Piece { Piece { year, tone: @tone } }
 
 // What last happened to you on this subject, whether or not she heard of it.
 pub fn last_news_on(topic: Topic) -> Piece {

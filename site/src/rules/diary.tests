@@ -3,14 +3,14 @@ pub const all_pieces: List<Piece> =
 
 test "each year's two pieces of news touch different parts of her life" {
   for year in 1960..=1999 {
-    expect news_of(year, :glad).topic != news_of(year, :sore).topic
+    expect Piece { year, tone: :glad }.topic() != Piece { year, tone: :sore }.topic()
   }
 }
 
 test "every part of her life is touched by good news and by bad" {
   for topic in Topic.all {
     for tone in Tone.all {
-      expect List.filled_by(40, at => news_of(1960 + at, tone)).has(News { topic, tone })
+      expect all_pieces.any(piece => piece.news() == News { topic, tone })
     }
   }
 }

@@ -1,6 +1,6 @@
 // A letter of yours, and how little fits in it.
 import json { Json }
-import ./diary { News, Piece, news_of }
+import ./diary { News, Piece }
 import ./facts { Fact, Topic }
 
 pub const max_lines = 3
@@ -9,11 +9,16 @@ pub const max_questions = 2
 // You `share` this year's news, and `recall` an earlier year's as a page of your diary.
 pub type Line = ask(Topic) | assume(Fact) | share(News) | recall(Piece)
 
+// The line that tells her this piece, in a letter that's sent in that year.
+pub fn Line.telling(piece: Piece, sent_in: Int) -> Line {
+  if piece.year < sent_in { :recall(piece) } else { :share(piece.news()) }
+}
+
 pub fn Line.news(self) -> News? {
   match self {
     :ask(_) | :assume(_) => none
     :share(news) => news
-    :recall(page) => news_of(page.year, page.tone)
+    :recall(page) => page.news()
   }
 }
 

@@ -1,3 +1,5 @@
+import ./diary { all_pieces }
+
 const good_news = Line.share(News { topic: :house, tone: :glad })
 const bad_news = Line.share(News { topic: :clay, tone: :sore })
 
@@ -36,4 +38,12 @@ test "a page of your diary is the letter's one piece of news" {
   letter.toggle(page)
   expect letter.lines == [:ask(:glaze), :ask(:house), page]
   expect not Letter.of([:ask(:glaze), :ask(:house), :assume(:plait)]).has_room_for(page)
+}
+
+test "a piece is shared in its own year, and is a page of your diary after that" {
+  for piece in all_pieces {
+    expect Line.telling(piece, piece.year) == :share(piece.news())
+    expect Line.telling(piece, piece.year + 1) == :recall(piece)
+    expect piece.news().piece_in(piece.year) == piece
+  }
 }

@@ -33,7 +33,7 @@ spec fn is_answer(
       gives(remark, life.about(fact.topic), :corrected)
     :assume(fact) => remark == :denies(fact)
     :share(_) | :recall(_) =>
-      line.news() is some(news) and remark == :reacts(news, news_landing(news, life, question))
+      line.news() is some(news) and remark == :reacts(news_landing(news, life, question))
   }
 }
 

@@ -105,11 +105,12 @@ fn Progress.toggle(edit self, line: Line) {
   @letter.toggle(line)
 }
 
-// This year's news isn't a page of your diary yet, and is shared as usual.
+// Whether it's an answer on offer, and one that would go as a page of your diary.
 fn Progress.offers(self, page: Piece) -> Bool {
   seed = @seed else return false
   game = Game.replay(seed, @sent, has_postscripts: @has_postscripts)
-  page.year <= game.latest_year() and game.answer_on_offer(page.tone) == page
+  game.answer_on_offer(page.tone) == page
+    and Line.telling(page, game.latest_year() + 1) is :recall(_)
 }
 
 // The next lid starts as a copy of this one. A blank letter isn't sent, so a second press of the

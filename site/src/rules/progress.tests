@@ -1,4 +1,4 @@
-import ./diary { all_pieces, news_of }
+import ./diary { all_pieces }
 
 fn Progress.press(edit self, move: Move) { @make(move, copy self) }
 
@@ -36,7 +36,7 @@ test "only your latest good and bad news on her subject can go, and only in your
 
 test "news that you've told her gives way to the piece before it" {
   var progress = draft_of(1975)
-  progress.send(:share(news_of(1975, :glad)))
+  progress.send(:share(walnut.news()))
   expect pages_taken(progress) == [wedding, quarrel]
 }
 
@@ -48,7 +48,7 @@ test "a page can be struck out again" {
 
 test "a save that tells her something twice, or too soon, can't be read" {
   var progress = draft_of(1970)
-  progress.send(:share(news_of(1970, :sore)))
+  progress.send(:share(quarrel.news()))
   for _ in 1971..=1975 { progress.send(:ask(:clay)) }
   progress.press(:toggle(:recall(walnut)))
   for _ in 0..each(0, 1) { progress.press(:post) }

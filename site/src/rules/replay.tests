@@ -6,7 +6,7 @@ import codec
 import json
 import random { Rng }
 import sha256
-import ./diary { news_of }
+import ./diary { Piece }
 import ./drift { life_story }
 import ./facts { Openness, Tone, Topic }
 import ./game { Exchange, Game, Parcel }
@@ -45,6 +45,7 @@ test lives_from {
 // Mostly you assume what you've lately heard, so that she opens, but sometimes anything at all.
 // This only draws by `below` and `shuffle`, which Stet keeps the same from one release to the next.
 fn some_parcel(game: Game, edit rng: Rng) -> Parcel {
+  year = game.latest_year() + 1
   var notes = Topic.all.map(topic => game.picture.note(topic))
   rng.shuffle(edit notes)
   lately = notes.sorted_by(note => -note.heard)
@@ -54,8 +55,8 @@ fn some_parcel(game: Game, edit rng: Rng) -> Parcel {
       0 => :assume(notes[at].fact)
       1..=4 => :assume(lately[at].fact)
       5..=9 => :ask(notes[at].fact.topic)
-      10 => :share(news_of(game.latest_year() + 1, :glad))
-      else => :share(news_of(game.latest_year() + 1, :sore))
+      10 => :share(Piece { year, tone: :glad }.news())
+      else => :share(Piece { year, tone: :sore }.news())
     })
   }
 
@@ -72,12 +73,7 @@ fn some_parcel(game: Game, edit rng: Rng) -> Parcel {
 fn some_answer(game: Game, take parcel: Parcel, edit rng: Rng) -> Parcel {
   if game.question() is none or rng.below(3) == 0 { return parcel }
   piece = game.answer_on_offer(Tone.all[rng.below(2)]) else return parcel
-  line = if piece.year <= game.latest_year() {
-    Line.recall(piece)
-  } else {
-    :share(news_of(piece.year, piece.tone))
-  }
-
+  line = Line.telling(piece, game.latest_year() + 1)
   lines = parcel.letter.lines
   Parcel { ..parcel, letter: Letter.of(lines[..lines.size - 1] + [line]) }
 }
@@ -92,26 +88,30 @@ fn played(seed: Int, has_postscripts: Bool) -> Game {
   game
 }
 
-fn remark_text(remark: Remark) -> Text {
+fn remark_text(remark: Remark, line: Line?) -> Text {
   match remark {
     :tells(fact, prompt) => "tells {fact.name} {prompt.name}"
     :confirms(fact) => "confirms {fact.name}"
     :revives(fact) => "revives {fact.name}"
     :denies(fact) => "denies {fact.name}"
     :evades(topic) => "evades {topic.name}"
-    :reacts(news, landing) => "reacts {news.topic.name} {news.tone.name} {landing.name}"
+    :reacts(landing) => {
+      news = line?.news() else panic("she only reacts to news")
+      "reacts {news.topic.name} {news.tone.name} {landing.name}"
+    }
     :ignores => "ignores"
   }
 }
 
 fn exchange_text(exchange: Exchange) -> Text {
   (reply, lid) = (exchange.reply, exchange.parcel.lid)
+  (remarks, lines) = (reply.remarks, exchange.parcel.letter.lines)
   [
     "{reply.year} {lid.width} {lid.glaze.name} {lid.knob.name}",
     "{exchange.fit} {reply.openness.name}",
     reply.seat.map(seat => Text(seat.name)) else "",
     reply.rim.map(rim => "{rim}") else "",
-    reply.remarks.map(remark_text).join(", "),
+    List.filled_by(remarks.size, at => remark_text(remarks[at], lines.get(at))).join(", "),
   ].join("; ")
 }
 

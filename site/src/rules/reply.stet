@@ -1,6 +1,5 @@
 // What a letter of hers says. It's all that you ever have to go on.
 import ./calendar { Year }
-import ./diary { News }
 import ./facts { Fact, Openness, Topic }
 import ./lid { Seat }
 import ./life { Width }
@@ -10,14 +9,14 @@ import ./warmth { Landing }
 pub type Prompt = asked | guessed | corrected | in_kind | unasked
 
 // She `confirms` a fact that has held since she last stated it, and `revives` one that is so again
-// and hasn't been all along.
+// and hasn't been all along. She `reacts` to your news.
 pub type Remark =
   | tells(fact: Fact, prompt: Prompt)
   | confirms(fact: Fact)
   | revives(fact: Fact)
   | denies(fact: Fact)
   | evades(topic: Topic)
-  | reacts(news: News, landing: Landing)
+  | reacts(landing: Landing)
   | ignores
 
 // The fact that the remark gives as true, if there is one.
@@ -43,7 +42,8 @@ pub fn Remark.informs_on(self, topic: Topic) -> Bool {
   @stated() is some(fact) and fact.topic == topic
 }
 
-// `seat` is how your lid sat and `rim` is the size of this year's bowl, where she says.
+// Her `remarks` answer your lines in order, and any after those is her own. `seat` is how your lid
+// sat and `rim` is the size of this year's bowl, where she says.
 pub data Reply { year: Year, openness: Openness, remarks: List<Remark>, seat: Seat?, rim: Width? }
 
 pub fn Reply.states(self, fact: Fact) -> Bool { @remarks.any(remark => remark.stated() == fact) }

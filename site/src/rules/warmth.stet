@@ -1,5 +1,5 @@
 // How well your letters fit her life, and how open that leaves her.
-import ./diary { News, news_of }
+import ./diary { News }
 import ./facts { Openness, Topic }
 import ./letter { Letter, Line }
 import ./life { Life }
@@ -36,14 +36,10 @@ pub fn landing(line: Line, life: Life, earlier: [Letter], question: Topic?) -> L
   claim if line is :ask(_) { result.fit == 0 }
   claim result.fit == worth(line, life, earlier, question)
 
-  match line {
-    :ask(_) => :asked
-    :assume(fact) if not life.has(fact) => :outdated
-    :assume(_) if earlier.any(letter => letter.lines.has(line)) => :repeated
-    :assume(_) => :recognised
-    :share(news) => news_landing(news, life, question)
-    :recall(page) => news_landing(news_of(page.year, page.tone), life, question)
-  }
+  if line.news() is some(news) { return news_landing(news, life, question) }
+  :assume(fact) = line else return :asked
+  if not life.has(fact) { return :outdated }
+  if earlier.any(letter => letter.lines.has(line)) { :repeated } else { :recognised }
 }
 
 // What README.md says that a line is worth.
@@ -53,7 +49,7 @@ pub spec fn worth(line: Line, life: Life, earlier: [Letter], question: Topic?) -
     :assume(fact) if life.about(fact.topic) != fact => -4
     :assume(_) => if any letter in earlier { letter.lines.has(line) } { 1 } else { 3 }
     :share(news) => news_worth(news, life, question)
-    :recall(page) => news_worth(news_of(page.year, page.tone), life, question)
+    :recall(page) => news_worth(page.news(), life, question)
   }
 }
 

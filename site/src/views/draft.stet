@@ -1,7 +1,7 @@
 // The letter that you're writing, and the news that you could put in it.
 import icons { Icon }
 import ../rules/calendar { WritingYear }
-import ../rules/diary { Piece, news_of }
+import ../rules/diary { Piece }
 import ../rules/facts { Tone, Topic }
 import ../rules/letter { Line, max_lines, max_questions }
 import ../state
@@ -76,28 +76,27 @@ view Written(line: Line, year: WritingYear) {
   </li>
 }
 
-// `year` is the letter's, and a piece from before then goes as a page of your diary.
+// `year` is the letter's.
 view Offer(piece: Piece, year: WritingYear) {
-  live tone = piece.tone
-  live line = if piece.year < year { Line.recall(piece) } else { Line.share(news_of(year, @tone)) }
+  live line = Line.telling(piece, year)
   live is_written = state.letter.lines.has(@line)
-  live kind = if @tone == :glad { "Good news" } else { "Bad news" }
-  live source = if piece.year < year {
+  live kind = if piece.tone == :glad { "Good news" } else { "Bad news" }
+  live source = if @line is :recall(_) {
     "From your diary, {piece.year}"
   } else {
     Text(phrases(piece.topic()).label)
   }
 
   <button
-    class="plain offer offer-{@tone.name}"
+    class="plain offer offer-{piece.tone.name}"
     aria-pressed={@is_written}
     disabled={not @is_written and not state.letter.has_room_for(@line)}
     on.click={state.make(:toggle(@line))}
   >
-    <Icon name={if @tone == :glad { icons.sun } else { icons.cloud_rain }}/>
+    <Icon name={if piece.tone == :glad { icons.sun } else { icons.cloud_rain }}/>
     <span>
       <small>"{@kind} · {@source}"</small>
-      <span class="tiding">{tiding(piece.year, @tone).text}</span>
+      <span class="tiding">{tiding(piece).text}</span>
     </span>
   </button>
 }

@@ -46,10 +46,14 @@ fn longest_letter(game: Game) -> Letter {
   year = WritingYear(game.latest_year() + 1)
   news = Tone.all
     .filter_map(tone => game.answer_on_offer(tone))
-    .filter(piece => piece.year < year)
-    .map(piece => Line.recall(piece))
+    .map(piece => Line.telling(piece, year))
+    .filter(line => line is :recall(_))
     .max_by(line => line_text(line, year).size)
-  Letter.of([:assume(facts[0]), :assume(second), news else :share(news_of(year, :glad))])
+  Letter.of([
+    :assume(facts[0]),
+    :assume(second),
+    news else :share(Piece { year, tone: :glad }.news()),
+  ])
 }
 
 test "so is the whole wheel, in each draft of a game, with the longest lines" {

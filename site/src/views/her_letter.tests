@@ -3,7 +3,7 @@ import test_tabs { BrowserTab, css }
 import ../helpers { her_answers, open_after }
 import ../parcels { asking, parcel }
 import ../rules/calendar { WritingYear }
-import ../rules/diary { news_of }
+import ../rules/diary { Piece }
 import ../rules/facts { Tone }
 import ../rules/letter { Line }
 
@@ -12,7 +12,7 @@ with test_tabs
 data Sent { year: Int, lines: List<Line> }
 
 fn sharing(year: WritingYear, tone: Tone) -> Sent {
-  Sent { year, lines: [:share(news_of(year, tone))] }
+  Sent { year, lines: [:share(Piece { year, tone }.news())] }
 }
 
 // Opens the desk at her answer in this year. Every other letter has only asked about her clay.

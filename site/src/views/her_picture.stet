@@ -25,10 +25,10 @@ fn row_of(topic: Topic, exchanges: [Exchange]) -> Row {
   (hers, last) = (impression_of(topic, exchanges), last_news_on(topic))
   Row {
     topic: phrases(topic).label,
-    pictured: hers.map(it => Text(tiding(it.piece.year, it.piece.tone).text)),
+    pictured: hers.map(it => Text(tiding(it.piece).text)),
     pictured_year: hers?.piece.year,
     learned: hers?.learned,
-    actual: tiding(last.year, last.tone).text,
+    actual: tiding(last).text,
     actual_year: last.year,
   }
 }

@@ -1,7 +1,7 @@
 import test_tabs { BrowserTab, css }
 import ../helpers { expect_whole_words, open_after, open_visit }
 import ../parcels { asking, parcel }
-import ../rules/diary { news_of }
+import ../rules/diary { Piece, all_pieces }
 import ../rules/facts { Tone }
 import ../words/tidings { tiding }
 
@@ -9,7 +9,9 @@ with test_tabs
 
 // Opens the visit, after letters that shared the news of this tone in each year up to `until`.
 fn open_having_shared(tone: Tone, until: Int) -> BrowserTab {
-  shared = List.filled_by(until - 1959, at => parcel([:share(news_of(1960 + at, tone))]))
+  shared = all_pieces
+    .filter(piece => piece.tone == tone and piece.year <= until)
+    .map(piece => parcel([:share(piece.news())]))
   tab = open_after(shared + asking(:clay, until + 1, 1999))
   tab.click("Go and see her")
   tab
@@ -44,13 +46,16 @@ test "she has the latest that you told her on each subject, and some of it is up
     == ["1996:", "1993:", "1998:", "1997:", "1999:"]
 }
 
+fn dated(piece: Piece) -> Text { "{piece.year}: {tiding(piece).text}" }
+
 test "no word of any of your news is split or cut off, from 320 pixels up" {
   set_time_limit(240s)
   tone = each(Tone.all)
+  pieces = all_pieces.filter(piece => piece.tone == tone)
   var seen = Set<Text>()
-  for until in reverse 1960..=1999 {
-    if seen.has("{until}: {tiding(until, tone).text}") { continue }
-    tab = open_having_shared(tone, until)
+  for piece in reverse pieces {
+    if seen.has(dated(piece)) { continue }
+    tab = open_having_shared(tone, piece.year)
     for text in tab.texts(css(".she-has")) { seen.add(text) }
 
     // The table's two layouts begin at 320 and 769 pixels.
@@ -62,5 +67,5 @@ test "no word of any of your news is split or cut off, from 320 pixels up" {
     tab.close()
   }
 
-  for year in 1960..=1999 { expect seen.has("{year}: {tiding(year, tone).text}") }
+  for piece in pieces { expect seen.has(dated(piece)) }
 }

@@ -2,7 +2,7 @@
 // your news for what it takes for granted, and looks for that in the lines that you sent. The lists
 // are made by hand, so if you reword an answer, add whatever it leans on.
 import ../parcels { parcel }
-import ../rules/diary { Piece, all_pieces, news_of }
+import ../rules/diary { Piece, all_pieces }
 import ../rules/facts { Tone }
 import ../rules/game { Exchange }
 import ../rules/reply { Reply }
@@ -59,14 +59,13 @@ expect unearned("Kiss Peter, and tell her so.", "I’m tired.", "") == ["peter",
 expect unearned("Kiss Peter, and tell her so.", "Mother is here.", "We have Peter.").is_empty()
 
 fn exchange_of(piece: Piece) -> Exchange {
-  news = news_of(piece.year, piece.tone)
   Exchange {
-    parcel: parcel([:share(news)]),
+    parcel: parcel([:share(piece.news())]),
     fit: 0,
     reply: Reply {
       year: piece.year,
       openness: :warm,
-      remarks: [:reacts(news, :heard)],
+      remarks: [:reacts(:heard)],
       seat: none,
       rim: none,
     },
@@ -81,8 +80,8 @@ fn answer_to(piece: Piece, shared: [Piece]) -> Text {
 
 // Each thing that she knows and shouldn't, if you share this piece among those others.
 fn slips(piece: Piece, shared: [Piece]) -> List<Text> {
-  earlier = shared.filter(it => it.year < piece.year).map(it => Text(tiding(it.year, it.tone).text))
-  unearned(answer_to(piece, shared), tiding(piece.year, piece.tone).text, earlier.join(" "))
+  earlier = shared.filter(it => it.year < piece.year).map(it => Text(tiding(it).text))
+  unearned(answer_to(piece, shared), tiding(piece).text, earlier.join(" "))
     .map(words => "{piece.year}: {words}")
 }
 
@@ -123,16 +122,14 @@ test "she harks back just when it's earned, and gives nothing of her own life aw
 
 const diary_pages: List<Piece> = all_pieces.filter(piece => piece.year < 1999)
 
-fn belated_words(page: Piece) -> Text {
-  tiding(page.year, page.tone).belated else panic("each page has its words")
-}
+fn belated_words(page: Piece) -> Text { tiding(page).belated else panic("each page has its words") }
 
 test "each page of your diary has words of its own, which need nothing but that page" {
-  var seen = Set.of(all_pieces.map(piece => Text(tiding(piece.year, piece.tone).retort)))
+  var seen = Set.of(all_pieces.map(piece => Text(tiding(piece).retort)))
   for page in diary_pages {
     words = belated_words(page)
     expect not seen.has(words) and meanings(words).is_empty()
-    expect unearned(words, tiding(page.year, page.tone).text, "") == []
+    expect unearned(words, tiding(page).text, "") == []
     seen.add(words)
   }
 }
@@ -161,7 +158,7 @@ test "a page goes with its year and gets its own words, whenever it's sent and w
   for page in diary_pages {
     for year in [page.year + 1, 1999] {
       passage = sheet_of(exchange_recalling(page, year), everything).passages[1]
-      expect passage.answering == "From my diary, {page.year}: {tiding(page.year, page.tone).text}"
+      expect passage.answering == "From my diary, {page.year}: {tiding(page).text}"
       expect passage.text == belated_words(page)
     }
   }
@@ -169,8 +166,8 @@ test "a page goes with its year and gets its own words, whenever it's sent and w
 
 test "she harks back to a page of your diary, but only once she has had it" {
   for piece in all_pieces {
-    allusion = tiding(piece.year, piece.tone).allusion else continue
-    page = Piece { year: allusion.year, tone: allusion.tone }
+    allusion = tiding(piece).allusion else continue
+    page = allusion.to
     for year in page.year + 1..=1999 {
       words = sheet_of(exchange_of(piece), [exchange_recalling(page, year)]).passages[1].text
       expect words == answer_to(piece, if year < piece.year { [page] } else { [] })

@@ -2,7 +2,7 @@
 import ../rules/calendar { WritingYear, Year }
 import ../rules/facts { Openness, Topic }
 import ../rules/game { Exchange }
-import ../rules/letter { Letter, Line }
+import ../rules/letter { Line }
 import ../rules/lid { Glaze, Seat }
 import ../rules/reply { Prompt, Remark, Reply }
 import ./phrases { enquiries, phrases }
@@ -47,8 +47,8 @@ pub fn line_text(line: Line, year: WritingYear) -> Text {
   match line {
     :ask(topic) => phrases(topic).question
     :assume(fact) => wording(fact).assumed
-    :share(news) => tiding(year, news.tone).text
-    :recall(page) => "From my diary, {page.year}: {tiding(page.year, page.tone).text}"
+    :share(news) => tiding(news.piece_in(year)).text
+    :recall(page) => "From my diary, {page.year}: {tiding(page).text}"
   }
 }
 
@@ -70,12 +70,11 @@ pub fn first_sheet() -> Sheet {
 pub fn sheet_of(exchange: Exchange, exchanges: [Exchange]) -> Sheet {
   (reply, letter) = (exchange.reply, exchange.parcel.letter)
   var passages: List<Passage> = [Passage { text: lid_report(reply) }]
-
-  // Her remarks follow your lines in order, and any after those is her own.
   for at, remark in reply.remarks {
+    line = letter.lines.get(at)
     passages.push(Passage {
-      answering: letter.lines.get(at).map(line => line_text(line, reply.year)),
-      text: remark_text(remark, reply, letter, exchanges),
+      answering: line.map(it => line_text(it, reply.year)),
+      text: remark_text(remark, line, reply.year, exchanges),
       ink: ink_of(remark),
     })
   }
@@ -90,26 +89,26 @@ pub fn question_text(topic: Topic, year: Year) -> Text { in_turn(enquiries(topic
 fn ink_of(remark: Remark) -> Ink {
   match remark {
     :tells(_, _) | :revives(_) => :news
-    :denies(_) | :evades(_) | :reacts(_, :stung) | :ignores => :cold
-    :reacts(_, :chimed | :answered) => :touched
-    :confirms(_) | :reacts(_, _) => :plain
+    :denies(_) | :evades(_) | :reacts(:stung) | :ignores => :cold
+    :reacts(:chimed | :answered) => :touched
+    :confirms(_) | :reacts(_) => :plain
   }
 }
 
-fn remark_text(remark: Remark, reply: Reply, letter: Letter, exchanges: [Exchange]) -> Text? {
-  year = reply.year
+// `line` is the one of yours that the remark answers, if any.
+fn remark_text(remark: Remark, line: Line?, year: Year, exchanges: [Exchange]) -> Text? {
   match remark {
     :tells(fact, prompt) => "{lead_in(prompt, year)}{wording(fact).news}"
-    :confirms(fact) if letter.lines.has(:assume(fact)) => Text(wording(fact).still)
+    :confirms(fact) if line == :assume(fact) => Text(wording(fact).still)
     :confirms(fact) => Text(phrases(fact.topic).unchanged)
     :revives(fact) => Text(wording(fact).again)
     :denies(fact) => Text(phrases(fact.topic).denial)
     :evades(topic) => Text(phrases(topic).evasion)
-    :reacts(_, :stung) => in_turn(stings, year)
-    :reacts(news, _) => match letter.lines.first_where(line => line.news() == news) {
-      some(:recall(page)) =>
-        Text(tiding(page.year, page.tone).belated else panic("1999 can't come late"))
-      else => Text(retort_to(year, news.tone, exchanges))
+    :reacts(:stung) => in_turn(stings, year)
+    :reacts(_) => match line {
+      some(:share(news)) => Text(retort_to(news.piece_in(year), exchanges))
+      some(:recall(page)) => Text(tiding(page).belated else panic("1999 can't come late"))
+      else => panic("she only reacts to news")
     }
     :ignores => none
   }

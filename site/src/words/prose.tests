@@ -1,6 +1,6 @@
 import ../parcels { parcel }
-import ../rules/diary { news_of }
-import ../rules/facts { Fact, Tone, Topic }
+import ../rules/diary { Piece, all_pieces }
+import ../rules/facts { Fact, Topic }
 import ../rules/picture { Picture }
 import ../rules/warmth { Landing }
 import ./reader { Meaning, meanings }
@@ -28,8 +28,8 @@ test "the same fact is confirmed differently for a question and for an assumptio
 }
 
 test "what she adds of her own answers no line of yours" {
-  news = news_of(1962, :glad)
-  told = passages([:share(news)], [:reacts(news, :chimed), :tells(:alone, :in_kind)])
+  news = Piece { year: 1962, tone: :glad }.news()
+  told = passages([:share(news)], [:reacts(:chimed), :tells(:alone, :in_kind)])
   expect told[1].text == "A man who breaks nothing! Hold on to him."
   expect told[2].answering is none and told[2].ink == :news
 }
@@ -79,17 +79,14 @@ test "her words for a lid say how it sat, and her thanks for one say nothing" {
 }
 
 test "her answer to your news gives nothing away, except that it hurt" {
-  for year in 1960..=1999 {
-    for tone in Tone.all {
-      news = news_of(year, tone)
-      expect read_back(:share(news), :reacts(news, :stung), year: year) == [:hurt]
-      for landing in [Landing.answered, :chimed, :heard] {
-        expect read_back(:share(news), :reacts(news, landing), year: year).is_empty()
-        passage = sheet_in(year, [:share(news)], [:reacts(news, landing)]).passages[1]
-        expect passage.answering == tiding(year, tone).text
-        expect passage.text == tiding(year, tone).retort
-        expect (passage.ink == :touched) == (landing != :heard)
-      }
+  for piece in all_pieces {
+    (line, year) = (Line.share(piece.news()), piece.year)
+    expect read_back(line, :reacts(:stung), year: year) == [:hurt]
+    for landing in [Landing.answered, :chimed, :heard] {
+      expect read_back(line, :reacts(landing), year: year).is_empty()
+      passage = sheet_in(year, [line], [:reacts(landing)]).passages[1]
+      expect passage.answering == tiding(piece).text and passage.text == tiding(piece).retort
+      expect (passage.ink == :touched) == (landing != :heard)
     }
   }
 }

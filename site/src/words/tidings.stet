@@ -10,26 +10,28 @@ import ../rules/game { Exchange }
 // the page. The news of 1999 can't come late.
 pub data Tiding { text: Str, retort: Str, belated: Str? = none, allusion: Allusion? = none }
 
-// What she says instead, if an earlier letter told her this piece of news.
-pub data Allusion { year: WritingYear, tone: Tone, retort: Str }
+// What she says instead, if an earlier letter told her the piece that it harks back `to`.
+pub data Allusion { to: Piece, retort: Str }
 
-// Her answer to your news. She has read every line that you sent, whatever she made of it.
-pub fn retort_to(year: WritingYear, tone: Tone, exchanges: [Exchange]) -> Str {
-  piece = tiding(year, tone)
-  allusion = piece.allusion else return piece.retort
-  earlier = Piece { year: allusion.year, tone: allusion.tone }
-  was_shared = exchanges.any(exchange => exchange.reply.year < year and exchange.tells(earlier))
-  if was_shared { allusion.retort } else { piece.retort }
+pub fn tiding(piece: Piece) -> Tiding { tidings(piece.year, piece.tone) }
+
+// Her answer to a piece that came in its own year. She has read every line that you sent, whatever
+// she made of it.
+pub fn retort_to(piece: Piece, exchanges: [Exchange]) -> Str {
+  words = tiding(piece)
+  allusion = words.allusion else return words.retort
+  was_shared = exchanges.any(it => it.reply.year < piece.year and it.tells(allusion.to))
+  if was_shared { allusion.retort } else { words.retort }
 }
 
 // An old letter of hers reads as it did when it came, whatever you've sent since.
-pub proof fn only_harks_back(year: WritingYear, tone: Tone, exchanges: [Exchange], count: Size) {
+pub proof fn only_harks_back(piece: Piece, exchanges: [Exchange], count: Size) {
   require count <= exchanges.size
-  require every later in exchanges[count..] { later.reply.year >= year }
-  claim retort_to(year, tone, exchanges) == retort_to(year, tone, exchanges[..count])
+  require every later in exchanges[count..] { later.reply.year >= piece.year }
+  claim retort_to(piece, exchanges) == retort_to(piece, exchanges[..count])
 }
 
-pub table tiding(year: WritingYear, tone: Tone) -> Tiding {
+table tidings(year: WritingYear, tone: Tone) -> Tiding {
   1960 | :glad => Tiding {
     text: "My first firing without you, and not a blister in it.",
     retort: "Not one? You needn’t sound so surprised.",
@@ -285,8 +287,7 @@ pub table tiding(year: WritingYear, tone: Tone) -> Tiding {
     retort: "All that way, to watch the cabbages go by! Did you see a church?",
     belated: "Anybody might have shown you the palaces. That was a Venice that nobody else got.",
     allusion: Allusion {
-      year: 1962,
-      tone: :glad,
+      to: Piece { year: 1962, tone: :glad },
       retort: "All by water! He must have been in heaven.",
     },
   }
@@ -345,8 +346,7 @@ pub table tiding(year: WritingYear, tone: Tone) -> Tiding {
     retort: "Pour it away and go to bed. No glaze was ever mended after dark.",
     belated: "Never mind the glaze. It’s the last three words that I keep reading.",
     allusion: Allusion {
-      year: 1989,
-      tone: :sore,
+      to: Piece { year: 1989, tone: :sore },
       retort: "Leave the buckets. Sleep when he sleeps.",
     },
   }
@@ -360,8 +360,7 @@ pub table tiding(year: WritingYear, tone: Tone) -> Tiding {
     retort: "That “very politely” has kept me awake. What do you tell him?",
     belated: "It’s the politeness that I can’t bear. I don’t know how you held the pen.",
     allusion: Allusion {
-      year: 1963,
-      tone: :glad,
+      to: Piece { year: 1963, tone: :glad },
       retort: "Tell him she’s on her way, and thinks the world of him.",
     },
   }
@@ -400,8 +399,7 @@ pub table tiding(year: WritingYear, tone: Tone) -> Tiding {
     retort: "Anyone can do it at one bench. Now try it with an ocean in between.",
     belated: "I am trying not to be jealous of a child, for having had you at the same bench.",
     allusion: Allusion {
-      year: 1990,
-      tone: :glad,
+      to: Piece { year: 1990, tone: :glad },
       retort: "Beginner’s luck. Don’t tell her about us.",
     },
   }
@@ -424,7 +422,10 @@ pub table tiding(year: WritingYear, tone: Tone) -> Tiding {
     text: "The walnut has fruited, over by Father’s bench. I sat there all day.",
     retort: "All day! That bench never got five minutes out of Father. Save me a nut.",
     belated: "You, sitting still for a whole day! That tree has done what nobody else could.",
-    allusion: Allusion { year: 1975, tone: :glad, retort: "So Arthur was right. You could wait." },
+    allusion: Allusion {
+      to: Piece { year: 1975, tone: :glad },
+      retort: "So Arthur was right. You could wait.",
+    },
   }
   1997 | :sore => Tiding {
     text: "My eyes are clouding, and every glaze looks like weak tea.",

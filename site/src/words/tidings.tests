@@ -2,7 +2,8 @@
 // replaced, an old letter would say something that you never wrote.
 test "each year's news is what it was when games were first saved" {
   for (year, good, bad) in gists {
-    expect tiding(year, :glad).text.contains(good) and tiding(year, :sore).text.contains(bad)
+    expect tiding(Piece { year, tone: :glad }).text.contains(good)
+    expect tiding(Piece { year, tone: :sore }).text.contains(bad)
   }
 
   expect gists.map(it => it.0) == List.filled_by(40, at => 1960 + at)
