@@ -54,7 +54,7 @@ test "no swipe that scrolls the desk changes the parcel, whichever control it be
     "Ask: Home",
     "Assume: Home",
     post,
-    css(".question .offer-glad"),
+    css(".answers .offer-glad"),
     css(".written button"),
   ]
   var harms = List<Text>()

@@ -62,7 +62,7 @@ test "a save with each kind of line opens to the same picture, lids and half-wri
   expect tab.is_visible("I enclose a lid, 9.5 cm across, in cobalt.")
 }
 
-test "a game that was begun before she asked questions goes on without them, and the next has them" {
+test "a game that was begun before she wrote postscripts goes on without them, and the next has them" {
   set_time_limit(120s)
   tab = open_save(1, about_her_clay(3))
   for year in 1963..=1999 {
@@ -90,12 +90,12 @@ test "a game that was begun before she asked questions goes on without them, and
   expect asked + tab.count(css(".postscript")) == 1
 }
 
-test "a save with postscripts opens to the same page of your diary, and the same question" {
+test "a save with postscripts opens to the same page of your diary, and the same subject" {
   wedding = sent(`{"recall":{"year":1963,"tone":"glad"}}`)
   tab = open_save(1, about_her_clay(4) + [wedding] + about_her_clay(1), more: [
     `"has_postscripts":true`,
   ])
-  expect tab.texts(css(".question h3")) == ["Her question · Bowls"]
+  expect tab.texts(css(".answers h3")) == ["Her question · Bowls"]
   expect tab.texts(css(".note-heart .summary")) == ["Walking out with Tom"]
   tab.click("1964: a lid of 15 cm, a little small")
   expect tab.has_text(css("dialog .line"), "1963: I married Arthur")

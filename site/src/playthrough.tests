@@ -11,7 +11,7 @@ import ./rules/lid { Seat }
 import ./rules/life { Life }
 import ./rules/reply { Prompt }
 import ./words/ending { seat_words }
-import ./words/phrases { enquiries, phrases }
+import ./words/phrases { phrases, postscript_wordings }
 import ./words/prose { centimetres }
 import ./words/reader { Meaning, meanings }
 import ./words/tidings { tiding }
@@ -22,7 +22,7 @@ with test_tabs
 data Entry { fact: Fact, learned: Int, heard: Int, denied: Int? = none }
 
 // `story` is her life, which is only for checking. `told` has each fact that she stated, and when.
-// `shared` has each piece of your own news and when you sent it, and `question` is her latest.
+// `shared` has each piece of your own news and when you sent it, and `postscript` is her latest.
 // `seats` has how each year's lid sat, where her words let you know.
 data Notebook {
   has_postscripts: Bool,
@@ -34,7 +34,7 @@ data Notebook {
   lids: List<Int> = [],
   seats: Map<Int, Seat> = Map(),
   shared: List<(Piece, Int)> = [],
-  question: Topic? = none,
+  postscript: Topic? = none,
   asked: Int = 0,
   answered: Int = 0,
   letters: List<List<Text>> = [],
@@ -68,7 +68,7 @@ fn text_of(piece: Piece) -> Text { tiding(piece).text }
 // Your latest good news and bad on her subject, of what has happened and she hasn't been told.
 fn Notebook.answers(self, year: Int) -> List<Piece> {
   untold = all_pieces
-    .filter(piece => piece.topic() == @question and piece.year <= year)
+    .filter(piece => piece.topic() == @postscript and piece.year <= year)
     .filter(piece => not @shared.any(it => it.0 == piece))
   Tone.all.filter_map(tone => untold.last_where(piece => piece.tone == tone))
 }
@@ -76,7 +76,7 @@ fn Notebook.answers(self, year: Int) -> List<Piece> {
 fn Notebook.share(edit self, tab: BrowserTab, piece: Piece, year: Int) {
   tab.click(css(".offer", showing: text_of(piece)))
   @shared.push((piece, year))
-  if piece.topic() == @question { @answered += 1 }
+  if piece.topic() == @postscript { @answered += 1 }
 }
 
 // Mostly you assume what you've lately heard and ask about the rest, but now and then you lapse.
@@ -90,7 +90,7 @@ fn Notebook.write(edit self, tab: BrowserTab, year: Int, edit rng: Rng) {
   tab.click("Assume: {labels[9]}")
   answers = @answers(year)
   others = Tone.all.map(tone => Piece { year, tone }).filter(piece => not answers.has(piece))
-  expect tab.texts(css(".question .tiding")) == answers.map(text_of)
+  expect tab.texts(css(".answers .tiding")) == answers.map(text_of)
   expect tab.texts(css(".news .tiding")) == others.map(text_of)
   match rng.below(4) {
     _ if not answers.is_empty() and rng.below(3) > 0 =>
@@ -144,21 +144,21 @@ fn Notebook.read_her_postscript(edit self, tab: BrowserTab, year: Int) {
   is_closed = tab.texts(css(".mood b")) == ["closed"]
 
   // An answer of yours never hurts, and strikes a chord just if her life is going the same way.
-  if @shared.last() is some((piece, sent)) and sent == year and piece.topic() == @question {
+  if @shared.last() is some((piece, sent)) and sent == year and piece.topic() == @postscript {
     expect not tab.texts(css(".passage")).flat_map(it => meanings(it)).has(:hurt)
     is_chord = piece.tone == @story[year - 1959].about(piece.topic()).tone
     expect tab.is_visible("Your news struck a chord.") == (is_chord and not is_closed)
   }
 
-  may_ask = @has_postscripts and year < 1999 and not is_closed and @question is none
-  @question = if may_ask { @on_her_mind(year) } else { none }
+  may_ask = @has_postscripts and year < 1999 and not is_closed and @postscript is none
+  @postscript = if may_ask { @on_her_mind(year) } else { none }
   postscripts = tab.texts(css(".postscript"))
-  expect postscripts.size == if @question is none { 0 } else { 1 }
-  topic = @question else return
+  expect postscripts.size == if @postscript is none { 0 } else { 1 }
+  topic = @postscript else return
   @asked += 1
-  expect enquiries(topic).any(words => postscripts[0] == "P.S. {words}")
+  expect postscript_wordings(topic).any(words => postscripts[0] == "P.S. {words}")
   expect tab.texts(css(".asked")) == ["“{postscripts[0].replace("P.S. ", "")}”"]
-  expect tab.texts(css(".question h3")) == ["Her question · {phrases(topic).label}"]
+  expect tab.texts(css(".answers h3")) == ["Her question · {phrases(topic).label}"]
 }
 
 // She never lies.
@@ -277,14 +277,14 @@ fn Notebook.check_the_visit(self, tab: BrowserTab) {
   right = @entries.filter(entry => entry.denied is none and woman.has(entry.fact))
   changes = Topic.all.flat_map(topic => @spells(topic)).filter(spell => spell.from > 1959)
   fitting = List.filled_by(40, at => 1960 + at).filter(year => @seat_in(year) == :fits)
-  questions: List<Text> = if @asked > 0 { ["{@answered} of {@asked}"] } else { [] }
+  answered: List<Text> = if @asked > 0 { ["{@answered} of {@asked}"] } else { [] }
   expect tab.texts(css("dd"))
     == [
       "{right.size} of 10",
       "{changes.count(spell => spell.heard is not none)} of {changes.size}",
       "{fitting.size} of 40",
       "{@shared.size} of 40",
-    ] + questions
+    ] + answered
 
   expect tab.texts(css(".pictured-fact")) == summaries(@entries)
   expect tab.texts(css(".learned")) == @entries.map(entry => "{entry.learned}")
@@ -367,7 +367,7 @@ test "in a new game she asks what's on her mind, and you can answer with just wh
   set_time_limit(10m)
   books = [3, 4, 5].map(seed => play(seed, true))
 
-  // These games have to have answers from this year and from the diary, and questions left hanging.
+  // These games have to have answers from this year and from the diary, and some left hanging.
   pages = books.sum(book => book.shared.count(it => it.0.year < it.1))
   expect 5 < pages < books.sum(book => book.answered) < books.sum(book => book.asked)
 }

@@ -11,15 +11,15 @@ import ./reply { Prompt, Remark, Reply }
 import ./warmth { news_landing }
 
 // Hester as she sits down to write. She remembers what she has told you, which is your picture.
-// `past` is her life in each year before this one, from the parting on, and `question` is what
-// her last letter asked about.
+// `past` is her life in each year before this one, from the parting on, and `pending_postscript` is
+// what her last letter asked about.
 pub data Writer {
   year: Year,
   life: Life,
   past: [Life],
   openness: Openness,
   told: Picture,
-  question: Topic? = none,
+  pending_postscript: Topic? = none,
 }
 
 pub fn Writer.answer(self, letter: Letter, lid: Lid) -> Reply {
@@ -29,7 +29,7 @@ pub fn Writer.answer(self, letter: Letter, lid: Lid) -> Reply {
   claim is_truthful(result, @life, lid)
   claim is_discreet(result, letter)
   claim is_forthcoming(result, letter, @life)
-  claim answers_each_line(result, letter, @life, @question)
+  claim answers_each_line(result, letter, @life, @pending_postscript)
   claim adds_what_is_due(result, letter, @life, @told)
   claim reports_on_the_pot(result, letter)
   claim if letter.lines.has(:ask(:bowls)) { result.rim == @life.rim }
@@ -119,7 +119,7 @@ fn Writer.remark_on(self, line: Line) -> Remark {
 
 fn Writer.reply_to_news(self, news: News) -> Remark {
   if @openness == :closed { return :ignores }
-  :reacts(news_landing(news, @life, @question))
+  :reacts(news_landing(news, @life, @pending_postscript))
 }
 
 fn Writer.reply_to_question(self, topic: Topic) -> Remark {

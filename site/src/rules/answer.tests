@@ -40,9 +40,10 @@ test "news that chimes is answered in kind, and news that doesn't isn't" {
 
 test "a page of your diary is news like any other, and is worth more for being asked for" {
   letter = Letter.of([:recall(Piece { year: 1961, tone: :glad })])
-  expect Writer { ..writer(:guarded), question: :house }.answer(letter, Lid {}).remarks
+  expect Writer { ..writer(:guarded), pending_postscript: :house }.answer(letter, Lid {}).remarks
     == [:reacts(:answered), :tells(:orchard, :in_kind)]
-  expect Writer { ..writer(:closed), question: :house }.answer(letter, Lid {}).remarks == [:ignores]
+  expect Writer { ..writer(:closed), pending_postscript: :house }.answer(letter, Lid {}).remarks
+    == [:ignores]
 }
 
 test "when she's confiding she adds one thing, and not one that she has just said" {

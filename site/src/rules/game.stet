@@ -10,7 +10,7 @@ import ./lid { Lid, Seat }
 import ./life { Life }
 import ./owed { adds_what_is_due, answers_each_line, reports_on_the_pot }
 import ./picture { Measure, Note, Picture }
-import ./question { is_on_her_mind, on_her_mind }
+import ./postscript as question { is_on_her_mind, on_her_mind }
 import ./reply { Reply }
 import ./warmth { Fit, letter_fit, memory, openness }
 
@@ -18,6 +18,7 @@ pub data Parcel { letter: Letter, lid: Lid }
 
 // One year's post: what you sent, how well the letter fitted her, and what came back. `postscript`
 // is the subject that she asked you about. It's no part of `reply`, so your picture never sees it.
+// The page calls it her question, but in the code a question is always yours.
 pub data Exchange { parcel: Parcel, fit: Fit, reply: Reply, postscript: Topic? = none }
 
 // She has read every line that you sent, whatever she made of it.
@@ -31,7 +32,7 @@ pub fn Exchange.known_seat(self) -> Seat? {
   if @reply.rim is some(rim) { @parcel.lid.seat_on(rim) } else { @reply.seat }
 }
 
-// `has_postscripts` is false for a game that was begun before she asked questions.
+// `has_postscripts` is false for a game that was begun before she wrote postscripts.
 pub type Game {
   story: List<Life>,
   pub readonly has_postscripts: Bool,
@@ -52,20 +53,20 @@ pub type Game {
   }
   // This holds of every letter that you can read again, however it came to be here.
   claim every at, exchange in @exchanges {
-    is_in_character(exchange, @story[at + 1], asked_before(@exchanges, at))
+    is_in_character(exchange, @story[at + 1], postscript_before(@exchanges, at))
   }
   claim every at, exchange in @exchanges {
     exchange.postscript is none or (@has_postscripts and is_time_to_ask(@exchanges, at))
   }
 
-// Her question in the letter before the one at this position. Her first letter, in 1959, has none.
-spec fn asked_before(exchanges: [Exchange], at: Int) -> Topic? {
+// Her postscript to the letter before the one at this position. Her first, in 1959, has none.
+spec fn postscript_before(exchanges: [Exchange], at: Int) -> Topic? {
   if at > 0 { exchanges[at - 1].postscript } else { none }
 }
 
 spec fn is_time_to_ask(exchanges: [Exchange], at: Int) -> Bool {
   reply = exchanges[at].reply
-  reply.year != 1999 and reply.openness != :closed and asked_before(exchanges, at) is none
+  reply.year != 1999 and reply.openness != :closed and postscript_before(exchanges, at) is none
 }
 
 spec fn came_by_post(note: Note, exchanges: [Exchange]) -> Bool {
@@ -161,14 +162,14 @@ pub proof fn knows_how_a_lid_sat(game: Game, at: Size) {
 }
 
 // What her latest letter asked about, which only your next can answer.
-pub fn Game.question(self) -> Topic? {
-  claim result == asked_before(@exchanges, @exchanges.size)
+pub fn Game.pending_postscript(self) -> Topic? {
+  claim result == postscript_before(@exchanges, @exchanges.size)
 
   (try @exchanges.last()).postscript
 }
 
-// The good or the bad news that you could answer her question with. It's your latest on the subject
-// that you haven't told her, up to and including the year of your next letter.
+// The good or the bad news that you could answer her postscript with. It's your latest on the
+// subject that you haven't told her, up to and including the year of your next letter.
 pub fn Game.answer_on_offer(self, tone: Tone) -> Piece? {
   claim never panics
   claim if result is some(piece) { piece.tone == tone and @could_answer_with(piece) }
@@ -178,7 +179,7 @@ pub fn Game.answer_on_offer(self, tone: Tone) -> Piece? {
     }
   }
 
-  topic = try @question()
+  topic = try @pending_postscript()
   for year in reverse parting_year + 1..=@latest_year() + 1 {
     piece = Piece { year: WritingYear(year), tone }
     if piece.topic() == topic and not @exchanges.any(it => it.tells(piece)) { return piece }
@@ -188,7 +189,7 @@ pub fn Game.answer_on_offer(self, tone: Tone) -> Piece? {
 }
 
 spec fn Game.could_answer_with(self, piece: Piece) -> Bool {
-  asked_before(@exchanges, @exchanges.size) == piece.topic()
+  postscript_before(@exchanges, @exchanges.size) == piece.topic()
     and piece.year <= 1960 + @exchanges.size
     and every exchange in @exchanges { not exchange.tells(piece) }
 }
@@ -219,12 +220,12 @@ pub fn Game.send(edit self, parcel: Parcel) {
   claim if not old @is_over() { @picture == (old @picture).after(@exchanges[sent].reply) }
   claim if not old @is_over() {
     @exchanges[sent].fit
-        == letter_fit(parcel.letter, @story[sent + 1], old @remembered(), old @question())
+        == letter_fit(parcel.letter, @story[sent + 1], old @remembered(), old @pending_postscript())
       and @exchanges[sent].reply.openness == openness(@exchanges.map(exchange => exchange.fit))
   }
 
   claim if not old @is_over() {
-    is_in_character(@exchanges[sent], @story[sent + 1], old @question())
+    is_in_character(@exchanges[sent], @story[sent + 1], old @pending_postscript())
   }
 
   claim if not old @is_over() {
@@ -265,7 +266,7 @@ pub fn Game.send(edit self, parcel: Parcel) {
 
   if @is_over() { return }
   life = @story[@exchanges.size + 1]
-  fit = letter_fit(parcel.letter, life, @remembered(), @question())
+  fit = letter_fit(parcel.letter, life, @remembered(), @pending_postscript())
   var fits = @exchanges.map(exchange => exchange.fit)
   fits.push(fit)
   writer = Writer {
@@ -274,25 +275,25 @@ pub fn Game.send(edit self, parcel: Parcel) {
     past: @story[..@exchanges.size + 1],
     openness: openness(fits),
     told: @picture,
-    question: @question(),
+    pending_postscript: @pending_postscript(),
   }
 
   reply = writer.answer(parcel.letter, parcel.lid)
   may_ask = @has_postscripts
     and reply.year < last_year
     and reply.openness != :closed
-    and @question() is none
+    and @pending_postscript() is none
   @picture = @picture.after(reply)
   postscript = if may_ask { on_her_mind(@story[..@exchanges.size + 2], @picture) } else { none }
   @exchanges.push(Exchange { parcel, fit, reply, postscript })
 }
 
-spec fn is_in_character(exchange: Exchange, life: Life, question: Topic?) -> Bool {
+spec fn is_in_character(exchange: Exchange, life: Life, postscript: Topic?) -> Bool {
   (reply, parcel) = (exchange.reply, exchange.parcel)
   is_truthful(reply, life, parcel.lid)
     and is_discreet(reply, parcel.letter)
     and is_forthcoming(reply, parcel.letter, life)
-    and answers_each_line(reply, parcel.letter, life, question)
+    and answers_each_line(reply, parcel.letter, life, postscript)
     and reports_on_the_pot(reply, parcel.letter)
 }
 

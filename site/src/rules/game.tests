@@ -106,7 +106,7 @@ test "she asks every other year once something has changed, but not in her last 
 test "she doesn't ask about what this very letter tells you" {
   about_her_heart = parcel([:ask(:heart), :assume(:honey)])
   game = Game.replay(1, asking(:clay, 1960, 1962) + [about_her_heart])
-  expect game.picture.believes(:courting) and game.question() == :looks
+  expect game.picture.believes(:courting) and game.pending_postscript() == :looks
 }
 
 test "she doesn't ask while she's closed" {
@@ -116,7 +116,7 @@ test "she doesn't ask while she's closed" {
   expect years_asked(game) == [1966]
 }
 
-test "questions that you never answer change nothing else" (seed: Int, letters: [Line; 40]) {
+test "postscripts that you never answer change nothing else" (seed: Int, letters: [Line; 40]) {
   parcels =
     letters.map(line => parcel([if line is :ask(_) | :assume(_) { line } else { :ask(:clay) }]))
 

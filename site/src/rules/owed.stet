@@ -10,9 +10,14 @@ import ./reply { Prompt, Remark, Reply }
 import ./warmth { news_landing }
 
 // Her remarks follow your lines in order, with one for each.
-pub spec fn answers_each_line(reply: Reply, letter: Letter, life: Life, question: Topic?) -> Bool {
+pub spec fn answers_each_line(
+  reply: Reply,
+  letter: Letter,
+  life: Life,
+  postscript: Topic?,
+) -> Bool {
   reply.remarks.size >= letter.lines.size and every at, line in letter.lines {
-    is_answer(reply.remarks[at], line, life, reply.openness, question)
+    is_answer(reply.remarks[at], line, life, reply.openness, postscript)
   }
 }
 
@@ -21,7 +26,7 @@ spec fn is_answer(
   line: Line,
   life: Life,
   openness: Openness,
-  question: Topic?,
+  postscript: Topic?,
 ) -> Bool {
   match line {
     :ask(topic) if openness.reaches(life.about(topic).needs) =>
@@ -33,7 +38,7 @@ spec fn is_answer(
       gives(remark, life.about(fact.topic), :corrected)
     :assume(fact) => remark == :denies(fact)
     :share(_) | :recall(_) =>
-      line.news() is some(news) and remark == :reacts(news_landing(news, life, question))
+      line.news() is some(news) and remark == :reacts(news_landing(news, life, postscript))
   }
 }
 
@@ -110,11 +115,11 @@ pub proof fn puts_you_right(
   letter: Letter,
   lid: Lid,
   life: Life,
-  question: Topic?,
+  postscript: Topic?,
   reply: Reply,
 ) {
   require is_truthful(reply, life, lid)
-  require answers_each_line(reply, letter, life, question)
+  require answers_each_line(reply, letter, life, postscript)
   require adds_what_is_due(reply, letter, life, before)
 
   spec after = before.after(reply)

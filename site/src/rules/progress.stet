@@ -6,7 +6,7 @@ import ./game { Game, Parcel }
 import ./letter { Letter, Line }
 import ./lid { Lid }
 
-// `seed` is none until you begin. A game that was saved before she asked questions has no
+// `seed` is none until you begin. A game that was saved before she wrote postscripts has no
 // `has_postscripts`, and goes on without them.
 pub data Progress {
   seed: Int? = none,

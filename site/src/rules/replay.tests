@@ -71,7 +71,7 @@ fn some_parcel(game: Game, edit rng: Rng) -> Parcel {
 
 // If she has asked, two letters in three try for an answer in place of their last line.
 fn some_answer(game: Game, take parcel: Parcel, edit rng: Rng) -> Parcel {
-  if game.question() is none or rng.below(3) == 0 { return parcel }
+  if game.pending_postscript() is none or rng.below(3) == 0 { return parcel }
   piece = game.answer_on_offer(Tone.all[rng.below(2)]) else return parcel
   line = Line.telling(piece, game.latest_year() + 1)
   lines = parcel.letter.lines
@@ -142,7 +142,7 @@ fn transcript(seed: Int, has_postscripts: Bool = false) -> List<Text> {
   lines
 }
 
-// Fingerprints the 50 games from this seed on, as begun before she asked questions.
+// Fingerprints the 50 games from this seed on, as begun before she wrote postscripts.
 fn games_from(first: Int) -> Text {
   fingerprint(List.filled_by(50, at => first + at).flat_map(seed => transcript(seed)))
 }
@@ -177,7 +177,7 @@ test games_with_postscripts_from {
   999_999_950 => "41e11fc068f45b62"
 }
 
-test "the first fifty games with postscripts have each kind of question and answer" {
+test "the first fifty games with postscripts have one on each subject, and each kind of answer" {
   text = with_postscripts_from(1).join("\n")
   for topic in Topic.all { expect text.contains("postscript {topic.name}") }
   for kind in ["diary 19", "glad answered", "sore answered", "glad heard"] {

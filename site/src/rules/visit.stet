@@ -75,20 +75,20 @@ pub fn Visit.news_shared(self) -> Int {
   @exchanges.count(exchange => exchange.parcel.letter.lines.any(line => line.news() is not none))
 }
 
-pub fn Visit.questions_asked(self) -> Int {
+pub fn Visit.postscripts_written(self) -> Int {
   claim result == @exchanges.size - @exchanges.count(it => it.postscript is none)
 
   @exchanges.count(exchange => exchange.postscript is not none)
 }
 
-// A question is answered if your next letter has news on its subject, whatever she made of that.
-pub fn Visit.questions_answered(self) -> Int {
+// One is answered if your next letter has news on its subject, whatever she made of that.
+pub fn Visit.postscripts_answered(self) -> Int {
   claim result == range_list(1, 40).count(at => @has_an_answer(at))
 
   var count = 0
   for at in 1..letter_count {
-    question = @exchanges[at - 1].postscript else continue
-    if @exchanges[at].parcel.letter.lines.any(line => line.news()?.topic == question) { count += 1 }
+    topic = @exchanges[at - 1].postscript else continue
+    if @exchanges[at].parcel.letter.lines.any(line => line.news()?.topic == topic) { count += 1 }
   }
 
   count

@@ -25,36 +25,36 @@ pub table Landing | fit: Int {
   outdated        | -4
 }
 
-// `earlier` holds the other letters that she remembers, and `question` is what she last asked
-// about.
-pub fn landing(line: Line, life: Life, earlier: [Letter], question: Topic?) -> Landing {
+// `earlier` holds the other letters that she remembers, and `postscript` is what her last letter
+// asked about.
+pub fn landing(line: Line, life: Life, earlier: [Letter], postscript: Topic?) -> Landing {
   // Writing to who she used to be always costs you, and writing to who she is never does.
   claim if line is :assume(fact) {
     if life.about(fact.topic) == fact { result.fit > 0 } else { result == :outdated }
   }
 
   claim if line is :ask(_) { result.fit == 0 }
-  claim result.fit == worth(line, life, earlier, question)
+  claim result.fit == worth(line, life, earlier, postscript)
 
-  if line.news() is some(news) { return news_landing(news, life, question) }
+  if line.news() is some(news) { return news_landing(news, life, postscript) }
   :assume(fact) = line else return :asked
   if not life.has(fact) { return :outdated }
   if earlier.any(letter => letter.lines.has(line)) { :repeated } else { :recognised }
 }
 
 // What README.md says that a line is worth.
-pub spec fn worth(line: Line, life: Life, earlier: [Letter], question: Topic?) -> Int {
+pub spec fn worth(line: Line, life: Life, earlier: [Letter], postscript: Topic?) -> Int {
   match line {
     :ask(_) => 0
     :assume(fact) if life.about(fact.topic) != fact => -4
     :assume(_) => if any letter in earlier { letter.lines.has(line) } { 1 } else { 3 }
-    :share(news) => news_worth(news, life, question)
-    :recall(page) => news_worth(page.news(), life, question)
+    :share(news) => news_worth(news, life, postscript)
+    :recall(page) => news_worth(page.news(), life, postscript)
   }
 }
 
-spec fn news_worth(news: News, life: Life, question: Topic?) -> Int {
-  is_answer = question == news.topic
+spec fn news_worth(news: News, life: Life, postscript: Topic?) -> Int {
+  is_answer = postscript == news.topic
   match (news.tone, life.about(news.topic).tone) {
     (:glad, :glad) | (:sore, :sore) => if is_answer { 3 } else { 2 }
     (:glad, :sore) => if is_answer { 0 } else { -2 }
@@ -64,15 +64,15 @@ spec fn news_worth(news: News, life: Life, question: Topic?) -> Int {
 
 // Joy meets joy and trouble meets trouble, but your good luck hurts where hers is bad, unless
 // she asked for it.
-pub fn news_landing(news: News, life: Life, question: Topic?) -> Landing {
+pub fn news_landing(news: News, life: Life, postscript: Topic?) -> Landing {
   spec hers = life.about(news.topic).tone
   claim result is :answered | :chimed | :stung | :heard
-  claim (result == :answered) == (news.tone == hers and question == news.topic)
-  claim (result == :chimed) == (news.tone == hers and question != news.topic)
-  claim (result == :stung) == (news.tone == :glad and hers == :sore and question != news.topic)
+  claim (result == :answered) == (news.tone == hers and postscript == news.topic)
+  claim (result == :chimed) == (news.tone == hers and postscript != news.topic)
+  claim (result == :stung) == (news.tone == :glad and hers == :sore and postscript != news.topic)
 
   is_chord = news.tone == life.about(news.topic).tone
-  if question == news.topic {
+  if postscript == news.topic {
     return if is_chord { :answered } else { :heard }
   }
 
@@ -80,9 +80,9 @@ pub fn news_landing(news: News, life: Life, question: Topic?) -> Landing {
   if news.tone == :glad { :stung } else { :heard }
 }
 
-pub fn letter_fit(letter: Letter, life: Life, earlier: [Letter], question: Topic?) -> Fit {
+pub fn letter_fit(letter: Letter, life: Life, earlier: [Letter], postscript: Topic?) -> Fit {
   claim never panics
-  claim result == letter.lines.sum(line => worth(line, life, earlier, question))
+  claim result == letter.lines.sum(line => worth(line, life, earlier, postscript))
 
   // Questions alone earn nothing, and a letter that's only for her old self always costs you.
   claim if letter.lines.all(line => line.is_question()) { result == 0 }
@@ -95,12 +95,12 @@ pub fn letter_fit(letter: Letter, life: Life, earlier: [Letter], question: Topic
   // one stale line takes two others to make up for.
   spec stale = letter.lines.count(line => line is :assume(fact) and not life.has(fact))
   spec hurts = letter.lines.any(
-    line => line.news() is some(news) and news_landing(news, life, question) == :stung
+    line => line.news() is some(news) and news_landing(news, life, postscript) == :stung
   )
   claim if stale == 0 and not hurts { result >= 0 }
   claim if stale > 0 and letter.lines.size - stale < 2 { result < 0 }
 
-  letter.lines.sum(line => landing(line, life, earlier, question).fit)
+  letter.lines.sum(line => landing(line, life, earlier, postscript).fit)
 }
 
 // Whatever you write, it's never the worse for her having asked, and an answer never costs you.

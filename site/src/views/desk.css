@@ -37,7 +37,7 @@ section { display: grid; gap: 0.5rem; scroll-margin-top: 5rem }
 /* If a wider font or a shorter window still pushes the button out, it stays at the window's foot. */
 @media (width > 68rem) and (min-height: 48rem) {
   .parcel { display: flex; flex-direction: column }
-  .parcel:has(:global(.question)) .post { position: sticky; bottom: 0.25rem }
+  .parcel:has(:global(.answers)) .post { position: sticky; bottom: 0.25rem }
 }
 
 @media (max-width: 68rem) {

@@ -52,7 +52,7 @@ view Packing(year: WritingYear) {
 
   <h2 class="caption">"Your parcel"</h2>
   <Draft year={year}/>
-  <Wheel picture={state.game.picture} is_crowded={state.game.question() is not none}/>
+  <Wheel picture={state.game.picture} is_crowded={state.game.pending_postscript() is not none}/>
   <button class="primary post" disabled={state.letter.lines.is_empty()} on.click={post(event)}>
     <Icon name={icons.ship}/>"Post the parcel"
   </button>

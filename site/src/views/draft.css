@@ -30,12 +30,12 @@ li {
 .written button { flex: none }
 .blank { font-size: 0.8rem; color: var(--pencil) }
 
-.news, .question { display: grid; gap: 0.3rem }
+.news, .answers { display: grid; gap: 0.3rem }
 h3 { font: 0.76rem var(--font-sans); color: var(--pencil) }
 
 /* This is on her own blue paper. */
-.question { margin: 0 -0.5rem 0.6rem; padding: 0.5rem; background: var(--airmail); border-radius: var(--radius) }
-.question .offer { background: var(--paper) }
+.answers { margin: 0 -0.5rem 0.6rem; padding: 0.5rem; background: var(--airmail); border-radius: var(--radius) }
+.answers .offer { background: var(--paper) }
 .asked { font: italic 1rem/1.2 var(--font-serif); color: var(--her-ink) }
 .nothing { font-size: 0.8rem; color: var(--pencil) }
 
@@ -63,12 +63,12 @@ h3 { font: 0.76rem var(--font-sans); color: var(--pencil) }
 .offer small { display: block; color: inherit; opacity: 0.78; font-size: 0.68rem; line-height: 1.3 }
 .tiding { display: block; font: 0.95rem/1.15 var(--font-serif) }
 
-/* With her question on it, the draft closes up so that the rest of the parcel stays in view. */
+/* With her postscript on it, the draft closes up so that the rest of the parcel stays in view. */
 @media (width > 68rem) and (max-height: 62rem) {
-  .draft:has(.question) { padding-block: 0.5rem }
-  .draft:has(.question) ol { margin-block: 0 0.35rem }
-  .draft:has(.question) .offer { gap: 0.45rem; padding: 0.15rem 0.45rem }
-  .question { margin-bottom: 0.35rem; padding-block: 0.35rem }
+  .draft:has(.answers) { padding-block: 0.5rem }
+  .draft:has(.answers) ol { margin-block: 0 0.35rem }
+  .draft:has(.answers) .offer { gap: 0.45rem; padding: 0.15rem 0.45rem }
+  .answers { margin-bottom: 0.35rem; padding-block: 0.35rem }
 }
 
 @keyframes write {

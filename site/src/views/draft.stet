@@ -6,7 +6,7 @@ import ../rules/facts { Tone, Topic }
 import ../rules/letter { Line, max_lines, max_questions }
 import ../state
 import ../words/phrases { phrases }
-import ../words/prose { line_text, question_text }
+import ../words/prose { line_text, postscript_text }
 import ../words/tidings { tiding }
 
 pub view Draft(year: WritingYear) {
@@ -26,8 +26,8 @@ pub view Draft(year: WritingYear) {
         }
       }
     </ol>
-    if state.game.question() is some(topic) {
-      <Question topic={topic} answers={@answers} year={year}/>
+    if state.game.pending_postscript() is some(topic) {
+      <Answers topic={topic} answers={@answers} year={year}/>
     }
     <div class="news" role="group" aria-labelledby="news-heading">
       <h3 id="news-heading">
@@ -42,10 +42,11 @@ pub view Draft(year: WritingYear) {
   </div>
 }
 
-view Question(topic: Topic, answers: List<Piece>, year: WritingYear) {
-  <div class="question" role="group" aria-labelledby="question-heading">
-    <h3 id="question-heading">"Her question · {phrases(topic).label}"</h3>
-    <p class="asked">"“{question_text(topic, year - 1)}”"</p>
+// Her postscript again, and the news that you could answer it with.
+view Answers(topic: Topic, answers: List<Piece>, year: WritingYear) {
+  <div class="answers" role="group" aria-labelledby="answers-heading">
+    <h3 id="answers-heading">"Her question · {phrases(topic).label}"</h3>
+    <p class="asked">"“{postscript_text(topic, year - 1)}”"</p>
     for piece in answers key piece.tone { <Offer piece={piece} year={year}/> }
     if answers.is_empty() {
       <p class="nothing">"You have nothing to tell her on this subject."</p>

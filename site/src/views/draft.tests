@@ -25,7 +25,7 @@ fn expect_in_view(tab: BrowserTab, parts: Str, count: Int, height: F64 = 800.0) 
 
 const essentials = ".written span, .size input, .size output, .post"
 
-test "with her question on the draft, your three lines, the lid's width and the button are in view" {
+test "with her postscript on the draft, your three lines, the lid's width and the button are in view" {
   tab = open_draft(1976, seed: 2, has_touch_screen: each(false, true))
   tab.resize(1280, 800)
   for choice in ["Ask: Home", "Ask: Heart", css(".offer", showing: "walnut")] { tab.click(choice) }

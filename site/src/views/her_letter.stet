@@ -20,6 +20,6 @@ pub view HerLetter(sheet: Sheet) {
       <p class="mood">"She is " <b>{sheet.openness.name}</b></p>
       <p class="signature">{signature(sheet.openness)}</p>
     </footer>
-    if sheet.postscript is some(question) { <p class="postscript">"P.S. {question}"</p> }
+    if sheet.postscript is some(words) { <p class="postscript">"P.S. {words}"</p> }
   </article>
 }

@@ -12,7 +12,7 @@ import ./slips { Slips }
 
 pub view Meeting(visit: Visit) {
   live right = visit.facts_right()
-  live asked = visit.questions_asked()
+  live postscripts = visit.postscripts_written()
 
   <main class="meeting">
     <header tabindex="-1" autofocus>
@@ -46,10 +46,10 @@ pub view Meeting(visit: Visit) {
       />
       <Tally count={visit.lids_that_fit()} total={letter_count} label="lids that fit"/>
       <Tally count={visit.news_shared()} total={letter_count} label="letters with news of you"/>
-      if @asked > 0 {
+      if @postscripts > 0 {
         <Tally
-          count={visit.questions_answered()}
-          total={@asked}
+          count={visit.postscripts_answered()}
+          total={@postscripts}
           label="questions of hers answered"
         />
       }

@@ -36,7 +36,7 @@ test "if you've closed her by the end, nobody meets the bus" {
   expect tab.texts(css("dd"))[0] == "2 of 10"
 }
 
-test "there's no count of her questions if she was always too closed to ask one" {
+test "there's no count of her postscripts if she was always too closed to ask one" {
   tab = open_after(List.filled(40, parcel([:assume(:pining), :assume(:apprentice)])))
   tab.click("Go and see her")
   expect tab.count(css(".marks .was-closed")) == 40

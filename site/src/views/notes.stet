@@ -22,7 +22,7 @@ pub view Notes(picture: Picture) {
         <div class="what">
           <small>
             <span class="topic">{label}</span>
-            if postscript(note) is some(text) { <span class="since">{text}</span> }
+            if since_text(note) is some(text) { <span class="since">{text}</span> }
           </small>
           <Summary note={note}/>
         </div>
@@ -45,7 +45,8 @@ view BowlSize(measure: Measure) {
   </li>
 }
 
-fn postscript(note: Note) -> Text? {
+// What she has said of the fact since you learned it, if anything.
+fn since_text(note: Note) -> Text? {
   if note.denied is some(year) { return "no longer so in {year}" }
   if note.heard > note.learned { "still so in {note.heard}" } else { none }
 }

@@ -147,7 +147,7 @@ test "her words for a page suit however late it comes" {
   }
 }
 
-// The page goes in answer to her question, in that year's letter.
+// The page goes in answer to her postscript, in that year's letter.
 fn exchange_recalling(page: Piece, year: Int) -> Exchange {
   sharing = exchange_of(page)
   Exchange { ..sharing, parcel: parcel([:recall(page)]), reply: Reply { ..sharing.reply, year } }

@@ -81,7 +81,7 @@ pub table phrases(topic: Topic) -> Phrases {
 
 // How she asks about that part of your life. Each has to suit whatever is true of her, and whatever
 // you have or haven't told her.
-pub table enquiries(topic: Topic) -> List<Text> {
+pub table postscript_wordings(topic: Topic) -> List<Text> {
   :bowls      => [
     "Never mind my bowls. How goes your half of the bargain?",
     "What is it like, making lids for bowls that you never see?",

@@ -34,9 +34,9 @@ table keyword(topic: Topic) -> Text {
   :homecoming => "home"
 }
 
-test "each of her questions names its subject and no other, and says nothing of her life" {
+test "each of her postscripts names its subject and no other, and says nothing of her life" {
   topic = each(Topic.all)
-  for words in enquiries(topic) {
+  for words in postscript_wordings(topic) {
     expect Topic.all.filter(other => words.contains(keyword(other))) == [topic]
     expect meanings(words).is_empty()
   }

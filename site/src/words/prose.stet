@@ -5,7 +5,7 @@ import ../rules/game { Exchange }
 import ../rules/letter { Line }
 import ../rules/lid { Glaze, Seat }
 import ../rules/reply { Prompt, Remark, Reply }
-import ./phrases { enquiries, phrases }
+import ./phrases { phrases, postscript_wordings }
 import ./tidings { retort_to, tiding }
 import ./wording { wording }
 
@@ -79,12 +79,14 @@ pub fn sheet_of(exchange: Exchange, exchanges: [Exchange]) -> Sheet {
     })
   }
 
-  postscript = exchange.postscript.map(topic => question_text(topic, reply.year))
+  postscript = exchange.postscript.map(topic => postscript_text(topic, reply.year))
   Sheet { year: reply.year, openness: reply.openness, passages, postscript }
 }
 
 // Her words go by the subject and the year alone, so they give nothing else away.
-pub fn question_text(topic: Topic, year: Year) -> Text { in_turn(enquiries(topic), year) }
+pub fn postscript_text(topic: Topic, year: Year) -> Text {
+  in_turn(postscript_wordings(topic), year)
+}
 
 fn ink_of(remark: Remark) -> Ink {
   match remark {

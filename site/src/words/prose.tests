@@ -130,6 +130,6 @@ test "how she begins and ends follows how open she is" {
 test "asking again two years on, or four, she finds other words" {
   topic = each(Topic.all)
   for year in 1960..=1994 {
-    expect Set.of([year, year + 2, year + 4].map(it => question_text(topic, Year(it)))).size == 3
+    expect Set.of([year, year + 2, year + 4].map(it => postscript_text(topic, Year(it)))).size == 3
   }
 }

@@ -5,13 +5,13 @@ import ./helpers { ask_about_clay, her_answers, open_after, open_draft, send }
 
 with test_tabs
 
-const good_answer = css(".question .offer-glad")
-const bad_answer = css(".question .offer-sore")
+const good_answer = css(".answers .offer-glad")
+const bad_answer = css(".answers .offer-sore")
 const good_news = css(".news .offer-glad")
 const bad_news = css(".news .offer-sore")
 
-// The draft's heading for her question, and then the heading of each answer that it offers.
-fn offers(tab: BrowserTab) -> List<Text> { tab.texts(css(".question :is(h3, small)")) }
+// The draft's heading for her postscript, and then the heading of each answer that it offers.
+fn offers(tab: BrowserTab) -> List<Text> { tab.texts(css(".answers :is(h3, small)")) }
 
 fn go_to_the_visit(tab: BrowserTab, from: Int) {
   ask_about_clay(tab, from, 1999)
@@ -23,7 +23,7 @@ fn her_picture(tab: BrowserTab) -> List<Text> {
   tab.texts(css(".she-has:has(small)")) + tab.texts(css(".she-learned"))
 }
 
-// How many letters had news of you, and how many of her questions you answered.
+// How many letters had news of you, and how many of her postscripts you answered.
 fn counts(tab: BrowserTab) -> List<Text> { tab.texts(css("dd"))[3..] }
 
 fn mood(tab: BrowserTab) -> Text { tab.texts(css(".mood b")).join(" ") }
@@ -36,7 +36,7 @@ test "she first asks about your heart, when hers has changed, and then in every 
   for year in 1960..=1999 {
     send(tab, ["Ask: Clay"])
     for words in tab.texts(css(".postscript")) { asked[year] = words }
-    expect tab.count(css(".question")) == tab.count(css(".postscript"))
+    expect tab.count(css(".answers")) == tab.count(css(".postscript"))
     if year == 1963 {
       expect tab.texts(css(".note-heart .summary")) == ["Nobody yet, and glad of it"]
       expect tab.texts(css(".note-heart .year")) == ["1959"]
@@ -78,7 +78,7 @@ test "good news that she asked for doesn't hurt, though her own clay is a sore s
 
 const wedding = "From my diary, 1963: I married Arthur in the snow. We went to church on a tractor."
 
-test "the draft repeats her question, and an answer takes the letter's one line of news" {
+test "the draft repeats her postscript, and an answer takes the letter's one line of news" {
   tab = open_draft(1964)
   expect offers(tab) == ["Her question · Heart", "Good news · From your diary, 1963"]
   expect tab.texts(css(".asked")) == ["“Tell me something from the heart. It needn’t be tidy.”"]
@@ -200,7 +200,7 @@ test "your last letter can answer her" {
     "Good news · On coming home",
     "Bad news · From your diary, 1992",
   ]
-  expect tab.texts(css(".question .tiding"))
+  expect tab.texts(css(".answers .tiding"))
     == ["I’ve bought a ticket, Hess. I land on the second of January.", burial]
   expect tab.texts(css(".news :is(h3, .tiding)"))
     == ["Or share this year’s news instead.", "I’ve let the kiln go out. This is the last lid."]
@@ -212,7 +212,7 @@ test "your last letter can answer her" {
   expect counts(tab) == ["1 of 40", "1 of 19"] and her_picture(tab) == ["1992: {burial}", "1999"]
 }
 
-test "the guide explains her questions, and says so if this game has none" {
+test "the guide explains her postscripts, and says so if this game has none" {
   has_postscripts = each(true, false)
   tab = open_after([], has_postscripts: has_postscripts)
   tab.click("How it works")
