@@ -23,7 +23,7 @@ view Page() {
       <Cover/>
     }
     // It keeps its buttons' clicks to itself, so this goes by the pointer's release.
-    <div on.pointerup={shield.cover(event)}><dialog.ConfirmDialog/></div>
+    <div on.pointerup={shield.raise(event)}><dialog.ConfirmDialog/></div>
     <Shield/>
     <tooltips.Tooltips/>
   </div>

@@ -31,15 +31,15 @@ pub view Father(fact: Fact) {
         <path d="M-19-6L0-38L19-6M-19-24L19 24M19-24L-19 24" fill="none" stroke="#6d5a46"/>
       }
       :echoed => <Frame>
-        <Likeness person={Person { ..father, hair: :bun, has_apron: true }}/>
+        <Photograph person={Person { ..father, hair: :bun, has_apron: true }}/>
       </Frame>
       :forgiven => {
-        <Frame><Likeness person={Person { ..father, mouth: :slight }}/></Frame>
+        <Frame><Photograph person={Person { ..father, mouth: :slight }}/></Frame>
         <path d="M-26 30Q0 42 26 30" fill="none" stroke="#5d8a4a" stroke-width="5"/>
         <Dots at="M-22 29h0M0 36h0M22 29h0" colour="#e9b63c"/>
         <Dots at="M-11 33h0M11 33h0" colour="#d9644a"/>
       }
-      else => <Frame><Likeness person={father}/></Frame>
+      else => <Frame><Photograph person={father}/></Frame>
     }
   </g>
 }
@@ -50,7 +50,7 @@ view Frame(children: view() = view() {}) {
   children()
 }
 
-view Likeness(person: Person) {
+view Photograph(person: Person) {
   <svg x="-19" y="-24" width="38" height="48" viewBox="-44 -48 88 111">
     <rect x="-44" y="-48" width="88" height="111" fill="#efe2c6"/>
     <Figure person={person}/>

@@ -12,14 +12,14 @@ import ./owed { adds_what_is_due, answers_each_line, reports_on_the_pot }
 import ./picture { Measure, Note, Picture }
 import ./postscript as question { is_on_her_mind, on_her_mind }
 import ./reply { Reply }
-import ./warmth { Fit, letter_fit, memory, openness }
+import ./warmth { Score, letter_score, memory, openness }
 
 pub data Parcel { letter: Letter, lid: Lid }
 
-// One year's post: what you sent, how well the letter fitted her, and what came back. `postscript`
+// One year's post: what you sent, what the letter was worth, and what came back. `postscript`
 // is the subject that she asked you about. It's no part of `reply`, so your picture never sees it.
 // The page calls it her question, but in the code a question is always yours.
-pub data Exchange { parcel: Parcel, fit: Fit, reply: Reply, postscript: Topic? = none }
+pub data Exchange { parcel: Parcel, score: Score, reply: Reply, postscript: Topic? = none }
 
 // She has read every line that you sent, whatever she made of it.
 pub fn Exchange.tells(self, piece: Piece) -> Bool { @parcel.letter.tells(piece, @reply.year) }
@@ -219,9 +219,12 @@ pub fn Game.send(edit self, parcel: Parcel) {
 
   claim if not old @is_over() { @picture == (old @picture).after(@exchanges[sent].reply) }
   claim if not old @is_over() {
-    @exchanges[sent].fit
-        == letter_fit(parcel.letter, @story[sent + 1], old @remembered(), old @pending_postscript())
-      and @exchanges[sent].reply.openness == openness(@exchanges.map(exchange => exchange.fit))
+    @exchanges[sent].score == letter_score(
+      parcel.letter,
+      @story[sent + 1],
+      old @remembered(),
+      old @pending_postscript(),
+    ) and @exchanges[sent].reply.openness == openness(@exchanges.map(exchange => exchange.score))
   }
 
   claim if not old @is_over() {
@@ -266,14 +269,14 @@ pub fn Game.send(edit self, parcel: Parcel) {
 
   if @is_over() { return }
   life = @story[@exchanges.size + 1]
-  fit = letter_fit(parcel.letter, life, @remembered(), @pending_postscript())
-  var fits = @exchanges.map(exchange => exchange.fit)
-  fits.push(fit)
+  score = letter_score(parcel.letter, life, @remembered(), @pending_postscript())
+  var scores = @exchanges.map(exchange => exchange.score)
+  scores.push(score)
   writer = Writer {
     year: @latest_year() + 1,
     life,
     past: @story[..@exchanges.size + 1],
-    openness: openness(fits),
+    openness: openness(scores),
     told: @picture,
     pending_postscript: @pending_postscript(),
   }
@@ -285,7 +288,7 @@ pub fn Game.send(edit self, parcel: Parcel) {
     and @pending_postscript() is none
   @picture = @picture.after(reply)
   postscript = if may_ask { on_her_mind(@story[..@exchanges.size + 2], @picture) } else { none }
-  @exchanges.push(Exchange { parcel, fit, reply, postscript })
+  @exchanges.push(Exchange { parcel, score, reply, postscript })
 }
 
 spec fn is_in_character(exchange: Exchange, life: Life, postscript: Topic?) -> Bool {

@@ -89,8 +89,8 @@ test "she remembers your last two letters when she reads the next" {
   same = parcel([:assume(:unforgiven)])
   blank = parcel([])
   game = Game.replay(3, [same, blank, same])
-  expect game.exchanges.map(exchange => exchange.fit) == [3, 0, 1]
-  expect Game.replay(3, [same, blank, blank, same]).exchanges[3].fit == 3
+  expect game.exchanges.map(exchange => exchange.score) == [3, 0, 1]
+  expect Game.replay(3, [same, blank, blank, same]).exchanges[3].score == 3
 }
 
 fn years_asked(game: Game) -> List<Int> {
@@ -131,14 +131,14 @@ test "only the very next letter is an answer" {
 
   game = Game.replay(1, asking(:clay, 1960, 1975) + [good_clay, good_clay])
   expect game.exchanges[15].postscript == :clay
-  expect game.exchanges[16..].map(it => it.fit) == [0, -2]
+  expect game.exchanges[16..].map(it => it.score) == [0, -2]
 }
 
 test "an answer keeps its worth, though she passes over it" {
   // Her plait and her honey glaze are long gone by 1974, but she's happy up the valley.
   lines = [Line.assume(:plait), :assume(:honey), :recall(Piece { year: 1971, tone: :glad })]
   game = Game.replay(1, asking(:clay, 1960, 1973) + [parcel(lines)])
-  expect game.exchanges[14].fit == -5 and game.exchanges[14].reply.remarks[2] == :ignores
+  expect game.exchanges[14].score == -5 and game.exchanges[14].reply.remarks[2] == :ignores
 }
 
 // Her rim is 15.5 cm in 1960, 16 in 1961 and 1962, and 16.5 in 1963.

@@ -108,7 +108,7 @@ fn exchange_text(exchange: Exchange) -> Text {
   (remarks, lines) = (reply.remarks, exchange.parcel.letter.lines)
   [
     "{reply.year} {lid.width} {lid.glaze.name} {lid.knob.name}",
-    "{exchange.fit} {reply.openness.name}",
+    "{exchange.score} {reply.openness.name}",
     reply.seat.map(seat => Text(seat.name)) else "",
     reply.rim.map(rim => "{rim}") else "",
     List.filled_by(remarks.size, at => remark_text(remarks[at], lines.get(at))).join(", "),

@@ -8,13 +8,13 @@ import ./life { Life }
 pub const memory = 3
 
 // Until there are that many, the goodbye on the quay counts for this much in place of each.
-const parting_fit = 2
+const parting_score = 2
 
-// How well a whole letter fits, from three stale assumptions to three true ones.
-pub type Fit = Int where -12 <= it <= 9
+// What a whole letter is worth, from three stale assumptions to three true ones.
+pub type Score = Int where -12 <= it <= 9
 
 // What one line does to her.
-pub table Landing | fit: Int {
+pub table Landing | score: Int {
   recognised      | 3
   answered        | 3
   chimed          | 2
@@ -30,11 +30,11 @@ pub table Landing | fit: Int {
 pub fn landing(line: Line, life: Life, earlier: [Letter], postscript: Topic?) -> Landing {
   // Writing to who she used to be always costs you, and writing to who she is never does.
   claim if line is :assume(fact) {
-    if life.about(fact.topic) == fact { result.fit > 0 } else { result == :outdated }
+    if life.about(fact.topic) == fact { result.score > 0 } else { result == :outdated }
   }
 
-  claim if line is :ask(_) { result.fit == 0 }
-  claim result.fit == worth(line, life, earlier, postscript)
+  claim if line is :ask(_) { result.score == 0 }
+  claim result.score == worth(line, life, earlier, postscript)
 
   if line.news() is some(news) { return news_landing(news, life, postscript) }
   :assume(fact) = line else return :asked
@@ -80,7 +80,7 @@ pub fn news_landing(news: News, life: Life, postscript: Topic?) -> Landing {
   if news.tone == :glad { :stung } else { :heard }
 }
 
-pub fn letter_fit(letter: Letter, life: Life, earlier: [Letter], postscript: Topic?) -> Fit {
+pub fn letter_score(letter: Letter, life: Life, earlier: [Letter], postscript: Topic?) -> Score {
   claim never panics
   claim result == letter.lines.sum(line => worth(line, life, earlier, postscript))
 
@@ -100,35 +100,35 @@ pub fn letter_fit(letter: Letter, life: Life, earlier: [Letter], postscript: Top
   claim if stale == 0 and not hurts { result >= 0 }
   claim if stale > 0 and letter.lines.size - stale < 2 { result < 0 }
 
-  letter.lines.sum(line => landing(line, life, earlier, postscript).fit)
+  letter.lines.sum(line => landing(line, life, earlier, postscript).score)
 }
 
 // Whatever you write, it's never the worse for her having asked, and an answer never costs you.
 pub proof fn asking_does_no_harm(line: Line, life: Life, earlier: [Letter], topic: Topic) {
-  spec fit = landing(line, life, earlier, topic).fit
-  claim fit >= landing(line, life, earlier, none).fit
-  claim if line.news() is some(news) and news.topic == topic { fit >= 0 }
+  spec score = landing(line, life, earlier, topic).score
+  claim score >= landing(line, life, earlier, none).score
+  claim if line.news() is some(news) and news.topic == topic { score >= 0 }
 }
 
-// `fits` has the fit of every letter so far, from the first.
-pub fn openness(fits: [Fit]) -> Openness {
+// `scores` has the score of every letter so far, from the first.
+pub fn openness(scores: [Score]) -> Openness {
   claim never panics
 
   // These are README.md's own numbers.
-  spec total = recent_fit(fits, 1) + recent_fit(fits, 2) + recent_fit(fits, 3)
+  spec total = recent_score(scores, 1) + recent_score(scores, 2) + recent_score(scores, 3)
   claim (result == :closed) == (total < -2)
   claim (result == :guarded) == (-2 <= total < 3)
   claim (result == :warm) == (3 <= total < 10)
   claim (result == :confiding) == (total >= 10)
 
-  openness_at(fit_before(fits, 1) + fit_before(fits, 2) + fit_before(fits, 3))
+  openness_at(score_before(scores, 1) + score_before(scores, 2) + score_before(scores, 3))
 }
 
 // The latest letter is 1 back. The parting counts 2 in place of one that you haven't yet written.
-spec fn recent_fit(fits: [Fit], back: Int) -> Int { fits.get(fits.size - back) else 2 }
+spec fn recent_score(scores: [Score], back: Int) -> Int { scores.get(scores.size - back) else 2 }
 
-fn fit_before(fits: [Fit], back: Int) -> Int {
-  if back <= fits.size { fits[fits.size - back] } else { parting_fit }
+fn score_before(scores: [Score], back: Int) -> Int {
+  if back <= scores.size { scores[scores.size - back] } else { parting_score }
 }
 
 fn openness_at(total: Int) -> Openness {
@@ -137,29 +137,29 @@ fn openness_at(total: Int) -> Openness {
   if total >= -2 { :guarded } else { :closed }
 }
 
-// Only the last three letters count, and fitting better never makes her less open. So she holds no
+// Only the last three letters count, and a better score never makes her less open. So she holds no
 // grudge, and gives no credit, for anything older. This holds from the first letter on.
-pub proof fn goes_by_recent_letters(better: [Fit], worse: [Fit]) {
-  require every back in 1..=3 { recent_fit(better, back) >= recent_fit(worse, back) }
+pub proof fn goes_by_recent_letters(better: [Score], worse: [Score]) {
+  require every back in 1..=3 { recent_score(better, back) >= recent_score(worse, back) }
   claim openness(better).reaches(openness(worse))
 }
 
 // Three letters running that each cost you something close her, however warm she was.
-pub proof fn grows_guarded(fits: [Fit]) {
-  require fits.size >= 3
-  require every back in 1..=3 { fits[fits.size - back] < 0 }
-  claim openness(fits) == :closed
+pub proof fn grows_guarded(scores: [Score]) {
+  require scores.size >= 3
+  require every back in 1..=3 { scores[scores.size - back] < 0 }
+  claim openness(scores) == :closed
 }
 
-// Three letters running that each fit at all win her back, however cold she was. Before there are
-// three, she's warm if they all fit.
-pub proof fn can_be_won_back(fits: [Fit]) {
-  require every back in 1..=min(3, fits.size) { fits[fits.size - back] > 0 }
-  claim openness(fits).reaches(:warm)
+// Three letters running that each score above 0 win her back, however cold she was. Before there
+// are three, she's warm if they all do.
+pub proof fn can_be_won_back(scores: [Score]) {
+  require every back in 1..=min(3, scores.size) { scores[scores.size - back] > 0 }
+  claim openness(scores).reaches(:warm)
 }
 
 // She never closes to you while none of your last three letters has cost you anything.
-pub proof fn closes_only_for_a_reason(fits: [Fit]) {
-  require every back in 1..=min(3, fits.size) { fits[fits.size - back] >= 0 }
-  claim openness(fits) != :closed
+pub proof fn closes_only_for_a_reason(scores: [Score]) {
+  require every back in 1..=min(3, scores.size) { scores[scores.size - back] >= 0 }
+  claim openness(scores) != :closed
 }

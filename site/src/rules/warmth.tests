@@ -16,10 +16,10 @@ test "news lands by how that part of her own life is going" {
 }
 
 test "an answer is worth 3 if it strikes a chord, and otherwise nothing" {
-  fits = [(Topic.house, Tone.glad), (:house, :sore), (:father, :glad), (:father, :sore)].map(
-    ((topic, tone)) => news_landing(News { topic, tone }, first_life, topic).fit
+  scores = [(Topic.house, Tone.glad), (:house, :sore), (:father, :glad), (:father, :sore)].map(
+    ((topic, tone)) => news_landing(News { topic, tone }, first_life, topic).score
   )
-  expect fits == [3, 0, 0, 3]
+  expect scores == [3, 0, 0, 3]
 }
 
 test "news on another subject isn't an answer" {
@@ -29,7 +29,7 @@ test "news on another subject isn't an answer" {
 
 test "one stale line outweighs a true one" {
   letter = Letter.of([:assume(:honey), :assume(:married), :ask(:bowls)])
-  expect letter_fit(letter, first_life, [], none) == -1
+  expect letter_score(letter, first_life, [], none) == -1
 }
 
 test "each degree of openness begins where it should" {

@@ -16,7 +16,7 @@ pub view OldLetters(
   live lid = exchange.parcel.lid
 
   fn close(click: PointerEvent) {
-    shield.cover(click)
+    shield.raise(click)
     on.close()
   }
 

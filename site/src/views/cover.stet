@@ -28,7 +28,7 @@ const samples: List<(Bowl, Lid)> = [
 
 pub view Cover() {
   fn begin(click: PointerEvent) {
-    shield.cover(click)
+    shield.raise(click)
     state.make(:begin(Random.below(1_000_000_000)))
     Window.focus("latest")
   }

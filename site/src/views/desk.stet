@@ -45,7 +45,7 @@ pub view Desk() {
 
 view Packing(year: WritingYear) {
   fn post(click: PointerEvent) {
-    shield.cover(click)
+    shield.raise(click)
     state.make(:post)
     Window.focus("latest")
   }
@@ -60,7 +60,7 @@ view Packing(year: WritingYear) {
 
 view Departure() {
   fn set_off(click: PointerEvent) {
-    shield.cover(click)
+    shield.raise(click)
     state.make(:arrive)
   }
 

@@ -22,7 +22,7 @@ pub view WaysToWrite() {
 
 pub view Guide(on.close) {
   fn close(click: PointerEvent) {
-    shield.cover(click)
+    shield.raise(click)
     on.close()
   }
 

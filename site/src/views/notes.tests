@@ -47,7 +47,7 @@ test "a fact that came back keeps its new year once it's confirmed, and at the v
 
 test "assuming a fact that has come back counts in full, and she says that it's so again" {
   sent = villa_then_bowls(1992) + [parcel([:assume(:villa)])]
-  expect Game.replay(1, sent).exchanges.last()?.fit == 3
+  expect Game.replay(1, sent).exchanges.last()?.score == 3
   tab = open_after(sent)
   expect tab.texts(css(".mood b")) == ["warm"]
   expect her_answers(tab) == [villa_again] and tab.texts(css(".ink-news")) == [villa_again]

@@ -61,7 +61,7 @@ expect unearned("Kiss Peter, and tell her so.", "Mother is here.", "We have Pete
 fn exchange_of(piece: Piece) -> Exchange {
   Exchange {
     parcel: parcel([:share(piece.news())]),
-    fit: 0,
+    score: 0,
     reply: Reply {
       year: piece.year,
       openness: :warm,

@@ -11,7 +11,7 @@ expect centimetres(95) == "9.5 cm"
 
 fn passages(lines: [Line], remarks: List<Remark>) -> List<Passage> {
   reply = Reply { year: 1962, openness: :warm, remarks, seat: :rattles, rim: 165 }
-  sheet_of(Exchange { parcel: parcel(lines), fit: 0, reply }, []).passages
+  sheet_of(Exchange { parcel: parcel(lines), score: 0, reply }, []).passages
 }
 
 test "she begins with the lid and the size of her bowl" {
@@ -43,7 +43,7 @@ const six_years: List<Year> = [1960, 1961, 1962, 1963, 1964, 1965]
 
 fn sheet_in(year: Year, lines: [Line], remarks: List<Remark>, seat: Seat? = none) -> Sheet {
   reply = Reply { year, openness: :warm, remarks, seat, rim: none }
-  sheet_of(Exchange { parcel: parcel(lines), fit: 0, reply }, [])
+  sheet_of(Exchange { parcel: parcel(lines), score: 0, reply }, [])
 }
 
 // What a reader makes of her answer to one line.
