@@ -324,11 +324,11 @@ fn Notebook.check_her_picture(self, tab: BrowserTab) {
 
 fn Notebook.check_the_strand(self, tab: BrowserTab, topic: Topic) {
   spells = @spells(topic)
-  expect tab.count(css(".strand-{topic.name} .chapter")) == spells.size
+  expect tab.count(css(".strand-{topic.name} .spell")) == spells.size
   for at, spell in spells {
     years = if spell.from == spell.to { "{spell.from}" } else { "{spell.from} to {spell.to}" }
     heard = spell.heard.map(year => "You heard in {year}.") else "You weren’t told."
-    expect tab.name_of(css(".strand-{topic.name} .chapter:nth-child({at + 1})"))
+    expect tab.name_of(css(".strand-{topic.name} .spell:nth-child({at + 1})"))
       == "{wording(spell.fact).summary}, {years}. {heard}"
   }
 }

@@ -101,25 +101,25 @@ spec fn Visit.has_an_answer(self, at: Int) -> Bool {
 }
 
 // A run of years in which one fact held. `heard` is the first of them in which she told you of it.
-pub data Chapter { fact: Fact, from: Year, to: Year, heard: Year? }
+pub data Spell { fact: Fact, from: Year, to: Year, heard: Year? }
 
-pub fn Chapter.length(self) -> Int { @to - @from + 1 }
+pub fn Spell.length(self) -> Int { @to - @from + 1 }
 
-pub fn Chapter.years_unheard(self) -> Int {
+pub fn Spell.years_unheard(self) -> Int {
   claim @from + result == (@heard else @to + 1)
 
   (@heard.map(year => year - @from)) else @length()
 }
 
-// Whether the fact held in each of the chapter's years, and `heard` is the first that she said so.
-spec fn Visit.bears_out(self, chapter: Chapter) -> Bool {
-  chapter.from <= chapter.to
-    and (every year in chapter.from..=chapter.to { @story[year - 1959].has(chapter.fact) })
-    and match chapter.heard {
-      some(heard) => chapter.from <= heard <= chapter.to
-        and @told_you(chapter.fact, heard)
-        and every year in chapter.from..heard { not @told_you(chapter.fact, year) }
-      none => every year in chapter.from..=chapter.to { not @told_you(chapter.fact, year) }
+// Whether the fact held in each of the spell's years, and `heard` is the first that she said so.
+spec fn Visit.bears_out(self, spell: Spell) -> Bool {
+  spell.from <= spell.to
+    and (every year in spell.from..=spell.to { @story[year - 1959].has(spell.fact) })
+    and match spell.heard {
+      some(heard) => spell.from <= heard <= spell.to
+        and @told_you(spell.fact, heard)
+        and every year in spell.from..heard { not @told_you(spell.fact, year) }
+      none => every year in spell.from..=spell.to { not @told_you(spell.fact, year) }
     }
 }
 
@@ -128,8 +128,8 @@ spec fn Visit.told_you(self, fact: Fact, year: Int) -> Bool {
     or any exchange in @exchanges { exchange.reply.year == year and exchange.reply.states(fact) }
 }
 
-pub fn Visit.chapters(self, topic: Topic) -> List<Chapter> {
-  claim every chapter in result { chapter.fact.topic == topic and @bears_out(chapter) }
+pub fn Visit.spells(self, topic: Topic) -> List<Spell> {
+  claim every spell in result { spell.fact.topic == topic and @bears_out(spell) }
 
   // They cover her years without a gap, and a new one begins only where something changed.
   claim result.first()?.from == 1959 and result.last()?.to == 1999
@@ -137,39 +137,39 @@ pub fn Visit.chapters(self, topic: Topic) -> List<Chapter> {
     result[at].from == result[at - 1].to + 1 and result[at].fact != result[at - 1].fact
   }
 
-  claim every chapter in result { @is_whole(chapter) }
+  claim every spell in result { @is_whole(spell) }
   claim every year in 1959..=1999 {
-    any chapter in result { chapter.from <= year <= chapter.to }
+    any spell in result { spell.from <= year <= spell.to }
   }
 
   claim every year in 1960..=1999 {
-    result.count(chapter => chapter.from == year) == if @changed_in(topic, year) { 1 } else { 0 }
+    result.count(spell => spell.from == year) == if @changed_in(topic, year) { 1 } else { 0 }
   }
 
-  var chapters = List<Chapter>()
+  var spells = List<Spell>()
   for year in parting_year..=last_year {
-    invariant every chapter in chapters { chapter.fact.topic == topic and @bears_out(chapter) }
-    invariant if chapters.last() is some(last) { last.to == year - 1 } else { year == 1959 }
+    invariant every spell in spells { spell.fact.topic == topic and @bears_out(spell) }
+    invariant if spells.last() is some(last) { last.to == year - 1 } else { year == 1959 }
     invariant every done in 1959..year {
-      any chapter in chapters { chapter.from <= done <= chapter.to }
+      any spell in spells { spell.from <= done <= spell.to }
     }
 
     invariant every other in 1960..=1999 {
-      chapters.count(chapter => chapter.from == other)
+      spells.count(spell => spell.from == other)
         == if other < year and @changed_in(topic, other) { 1 } else { 0 }
     }
 
     fact = @life_in(year).about(topic)
-    if chapters.last()?.fact != fact {
-      chapters.push(Chapter { fact, from: year, to: year, heard: none })
+    if spells.last()?.fact != fact {
+      spells.push(Spell { fact, from: year, to: year, heard: none })
     }
 
-    edit chapter = chapters[chapters.size - 1]
-    chapter.to = year
-    if chapter.heard is none and @was_stated(fact, year) { chapter.heard = year }
+    edit spell = spells[spells.size - 1]
+    spell.to = year
+    if spell.heard is none and @was_stated(fact, year) { spell.heard = year }
   }
 
-  chapters
+  spells
 }
 
 // Her first letter told you everything.
@@ -184,24 +184,22 @@ spec fn Visit.changed_in(self, topic: Topic, year: Int) -> Bool {
   year > 1959 and @story[year - 1959].about(topic) != @story[year - 1960].about(topic)
 }
 
-// Whether the chapter runs from a change to the next one, or to the visit.
-spec fn Visit.is_whole(self, chapter: Chapter) -> Bool {
-  (chapter.from == 1959 or @changed_in(chapter.fact.topic, chapter.from))
-    and (chapter.to == 1999 or @changed_in(chapter.fact.topic, chapter.to + 1))
+// Whether the spell runs from a change to the next one, or to the visit.
+spec fn Visit.is_whole(self, spell: Spell) -> Bool {
+  (spell.from == 1959 or @changed_in(spell.fact.topic, spell.from))
+    and (spell.to == 1999 or @changed_in(spell.fact.topic, spell.to + 1))
 }
 
 // Every change in her life after the parting, from the earliest.
-pub fn Visit.changes(self) -> List<Chapter> {
-  claim every chapter in result {
-    chapter.from > 1959 and @bears_out(chapter) and @is_whole(chapter)
-  }
+pub fn Visit.changes(self) -> List<Spell> {
+  claim every spell in result { spell.from > 1959 and @bears_out(spell) and @is_whole(spell) }
 
   claim every at in 1..result.size { result[at - 1].from <= result[at].from }
 
   // Each change is there just once.
   claim every topic: Topic {
     every year in 1960..=1999 {
-      result.count(chapter => chapter.fact.topic == topic and chapter.from == year)
+      result.count(spell => spell.fact.topic == topic and spell.from == year)
         == if @changed_in(topic, year) { 1 } else { 0 }
     }
   }
@@ -210,16 +208,16 @@ pub fn Visit.changes(self) -> List<Chapter> {
   claim every year in 1959..=1999 {
     every fact: Fact {
       if @story[year - 1959].has(fact) and not @story[0].has(fact) {
-        any chapter in result { chapter.fact == fact and chapter.from <= year }
+        any spell in result { spell.fact == fact and spell.from <= year }
       }
     }
   }
 
-  var found = List<Chapter>()
+  var found = List<Spell>()
   for at, topic in Topic.all {
     invariant every other: Topic {
       every year in 1960..=1999 {
-        found.count(chapter => chapter.fact.topic == other and chapter.from == year)
+        found.count(spell => spell.fact.topic == other and spell.from == year)
           == if Int(other) < at and @changed_in(other, year) { 1 } else { 0 }
       }
     }
@@ -227,7 +225,7 @@ pub fn Visit.changes(self) -> List<Chapter> {
     invariant every year in 1959..=1999 {
       every fact: Fact {
         if Int(fact.topic) < at and @story[year - 1959].has(fact) and not @story[0].has(fact) {
-          any chapter in found { chapter.fact == fact and chapter.from <= year }
+          any spell in found { spell.fact == fact and spell.from <= year }
         }
       }
     }
@@ -235,54 +233,52 @@ pub fn Visit.changes(self) -> List<Chapter> {
     found.extend(@changes_to(topic))
   }
 
-  found.sorted_by(chapter => chapter.from)
+  found.sorted_by(spell => spell.from)
 }
 
 // You heard of a change if she told you of it while it lasted.
 pub fn Visit.changes_heard(self) -> Int {
-  claim result == @changes()
-    .count(chapter => any year in chapter.from..=chapter.to { @told_you(chapter.fact, year) })
+  claim result
+    == @changes().count(spell => any year in spell.from..=spell.to { @told_you(spell.fact, year) })
 
-  @changes().count(chapter => chapter.heard is not none)
+  @changes().count(spell => spell.heard is not none)
 }
 
-fn Visit.changes_to(self, topic: Topic) -> List<Chapter> {
-  claim every chapter in result {
-    chapter.from > 1959 and @bears_out(chapter) and @is_whole(chapter)
-  }
+fn Visit.changes_to(self, topic: Topic) -> List<Spell> {
+  claim every spell in result { spell.from > 1959 and @bears_out(spell) and @is_whole(spell) }
 
   claim every other: Topic {
     every year in 1960..=1999 {
-      result.count(chapter => chapter.fact.topic == other and chapter.from == year)
+      result.count(spell => spell.fact.topic == other and spell.from == year)
         == if other == topic and @changed_in(topic, year) { 1 } else { 0 }
     }
   }
 
   claim every year in 1959..=1999 {
     fact = @story[year - 1959].about(topic)
-    @story[0].has(fact) or any chapter in result { chapter.fact == fact and chapter.from <= year }
+    @story[0].has(fact) or any spell in result { spell.fact == fact and spell.from <= year }
   }
 
-  @chapters(topic).filter(chapter => chapter.from > parting_year)
+  @spells(topic).filter(spell => spell.from > parting_year)
 }
 
 // The private things that she lived through and never once told you, each at its first coming.
-pub fn Visit.unposted(self) -> List<Chapter> {
-  claim every chapter in result {
-    every exchange in @exchanges { not exchange.reply.states(chapter.fact) }
+pub fn Visit.unposted(self) -> List<Spell> {
+  claim every spell in result {
+    every exchange in @exchanges { not exchange.reply.states(spell.fact) }
   }
 
-  claim every chapter in result {
-    chapter.fact.needs is :warm | :confiding
-      and @story[chapter.from - 1959].has(chapter.fact)
-      and every year in 1959..chapter.from { not @story[year - 1959].has(chapter.fact) }
+  claim every spell in result {
+    spell.fact.needs is :warm | :confiding
+      and @story[spell.from - 1959].has(spell.fact)
+      and every year in 1959..spell.from { not @story[year - 1959].has(spell.fact) }
   }
 
   // None is left out, and none is there twice.
   claim every life in @story {
     every fact: Fact {
       if life.has(fact) and fact.needs is :warm | :confiding {
-        result.any(chapter => chapter.fact == fact)
+        result.any(spell => spell.fact == fact)
           or any exchange in @exchanges { exchange.reply.states(fact) }
       }
     }
@@ -294,9 +290,9 @@ pub fn Visit.unposted(self) -> List<Chapter> {
     }
   }
 
-  var found = List<Chapter>()
+  var found = List<Spell>()
   changes = @changes()
-  for at, chapter in changes {
+  for at, spell in changes {
     invariant every other in found { changes[..at].has(other) }
     invariant every other in changes[..at] {
       if other.fact.needs.reaches(:warm) and not @was_ever_stated(other.fact) {
@@ -314,8 +310,8 @@ pub fn Visit.unposted(self) -> List<Chapter> {
       }
     }
 
-    is_secret = chapter.fact.needs.reaches(:warm) and not @was_ever_stated(chapter.fact)
-    if is_secret and not found.any(other => other.fact == chapter.fact) { found.push(chapter) }
+    is_secret = spell.fact.needs.reaches(:warm) and not @was_ever_stated(spell.fact)
+    if is_secret and not found.any(other => other.fact == spell.fact) { found.push(spell) }
   }
 
   proof has_no_secrets_at_first(@story[0])

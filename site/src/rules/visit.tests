@@ -18,17 +18,17 @@ test "the reckoning counts what's right, even by luck" {
   expect visit.changes_heard() == 4
 }
 
-test "a chapter is heard from the year that she tells you, or never" {
+test "a spell is heard from the year that she tells you, or never" {
   visit =
     visit_after(asking(:clay, 1960, 1974) + asking(:house, 1975, 1975) + asking(:clay, 1976, 1999))
-  expect visit.chapters(:house) == [
-    Chapter { fact: :bakery, from: 1959, to: 1963, heard: 1959 },
-    Chapter { fact: :villa, from: 1964, to: 1971, heard: none },
-    Chapter { fact: :valley, from: 1972, to: 1980, heard: 1975 },
-    Chapter { fact: :beach, from: 1981, to: 1992, heard: none },
-    Chapter { fact: :villa, from: 1993, to: 1999, heard: none },
+  expect visit.spells(:house) == [
+    Spell { fact: :bakery, from: 1959, to: 1963, heard: 1959 },
+    Spell { fact: :villa, from: 1964, to: 1971, heard: none },
+    Spell { fact: :valley, from: 1972, to: 1980, heard: 1975 },
+    Spell { fact: :beach, from: 1981, to: 1992, heard: none },
+    Spell { fact: :villa, from: 1993, to: 1999, heard: none },
   ]
-  expect visit.chapters(:house).map(chapter => chapter.years_unheard()) == [0, 8, 3, 12, 7]
+  expect visit.spells(:house).map(spell => spell.years_unheard()) == [0, 8, 3, 12, 7]
 }
 
 test "a secret that she has told isn't among the unposted ones" {

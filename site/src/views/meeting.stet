@@ -4,7 +4,7 @@ import ../rules/calendar { last_year, letter_count }
 import ../rules/facts { Topic }
 import ../rules/visit { Visit }
 import ../words/ending { recognition, title, welcome }
-import ./chapters { Chapters }
+import ./chart { Chart }
 import ./comparison { Comparison }
 import ./her_picture { HerPicture }
 import ./pot_shelf { PotShelf }
@@ -56,8 +56,8 @@ pub view Meeting(visit: Visit) {
     </dl>
     <section><h3>"What you thought, and what is so"</h3><Comparison visit={visit}/></section>
     <section><h3>"Her picture of you"</h3><HerPicture exchanges={visit.exchanges}/></section>
-    <section><h3>"Her forty years"</h3><Chapters visit={visit}/></section>
-    <section><h3>"What she never posted"</h3><Slips chapters={visit.unposted()}/></section>
+    <section><h3>"Her forty years"</h3><Chart visit={visit}/></section>
+    <section><h3>"What she never posted"</h3><Slips spells={visit.unposted()}/></section>
   </main>
 }
 

@@ -5,7 +5,7 @@
   box-shadow: var(--lift);
 }
 
-.chapters {
+.chart {
   display: grid;
   grid-template-columns: 5.5rem 1fr;
   align-items: center;
@@ -25,7 +25,7 @@
 
 .strand { display: flex; min-width: 0 }
 
-.chapter {
+.spell {
   position: relative;
   display: flex;
   align-items: center;
@@ -34,12 +34,12 @@
   border-right: 3px solid var(--paper);
 }
 
-.chapter:focus-visible { z-index: 1 }
+.spell:focus-visible { z-index: 1 }
 .tapped { z-index: 1; outline: 2px solid var(--ink) }
-.chapter, .key i { background: #f0c97c }
-.chapter i { position: absolute; inset: 0 auto 0 0 }
+.spell, .key i { background: #f0c97c }
+.spell i { position: absolute; inset: 0 auto 0 0 }
 
-.chapter span {
+.spell span {
   position: relative;
   display: -webkit-box;
   -webkit-box-orient: vertical;

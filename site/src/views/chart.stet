@@ -1,8 +1,8 @@
-// Her forty years, a line for each part of her life, shaded where you hadn't been told.
+// The chart "Her forty years": a line for each part of her life, shaded where you hadn't been told.
 import widgets/floating
 import ../rules/calendar { last_year, parting_year }
 import ../rules/facts { Topic }
-import ../rules/visit { Chapter, Visit }
+import ../rules/visit { Spell, Visit }
 import ../words/phrases { phrases }
 import ../words/wording { wording }
 
@@ -10,15 +10,15 @@ const year_count = last_year - parting_year + 1
 
 fn percent(part: Int, whole: Int) -> F64 { 100.0 * F64(part) / F64(whole) }
 
-fn describe(chapter: Chapter) -> Text {
-  years = if chapter.length() == 1 { "{chapter.from}" } else { "{chapter.from} to {chapter.to}" }
-  heard = chapter.heard.map(year => "You heard in {year}.") else "You weren’t told."
-  "{wording(chapter.fact).summary}, {years}. {heard}"
+fn describe(spell: Spell) -> Text {
+  years = if spell.length() == 1 { "{spell.from}" } else { "{spell.from} to {spell.to}" }
+  heard = spell.heard.map(year => "You heard in {year}.") else "You weren’t told."
+  "{wording(spell.fact).summary}, {years}. {heard}"
 }
 
-pub view Chapters(visit: Visit) {
+pub view Chart(visit: Visit) {
   // A finger brings up no tooltip, so a tap shows the same words until the next press or scroll.
-  var tapped: Chapter? = none
+  var tapped: Spell? = none
 
   task put_away {
     run while @tapped is not none
@@ -31,7 +31,7 @@ pub view Chapters(visit: Visit) {
     <span><i></i>"She had told you"</span><span><i class="unheard"></i>"She hadn’t"</span>
   </p>
   <div class="scroller" tabindex="0" role="group" aria-label="Her forty years">
-    <div class="chapters">
+    <div class="chart">
       <div class="decades" aria-hidden="true">
         for year in 1960..=last_year by 5 {
           <span style.left="{percent(year - parting_year, year_count)}%">"{year}"</span>
@@ -40,41 +40,41 @@ pub view Chapters(visit: Visit) {
       for topic in Topic.all {
         <p class="caption">{phrases(topic).label}</p>
         <div class="strand strand-{topic.name}">
-          for chapter in visit.chapters(topic) key chapter.from {
-            <Span chapter={chapter} is_tapped={@tapped == chapter} on.tap={@tapped = chapter}/>
+          for spell in visit.spells(topic) key spell.from {
+            <SpellBar spell={spell} is_tapped={@tapped == spell} on.tap={@tapped = spell}/>
           }
         </div>
       }
     </div>
   </div>
-  if @tapped is some(chapter) {
+  if @tapped is some(spell) {
     <floating.Panel
       id="tapped-words"
-      anchor={:element(".chapter.tapped")}
+      anchor={:element(".spell.tapped")}
       placement={floating.Placement { side: :top, align: :center }}
     >
-      <span role="tooltip">{describe(chapter)}</span>
+      <span role="tooltip">{describe(spell)}</span>
     </floating.Panel>
   }
 }
 
 // It takes the focus so that the keyboard can bring up its tooltip.
-view Span(chapter: Chapter, is_tapped: Bool, on.tap) {
+view SpellBar(spell: Spell, is_tapped: Bool, on.tap) {
   var is_finger = false
 
   <div
-    class="chapter"
+    class="spell"
     class.tapped={is_tapped}
     role="img"
     tabindex="0"
-    aria-label={describe(chapter)}
-    data-tip={describe(chapter)}
-    style.width="{percent(chapter.length(), year_count)}%"
+    aria-label={describe(spell)}
+    data-tip={describe(spell)}
+    style.width="{percent(spell.length(), year_count)}%"
     on.pointerdown={@is_finger = event.touch or event.pen}
     // A tap ends with this, after the presses that would put its words away. A swipe doesn't.
     on.mouseup={if @is_finger { on.tap() }}
   >
-    <i class="unheard" style.width="{percent(chapter.years_unheard(), chapter.length())}%"></i>
-    if chapter.length() > 1 { <span>{wording(chapter.fact).summary}</span> }
+    <i class="unheard" style.width="{percent(spell.years_unheard(), spell.length())}%"></i>
+    if spell.length() > 1 { <span>{wording(spell.fact).summary}</span> }
   </div>
 }

@@ -5,11 +5,11 @@ import ../rules/facts { Topic }
 
 with test_tabs
 
-test "her forty years show when you heard of each chapter, and what you missed" {
+test "her forty years show when you heard of each spell, and what you missed" {
   tab = open_visit()
-  expect tab.count(css(".strand-heart .chapter")) == 7
+  expect tab.count(css(".strand-heart .spell")) == 7
   expect tab.is_visible(role(:img, "A commune up the valley, 1972 to 1980. You heard in 1972."))
-  ruth = ".strand-heart .chapter:last-child"
+  ruth = ".strand-heart .spell:last-child"
   expect tab.name_of(css(ruth)) == "An easy life with Ruth, 1990 to 1999. You weren’t told."
 
   // She has had ten of the forty-one years with Ruth, and you missed all of them.
@@ -21,17 +21,17 @@ test "her forty years show when you heard of each chapter, and what you missed" 
   ).abs() < 1.0
 }
 
-test "a chapter is shaded for just the years before you heard of it" {
+test "a spell is shaded for just the years before you heard of it" {
   tab = open_after(asking(:clay, 1960, 1974) + asking(:house, 1975, 1999))
   tab.click("Go and see her")
 
   // She was up the valley for nine years from 1972, and you heard in 1975.
-  valley = ".strand-house .chapter:nth-child(3)"
+  valley = ".strand-house .spell:nth-child(3)"
   share = tab.bounding_box(css("{valley} .unheard")).width / tab.bounding_box(css(valley)).width
   expect (share - 3.0 / 9.0).abs() < 0.02
 }
 
-test "the keyboard can read a chapter that's too short for its words" {
+test "the keyboard can read a spell that's too short for its words" {
   tab = open_visit()
   tab.resize(each(1280, 360), 800)
   tab.focus(role(:group, "Her forty years"))
@@ -65,7 +65,7 @@ fn shows(tab: BrowserTab, words: Str, width: Int, height: Int) -> Bool {
 
 test "a tap on a spell that's too short for its words shows them, until you tap elsewhere" {
   tab = open_chart()
-  tab.tap(css(".strand-clay .chapter:last-child"))
+  tab.tap(css(".strand-clay .spell:last-child"))
   wait(2s)
   expect shows(tab, "Other potters’ scraps, 1999. You weren’t told.", 390, 800)
   tab.tap(heading)
@@ -79,8 +79,8 @@ test "a tap on any spell shows all that the mouse gets, wholly on the screen" {
   tab.resize(width, height)
   spells = Topic.all.flat_map(
     topic => List.filled_by(
-      tab.count(css(".strand-{topic.name} .chapter")),
-      at => css(".strand-{topic.name} .chapter:nth-child({at + 1})"),
+      tab.count(css(".strand-{topic.name} .spell")),
+      at => css(".strand-{topic.name} .spell:nth-child({at + 1})"),
     )
   )
   unread = spells.filter(spell => {
@@ -91,7 +91,7 @@ test "a tap on any spell shows all that the mouse gets, wholly on the screen" {
   expect spells.size > 50 and unread.size == 0
 }
 
-const first_clay = css(".strand-clay .chapter:first-child")
+const first_clay = css(".strand-clay .spell:first-child")
 
 test "a swipe scrolls the chart or the page, puts the words away, and brings up no others" {
   (right, down) = each((-90.0, 0.0), (0.0, 90.0))
