@@ -5,7 +5,7 @@ import ./views/cover { Cover }
 import ./views/desk { Desk }
 import ./views/masthead { Masthead }
 import ./views/meeting { Meeting }
-import ./views/shield { Shield }
+import ./views/shield { Shield, ShieldedConfirmDialog }
 
 // Your letters can't be got back, so no handler burns them without asking.
 claim before state.make(move) { move != :burn or dialog.confirm returned true }
@@ -22,8 +22,7 @@ view Page() {
     } else {
       <Cover/>
     }
-    // It keeps its buttons' clicks to itself, so this goes by the pointer's release.
-    <div on.pointerup={shield.raise(event)}><dialog.ConfirmDialog/></div>
+    <ShieldedConfirmDialog/>
     <Shield/>
     <tooltips.Tooltips/>
   </div>

@@ -2,7 +2,7 @@ import widgets/dialog
 import ../rules/game { Exchange }
 import ../words/prose { centimetres, glaze_name, line_text, sheet_of }
 import ./her_letter { HerLetter }
-import ./shield
+import ./shield { ShieldedButton }
 
 // One year's letter of yours and her answer, to read again. `exchanges` is the whole
 // correspondence, and `children` go above the letters.
@@ -15,15 +15,10 @@ pub view OldLetters(
   live year = exchange.reply.year
   live lid = exchange.parcel.lid
 
-  fn close(click: PointerEvent) {
-    shield.raise(click)
-    on.close()
-  }
-
   <dialog.Dialog class="old-letters" aria-label="The letters of {@year}" on.close={on.close()}>
     <header>
       <h2>"The letters of {@year}"</h2>
-      <button class="small" on.click={close(event)}>"Put them back"</button>
+      <ShieldedButton class="small" on.click={on.close()}>"Put them back"</ShieldedButton>
     </header>
     children()
     <div class="pair">

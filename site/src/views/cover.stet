@@ -4,7 +4,7 @@ import ../art/shelf_pieces { Pot }
 import ../rules/lid { Lid }
 import ../state
 import ./guide { WaysToWrite }
-import ./shield
+import ./shield { ShieldedButton }
 
 const samples: List<(Bowl, Lid)> = [
   (Bowl { kind: :porridge_bowls, rim: 150, clay: :red_clay, glaze: :honey }, Lid {}),
@@ -27,8 +27,7 @@ const samples: List<(Bowl, Lid)> = [
 ]
 
 pub view Cover() {
-  fn begin(click: PointerEvent) {
-    shield.raise(click)
+  fn begin() {
     state.make(:begin(Random.below(1_000_000_000)))
     Window.focus("latest")
   }
@@ -48,7 +47,7 @@ pub view Cover() {
         "Some letters were saved here, but they can’t be read. You’ll have to begin again."
       </p>
     }
-    <button class="primary" on.click={begin(event)}>"Open her first letter"</button>
+    <ShieldedButton class="primary" on.click={begin()}>"Open her first letter"</ShieldedButton>
     <WaysToWrite/>
     <p class="length">"It takes about twenty minutes, and keeps your place if you leave."</p>
   </main>

@@ -8,7 +8,7 @@ import ./draft { Draft }
 import ./her_letter { HerLetter }
 import ./lid_shelf { LidShelf }
 import ./notes { Notes }
-import ./shield
+import ./shield { ShieldedButton }
 import ./wheel { Wheel }
 
 pub view Desk() {
@@ -44,8 +44,7 @@ pub view Desk() {
 }
 
 view Packing(year: WritingYear) {
-  fn post(click: PointerEvent) {
-    shield.raise(click)
+  fn post() {
     state.make(:post)
     Window.focus("latest")
   }
@@ -53,23 +52,18 @@ view Packing(year: WritingYear) {
   <h2 class="caption">"Your parcel"</h2>
   <Draft year={year}/>
   <Wheel picture={state.game.picture} is_crowded={state.game.pending_postscript() is not none}/>
-  <button class="primary post" disabled={state.letter.lines.is_empty()} on.click={post(event)}>
+  <ShieldedButton class="primary post" disabled={state.letter.lines.is_empty()} on.click={post()}>
     <Icon name={icons.ship}/>"Post the parcel"
-  </button>
+  </ShieldedButton>
 }
 
 view Departure() {
-  fn set_off(click: PointerEvent) {
-    shield.raise(click)
-    state.make(:arrive)
-  }
-
   <h2 class="caption">"Your ticket"</h2>
   <div class="ticket">
     <p>"Forty lids, and forty letters. The kiln is cold and your case is in the hall."</p>
     <p>"Take a last look at your picture of her. You’re about to meet the original."</p>
-    <button class="primary post" on.click={set_off(event)}>
+    <ShieldedButton class="primary post" on.click={state.make(:arrive)}>
       <Icon name={icons.plane}/>"Go and see her"
-    </button>
+    </ShieldedButton>
   </div>
 }

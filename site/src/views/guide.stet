@@ -1,7 +1,7 @@
 // How to play, in short for the first screen and in full for the dialog.
 import widgets/dialog
 import ../state
-import ./shield
+import ./shield { ShieldedButton }
 
 pub view WaysToWrite() {
   <dl class="ways">
@@ -21,11 +21,6 @@ pub view WaysToWrite() {
 }
 
 pub view Guide(on.close) {
-  fn close(click: PointerEvent) {
-    shield.raise(click)
-    on.close()
-  }
-
   <dialog.Dialog class="guide" aria-label="How it works" on.close={on.close()}>
     // The focus would otherwise go to the button, and scroll a small window to the end.
     <h2 tabindex="-1" autofocus>"How it works"</h2>
@@ -82,6 +77,6 @@ pub view Guide(on.close) {
       " is far too big. "
       "While she’s closed she doesn’t say how a lid sat, so its year stays plain unless you asked about her bowls."
     </p>
-    <button class="primary" on.click={close(event)}>"Back to the letters"</button>
+    <ShieldedButton class="primary" on.click={on.close()}>"Back to the letters"</ShieldedButton>
   </dialog.Dialog>
 }
