@@ -15,10 +15,6 @@
 
 .known { font-size: 0.76rem; color: var(--pencil); text-align: center }
 
-.size { display: flex; align-items: center; gap: 0.2rem }
-.size input { flex: 1; min-width: 0 }
-output { width: 4rem; font: 600 1.05rem var(--font-serif); text-align: right }
-
 .finish, .finish > div { display: flex; flex-wrap: wrap; align-items: center; gap: 0.3rem }
 .finish { justify-content: space-between; margin-top: 0.2rem }
 
