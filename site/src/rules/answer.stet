@@ -1,11 +1,14 @@
-// How Hester decides what to write back.
+// How Hester decides what to write back. owed.stet says what that has to come to.
 import ./calendar { Year, parting_year }
 import ./diary { News }
 import ./facts { Fact, Openness, Topic }
 import ./letter { Letter, Line }
 import ./lid { Lid }
 import ./life { Life }
-import ./owed { adds_what_is_due, answers_each_line, chimes, is_due, is_untold, reports_on_the_pot }
+import ./owed {
+  adds_what_is_due, chimes, is_due, is_in_character, is_true_remark, is_true_to_her_past, is_untold,
+  says_what_came_back,
+}
 import ./picture { Picture }
 import ./reply { Prompt, Remark, Reply }
 import ./warmth { news_landing }
@@ -26,20 +29,10 @@ pub fn Writer.answer(self, letter: Letter, lid: Lid) -> Reply {
   proved require every topic: Topic { @told.note(topic).heard - parting_year < @past.size }
   claim never panics
   claim result.year == @year and result.openness == @openness
-  claim is_truthful(result, @life, lid)
-  claim is_discreet(result, letter)
-  claim is_forthcoming(result, letter, @life)
-  claim answers_each_line(result, letter, @life, @pending_postscript)
+  claim is_in_character(result, letter, lid, @life, @pending_postscript)
   claim adds_what_is_due(result, letter, @life, @told)
-  claim reports_on_the_pot(result, letter)
-  claim if letter.lines.has(:ask(:bowls)) { result.rim == @life.rim }
-  claim every remark in result.remarks { @is_true_to_her_past(remark) }
-  claim every topic: Topic {
-    fact = @told.note(topic).fact
-    if @life.has(fact) and draws_out(letter, fact, @openness) and not @has_held(fact) {
-      result.remarks.has(:revives(fact))
-    }
-  }
+  claim is_true_to_her_past(result, @told, @past)
+  claim says_what_came_back(result, letter, @life, @told, @past)
 
   var remarks = letter.lines.map(line => @remark_on(line))
   if @afterthought(letter, remarks) is some(extra) { remarks.push(extra) }
@@ -50,55 +43,6 @@ pub fn Writer.answer(self, letter: Letter, lid: Lid) -> Reply {
     remarks,
     seat: if @openness == :closed { none } else { lid.seat_on(@life.rim) },
     rim: if gives_rim { @life.rim } else { none },
-  }
-}
-
-// She may hold things back, but she never lies.
-pub spec fn is_truthful(reply: Reply, life: Life, lid: Lid) -> Bool {
-  (every remark in reply.remarks { is_true_remark(remark, life) })
-    and (reply.rim is none or reply.rim == life.rim)
-    and (reply.seat is none or reply.seat == lid.seat_on(life.rim))
-}
-
-spec fn is_true_remark(remark: Remark, life: Life) -> Bool {
-  match remark {
-    :tells(fact, _) | :confirms(fact) | :revives(fact) => life.has(fact)
-    :denies(fact) => not life.has(fact)
-    else => true
-  }
-}
-
-// She puts a fact as new, as still so or as so again, just as it stands with what she told you.
-pub spec fn Writer.is_true_to_her_past(self, remark: Remark) -> Bool {
-  match remark {
-    :tells(fact, _) => not @told.believes(fact)
-    :confirms(fact) => @told.note(fact.topic).fact == fact and @has_held(fact)
-    :revives(fact) => @told.note(fact.topic).fact == fact and not @has_held(fact)
-    else => true
-  }
-}
-
-// Whether your letter assumes the fact, or asks about it while she's open enough to say.
-pub spec fn draws_out(letter: Letter, fact: Fact, openness: Openness) -> Bool {
-  letter.lines.has(:assume(fact))
-    or (letter.lines.has(:ask(fact.topic)) and openness.reaches(fact.needs))
-}
-
-// She states nothing that she isn't open enough for, unless you said it first.
-pub spec fn is_discreet(reply: Reply, letter: Letter) -> Bool {
-  every remark in reply.remarks {
-    if remark.stated() is some(fact) {
-      reply.openness.reaches(fact.needs) or letter.lines.has(:assume(fact))
-    }
-  }
-}
-
-// She answers every question that she's open enough for.
-pub spec fn is_forthcoming(reply: Reply, letter: Letter, life: Life) -> Bool {
-  every line in letter.lines {
-    if line is :ask(topic) and reply.openness.reaches(life.about(topic).needs) {
-      reply.states(life.about(topic))
-    }
   }
 }
 

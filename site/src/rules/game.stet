@@ -1,6 +1,6 @@
 // A whole correspondence. Her life is private to this file until the visit, so nothing that draws
 // the page can give it away.
-import ./answer { Writer, draws_out, is_discreet, is_forthcoming, is_truthful }
+import ./answer { Writer }
 import ./calendar { WritingYear, Year, last_year, letter_count, parting_year }
 import ./diary { Piece }
 import ./drift { life_story }
@@ -8,7 +8,7 @@ import ./facts { Fact, Openness, Tone, Topic, first_fact }
 import ./letter { Letter }
 import ./lid { Lid, Seat }
 import ./life { Life }
-import ./owed { adds_what_is_due, answers_each_line, reports_on_the_pot }
+import ./owed { adds_what_is_due, draws_out, is_in_character }
 import ./picture { Measure, Note, Picture }
 import ./postscript as question { is_on_her_mind, on_her_mind }
 import ./reply { Reply }
@@ -53,7 +53,8 @@ pub type Game {
   }
   // This holds of every letter that you can read again, however it came to be here.
   claim every at, exchange in @exchanges {
-    is_in_character(exchange, @story[at + 1], postscript_before(@exchanges, at))
+    Parcel { letter, lid } = exchange.parcel
+    is_in_character(exchange.reply, letter, lid, @story[at + 1], postscript_before(@exchanges, at))
   }
   claim every at, exchange in @exchanges {
     exchange.postscript is none or (@has_postscripts and is_time_to_ask(@exchanges, at))
@@ -228,7 +229,13 @@ pub fn Game.send(edit self, parcel: Parcel) {
   }
 
   claim if not old @is_over() {
-    is_in_character(@exchanges[sent], @story[sent + 1], old @pending_postscript())
+    is_in_character(
+      @exchanges[sent].reply,
+      parcel.letter,
+      parcel.lid,
+      @story[sent + 1],
+      old @pending_postscript(),
+    )
   }
 
   claim if not old @is_over() {
@@ -289,15 +296,6 @@ pub fn Game.send(edit self, parcel: Parcel) {
   @picture = @picture.after(reply)
   postscript = if may_ask { on_her_mind(@story[..@exchanges.size + 2], @picture) } else { none }
   @exchanges.push(Exchange { parcel, score, reply, postscript })
-}
-
-spec fn is_in_character(exchange: Exchange, life: Life, postscript: Topic?) -> Bool {
-  (reply, parcel) = (exchange.reply, exchange.parcel)
-  is_truthful(reply, life, parcel.lid)
-    and is_discreet(reply, parcel.letter)
-    and is_forthcoming(reply, parcel.letter, life)
-    and answers_each_line(reply, parcel.letter, life, postscript)
-    and reports_on_the_pot(reply, parcel.letter)
 }
 
 // Whether the fact has been true ever since she last stated it, as she comes to write the letter

@@ -1,6 +1,8 @@
-// What she owes each letter of yours. These are only for claims, and say again what answer.stet
-// works out, so don't merge the two.
-import ./answer { is_truthful }
+// All that she owes a letter of yours. These are only for claims, and say again what answer.stet
+// works out, so don't merge the two. `Writer.answer` claims four things: `is_in_character`,
+// `adds_what_is_due`, `is_true_to_her_past` and `says_what_came_back`. Each is followed here by its
+// parts.
+import ./calendar { parting_year }
 import ./facts { Fact, Openness, Topic }
 import ./letter { Letter, Line }
 import ./lid { Lid }
@@ -9,13 +11,59 @@ import ./picture { Picture }
 import ./reply { Prompt, Remark, Reply }
 import ./warmth { news_landing }
 
-// Her remarks follow your lines in order, with one for each.
-pub spec fn answers_each_line(
+// What can be said of her answer from your parcel, her life that year, and what she last asked.
+pub spec fn is_in_character(
   reply: Reply,
   letter: Letter,
+  lid: Lid,
   life: Life,
   postscript: Topic?,
 ) -> Bool {
+  is_truthful(reply, life, lid)
+    and is_discreet(reply, letter)
+    and reports_on_the_pot(reply, letter)
+    and answers_each_line(reply, letter, life, postscript)
+}
+
+// She may hold things back, but she never lies.
+spec fn is_truthful(reply: Reply, life: Life, lid: Lid) -> Bool {
+  (every remark in reply.remarks { is_true_remark(remark, life) })
+    and (reply.rim is none or reply.rim == life.rim)
+    and (reply.seat is none or reply.seat == lid.seat_on(life.rim))
+}
+
+pub spec fn is_true_remark(remark: Remark, life: Life) -> Bool {
+  match remark {
+    :tells(fact, _) | :confirms(fact) | :revives(fact) => life.has(fact)
+    :denies(fact) => not life.has(fact)
+    else => true
+  }
+}
+
+// She states nothing that she isn't open enough for, unless you said it first. The rules for each
+// line and for what she adds imply this, but it stays as the harm that a slip in them mustn't do.
+spec fn is_discreet(reply: Reply, letter: Letter) -> Bool {
+  every remark in reply.remarks {
+    if remark.stated() is some(fact) {
+      reply.openness.reaches(fact.needs) or letter.lines.has(:assume(fact))
+    }
+  }
+}
+
+// She says how the lid sat unless she's closed. She measures her bowl if you ask about them, or if
+// she names a kind that you didn't.
+spec fn reports_on_the_pot(reply: Reply, letter: Letter) -> Bool {
+  names_a_kind = any remark in reply.remarks {
+    remark.stated() is some(fact) and fact.topic == :bowls and not letter.lines.has(:assume(fact))
+  }
+
+  (reply.seat is none) == (reply.openness == :closed)
+    and (reply.rim is not none) == (letter.lines.has(:ask(:bowls)) or names_a_kind)
+}
+
+// Her remarks follow your lines in order, with one for each. So she answers every question that
+// she's open enough for.
+spec fn answers_each_line(reply: Reply, letter: Letter, life: Life, postscript: Topic?) -> Bool {
   reply.remarks.size >= letter.lines.size and every at, line in letter.lines {
     is_answer(reply.remarks[at], line, life, reply.openness, postscript)
   }
@@ -98,15 +146,47 @@ pub spec fn is_untold(fact: Fact, openness: Openness, told: Picture, answers: [R
     and every remark in answers { remark.stated() != fact }
 }
 
-// She says how the lid sat unless she's closed. She measures her bowl if you ask about them, or if
-// she names a kind that you didn't.
-pub spec fn reports_on_the_pot(reply: Reply, letter: Letter) -> Bool {
-  names_a_kind = any remark in reply.remarks {
-    remark.stated() is some(fact) and fact.topic == :bowls and not letter.lines.has(:assume(fact))
+// She puts a fact as new, as still so or as so again, just as it stands with what she told you.
+// `past` is her life in each year before this one.
+pub spec fn is_true_to_her_past(reply: Reply, told: Picture, past: [Life]) -> Bool {
+  every remark in reply.remarks {
+    match remark {
+      :tells(fact, _) => not told.believes(fact)
+      :confirms(fact) => told.note(fact.topic).fact == fact and has_held(fact, told, past)
+      :revives(fact) => told.note(fact.topic).fact == fact and not has_held(fact, told, past)
+      else => true
+    }
   }
+}
 
-  (reply.seat is none) == (reply.openness == :closed)
-    and (reply.rim is not none) == (letter.lines.has(:ask(:bowls)) or names_a_kind)
+// Whether it was true in each of those years, from the last in which she stated it.
+spec fn has_held(fact: Fact, told: Picture, past: [Life]) -> Bool {
+  every at in told.note(fact.topic).heard - parting_year..past.size { past[at].has(fact) }
+}
+
+// If your letter draws out a fact of your picture that has come back, she says that it has, even if
+// you have it struck out.
+pub spec fn says_what_came_back(
+  reply: Reply,
+  letter: Letter,
+  life: Life,
+  told: Picture,
+  past: [Life],
+) -> Bool {
+  every topic: Topic {
+    fact = told.note(topic).fact
+    if life.has(fact)
+        and draws_out(letter, fact, reply.openness)
+        and not has_held(fact, told, past) {
+      reply.remarks.has(:revives(fact))
+    }
+  }
+}
+
+// Whether your letter assumes the fact, or asks about it while she's open enough to say.
+pub spec fn draws_out(letter: Letter, fact: Fact, openness: Openness) -> Bool {
+  letter.lines.has(:assume(fact))
+    or (letter.lines.has(:ask(fact.topic)) and openness.reaches(fact.needs))
 }
 
 // What those rules do for you. `Game.send` claims that each reply of hers meets these conditions.
@@ -118,8 +198,7 @@ pub proof fn puts_you_right(
   postscript: Topic?,
   reply: Reply,
 ) {
-  require is_truthful(reply, life, lid)
-  require answers_each_line(reply, letter, life, postscript)
+  require is_in_character(reply, letter, lid, life, postscript)
   require adds_what_is_due(reply, letter, life, before)
 
   spec after = before.after(reply)

@@ -28,12 +28,6 @@ pub table Landing | score: Int {
 // `earlier` holds the other letters that she remembers, and `postscript` is what her last letter
 // asked about.
 pub fn landing(line: Line, life: Life, earlier: [Letter], postscript: Topic?) -> Landing {
-  // Writing to who she used to be always costs you, and writing to who she is never does.
-  claim if line is :assume(fact) {
-    if life.about(fact.topic) == fact { result.score > 0 } else { result == :outdated }
-  }
-
-  claim if line is :ask(_) { result.score == 0 }
   claim result.score == worth(line, life, earlier, postscript)
 
   if line.news() is some(news) { return news_landing(news, life, postscript) }
