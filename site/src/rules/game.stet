@@ -8,7 +8,7 @@ import ./facts { Fact, Openness, Tone, Topic, first_fact }
 import ./letter { Letter }
 import ./lid { Lid, Seat }
 import ./life { Life }
-import ./owed { adds_what_is_due, draws_out, is_in_character }
+import ./owed { adds_what_is_due, dates_a_revival_afresh, draws_out, is_in_character }
 import ./picture { Measure, Note, Picture }
 import ./postscript as question { is_on_her_mind, on_her_mind }
 import ./reply { Reply }
@@ -113,7 +113,8 @@ pub fn Game.new(seed: Int, has_postscripts: Bool = true) -> Game {
   Game { story: life_story(seed), has_postscripts, exchanges: [], picture: Picture.at_parting() }
 }
 
-// The game is saved as its seed and the parcels that you've sent.
+// The game is saved as its seed and the parcels that you've sent. Any after the fortieth do
+// nothing.
 pub fn Game.replay(seed: Int, parcels: [Parcel], has_postscripts: Bool = true) -> Game {
   claim never panics
   claim result.story == life_story(seed) and result.has_postscripts == has_postscripts
@@ -121,7 +122,7 @@ pub fn Game.replay(seed: Int, parcels: [Parcel], has_postscripts: Bool = true) -
   claim every at, exchange in result.exchanges { exchange.parcel == parcels[at] }
 
   var game = Game(seed, has_postscripts: has_postscripts)
-  for parcel in parcels { game.send(parcel) }
+  for parcel in parcels[..min(parcels.size, letter_count)] { game.send(parcel) }
   game
 }
 
@@ -206,75 +207,35 @@ pub fn Game.remembered(self) -> List<Letter> {
   @exchanges[max(0, @exchanges.size - (memory - 1))..].map(exchange => exchange.parcel.letter)
 }
 
-// Posts a parcel and takes in her answer. After the fortieth it does nothing.
+// Posts a parcel and takes in her answer.
 pub fn Game.send(edit self, parcel: Parcel) {
+  proved require not @is_over()
   spec sent = old @exchanges.size
+  spec woman = (old @story)[sent + 1]
+  spec asked = old @pending_postscript()
   claim never panics
+
+  // One exchange is added, and your picture takes in her reply. Nothing else changes.
   claim @story == old @story and @has_postscripts == old @has_postscripts
-  claim if old @is_over() { identical(self, old self) }
-  claim if not old @is_over() {
-    @exchanges.size == sent + 1
-      and @exchanges[..sent] == old @exchanges
-      and @exchanges[sent].parcel == parcel
-  }
+  claim @exchanges.size == sent + 1 and @exchanges[..sent] == old @exchanges
+  claim @exchanges[sent].parcel == parcel
+  claim @picture == (old @picture).after(@exchanges[sent].reply)
 
-  claim if not old @is_over() { @picture == (old @picture).after(@exchanges[sent].reply) }
-  claim if not old @is_over() {
-    @exchanges[sent].score == letter_score(
-      parcel.letter,
-      @story[sent + 1],
-      old @remembered(),
-      old @pending_postscript(),
-    ) and @exchanges[sent].reply.openness == openness(@exchanges.map(exchange => exchange.score))
-  }
+  // Your letter is scored, and that says how open she is.
+  claim @exchanges[sent].score == letter_score(parcel.letter, woman, old @remembered(), asked)
+  claim @exchanges[sent].reply.openness == openness(@exchanges.map(exchange => exchange.score))
 
-  claim if not old @is_over() {
-    is_in_character(
-      @exchanges[sent].reply,
-      parcel.letter,
-      parcel.lid,
-      @story[sent + 1],
-      old @pending_postscript(),
-    )
-  }
-
-  claim if not old @is_over() {
-    adds_what_is_due(@exchanges[sent].reply, parcel.letter, @story[sent + 1], old @picture)
-  }
-
-  // She says that something has stayed the same only if it has, and has come back only if it left.
-  claim if not old @is_over() {
-    every remark in @exchanges[sent].reply.remarks {
-      match remark {
-        :confirms(fact) => has_held_since_told(fact, old @exchanges, @story)
-        :revives(fact) => (old @picture).note(fact.topic).fact == fact
-          and not has_held_since_told(fact, old @exchanges, @story)
-        else => true
-      }
-    }
-  }
-
-  // If she answers you about a fact that has come back, she says that it has, and you learn it
-  // afresh.
-  claim if not old @is_over() {
-    reply = @exchanges[sent].reply
-    every topic: Topic {
-      fact = (old @picture).note(topic).fact
-      if @story[sent + 1].has(fact)
-          and draws_out(parcel.letter, fact, reply.openness)
-          and not has_held_since_told(fact, old @exchanges, @story) {
-        reply.remarks.has(:revives(fact))
-          and @picture.note(topic) == Note { fact, learned: reply.year, heard: reply.year }
-      }
-    }
-  }
+  // She writes what she owes, going by what her letters have really told you.
+  claim is_in_character(@exchanges[sent].reply, parcel.letter, parcel.lid, woman, asked)
+  claim adds_what_is_due(@exchanges[sent].reply, parcel.letter, woman, old @picture)
+  claim is_true_to_her_letters(@exchanges[sent].reply, old self)
+  claim relearns_what_came_back(@exchanges[sent], old self, @picture)
 
   // Whenever she may ask, she asks about what's on her mind.
-  claim if not old @is_over() and @has_postscripts and is_time_to_ask(@exchanges, sent) {
+  claim if @has_postscripts and is_time_to_ask(@exchanges, sent) {
     is_on_her_mind(@exchanges[sent].postscript, @story[..sent + 2], @picture)
   }
 
-  if @is_over() { return }
   life = @story[@exchanges.size + 1]
   score = letter_score(parcel.letter, life, @remembered(), @pending_postscript())
   var scores = @exchanges.map(exchange => exchange.score)
@@ -289,6 +250,7 @@ pub fn Game.send(edit self, parcel: Parcel) {
   }
 
   reply = writer.answer(parcel.letter, parcel.lid)
+  proof dates_a_revival_afresh(@picture, reply, life, parcel.lid, writer.past)
   may_ask = @has_postscripts
     and reply.year < last_year
     and reply.openness != :closed
@@ -296,6 +258,33 @@ pub fn Game.send(edit self, parcel: Parcel) {
   @picture = @picture.after(reply)
   postscript = if may_ask { on_her_mind(@story[..@exchanges.size + 2], @picture) } else { none }
   @exchanges.push(Exchange { parcel, score, reply, postscript })
+}
+
+// She says that something has stayed the same only if it has, and has come back only if it left.
+spec fn is_true_to_her_letters(reply: Reply, before: Game) -> Bool {
+  every remark in reply.remarks {
+    match remark {
+      :confirms(fact) => has_held_since_told(fact, before.exchanges, before.story)
+      :revives(fact) => before.picture.note(fact.topic).fact == fact
+        and not has_held_since_told(fact, before.exchanges, before.story)
+      else => true
+    }
+  }
+}
+
+// If she answers you about a fact that has come back, she says that it has, and you learn it
+// afresh.
+spec fn relearns_what_came_back(exchange: Exchange, before: Game, after: Picture) -> Bool {
+  reply = exchange.reply
+  every topic: Topic {
+    fact = before.picture.note(topic).fact
+    if before.story[before.exchanges.size + 1].has(fact)
+        and draws_out(exchange.parcel.letter, fact, reply.openness)
+        and not has_held_since_told(fact, before.exchanges, before.story) {
+      reply.remarks.has(:revives(fact))
+        and after.note(topic) == Note { fact, learned: reply.year, heard: reply.year }
+    }
+  }
 }
 
 // Whether the fact has been true ever since she last stated it, as she comes to write the letter

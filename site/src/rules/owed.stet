@@ -7,7 +7,7 @@ import ./facts { Fact, Openness, Topic }
 import ./letter { Letter, Line }
 import ./lid { Lid }
 import ./life { Life }
-import ./picture { Picture }
+import ./picture { Note, Picture }
 import ./reply { Prompt, Remark, Reply }
 import ./warmth { news_landing }
 
@@ -226,5 +226,22 @@ pub proof fn puts_you_right(
   // Whatever she states is true, so no other remark of hers can displace it.
   prove every remark in reply.remarks {
     if remark.stated() is some(fact) { after.believes(fact) }
+  }
+}
+
+// A fact that has come back takes the year of the letter that says so. `Game.send` leans on this.
+pub proof fn dates_a_revival_afresh(
+  told: Picture,
+  reply: Reply,
+  life: Life,
+  lid: Lid,
+  past: [Life],
+) {
+  require is_truthful(reply, life, lid) and is_true_to_her_past(reply, told, past)
+  claim every topic: Topic {
+    fact = told.note(topic).fact
+    if reply.remarks.has(:revives(fact)) {
+      told.after(reply).note(topic) == Note { fact, learned: reply.year, heard: reply.year }
+    }
   }
 }

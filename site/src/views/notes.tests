@@ -126,6 +126,7 @@ type Approach = ask | assume | leave
 fn game_after(approaches: [Approach]) -> Game {
   var game = Game(1)
   for approach in approaches {
+    if game.is_over() { break }
     glaze = game.picture.note(:glaze).fact
     game.send(match approach {
       :ask => parcel([:ask(:bowls), :assume(glaze)])
