@@ -44,7 +44,7 @@ test "in the life from seed 6, she tells you in 1975 that Tom is dead" {
 
 test "in the life from seed 15, she's sick for home at the visit" {
   tab = open_save(15, about_her_clay(40), has_arrived: true)
-  expect tab.texts(css(".actual"))[9] == "Sick for home"
+  expect tab.texts(css(".comparison .actual"))[9] == "Sick for home"
 }
 
 test "a save with each kind of line opens to the same picture, lids and half-written letter" {
@@ -75,9 +75,9 @@ test "a game that was begun before she wrote postscripts goes on without them, a
 
   tab.click("Go and see her")
   expect tab.texts(css("dd")).size == 4
-  expect tab.texts(css(".she-has"))[1]
+  expect tab.texts(css(".her-picture .believed"))[1]
     == "1976: The drought has bared the old pit, and I’m digging like a child."
-  expect tab.texts(css(".she-learned")) == ["1976"]
+  expect tab.texts(css(".her-picture .learned")) == ["1976"]
 
   // Whatever her new life is, something in it has changed by 1966.
   tab.click("Start again")

@@ -286,11 +286,11 @@ fn Notebook.check_the_visit(self, tab: BrowserTab) {
       "{@shared.size} of 40",
     ] + answered
 
-  expect tab.texts(css(".pictured-fact")) == summaries(@entries)
-  expect tab.texts(css(".learned")) == @entries.map(entry => "{entry.learned}")
+  expect tab.texts(css(".comparison .believed")) == summaries(@entries)
+  expect tab.texts(css(".comparison .learned")) == @entries.map(entry => "{entry.learned}")
   expect tab.texts(css(".denied")) == summaries(@entries.filter(entry => entry.denied is not none))
-  expect tab.texts(css(".actual")) == woman.map(fact => Text(wording(fact).summary))
-  expect tab.texts(css(".actual:not(.wrong)")) == summaries(right)
+  expect tab.texts(css(".comparison .actual")) == woman.map(fact => Text(wording(fact).summary))
+  expect tab.texts(css(".comparison .actual:not(.wrong)")) == summaries(right)
   for at, topic in Topic.all {
     expect drawn(tab, ".pictured", topic) == @entries[at].fact
     expect drawn(tab, ".woman", topic) == woman[at]
@@ -317,9 +317,10 @@ fn Notebook.check_the_visit(self, tab: BrowserTab) {
 fn Notebook.check_her_picture(self, tab: BrowserTab) {
   latest =
     Topic.all.map(topic => @shared.filter(it => it.0.topic() == topic).max_by(it => it.0.year))
-  expect tab.texts(css(".she-has"))
+  expect tab.texts(css(".her-picture .believed"))
     == latest.map(told => told.map(it => "{it.0.year}: {text_of(it.0)}") else "She never heard.")
-  expect tab.texts(css(".she-learned")) == latest.filter_map(told => told.map(it => "{it.1}"))
+  expect tab.texts(css(".her-picture .learned"))
+    == latest.filter_map(told => told.map(it => "{it.1}"))
 }
 
 fn Notebook.check_the_strand(self, tab: BrowserTab, topic: Topic) {

@@ -20,7 +20,7 @@ fn go_to_the_visit(tab: BrowserTab, from: Int) {
 
 // Each piece in her picture of you, and then the years that she learned them.
 fn her_picture(tab: BrowserTab) -> List<Text> {
-  tab.texts(css(".she-has:has(small)")) + tab.texts(css(".she-learned"))
+  tab.texts(css(".her-picture .believed:has(small)")) + tab.texts(css(".her-picture .learned"))
 }
 
 // How many letters had news of you, and how many of her postscripts you answered.
@@ -170,7 +170,7 @@ test "news that hurt has still been told, so the piece before it is offered" {
   expect counts(tab) == ["2 of 40", "1 of 18"]
   expect her_picture(tab)
     == ["1975: Arthur has planted me a walnut. He says that we can wait.", "1975"]
-  expect tab.texts(css(".you-have"))[4]
+  expect tab.texts(css(".her-picture .actual"))[4]
     == "1991: Arthur asks me, very politely, when his wife is coming."
 }
 

@@ -1,72 +1,37 @@
 // Each fact in your picture, beside what turns out to be so.
-import fields
 import icons { Icon }
-import extra/data_table
 import ../rules/facts { Topic }
 import ../rules/visit { Visit }
-import ../words/phrases { phrases }
 import ../words/wording { wording }
-
-pub data Row {
-  topic: Text,
-  pictured: Text,
-  learned: Int,
-  actual: Text,
-  is_right: Bool,
-  was_denied: Bool,
-}
-
-pub Row is fields.Fields
-
-fn row_of(topic: Topic, visit: Visit) -> Row {
-  note = visit.picture.note(topic)
-  Row {
-    topic: phrases(topic).label,
-    pictured: wording(note.fact).summary,
-    learned: note.learned,
-    actual: wording(visit.woman().about(topic)).summary,
-    is_right: visit.is_right_about(topic),
-    was_denied: note.denied is not none,
-  }
-}
+import ./side_by_side { Row, SideBySide, Words }
 
 pub view Comparison(visit: Visit) {
-  live rows = Topic.all.map(topic => row_of(topic, visit))
-  live columns = [
-    data_table.column("topic", "Subject", sortable: false),
-    data_table.column("pictured", "Your picture", sortable: false),
-    data_table.column("learned", "Learned in"),
-    data_table.column("actual", "Hester", sortable: false),
-  ]
-  live table = data_table.table(@rows, row => row.topic, @columns)
+  live rows = Topic.all.map(topic => Row {
+    topic,
+    learned: visit.picture.note(topic).learned,
+    is_right: visit.is_right_about(topic),
+  })
 
-  <data_table.Table table={@table} label="Your picture and the woman" class="comparison">
-    view cell(row, field) {
-      match field {
-        "topic" => <span class="caption">{row.topic}</span>
-        "pictured" => <span class="pictured-fact" class.denied={row.was_denied}>
-          <Words text={row.pictured}/>
+  <SideBySide
+    class="comparison"
+    rows={@rows}
+    label="Your picture and the woman"
+    believed_heading="Your picture"
+    actual_heading="Hester"
+    sorts_by_year={true}
+  >
+    view believed(topic) {
+      note = visit.picture.note(topic)
+      <span class.denied={note.denied is not none}><Words text={wording(note.fact).summary}/></span>
+    }
+    view actual(topic) {
+      is_right = visit.is_right_about(topic)
+      <span class="marked">
+        <span role="img" aria-label={if is_right { "Right" } else { "Wrong" }}>
+          <Icon name={if is_right { icons.check } else { icons.x }}/>
         </span>
-        "learned" => <span class="learned">"{row.learned}"</span>
-        else => {
-          <span class="actual" class.wrong={not row.is_right}>
-            <span role="img" aria-label={if row.is_right { "Right" } else { "Wrong" }}>
-              <Icon name={if row.is_right { icons.check } else { icons.x }}/>
-            </span>
-            <Words text={row.actual}/>
-          </span>
-        }
-      }
+        <Words text={wording(visit.woman().about(topic)).summary}/>
+      </span>
     }
-  </data_table.Table>
-}
-
-// Each word is an element, so that it can be kept whole, even at a hyphen.
-pub view Words(text: Str) {
-  <span>
-    for at, word in text.words().list() key at {
-      if at > 0 { " " }
-      <span class="word">{word}</span>
-    }
-  </span>
+  </SideBySide>
 }

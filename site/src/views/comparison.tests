@@ -1,10 +1,11 @@
 import test_tabs { css }
-import ../helpers { expect_whole_words, line_height, open_after, open_draft, open_visit }
+import ../helpers { open_after, open_draft, open_visit }
 import ../parcels { parcel }
 import ../rules/drift { life_story }
 import ../rules/facts { Fact, Topic }
 import ../rules/game { Game, Parcel }
 import ../words/wording { wording }
+import ./side_by_side { expect_whole_words, line_height }
 
 with test_tabs
 
@@ -17,7 +18,7 @@ test "the facts sort by the year that you learned them, and ties keep their orde
   tab.click("Go and see her")
   tab.click("Learned in")
   expect tab.texts(css(".comparison .caption")) == others + ["Clay"]
-  expect tab.texts(css(".learned")).last() == "1999"
+  expect tab.texts(css(".comparison .learned")).last() == "1999"
   tab.click("Learned in")
   expect tab.texts(css(".comparison .caption")) == [Text("Clay")] + others
 }
@@ -26,7 +27,7 @@ test "on a phone, no fact takes more lines than it has words" {
   tab = open_visit()
   tab.resize(each(320, 360), 800)
   for words in ["Soup bowls, for the railways", "Red earthenware", "Grey stoneware"] {
-    height = tab.bounding_box(css(".pictured-fact, .actual", text: words)).height
+    height = tab.bounding_box(css(".comparison :is(.believed, .actual)", text: words)).height
     expect (height / line_height).round() <= F64(words.words().list().size)
   }
 
@@ -74,9 +75,9 @@ test "no word of any fact is split or cut off, from 320 pixels up" {
   for save in visits_with_every_fact() {
     tab = open_after(save.sent, seed: save.seed)
     tab.click("Go and see her")
-    for text in tab.texts(css(".pictured-fact")) { pictured.add(text) }
+    for text in tab.texts(css(".comparison .believed")) { pictured.add(text) }
     expect tab.texts(css(".comparison .word")).join(" ")
-      == tab.texts(css(".pictured-fact, .actual")).join(" ")
+      == tab.texts(css(".comparison :is(.believed, .actual)")).join(" ")
 
     // The table's three layouts begin at 320, 545 and 769 pixels.
     for width in [320, 360, 414, 545, 737, 769, 1400] {

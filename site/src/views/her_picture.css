@@ -1,17 +1,6 @@
-.her-picture {
-  --row-background: var(--paper);
-  margin: 0;
-  padding: 0.25rem 1rem;
-  background: var(--paper);
-  box-shadow: var(--lift);
-}
-
-.she-has, .she-learned, .you-have { font: 1.08rem/1.25 var(--font-serif); white-space: normal }
+.dated, .never { display: block }
 .never { font-style: italic; color: var(--pencil) }
 small { white-space: nowrap; color: var(--pencil) }
-
-.you-have { color: var(--moss) }
-.missed { color: var(--terracotta) }
 
 /* These are whole sentences, so in a narrow window yours goes under hers. */
 @media (max-width: 48rem) {

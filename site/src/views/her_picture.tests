@@ -1,9 +1,10 @@
 import test_tabs { BrowserTab, css }
-import ../helpers { expect_whole_words, open_after, open_visit }
+import ../helpers { open_after, open_visit }
 import ../parcels { asking, parcel }
 import ../rules/diary { Piece, all_pieces }
 import ../rules/facts { Tone }
 import ../words/tidings { tiding }
+import ./side_by_side { expect_whole_words }
 
 with test_tabs
 
@@ -19,9 +20,10 @@ fn open_having_shared(tone: Tone, until: Int) -> BrowserTab {
 
 test "your real last news is there on every subject, though she never heard any" {
   tab = open_visit()
-  expect tab.texts(css(".she-has")) == List.filled(10, Text("She never heard."))
-  expect tab.count(css(".she-learned")) == 0 and tab.count(css(".missed")) == 10
-  expect tab.texts(css(".you-have")) == [
+  expect tab.texts(css(".her-picture .believed")) == List.filled(10, Text("She never heard."))
+  expect tab.count(css(".her-picture .learned")) == 0
+    and tab.count(css(".her-picture .wrong")) == 10
+  expect tab.texts(css(".her-picture .actual")) == [
     "1998: I dropped the last bowl you made here. I’ve kept the bits.",
     "1996: I found your thumbprint in a lump at the back of the old store.",
     "1997: My eyes are clouding, and every glaze looks like weak tea.",
@@ -40,9 +42,9 @@ test "she has the latest that you told her on each subject, and some of it is up
   years: List<Text> = [
     "1995", "1996", "1992", "1993", "1985", "1990", "1998", "1994", "1997", "1999",
   ]
-  expect tab.texts(css(".she-learned")) == years
-  expect tab.texts(css(".she-has small")) == years.map(year => "{year}:")
-  expect tab.texts(css(".you-have:not(.missed) small"))
+  expect tab.texts(css(".her-picture .learned")) == years
+  expect tab.texts(css(".her-picture .believed small")) == years.map(year => "{year}:")
+  expect tab.texts(css(".her-picture .actual:not(.wrong) small"))
     == ["1996:", "1993:", "1998:", "1997:", "1999:"]
 }
 
@@ -56,7 +58,7 @@ test "no word of any of your news is split or cut off, from 320 pixels up" {
   for piece in reverse pieces {
     if seen.has(dated(piece)) { continue }
     tab = open_having_shared(tone, piece.year)
-    for text in tab.texts(css(".she-has")) { seen.add(text) }
+    for text in tab.texts(css(".her-picture .believed")) { seen.add(text) }
 
     // The table's two layouts begin at 320 and 769 pixels.
     for width in [320, 414, 768, 769, 1400] {

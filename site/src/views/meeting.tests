@@ -70,11 +70,11 @@ test "lids and bowls on the shelf are all to one scale" {
 
 test "each fact is set beside the truth, with the year that you learned it" {
   tab = open_visit()
-  expect tab.texts(css(".learned"))
+  expect tab.texts(css(".comparison .learned"))
     == ["1959", "1959", "1959", "1993"] + List.filled(6, Text("1959"))
-  expect tab.texts(css(".pictured-fact"))[4] == "Nobody yet, and glad of it"
-  expect tab.texts(css(".actual"))[4] == "An easy life with Ruth"
-  expect tab.texts(css(".actual:not(.wrong)"))
+  expect tab.texts(css(".comparison .believed"))[4] == "Nobody yet, and glad of it"
+  expect tab.texts(css(".comparison .actual"))[4] == "An easy life with Ruth"
+  expect tab.texts(css(".comparison .actual:not(.wrong)"))
     == ["Honey glaze", "A damp villa in town", "Pots are for using"]
 }
 

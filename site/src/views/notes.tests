@@ -41,7 +41,7 @@ test "a fact that came back keeps its new year once it's confirmed, and at the v
 
   for _ in 1995..=1999 { send(tab, ["Ask: Bowls"]) }
   tab.click("Go and see her")
-  expect tab.texts(css(".learned"))[3] == "1993"
+  expect tab.texts(css(".comparison .learned"))[3] == "1993"
   expect tab.texts(css("dd")) == ["4 of 10", "9 of 58", "1 of 40", "0 of 40", "0 of 18"]
 }
 
