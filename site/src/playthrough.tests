@@ -10,10 +10,10 @@ import ./rules/facts { Fact, Tone, Topic }
 import ./rules/lid { Seat }
 import ./rules/life { Life }
 import ./rules/reply { Prompt }
-import ./words/ending { seat_words }
 import ./words/phrases { phrases, postscript_wordings }
 import ./words/prose { centimetres }
 import ./words/reader { Meaning, meanings }
+import ./words/seats { seat_words }
 import ./words/tidings { tiding }
 import ./words/wording { wording }
 
@@ -301,7 +301,7 @@ fn Notebook.check_the_visit(self, tab: BrowserTab) {
   for at, lid in @lids {
     (year, rim) = (1960 + at, @story[at + 1].rim)
     expect tab.name_of(css(".pot-shelf button:nth-child({at + 1})"))
-      == "{year}: Her bowl is {centimetres(rim)}. Your lid is {centimetres(lid)}, and {seat_words(@seat_in(year))}."
+      == "{year}: Her bowl is {centimetres(rim)}. Your lid is {centimetres(lid)}, and {seat_words(@seat_in(year)).verb}."
   }
 
   secrets = changes

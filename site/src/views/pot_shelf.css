@@ -15,31 +15,12 @@
   box-shadow: var(--lift);
 }
 
-button {
-  display: grid;
-  justify-items: center;
-  gap: 0;
-  flex: none;
-  height: var(--row);
-  padding: 0;
-  border-radius: 0;
-}
+.place { height: var(--row) }
+.place :global(svg) { height: var(--pot); overflow: visible }
+.place :global(.lid) { transition: translate 0.2s }
+.place:is(:hover, :focus-visible) :global(.lid) { translate: 0 -22px }
 
-button:hover { background: none }
-button :global(svg) { width: auto; max-width: none; height: var(--pot); overflow: visible }
-button :global(.lid) { transition: translate 0.2s }
-button:is(:hover, :focus-visible) :global(.lid) { translate: 0 -22px }
-
-span {
-  padding: 0 0.25rem;
-  border-radius: 2px;
-  font-size: 11px;
-  line-height: 14px;
-  margin: 3px 0;
-  color: #fff6e4;
-}
-
-.fits { background: var(--gilt); color: var(--on-gilt); font-weight: 600 }
+.edge { margin: 3px 0; padding: 0 0.25rem }
 
 .note { margin-top: 0.6rem; font-size: 0.85rem; color: var(--pencil); text-align: center }
 

@@ -3,13 +3,14 @@ import ../art/pottery { bowl_of }
 import ../art/shelf_pieces { Pot }
 import ../rules/game { Exchange }
 import ../rules/visit { Visit }
-import ../words/ending { seat_words }
 import ../words/prose { centimetres }
+import ../words/seats { seat_words }
 import ./archive { OldLetters }
+import ./shelf { ShelfPlace, ShelfYear }
 
 fn describe(exchange: Exchange, visit: Visit) -> Text {
   (lid, rim) = (exchange.parcel.lid, visit.life_in(exchange.reply.year).rim)
-  "Her bowl is {centimetres(rim)}. Your lid is {centimetres(lid.width)}, and {seat_words(lid.seat_on(rim))}."
+  "Her bowl is {centimetres(rim)}. Your lid is {centimetres(lid.width)}, and {seat_words(lid.seat_on(rim)).verb}."
 }
 
 pub view PotShelf(visit: Visit) {
@@ -21,10 +22,10 @@ pub view PotShelf(visit: Visit) {
         (year, lid) = (exchange.reply.year, exchange.parcel.lid)
         bowl = bowl_of(visit.life_in(year))
         name = "{year}: {describe(exchange, visit)}"
-        <button class="plain" aria-label={name} data-tip={name} on.click={@opened = at}>
+        <ShelfPlace class="place" name={name} on.click={@opened = at}>
           <Pot bowl={bowl} lid={lid}/>
-          <span class.fits={lid.seat_on(bowl.rim) == :fits}>"{year}"</span>
-        </button>
+          <ShelfYear class="edge" fits={lid.seat_on(bowl.rim) == :fits}>"{year}"</ShelfYear>
+        </ShelfPlace>
       }
     </div>
     <p class="note">

@@ -1,6 +1,5 @@
 // What happens when you arrive.
 import ../rules/facts { Openness }
-import ../rules/lid { Seat }
 
 pub table welcome(openness: Openness) -> Str {
   :closed    => "Nobody meets the bus. You find the house by asking, and she shakes your hand at the door."
@@ -22,12 +21,4 @@ pub table title(facts_right: Int) -> Str {
   3..=5 => "Someone you used to know"
   6..=8 => "Near enough to fit"
   else  => "As if you’d been in the same room"
-}
-
-pub table seat_words(seat: Seat) -> Str {
-  :falls_in  => "falls in"
-  :rattles   => "rattles"
-  :fits      => "fits"
-  :overhangs => "overhangs"
-  :swamps    => "swamps it"
 }

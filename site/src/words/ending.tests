@@ -1,8 +1,3 @@
-test "the shelf's word for a lid is how it sits" {
-  expect Seat.all.map(seat => Text(seat_words(seat)))
-    == ["falls in", "rattles", "fits", "overhangs", "swamps it"]
-}
-
 test "the more open she is, the further she comes to meet you" {
   expect welcome(:closed).starts_with("Nobody meets") and welcome(:guarded).contains("bus stop")
   expect welcome(:warm).contains("at the airport") and welcome(:confiding).contains("the barrier")
