@@ -198,7 +198,8 @@ pub proof fn puts_you_right(
   postscript: Topic?,
   reply: Reply,
 ) {
-  require is_in_character(reply, letter, lid, life, postscript)
+  require is_truthful(reply, life, lid)
+  require answers_each_line(reply, letter, life, postscript)
   require adds_what_is_due(reply, letter, life, before)
 
   spec after = before.after(reply)
