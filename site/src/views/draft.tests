@@ -70,7 +70,7 @@ test "so is the whole wheel, in each draft of a game, with the longest lines" {
   }
 }
 
-test "the lid on the wheel is to scale while it makes room for her question" {
+test "the lid on the wheel is to scale while it makes room for her postscript" {
   tab = open_draft(1976, seed: 2)
   tab.resize(1280, 800)
   drawing = tab.bounding_box(css(".wheel > svg"))
