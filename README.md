@@ -12,7 +12,7 @@ You need Stet and Node 22.15 or later. Stet's pages are experimental, and this o
 tried in Chromium.
 
     stet run --watch    # serves it at http://127.0.0.1:8080
-    stet test           # runs the tests, many of them in Chromium, in five to ten minutes
+    stet test           # runs the tests, many of them in Chromium, which takes some minutes
     stet prove          # proves the claims
     stet release        # writes the site to site/dist
 
@@ -140,10 +140,12 @@ to its end without them, though its visit has her picture of you.
 - Your lines and your picture's summaries stop being true when their facts do.
 - She never writes as if she knew news that you didn't share. She has read every line that you sent,
   even one that hurt or that she passed over, and five of her answers hark back to earlier news.
-- A postscript gives away nothing but its subject.
+- Each page of your diary gets words of its own, which draw on that page alone.
+- A postscript gives away nothing but its subject, since the year alone picks its wording.
 
 ### The page
 
+- Two lives look the same from the desk, for as long as her letters are the same.
 - Every lid is drawn at the size that you sent, with one scale to a shelf.
 - Neither scrolling nor posting changes your lid, or adds a line to your next letter. A finger sets
   the width only as it lifts from a tap or a sideways drag on the slider.
@@ -153,6 +155,9 @@ to its end without them, though its visit has her picture of you.
   until you tap elsewhere or scroll.
 - In a window of 1280 by 800, your three lines, the lid's width and "Post the parcel" are in view
   together. To make room for her postscript in a short window, the wheel's drawing is smaller.
+- From 320 pixels wide, no word of the visit's tables is split, and no year on the desk's shelf
+  touches its neighbour. Each screen and dialog starts at its beginning.
+- The keyboard can reach each tooltip whose words aren't elsewhere on the page.
 - In a game without postscripts, "How it works" explains them and says that this game has none.
 
 ## What is proved, and what is only tested
@@ -176,9 +181,8 @@ out of range, or its news is out of turn.
 
 **"Her words" and "The page" are only tested.** A reader in the tests knows each of her sentences by
 a phrase, and has to find in it just what she meant. Six whole games are played through the page by
-her words alone, and read back after every letter. Other tests measure the lids, tables and shelves
-in windows from 320 to 1400 pixels wide, and use the keyboard and a second tab. Touch is only
-emulated, and no real phone has been tried.
+her words alone, and read back after every letter. Sizes are measured in Chromium, with Liberation's
+fonts. Touch is only emulated, and no real phone has been tried.
 
 **Some things are judged only by reading,** since the tests of her words go by hand-made lists of
 phrases. They are what a denial suggests, whether a sentence says more than its phrase, whether she
